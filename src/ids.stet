@@ -4,3 +4,12 @@ import sql { Row }
 
 pub type CompanyId = distinct Int
 pub CompanyId is Json, Row
+
+pub type PersonId = distinct Int
+pub PersonId is Json, Row
+
+pub type ProjectId = distinct Int
+pub ProjectId is Json, Row
+
+pub type AgreementId = distinct Int
+pub AgreementId is Json, Row

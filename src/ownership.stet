@@ -39,15 +39,23 @@ pub spec fn is_sale(acquisitions: Acquisitions, seller: Tenure, buyer: Tenure) -
     and buyer.owner == sale.acquirer_id
 }
 
+pub spec fn is_first_sale_earliest(tenures: [Tenure]) -> Bool {
+  every at in 1..tenures.size {
+    tenures[0].until is some(first_sale) and tenures[at].since is some(day) and first_sale <= day
+  }
+}
+
 // Returns the company's owners, from itself to the one that owns it today.
 pub fn lineage(acquisitions: Acquisitions, company: CompanyId) -> List<Tenure> {
   claim is_lineage(result, acquisitions, company)
+  claim is_first_sale_earliest(result)
 
   var tenures: List<Tenure> = [Tenure { owner: company, since: none, until: none }]
   while acquisitions.get(tenures[tenures.size - 1].owner) is some(sale) {
     invariant tenures.size > 0 and tenures[0].owner == company and tenures[0].since is none
     invariant every at in 1..tenures.size { is_sale(acquisitions, tenures[at - 1], tenures[at]) }
     invariant tenures[tenures.size - 1].until is none
+    invariant is_first_sale_earliest(tenures)
 
     edit seller = tenures[tenures.size - 1]
 

@@ -1,8 +1,4 @@
-import ./samples { on }
-
-const startup = CompanyId(1)
-const foundry = CompanyId(2)
-const giant = CompanyId(3)
+import ./samples { foundry, giant, on, startup }
 
 fn two_sales() -> Acquisitions {
   sales = [

@@ -1,4 +1,56 @@
 // Helpers that the tests of the rules share.
 import time { Date }
+import ./ids { AgreementId, CompanyId, PersonId, ProjectId }
+import ./ownership { Acquisition }
+import ./period { Period }
+import ./records { Agreement, Approval, Party, Records }
+
+pub const startup = CompanyId(1)
+pub const foundry = CompanyId(2)
+pub const giant = CompanyId(3)
+pub const mei = PersonId(1)
+pub const wei = PersonId(2)
+pub const kernel = ProjectId(1)
 
 pub fn on(text: Str) -> Date { Date.parse(text) else panic("a test's date is valid") }
+
+pub fn span(start: Str = "2020-01-01", end: Str? = none) -> Period {
+  Period { starts_on: on(start), ends_before: end.map(text => on(text)) }
+}
+
+// Records that a test adds to a line at a time.
+pub data Story {
+  acquisitions: List<Acquisition> = [],
+  agreements: List<Agreement> = [],
+  approvals: List<Approval> = [],
+}
+
+pub fn Story.records(self) -> Records { Records(@acquisitions, @agreements, @approvals) }
+
+pub fn Story.sell(edit self, company: CompanyId, to: CompanyId, day: Str) {
+  @acquisitions.push(Acquisition { company_id: company, acquirer_id: to, acquired_on: on(day) })
+}
+
+pub fn Story.sign(
+  edit self,
+  party: Party,
+  during: Period = span(),
+  reaches_back: Bool = false,
+  survives: Bool = false,
+) -> AgreementId {
+  id = AgreementId(@agreements.size + 1)
+  @agreements.push(Agreement {
+    id,
+    project_id: kernel,
+    party,
+    period: during,
+    covers_before_acquisition: reaches_back,
+    survives_acquisition: survives,
+  })
+
+  id
+}
+
+pub fn Story.approve(edit self, agreement: AgreementId, person: PersonId, during: Period = span()) {
+  @approvals.push(Approval { agreement_id: agreement, person_id: person, period: during })
+}

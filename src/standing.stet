@@ -1,0 +1,153 @@
+// Whether an agreement covered the work that someone did for one employer on one day.
+import json { Json }
+import time { Date }
+import ./ids { AgreementId, CompanyId, PersonId, ProjectId }
+import ./ownership { Tenure, lineage }
+import ./period { Period }
+import ./records { Agreement, Party, Records }
+
+pub data Work { project: ProjectId, person: PersonId, day: Date }
+
+pub type Standing = covered(Cover) | uncovered(Gap)
+pub Standing is Json { tag = :member("status") }
+
+// The employer is who owned the work on the day: the person, their company, or its acquirer by
+// then.
+pub data Cover { employer: Party, agreement_id: AgreementId }
+
+// The missing party is who can sign for that employer today.
+pub data Gap { employer: Party, missing_party: Party, reason: Reason }
+
+pub type Reason = no_agreement | not_approved
+
+// ## The rule
+// These say what "covered" means, for the claims. They share no helper with the code below, so that
+// one slip can't change both.
+
+pub spec fn is_during(day: Date, span: Period) -> Bool {
+  span.starts_on <= day and (if span.ends_before is some(end) { day < end })
+}
+
+// An owner's agreement reaches outside its time as the owner only where the agreement says so.
+pub spec fn is_in_scope(agreement: Agreement, tenure: Tenure, day: Date) -> Bool {
+  is_during(day, agreement.period)
+    and (if tenure.since is some(bought_on) and day < bought_on {
+      agreement.covers_before_acquisition and is_during(bought_on, agreement.period)
+    })
+    and (if tenure.until is some(sold_on) and sold_on <= day { agreement.survives_acquisition })
+}
+
+pub spec fn is_on_list(records: Records, agreement: Agreement, work: Work) -> Bool {
+  any approval in records.approvals_of(agreement.id, work.person) {
+    is_during(work.day, approval.period)
+  }
+}
+
+pub spec fn is_covered_by(
+  records: Records,
+  work: Work,
+  tenures: [Tenure],
+  id: AgreementId,
+) -> Bool {
+  any tenure in tenures {
+    any agreement in records.agreements_of(work.project, :company(tenure.owner)) {
+      agreement.id == id
+        and is_in_scope(agreement, tenure, work.day)
+        and is_on_list(records, agreement, work)
+    }
+  }
+}
+
+pub spec fn is_covered_under(records: Records, work: Work, tenures: [Tenure]) -> Bool {
+  any tenure in tenures {
+    any agreement in records.agreements_of(work.project, :company(tenure.owner)) {
+      is_in_scope(agreement, tenure, work.day) and is_on_list(records, agreement, work)
+    }
+  }
+}
+
+pub spec fn is_covered_alone(records: Records, work: Work) -> Bool {
+  any agreement in records.agreements_of(work.project, :person(work.person)) {
+    is_during(work.day, agreement.period)
+  }
+}
+
+spec fn is_sold_by(records: Records, company: CompanyId, day: Date) -> Bool {
+  records.acquisitions.get(company) is some(sale) and sale.acquired_on <= day
+}
+
+// ## The decision
+
+fn reaches(agreement: Agreement, tenure: Tenure, day: Date) -> Bool {
+  claim result == is_in_scope(agreement, tenure, day)
+
+  if not agreement.period.has(day) { return false }
+  if tenure.until is some(sold_on) and sold_on <= day and not agreement.survives_acquisition {
+    return false
+  }
+
+  // An agreement that was withdrawn before the purchase never spoke for the company's work.
+  if tenure.since is some(bought_on) and day < bought_on {
+    return agreement.covers_before_acquisition and not agreement.period.has_ended_by(bought_on)
+  }
+
+  true
+}
+
+fn is_approved(records: Records, agreement: Agreement, work: Work) -> Bool {
+  claim result == is_on_list(records, agreement, work)
+
+  records.approvals_of(agreement.id, work.person).any(approval => approval.period.has(work.day))
+}
+
+// If several agreements cover the work, this names the earliest owner's first.
+pub fn at_company(records: Records, work: Work, company: CompanyId) -> Standing {
+  spec owners = lineage(records.acquisitions, company)
+  claim (result is :covered(_)) == is_covered_under(records, work, owners)
+  claim if result is :covered(cover) { is_covered_by(records, work, owners, cover.agreement_id) }
+  claim if result is :uncovered(gap) {
+    gap.missing_party == :company(owners[owners.size - 1].owner)
+  }
+
+  // The harm: a company is taken to have given away work that wasn't yet its own. Until the
+  // employer is sold, it's covered by its own agreement, or by one that says it reaches back.
+  claim if result is :covered(cover) and not is_sold_by(records, company, work.day) {
+    (any own in records.agreements_of(work.project, :company(company)) {
+      own.id == cover.agreement_id
+    })
+      or any tenure in owners {
+        any other in records.agreements_of(work.project, :company(tenure.owner)) {
+          other.id == cover.agreement_id and other.covers_before_acquisition
+        }
+      }
+  }
+
+  tenures = lineage(records.acquisitions, company)
+  employer = Party.company(ownership.owner_on(tenures, work.day))
+  var reason = Reason.no_agreement
+  for tenure in tenures {
+    for agreement in records.agreements_of(work.project, :company(tenure.owner)) {
+      if not reaches(agreement, tenure, work.day) { continue }
+      if is_approved(records, agreement, work) {
+        return :covered(Cover { employer, agreement_id: agreement.id })
+      }
+
+      reason = :not_approved
+    }
+  }
+
+  :uncovered(Gap { employer, missing_party: :company(tenures[tenures.size - 1].owner), reason })
+}
+
+// A person's own agreement has no list of authors.
+pub fn as_independent(records: Records, work: Work) -> Standing {
+  claim (result is :covered(_)) == is_covered_alone(records, work)
+  claim if result is :uncovered(gap) { gap.missing_party == :person(work.person) }
+
+  employer = Party.person(work.person)
+  agreement = records.agreements_of(work.project, employer)
+      .first_where(agreement => agreement.period.has(work.day))
+    else return :uncovered(Gap { employer, missing_party: employer, reason: :no_agreement })
+
+  :covered(Cover { employer, agreement_id: agreement.id })
+}
