@@ -1,6 +1,7 @@
 // The facts that a decision is made from, arranged for looking up.
 import json { Json }
 import sql { Row }
+import ./email { Email }
 import ./ids { AgreementId, CompanyId, PersonId, ProjectId }
 import ./ownership { Acquisition, Acquisitions }
 import ./period { Period }
@@ -28,21 +29,49 @@ pub data Approval is Row { agreement_id: AgreementId, person_id: PersonId, perio
 // The company is none while the person owns their own work.
 pub data Employment is Row { person_id: PersonId, company_id: CompanyId?, period: Period }
 
+// The time for which a person held an address. It may pass to someone else afterward.
+pub data Address is Row { email: Email, person_id: PersonId, period: Period }
+
 pub type Records {
   pub readonly acquisitions: Acquisitions,
   agreements: Map<(ProjectId, Party), List<Agreement>>,
   approvals: Map<(AgreementId, PersonId), List<Approval>>,
+  employments: Map<PersonId, List<Employment>>,
+  addresses: Map<Email, List<Address>>,
 }
 
 pub fn Records.new(
   acquisitions: [Acquisition],
   agreements: [Agreement],
   approvals: [Approval],
+  employments: [Employment],
+  addresses: [Address],
 ) -> Records {
+  // A lookup finds all of the rows that match it, and no others.
+  claim every project: ProjectId, party: Party {
+    result.agreements_of(project, party)
+      == agreements.filter(row => (row.project_id, row.party) == (project, party))
+  }
+
+  claim every agreement: AgreementId, person: PersonId {
+    result.approvals_of(agreement, person)
+      == approvals.filter(row => (row.agreement_id, row.person_id) == (agreement, person))
+  }
+
+  claim every person: PersonId {
+    result.employments_of(person) == employments.filter(row => row.person_id == person)
+  }
+
+  claim every email: Email {
+    result.holders_of(email) == addresses.filter(row => row.email == email)
+  }
+
   Records {
     acquisitions: Map.of(acquisitions, sale => (sale.company_id, sale)),
     agreements: agreements.group_by(agreement => (agreement.project_id, agreement.party)),
     approvals: approvals.group_by(approval => (approval.agreement_id, approval.person_id)),
+    employments: employments.group_by(employment => employment.person_id),
+    addresses: addresses.group_by(address => address.email),
   }
 }
 
@@ -53,3 +82,9 @@ pub fn Records.agreements_of(self, project: ProjectId, party: Party) -> [Agreeme
 pub fn Records.approvals_of(self, agreement: AgreementId, person: PersonId) -> [Approval] {
   @approvals.get((agreement, person)) else []
 }
+
+pub fn Records.employments_of(self, person: PersonId) -> [Employment] {
+  @employments.get(person) else []
+}
+
+pub fn Records.holders_of(self, email: Email) -> [Address] { @addresses.get(email) else [] }

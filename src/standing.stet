@@ -20,6 +20,13 @@ pub data Gap { employer: Party, missing_party: Party, reason: Reason }
 
 pub type Reason = no_agreement | not_approved
 
+pub fn Standing.employer(self) -> Party {
+  match self {
+    :covered(cover) => cover.employer
+    :uncovered(gap) => gap.employer
+  }
+}
+
 // ## The rule
 // These say what "covered" means, for the claims. They share no helper with the code below, so that
 // one slip can't change both.
