@@ -13,3 +13,6 @@ pub ProjectId is Json, Row
 
 pub type AgreementId = distinct Int
 pub AgreementId is Json, Row
+
+pub type ContributionId = distinct Int
+pub ContributionId is Json, Row
