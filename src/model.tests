@@ -1,0 +1,187 @@
+// Compares the decisions with a slow model, on small, crowded histories. The model is written from
+// SPEC.md and NOTES.md, and calls none of the program's functions.
+import random { Rng }
+import time { Date }
+import ./authors { Status }
+import ./ids { CompanyId, PersonId }
+import ./ownership { Acquisition }
+import ./period { Period }
+import ./records { Agreement, Party }
+import ./samples { Story, kernel, mail }
+
+// ## Histories
+// There are four companies, two people, two addresses and eight days, so ties are common.
+
+const days = 8
+const every_day = [0, 1, 2, 3, 4, 5, 6, 7]
+const names: List<Text> = ["a", "b"]
+
+fn day(number: Int) -> Date { Date.from_day_number(number) }
+
+fn any_period(edit rng: Rng) -> Period {
+  start = rng.below(2) * rng.below(days)
+  if rng.below(2) == 0 { return Period { starts_on: day(start) } }
+  Period { starts_on: day(start), ends_before: day(start + rng.below(days)) }
+}
+
+fn any_story(seed: Int) -> Story {
+  var rng = random.new(seed), story = Story {}
+  for company in 0..3 {
+    story.acquisitions.push(Acquisition {
+      company_id: CompanyId(company),
+      acquirer_id: CompanyId(company + 1 + rng.below(3 - company)),
+      acquired_on: day(2 * company + 1 + rng.below(2)),
+    })
+
+    if rng.below(3) == 0 { _ = story.acquisitions.pop() }
+  }
+
+  for _ in 0..rng.below(7) {
+    number = rng.below(6)
+    party: Party = if number < 4 {
+      :company(CompanyId(number))
+    } else {
+      :person(PersonId(number - 4))
+    }
+
+    id = story.sign(party, any_period(edit rng), rng.below(2) == 0, rng.below(2) == 0)
+    for _ in 0..3 {
+      story.approve(id, PersonId(rng.below(2)), any_period(edit rng))
+    }
+  }
+
+  for _ in 0..4 {
+    company = if rng.below(5) == 0 { none } else { some(CompanyId(rng.below(4))) }
+    story.employ(PersonId(rng.below(2)), company, any_period(edit rng))
+  }
+
+  for _ in 0..3 {
+    story.assign(names[rng.below(2)], PersonId(rng.below(2)), any_period(edit rng))
+  }
+
+  story
+}
+
+// ## The model
+
+fn includes(span: Period, number: Int) -> Bool {
+  span.starts_on.day_number()
+    <= number
+    < (span.ends_before.map(end => Int(end.day_number())) else 999)
+}
+
+fn Story.owner(self, party: Party, number: Int) -> Party {
+  for sale in @acquisitions {
+    if party == :company(sale.company_id) and sale.acquired_on.day_number() <= number {
+      return @owner(:company(sale.acquirer_id), number)
+    }
+  }
+
+  party
+}
+
+// The days on which the agreement's party owned the employer decide which clause is needed.
+fn Story.covers(self, agreement: Agreement, employer: Party, person: PersonId, today: Int) -> Bool {
+  is_listed = agreement.party == :person(person) or @approvals.any(approval => {
+    approval.agreement_id == agreement.id
+      and approval.person_id == person
+      and includes(approval.period, today)
+  })
+
+  is_listed and includes(agreement.period, today) and every_day.any(then => {
+    @owner(employer, then) == agreement.party
+      and (then == today
+        or (then < today and agreement.survives_acquisition)
+        or (then > today
+          and agreement.covers_before_acquisition
+          and includes(agreement.period, then)))
+  })
+}
+
+// Returns the status, and for an uncovered author, who has to sign.
+fn Story.expected(self, name: Str, today: Int) -> (Status, Party?) {
+  held = @addresses.filter(row => row.email == mail(name) and includes(row.period, today))
+  person = (held.first() else return (:unknown_address, none)).person_id
+  if held.any(row => row.person_id != person) { return (:shared_address, none) }
+
+  employers = @employments
+    .filter(job => job.person_id == person and includes(job.period, today))
+    .map(job => job.company_id.map(id => Party.company(id)) else Party.person(person))
+
+  first = employers.first() else return (:unknown_employer, none)
+  if employers.all(one => @agreements.any(agreement => @covers(agreement, one, person, today))) {
+    return (:covered, none)
+  }
+
+  if employers.any(one => @owner(one, today) != @owner(first, today)) {
+    return (:several_employers, none)
+  }
+
+  (:uncovered, @owner(first, days))
+}
+
+fn Story.status(self, name: Str, today: Int) -> Status {
+  authors.examine(@records(), kernel, mail(name), day(today)).status
+}
+
+// ## Tests
+
+test "every author's status and missing party agree with the model" {
+  var seen = Set<Status>()
+  for seed in 0..2000 {
+    story = any_story(seed)
+    for name in names {
+      for today in 0..days {
+        (status, party) = story.expected(name, today)
+        finding = authors.examine(story.records(), kernel, mail(name), day(today))
+        expect finding.status == status
+        for one in finding.standings {
+          if party is some(wanted) and one is :uncovered(gap) { expect gap.missing_party == wanted }
+        }
+
+        seen.add(status)
+      }
+    }
+  }
+
+  expect seen.size == Status.all.size
+}
+
+test "later acquisitions change nothing, unless an agreement says that it reaches back" (
+  seed: Int,
+) {
+  var story = any_story(seed)
+  for edit agreement in story.agreements { agreement.covers_before_acquisition = false }
+  for today in 0..days {
+    earlier = Story {
+      ..story,
+      acquisitions: story.acquisitions.filter(sale => sale.acquired_on <= day(today)),
+    }
+
+    for name in names {
+      expect story.status(name, today) == earlier.status(name, today)
+    }
+  }
+}
+
+test "withdrawing approval ends cover from that day, and leaves earlier work alone" (seed: Int) {
+  var story = any_story(seed)
+  story.agreements.retain(agreement => agreement.party is :company(_))
+  for end in 0..days {
+    var withdrawn = copy story
+    for edit approval in withdrawn.approvals {
+      if not approval.period.has_ended_by(day(end)) {
+        start = approval.period.starts_on
+        approval.period = Period { starts_on: start, ends_before: max(start, day(end)) }
+      }
+    }
+
+    for name in names {
+      for today in 0..end {
+        expect withdrawn.status(name, today) == story.status(name, today)
+      }
+
+      for today in end..days { expect withdrawn.status(name, today) != :covered }
+    }
+  }
+}
