@@ -1,12 +1,14 @@
 // Who is calling, and which rows they may reach. A statement takes each table from one of these
 // functions, so a handler can only reach what its caller may.
 
+import error
 import json { Json }
 import keys
 import sql { Row }
 import server/auth
-import server/http { Staff }
+import server/http { SignedIn, Staff }
 import server/tables
+import server/verbs
 
 // ## Callers
 
@@ -36,9 +38,48 @@ pub fn sign_in(request: http.SignInRequest, admin_token: keys.Key) -> auth.SignI
   })
 }
 
+// An account's role never changes, so the one that was found at sign-in is still right.
+fn check_role(user: SignedIn<Text>, allowed: [Role]) {
+  if not allowed.any(role => Int(role) == user.role) { fail error.forbidden() }
+}
+
+fn all_but(allowed: [Role]) -> List<Str> {
+  Role.all.filter(role => not allowed.has(role)).map(role => role.name)
+}
+
+pub check Coordinator {}
+
+pub Coordinator is verbs.Caller<Text> {
+  checks = all_but([:coordinator])
+  fn admit(take by: SignedIn<Text>, _given: (), edit _tx: verbs.NoDatabase) -> Coordinator {
+    check_role(by, [:coordinator])
+    Coordinator {}
+  }
+}
+
 // ## Tables
 
 pub type Accounts {}
 Accounts is tables.Shared { name = "account" }
 
-pub fn accounts(_: Staff<Text>) -> sql.Writable<Accounts, sql.Everyone> { Accounts.rows() }
+pub type Companies {}
+Companies is tables.Shared { name = "company" }
+
+pub type Acquisitions {}
+Acquisitions is tables.Shared { name = "acquisition" }
+
+type Editable<T> = sql.Writable<T, sql.Everyone>
+
+// ## What anyone who is signed in may read
+
+pub fn companies() -> sql.Rows<Companies> { Companies.rows().read_only() }
+pub fn acquisitions() -> sql.Rows<Acquisitions> { Acquisitions.rows().read_only() }
+
+// ## What the admin may change
+
+pub fn accounts(_: Staff<Text>) -> Editable<Accounts> { Accounts.rows() }
+
+// ## What a coordinator may change
+
+pub fn Coordinator.companies(self) -> Editable<Companies> { Companies.rows() }
+pub fn Coordinator.acquisitions(self) -> Editable<Acquisitions> { Acquisitions.rows() }

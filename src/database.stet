@@ -1,5 +1,6 @@
 // The tables, and the rules about rows that the database keeps.
 import server/db
+import server/db_rules
 import server/idempotency_sql
 
 pub type Migrations {}
@@ -21,6 +22,30 @@ pub Migrations is db.Schema {
           token_hash bytea unique);
         insert into account (name, role) values ('admin', 'admin')
         """,
+    ),
+    db.step(
+      "create_company",
+      """
+        create table company (id bigserial primary key, name text not null unique);
+        create table acquisition (
+          id bigserial primary key,
+          company_id bigint not null unique references company,
+          acquirer_id bigint not null references company,
+          acquired_on date not null);
+        create index acquisition_by_acquirer on acquisition (acquirer_id)
+        """,
+    ),
+    // The days rise along a chain of owners, so it can't go in a circle.
+    db_rules.always(
+      "acquirer_was_independent",
+      "acquisition",
+      """
+        not exists (
+          select 1 from acquisition sale
+          where sale.company_id = acquisition.acquirer_id
+            and sale.acquired_on <= acquisition.acquired_on)
+        """,
+      message: "A company can't make an acquisition on or after the day that it's acquired.",
     ),
   ]
 }

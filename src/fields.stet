@@ -1,13 +1,25 @@
 // What the requests and replies of several routes have in common.
+import error
 import json { Json }
 import sql { Row }
+import time { Date }
 import server/owned
 
 pub type Name = Text
   where 1 <= it.char_count() <= 200 and not it.is_blank(), "must have 1 to 200 characters"
+
+pub data Named is Json, Row { id: Int, name: Text }
 
 // The reply to a request that adds a record.
 pub data Added is Json, Row { id: Int }
 
 // Reads a list's `after` and `limit` from the query string.
 pub type Paging = owned.Wanted<500>
+
+// Fails with 400 unless the day has begun somewhere. The earliest time zone is 14 hours ahead of
+// UTC.
+pub fn check_has_come(field: Str, day: Date) {
+  if day > time.date(Clock.now() + 14h) {
+    fail error.with_field(error.bad_request("That day hasn't come yet.", code: "in_future"), field)
+  }
+}

@@ -1,6 +1,8 @@
 // These tests run the real server beside an empty database, on a simulated network and clock.
+import arrays
 import json
 import keys { FakeKeys }
+import tasks
 import server/db { Schema }
 import server/scenarios { Reply, TestClient, anonymous, as_user }
 import server/test_db
@@ -52,5 +54,67 @@ test "a token stops working once it's replaced or revoked" {
     expect admin().post("/accounts/2/token", "").status() == 201
     expect admin().delete("/accounts/3/token").status() == 204
     expect ann.get("/accounts").status() == 401 and bo.get("/accounts").status() == 401
+  })
+}
+
+// ## Companies
+
+fn add_named(client: TestClient, path: Str, name: Str) -> Int {
+  id_of(client.post(path, json.object().put("name", name).finish()))
+}
+
+fn sell(client: TestClient, company: Int, to: Int, day: Str) -> Reply {
+  body = json.object().put("company_id", company).put("acquirer_id", to).put("acquired_on", day)
+  client.post("/acquisitions", body.finish())
+}
+
+test "a coordinator adds companies, and anyone who is signed in sees them" {
+  with_server(() => {
+    (cora, remy) = (add_account("cora", "coordinator"), add_account("remy", "release_manager"))
+    _ = add_named(cora, "/companies", "龙芯半导体")
+    expect remy.get("/companies").text_at("items.0.name") == "龙芯半导体"
+    expect cora.post("/companies", `{"name":"龙芯半导体"}`).status() == 409
+    expect cora.post("/companies", `{"name":" "}`).status() == 400
+    for other in [remy, admin()] {
+      expect other.post("/companies", `{"name":"x"}`).status() == 403
+    }
+  })
+}
+
+// The clock starts on 2027-03-01, just after 09:00 UTC.
+test "acquisitions have to make a history that could have happened" {
+  with_server(() => {
+    cora = add_account("cora", "coordinator")
+    [a, b, c] = arrays.map(["a", "b", "c"], name => add_named(cora, "/companies", name))
+    first = id_of(sell(cora, a, to: b, day: "2022-01-01"))
+
+    expect sell(cora, a, to: c, day: "2023-01-01").text_at("code") == "already_acquired"
+    expect sell(cora, c, to: a, day: "2022-01-01").status() == 409
+    expect sell(cora, b, to: c, day: "2022-01-01").status() == 409
+    for day in ["2021-01-01", "2023-01-01"] {
+      expect sell(cora, b, to: a, day: day).status() == 409
+    }
+
+    expect sell(cora, c, to: c, day: "2023-01-01").status() == 400
+    expect sell(cora, c, to: 99, day: "2023-01-01").text_at("field") == "acquirer_id"
+    expect sell(cora, b, to: c, day: "2027-03-02").text_at("code") == "in_future"
+    expect sell(cora, c, to: b, day: "0000-01-01").status() == 400
+    expect sell(cora, b, to: c, day: "2027-03-01").status() == 201
+
+    expect cora.delete("/acquisitions/{first}").status() == 204
+    expect cora.get("/acquisitions").int_at("items.size") == 1
+  })
+}
+
+test "when three companies buy each other at once, no circle is saved" {
+  with_server(() => {
+    cora = add_account("cora", "coordinator")
+    ring = ["a", "b", "c"].map(name => add_named(cora, "/companies", name))
+    statuses = tasks.map_index(3, i => {
+      sell(cora, ring[i], to: ring[(i + 1) % 3], day: "202{i}-01-01").status()
+    })
+
+    expect statuses.has(201) and statuses.has(409)
+    expect cora.get("/acquisitions").int_at("items.size") == statuses.count(status => status == 201)
   })
 }
