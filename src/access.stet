@@ -57,6 +57,19 @@ pub Coordinator is verbs.Caller<Text> {
   }
 }
 
+// Someone who may read all of the records.
+pub check Reviewer {}
+
+const reviewers: List<Role> = [:coordinator, :release_manager]
+
+pub Reviewer is verbs.Caller<Text> {
+  checks = all_but(reviewers)
+  fn admit(take by: SignedIn<Text>, _given: (), edit _tx: verbs.NoDatabase) -> Reviewer {
+    check_role(by, reviewers)
+    Reviewer {}
+  }
+}
+
 // ## Tables
 
 pub type Accounts {}
@@ -68,12 +81,27 @@ Companies is tables.Shared { name = "company" }
 pub type Acquisitions {}
 Acquisitions is tables.Shared { name = "acquisition" }
 
+pub type People {}
+People is tables.Shared { name = "person" }
+
+pub type Addresses {}
+Addresses is tables.Shared { name = "address" }
+
+pub type Employments {}
+Employments is tables.Shared { name = "employment" }
+
 type Editable<T> = sql.Writable<T, sql.Everyone>
 
 // ## What anyone who is signed in may read
 
 pub fn companies() -> sql.Rows<Companies> { Companies.rows().read_only() }
 pub fn acquisitions() -> sql.Rows<Acquisitions> { Acquisitions.rows().read_only() }
+
+// ## What a reviewer may read
+
+pub fn Reviewer.people(self) -> sql.Rows<People> { People.rows().read_only() }
+pub fn Reviewer.addresses(self) -> sql.Rows<Addresses> { Addresses.rows().read_only() }
+pub fn Reviewer.employments(self) -> sql.Rows<Employments> { Employments.rows().read_only() }
 
 // ## What the admin may change
 
@@ -83,3 +111,6 @@ pub fn accounts(_: Staff<Text>) -> Editable<Accounts> { Accounts.rows() }
 
 pub fn Coordinator.companies(self) -> Editable<Companies> { Companies.rows() }
 pub fn Coordinator.acquisitions(self) -> Editable<Acquisitions> { Acquisitions.rows() }
+pub fn Coordinator.people(self) -> Editable<People> { People.rows() }
+pub fn Coordinator.addresses(self) -> Editable<Addresses> { Addresses.rows() }
+pub fn Coordinator.employments(self) -> Editable<Employments> { Employments.rows() }

@@ -47,5 +47,29 @@ pub Migrations is db.Schema {
         """,
       message: "A company can't make an acquisition on or after the day that it's acquired.",
     ),
+    db.step(
+      "create_person",
+      """
+        create table person (id bigserial primary key, name text not null);
+        create table address (
+          id bigserial primary key,
+          person_id bigint not null references person,
+          email text not null,
+          starts_on date not null,
+          ends_before date check (ends_before >= starts_on));
+        create index address_by_person on address (person_id);
+        create index address_by_email on address (email);
+        create table employment (
+          id bigserial primary key,
+          person_id bigint not null references person,
+          kind text not null,
+          company_id bigint references company,
+          starts_on date not null,
+          ends_before date check (ends_before >= starts_on),
+          check ((kind = 'independent') = (company_id is null)));
+        create index employment_by_person on employment (person_id);
+        create index employment_by_company on employment (company_id, person_id)
+        """,
+    ),
   ]
 }

@@ -4,6 +4,7 @@ import json { Json }
 import sql { Row }
 import time { Date }
 import server/owned
+import ./period { Period }
 
 pub type Name = Text
   where 1 <= it.char_count() <= 200 and not it.is_blank(), "must have 1 to 200 characters"
@@ -21,5 +22,14 @@ pub type Paging = owned.Wanted<500>
 pub fn check_has_come(field: Str, day: Date) {
   if day > time.date(Clock.now() + 14h) {
     fail error.with_field(error.bad_request("That day hasn't come yet.", code: "in_future"), field)
+  }
+}
+
+// A request to end a period, or to move its end.
+pub data End is Json { ends_before: Date }
+
+pub fn End.check(self, current: Period) {
+  if @ends_before < current.starts_on {
+    fail error.with_field(error.bad_request("A period can't end before it starts."), "ends_before")
   }
 }
