@@ -90,18 +90,26 @@ Addresses is tables.Shared { name = "address" }
 pub type Employments {}
 Employments is tables.Shared { name = "employment" }
 
+pub type Projects {}
+Projects is tables.Shared { name = "project" }
+
+pub type Agreements {}
+Agreements is tables.Shared { name = "agreement" }
+
 type Editable<T> = sql.Writable<T, sql.Everyone>
 
 // ## What anyone who is signed in may read
 
 pub fn companies() -> sql.Rows<Companies> { Companies.rows().read_only() }
 pub fn acquisitions() -> sql.Rows<Acquisitions> { Acquisitions.rows().read_only() }
+pub fn projects() -> sql.Rows<Projects> { Projects.rows().read_only() }
 
 // ## What a reviewer may read
 
 pub fn Reviewer.people(self) -> sql.Rows<People> { People.rows().read_only() }
 pub fn Reviewer.addresses(self) -> sql.Rows<Addresses> { Addresses.rows().read_only() }
 pub fn Reviewer.employments(self) -> sql.Rows<Employments> { Employments.rows().read_only() }
+pub fn Reviewer.agreements(self) -> sql.Rows<Agreements> { Agreements.rows().read_only() }
 
 // ## What the admin may change
 
@@ -114,3 +122,5 @@ pub fn Coordinator.acquisitions(self) -> Editable<Acquisitions> { Acquisitions.r
 pub fn Coordinator.people(self) -> Editable<People> { People.rows() }
 pub fn Coordinator.addresses(self) -> Editable<Addresses> { Addresses.rows() }
 pub fn Coordinator.employments(self) -> Editable<Employments> { Employments.rows() }
+pub fn Coordinator.projects(self) -> Editable<Projects> { Projects.rows() }
+pub fn Coordinator.agreements(self) -> Editable<Agreements> { Agreements.rows() }

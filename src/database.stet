@@ -71,5 +71,24 @@ pub Migrations is db.Schema {
         create index employment_by_company on employment (company_id, person_id)
         """,
     ),
+    db.step(
+      "create_agreement",
+      """
+        create table project (id bigserial primary key, name text not null unique);
+        create table agreement (
+          id bigserial primary key,
+          project_id bigint not null references project,
+          company_id bigint references company,
+          person_id bigint references person,
+          signed_on date not null,
+          starts_on date not null,
+          ends_before date check (ends_before >= starts_on),
+          covers_before_acquisition boolean not null,
+          survives_acquisition boolean not null,
+          check ((company_id is null) <> (person_id is null)));
+        create index agreement_by_project on agreement (project_id, id);
+        create index agreement_by_company on agreement (company_id, id)
+        """,
+    ),
   ]
 }

@@ -11,14 +11,18 @@ import server/db { Db, Tx }
 import server/http
 import ./access { Role }
 import ./accounts
+import ./agreements
 import ./companies
 import ./database
 import ./people
+import ./projects
 
 fn add_routes(edit router: http.Router<Text>) {
   accounts.add_routes(edit router)
   companies.add_routes(edit router)
   people.add_routes(edit router)
+  projects.add_routes(edit router)
+  agreements.add_routes(edit router)
   router.health("/healthz", () => true)
 }
 

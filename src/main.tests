@@ -190,3 +190,63 @@ test "a history that makes no sense is refused" {
     expect cora.post("/people/{person}/addresses", backward).status() == 400
   })
 }
+
+// ## Agreements
+
+// `kind` is "company" or "person", and each clause is the name of a field to set.
+fn sign(
+  client: TestClient,
+  project: Int,
+  kind: Str,
+  party: Int,
+  day: Str = "2020-01-01",
+  clauses: [Str] = [],
+) -> Reply {
+  var body = json.object().object("party", json.object().put(kind, party)).put("signed_on", day)
+  for clause in clauses { body = body.put(clause, true) }
+  client.post("/projects/{project}/agreements", body.finish())
+}
+
+test "an agreement runs from its signing unless it gives a period, and can be withdrawn" {
+  with_server(() => {
+    cora = add_account("cora", "coordinator")
+    (kernel, llvm) = (add_named(cora, "/projects", "Kernel"), add_named(cora, "/projects", "LLVM"))
+    (company, person) =
+      (add_named(cora, "/companies", "Foundry"), add_named(cora, "/people", "Mei"))
+    id = id_of(sign(cora, kernel, "company", company, "2021-05-01", ["survives_acquisition"]))
+    expect end(cora, "/agreements/{id}", "2021-04-30").status() == 400
+    expect end(cora, "/agreements/{id}", "2024-01-01").status() == 204
+
+    retroactive = json
+      .object()
+      .object("party", json.object().put("person", person))
+      .put("signed_on", "2023-01-01")
+      .put("period", span("2019-01-01"))
+    _ = id_of(cora.post("/projects/{llvm}/agreements", retroactive.finish()))
+
+    first = cora.get("/agreements?project_id={kernel}")
+    expect first.int_at("items.size") == 1 and first.int_at("items.0.party.company") == company
+    expect first.json_at("items.0.period") == json.encode(span("2021-05-01", "2024-01-01"))
+    expect first.json_at("items.0.survives_acquisition") == "true"
+    expect first.json_at("items.0.covers_before_acquisition") == "false"
+
+    second = cora.get("/agreements?project_id={llvm}")
+    expect second.text_at("items.0.signed_on") == "2023-01-01"
+    expect second.json_at("items.0.period") == json.encode(span("2019-01-01"))
+  })
+}
+
+test "an agreement needs a project, a party and a signature that has been given" {
+  with_server(() => {
+    cora = add_account("cora", "coordinator")
+    (project, person) = (add_named(cora, "/projects", "Kernel"), add_named(cora, "/people", "Mei"))
+    expect cora.post("/projects", `{"name":"Kernel"}`).status() == 409
+    expect sign(cora, 99, "person", person).status() == 404
+    for kind in ["company", "person"] {
+      expect sign(cora, project, kind, 99).text_at("field") == "party"
+    }
+
+    expect sign(cora, project, "person", person, "2027-03-02").text_at("code") == "in_future"
+    expect sign(cora, project, "person", person, clauses: ["survives_acquisition"]).status() == 400
+  })
+}
