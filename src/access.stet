@@ -6,14 +6,17 @@ import json { Json }
 import keys
 import sql { Row }
 import server/auth
+import server/db { Tx }
 import server/http { SignedIn, Staff }
 import server/tables
 import server/verbs
+import ./email { Email }
+import ./ids { CompanyId }
 
 // ## Callers
 
 // The admin has to come last, since the library takes any role from there up as staff.
-pub type Role = release_manager | coordinator | admin
+pub type Role = signer | release_manager | coordinator | admin
 pub Role is Json
 pub Role is Row
 
@@ -39,8 +42,12 @@ pub fn sign_in(request: http.SignInRequest, admin_token: keys.Key) -> auth.SignI
 }
 
 // An account's role never changes, so the one that was found at sign-in is still right.
+fn has_role(user: SignedIn<Text>, roles: [Role]) -> Bool {
+  roles.any(role => Int(role) == user.role)
+}
+
 fn check_role(user: SignedIn<Text>, allowed: [Role]) {
-  if not allowed.any(role => Int(role) == user.role) { fail error.forbidden() }
+  if not has_role(user, allowed) { fail error.forbidden() }
 }
 
 fn all_but(allowed: [Role]) -> List<Str> {
@@ -70,6 +77,45 @@ pub Reviewer is verbs.Caller<Text> {
   }
 }
 
+// Someone who signs for a company, and so for all that it has acquired.
+pub check Signer { pub readonly account: Int, companies: List<CompanyId> }
+
+pub Signer is verbs.Caller<Text> {
+  checks = all_but([:signer])
+  fn admit(take by: SignedIn<Text>, _given: (), edit tx: Tx) -> Signer {
+    check_role(by, [:signer])
+    Signer { account: account_of(by), companies: companies_signed_for(edit tx, by) }
+  }
+}
+
+// A reviewer, or else a signer, who only sees what concerns their companies.
+pub check Viewer { only_companies: List<CompanyId>? }
+
+const viewers: List<Role> = [:coordinator, :release_manager, :signer]
+
+pub Viewer is verbs.Caller<Text> {
+  checks = all_but(viewers)
+  fn admit(take by: SignedIn<Text>, _given: (), edit tx: Tx) -> Viewer {
+    check_role(by, viewers)
+    if has_role(by, reviewers) { return Viewer { only_companies: none } }
+    Viewer { only_companies: companies_signed_for(edit tx, by) }
+  }
+}
+
+fn account_of(user: SignedIn<Text>) -> Int {
+  user.id.to_int() else panic("sign_in gives numbers as ids")
+}
+
+fn companies_signed_for(edit tx: Tx, signer: SignedIn<Text>) -> List<CompanyId> {
+  tx.all<CompanyId>("""
+    with recursive owned (id) as (
+      select company_id from {Accounts.rows()} where account.id = {account_of(signer)}
+      union
+      select acquisition.company_id from {Acquisitions.rows()} join owned on acquirer_id = owned.id)
+    select id from owned where id is not null
+    """)
+}
+
 // ## Tables
 
 pub type Accounts {}
@@ -96,6 +142,13 @@ Projects is tables.Shared { name = "project" }
 pub type Agreements {}
 Agreements is tables.Shared { name = "agreement" }
 
+pub type Approvals {}
+
+Approvals is tables.Shared {
+  name = "approval"
+  fixed = ["agreement_id", "person_id"]
+}
+
 type Editable<T> = sql.Writable<T, sql.Everyone>
 
 // ## What anyone who is signed in may read
@@ -109,7 +162,6 @@ pub fn projects() -> sql.Rows<Projects> { Projects.rows().read_only() }
 pub fn Reviewer.people(self) -> sql.Rows<People> { People.rows().read_only() }
 pub fn Reviewer.addresses(self) -> sql.Rows<Addresses> { Addresses.rows().read_only() }
 pub fn Reviewer.employments(self) -> sql.Rows<Employments> { Employments.rows().read_only() }
-pub fn Reviewer.agreements(self) -> sql.Rows<Agreements> { Agreements.rows().read_only() }
 
 // ## What the admin may change
 
@@ -124,3 +176,39 @@ pub fn Coordinator.addresses(self) -> Editable<Addresses> { Addresses.rows() }
 pub fn Coordinator.employments(self) -> Editable<Employments> { Employments.rows() }
 pub fn Coordinator.projects(self) -> Editable<Projects> { Projects.rows() }
 pub fn Coordinator.agreements(self) -> Editable<Agreements> { Agreements.rows() }
+
+// ## What concerns a signer's companies
+
+fn people_of(owned: [CompanyId]) -> sql.Rows<People> {
+  People.rows().read_only().where("""
+    id in (select employment.person_id from {Employments.rows()} where employment.company_id = any({owned}))
+    """)
+}
+
+fn agreements_of(owned: [CompanyId]) -> sql.Rows<Agreements> {
+  Agreements.rows().read_only().where("company_id = any({owned})")
+}
+
+fn approvals_of(owned: [CompanyId]) -> Editable<Approvals> {
+  Approvals.rows().restrict_to("agreement_id in (select agreement.id from {agreements_of(owned)})")
+}
+
+pub fn Signer.people(self) -> sql.Rows<People> { people_of(@companies) }
+pub fn Signer.agreements(self) -> sql.Rows<Agreements> { agreements_of(@companies) }
+pub fn Signer.approvals(self) -> Editable<Approvals> { approvals_of(@companies) }
+
+pub fn Viewer.people(self, with_address: Email?) -> sql.Rows<People> {
+  rows = if @only_companies is some(owned) { people_of(owned) } else { People.rows().read_only() }
+  email = with_address else return rows
+  rows.where(
+    "id in (select address.person_id from {Addresses.rows()} where address.email = {email})"
+  )
+}
+
+pub fn Viewer.agreements(self) -> sql.Rows<Agreements> {
+  agreements_of(@only_companies else return Agreements.rows().read_only())
+}
+
+pub fn Viewer.approvals(self) -> sql.Rows<Approvals> {
+  approvals_of(@only_companies else return Approvals.rows().read_only()).read_only()
+}

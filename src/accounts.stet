@@ -1,4 +1,5 @@
 // The admin adds accounts, and hands out and revokes their tokens.
+import error
 import json { Json }
 import sql { Row }
 import server/auth
@@ -7,7 +8,9 @@ import server/http { Created, Staff }
 import server/row
 import server/verbs { Verbs }
 import ./access { Role }
+import ./companies
 import ./fields { Added, Name, Paging }
+import ./ids { CompanyId }
 
 pub fn add_routes(edit router: http.Router<Text>) {
   router.read("GET /accounts", list_accounts)
@@ -18,17 +21,25 @@ pub fn add_routes(edit router: http.Router<Text>) {
   router.change("DELETE /accounts/:id/token", revoke_token)
 }
 
-data Account is Json, Row { id: Int, name: Text, role: Role }
+data Account is Json, Row { id: Int, name: Text, role: Role, company_id: CompanyId? }
 
 fn list_accounts(admin: Staff<Text>, paging: Paging) -> Page<Account> {
   db.page<Account>(access.accounts(admin), "id", paging.page())
 }
 
-data NewAccount is Json { name: Name, role: Role }
+data NewAccount is Json { name: Name, role: Role, company_id: CompanyId? = none }
 
 fn add_account(admin: Staff<Text>, edit tx: Tx, new: NewAccount) -> Created<Added> {
+  if new.role == :signer {
+    company = error.check_field("company_id", new.company_id, "is needed")
+    companies.check_exists(edit tx, "company_id", company)
+  } else {
+    error.check(new.company_id is none, "Only a signer has a company.")
+  }
+
   Created(row.required(tx.execute_one<Added>("""
-    insert into {access.accounts(admin)} (name, role) values ({new.name}, {new.role})
+    insert into {access.accounts(admin)} (name, role, company_id)
+    values ({new.name}, {new.role}, {new.company_id})
     returning id
     """)))
 }

@@ -9,7 +9,7 @@ import server/db { Page, Tx }
 import server/http { Created }
 import server/row
 import server/verbs { Verbs }
-import ./access { Coordinator, Reviewer }
+import ./access { Coordinator, Viewer }
 import ./companies
 import ./fields { Added, End, Named, Paging }
 import ./ids { AgreementId, CompanyId, PersonId, ProjectId }
@@ -54,7 +54,7 @@ pub fn SavedAgreement.terms(self) -> Agreement {
 data Filter is http.Query { project_id: ProjectId? = none }
 data Signed is Json { terms: format.Flat<Agreement>, signed_on: Date }
 
-fn list_agreements(by: Reviewer, filter: Filter, paging: Paging) -> Page<Signed> {
+fn list_agreements(by: Viewer, filter: Filter, paging: Paging) -> Page<Signed> {
   var rows = by.agreements()
   if filter.project_id is some(project) { rows = rows.where("project_id = {project}") }
   page = db.page<SavedAgreement>(rows, "id", paging.page())

@@ -90,5 +90,38 @@ pub Migrations is db.Schema {
         create index agreement_by_company on agreement (company_id, id)
         """,
     ),
+    db.step(
+      "create_approval",
+      """
+        alter table account
+          add column company_id bigint references company,
+          add check ((role = 'signer') = (company_id is not null));
+        create table approval (
+          id bigserial primary key,
+          agreement_id bigint not null references agreement,
+          person_id bigint not null references person,
+          starts_on date not null,
+          ends_before date check (ends_before >= starts_on),
+          approved_by bigint not null references account,
+          ended_by bigint references account);
+        create index approval_by_author on approval (agreement_id, person_id)
+        """,
+    ),
+    // Otherwise a signer could withdraw an author's approval, and a second entry would still cover
+    // them.
+    db_rules.always(
+      "approved_once",
+      "approval",
+      """
+        not exists (
+          select 1 from approval other
+          where other.agreement_id = approval.agreement_id
+            and other.person_id = approval.person_id
+            and other.id <> approval.id
+            and daterange(other.starts_on, other.ends_before)
+              && daterange(approval.starts_on, approval.ends_before))
+        """,
+      message: "That author is already approved for some of those days.",
+    ),
   ]
 }

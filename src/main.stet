@@ -12,6 +12,7 @@ import server/http
 import ./access { Role }
 import ./accounts
 import ./agreements
+import ./approvals
 import ./companies
 import ./database
 import ./people
@@ -23,6 +24,7 @@ fn add_routes(edit router: http.Router<Text>) {
   people.add_routes(edit router)
   projects.add_routes(edit router)
   agreements.add_routes(edit router)
+  approvals.add_routes(edit router)
   router.health("/healthz", () => true)
 }
 

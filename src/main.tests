@@ -32,8 +32,9 @@ fn with_token(name: Str, token: Str) -> TestClient {
 
 fn admin() -> TestClient { with_token("admin", admin_token) }
 
-fn add_account(name: Str, role: Str) -> TestClient {
-  id = id_of(admin().post("/accounts", json.object().put("name", name).put("role", role).finish()))
+fn add_account(name: Str, role: Str, company: Int? = none) -> TestClient {
+  body = json.object().put("name", name).put("role", role).put("company_id", company)
+  id = id_of(admin().post("/accounts", body.finish()))
   with_token(name, admin().post("/accounts/{id}/token", "").text_at("token"))
 }
 
@@ -248,5 +249,80 @@ test "an agreement needs a project, a party and a signature that has been given"
 
     expect sign(cora, project, "person", person, "2027-03-02").text_at("code") == "in_future"
     expect sign(cora, project, "person", person, clauses: ["survives_acquisition"]).status() == 400
+  })
+}
+
+// ## Approvals
+
+fn approve(client: TestClient, agreement: Int, person: Int, during: Period = span()) -> Reply {
+  body = json.object().put("person_id", person).put("period", during)
+  client.post("/agreements/{agreement}/approvals", body.finish())
+}
+
+// A company with a signer, an agreement, and one employee whose address is staff@NAME.cn.
+data Firm { id: Int, signer: TestClient, agreement: Int, person: Int }
+
+fn add_firm(cora: TestClient, project: Int, name: Str, clauses: [Str] = []) -> Firm {
+  (id, person) =
+    (add_named(cora, "/companies", name), add_named(cora, "/people", "{name}'s engineer"))
+  _ = id_of(employ(cora, person, id))
+  _ = id_of(assign(cora, person, "staff@{name}.cn"))
+  agreement = id_of(sign(cora, project, "company", id, clauses: clauses))
+  Firm { id, signer: add_account("{name}'s signer", "signer", id), agreement, person }
+}
+
+test "a signer's account has a company, and no other has" {
+  with_server(() => {
+    _ = add_named(add_account("cora", "coordinator"), "/companies", "Foundry")
+    for rest in [`"signer"`, `"signer","company_id":2`, `"coordinator","company_id":1`] {
+      expect admin().post("/accounts", `{"name":"x","role":` + rest + "}").status() == 400
+    }
+  })
+}
+
+test "a company's list is kept by its own signers, and then by its acquirer's too" {
+  with_server(() => {
+    cora = add_account("cora", "coordinator")
+    project = add_named(cora, "/projects", "Kernel")
+    [small, middle, large] = arrays.map(["s", "m", "l"], name => add_firm(cora, project, name))
+    entry = id_of(approve(small.signer, small.agreement, small.person))
+    list = "/agreements/{small.agreement}/approvals"
+
+    expect approve(cora, small.agreement, small.person).status() == 403
+    expect end(cora, "/approvals/{entry}", "2022-01-01").status() == 403
+    expect approve(large.signer, small.agreement, large.person).status() == 404
+    expect approve(large.signer, large.agreement, small.person).text_at("field") == "person_id"
+    expect end(large.signer, "/approvals/{entry}", "2022-01-01").status() == 404
+    expect large.signer.get(list).status() == 404
+    expect large.signer.get("/people?email=staff@s.cn").int_at("items.size") == 0
+    for path in ["/people", "/agreements"] {
+      expect large.signer.get(path).int_at("items.size") == 1
+    }
+
+    _ = id_of(sell(cora, small.id, to: middle.id, day: "2022-01-01"))
+    _ = id_of(sell(cora, middle.id, to: large.id, day: "2023-01-01"))
+    expect end(large.signer, "/approvals/{entry}", "2022-01-01").status() == 204
+    expect approve(large.signer, large.agreement, small.person).status() == 201
+    expect approve(small.signer, large.agreement, small.person).status() == 404
+
+    shown = cora.get(list)
+    expect shown.int_at("items.size") == 1
+    expect shown.int_at("items.0.approved_by") == 3 and shown.int_at("items.0.ended_by") == 5
+  })
+}
+
+test "an author is on a list once for any day, even if two signers add them at once" {
+  with_server(() => {
+    cora = add_account("cora", "coordinator")
+    firm = add_firm(cora, add_named(cora, "/projects", "Kernel"), "foundry")
+    signers = [firm.signer, add_account("deputy", "signer", firm.id)]
+    replies = tasks.map_index(2, i => approve(signers[i], firm.agreement, firm.person))
+    expect replies.map(reply => reply.status()).sorted() == [201, 409]
+
+    entry = "/approvals/{cora.get("/agreements/{firm.agreement}/approvals").int_at("items.0.id")}"
+    expect end(firm.signer, entry, "2019-12-31").status() == 400
+    expect end(firm.signer, entry, "2022-01-01").status() == 204
+    expect approve(firm.signer, firm.agreement, firm.person, span("2022-01-01")).status() == 201
+    expect end(firm.signer, entry, "2022-01-02").status() == 409
   })
 }

@@ -7,7 +7,7 @@ import server/db { Page, Tx }
 import server/http { Created }
 import server/row
 import server/verbs { Verbs }
-import ./access { Coordinator, Reviewer }
+import ./access { Coordinator, Reviewer, Viewer }
 import ./companies
 import ./email { Email }
 import ./fields { Added, End, Name, Named, Paging }
@@ -30,15 +30,8 @@ pub fn add_routes(edit router: http.Router<Text>) {
 
 data Search is http.Query { email: Email? = none }
 
-fn list_people(by: Reviewer, search: Search, paging: Paging) -> Page<Named> {
-  var rows = by.people()
-  if search.email is some(email) {
-    rows = rows.where(
-      "id in (select address.person_id from {by.addresses()} where address.email = {email})"
-    )
-  }
-
-  db.page<Named>(rows, "id", paging.page())
+fn list_people(by: Viewer, search: Search, paging: Paging) -> Page<Named> {
+  db.page<Named>(by.people(with_address: search.email), "id", paging.page())
 }
 
 data NewPerson is Json { name: Name }
