@@ -149,6 +149,9 @@ Approvals is tables.Shared {
   fixed = ["agreement_id", "person_id"]
 }
 
+pub type Contributions {}
+Contributions is tables.Shared { name = "contribution" }
+
 type Editable<T> = sql.Writable<T, sql.Everyone>
 
 // ## What anyone who is signed in may read
@@ -162,6 +165,9 @@ pub fn projects() -> sql.Rows<Projects> { Projects.rows().read_only() }
 pub fn Reviewer.people(self) -> sql.Rows<People> { People.rows().read_only() }
 pub fn Reviewer.addresses(self) -> sql.Rows<Addresses> { Addresses.rows().read_only() }
 pub fn Reviewer.employments(self) -> sql.Rows<Employments> { Employments.rows().read_only() }
+pub fn Reviewer.agreements(self) -> sql.Rows<Agreements> { Agreements.rows().read_only() }
+pub fn Reviewer.approvals(self) -> sql.Rows<Approvals> { Approvals.rows().read_only() }
+pub fn Reviewer.contributions(self) -> sql.Rows<Contributions> { Contributions.rows().read_only() }
 
 // ## What the admin may change
 
@@ -176,6 +182,7 @@ pub fn Coordinator.addresses(self) -> Editable<Addresses> { Addresses.rows() }
 pub fn Coordinator.employments(self) -> Editable<Employments> { Employments.rows() }
 pub fn Coordinator.projects(self) -> Editable<Projects> { Projects.rows() }
 pub fn Coordinator.agreements(self) -> Editable<Agreements> { Agreements.rows() }
+pub fn Coordinator.contributions(self) -> Editable<Contributions> { Contributions.rows() }
 
 // ## What concerns a signer's companies
 

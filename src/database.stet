@@ -123,5 +123,18 @@ pub Migrations is db.Schema {
         """,
       message: "That author is already approved for some of those days.",
     ),
+    db.step(
+      "create_contribution",
+      """
+        create table contribution (
+          id bigserial primary key,
+          project_id bigint not null references project,
+          reference text not null,
+          written_on date not null,
+          authors text[] not null check (cardinality(authors) > 0),
+          unique (project_id, reference));
+        create index contribution_by_project on contribution (project_id, id)
+        """,
+    ),
   ]
 }

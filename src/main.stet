@@ -14,6 +14,7 @@ import ./accounts
 import ./agreements
 import ./approvals
 import ./companies
+import ./contributions
 import ./database
 import ./people
 import ./projects
@@ -25,6 +26,7 @@ fn add_routes(edit router: http.Router<Text>) {
   projects.add_routes(edit router)
   agreements.add_routes(edit router)
   approvals.add_routes(edit router)
+  contributions.add_routes(edit router)
   router.health("/healthz", () => true)
 }
 

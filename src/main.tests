@@ -326,3 +326,61 @@ test "an author is on a list once for any day, even if two signers add them at o
     expect end(firm.signer, entry, "2022-01-02").status() == 409
   })
 }
+
+// ## Contributions
+
+fn contribute(client: TestClient, project: Int, reference: Str, day: Str, authors: [Str]) -> Reply {
+  body = json.object().put("reference", reference).put("written_on", day).put("authors", authors)
+  client.post("/projects/{project}/contributions", body.finish())
+}
+
+test "a contribution is recorded once for a project, with each of its authors once" {
+  with_server(() => {
+    cora = add_account("cora", "coordinator")
+    (kernel, llvm) = (add_named(cora, "/projects", "Kernel"), add_named(cora, "/projects", "LLVM"))
+    odd = `"a,{b}"\@x`
+    id = id_of(contribute(cora, kernel, "c1", "2022-01-01", ["A@x", odd, "a@X"]))
+    _ = id_of(contribute(cora, kernel, "c2", "2022-01-01", ["a@x"]))
+    _ = id_of(contribute(cora, llvm, "c1", "2022-01-01", ["a@x"]))
+
+    expect contribute(cora, kernel, "c1", "2023-01-01", ["b@x"]).status() == 409
+    expect contribute(cora, kernel, "c3", "2022-01-01", []).text_at("field") == "authors"
+    expect contribute(cora, kernel, "c3", "2099-01-01", ["a@x"]).text_at("code") == "in_future"
+    expect contribute(cora, 99, "c3", "2022-01-01", ["a@x"]).status() == 404
+
+    found = cora.get("/projects/{kernel}/contributions?reference=c1")
+    expect found.int_at("items.size") == 1 and found.int_at("items.0.authors.size") == 2
+    expect found.text_at("items.0.authors.1") == odd
+
+    expect cora.delete("/contributions/{id}").status() == 204
+    expect cora.get("/contributions/{id}").status() == 404
+  })
+}
+
+test "a decision follows the records as they're filled in, and as approval is withdrawn" {
+  with_server(() => {
+    cora = add_account("cora", "coordinator")
+    project = add_named(cora, "/projects", "Kernel")
+    firm = add_firm(cora, project, "foundry")
+    path = "/contributions/{id_of(contribute(cora, project, "c1", "2022-06-01", ["Mei@home.cn"]))}"
+    expect cora.get(path).text_at("verdict") == "ambiguous"
+    expect cora.get(path).text_at("authors.0.status") == "unknown_address"
+
+    _ = id_of(assign(cora, firm.person, "mei@home.cn"))
+    expect cora.get(path).text_at("verdict") == "uncovered"
+    expect cora.get(path).text_at("authors.0.standings.0.reason") == "not_approved"
+
+    entry = "/approvals/{id_of(approve(firm.signer, firm.agreement, firm.person))}"
+    cleared = cora.get(path)
+    expect cleared.text_at("verdict") == "cleared"
+    expect cleared.int_at("authors.0.standings.0.employer.company") == firm.id
+    expect cleared.int_at("authors.0.standings.0.agreement_id") == firm.agreement
+
+    for (client, record) in [(firm.signer, entry), (cora, "/agreements/{firm.agreement}")] {
+      expect end(client, record, "2022-06-01").status() == 204
+      expect cora.get(path).text_at("verdict") == "uncovered"
+      expect end(client, record, "2022-06-02").status() == 204
+      expect cora.get(path).text_at("verdict") == "cleared"
+    }
+  })
+}
