@@ -18,6 +18,7 @@ import ./contributions
 import ./database
 import ./people
 import ./projects
+import ./report
 
 fn add_routes(edit router: http.Router<Text>) {
   accounts.add_routes(edit router)
@@ -27,6 +28,7 @@ fn add_routes(edit router: http.Router<Text>) {
   agreements.add_routes(edit router)
   approvals.add_routes(edit router)
   contributions.add_routes(edit router)
+  report.add_routes(edit router)
   router.health("/healthz", () => true)
 }
 

@@ -1,0 +1,92 @@
+// The release manager's report: a project's three lists, and who still has to sign.
+import error
+import json { Json }
+import time { Date }
+import server/db { Tx }
+import server/http
+import server/verbs { Verbs }
+import ./access { Reviewer }
+import ./email { Email }
+import ./evidence
+import ./fields { Named }
+import ./ids { CompanyId, ContributionId, PersonId, ProjectId }
+import ./projects
+import ./records { Party, Records }
+import ./verdicts { Contribution, Decision }
+
+// The report isn't paged, since a record that changed between two pages could put a contribution in
+// two lists, or in none. So it gets more time and memory than other routes.
+pub fn add_routes(edit router: http.Router<Text>) {
+  router.with(http.Options { time_limit: 2m, cpu: 30s, memory: 2 << 30 }, group => {
+    group.read("GET /projects/:id/report", show_report)
+  })
+}
+
+data Written is http.Query { written_from: Date? = none, written_before: Date? = none }
+
+fn show_report(
+  by: Reviewer,
+  request: http.Request,
+  id: ProjectId,
+  written: Written,
+) -> http.Response {
+  // An empty report would look like a release with nothing left to sign.
+  if (written.written_from, written.written_before) is (some(first), some(end)) {
+    error.check(first < end, "written_before has to be after written_from.")
+  }
+
+  snapshot = db.snapshot(tx => load(by, edit tx, id, written))
+  http.json(200, request.compute(() => json.encode(snapshot.report())))
+}
+
+data Snapshot { contributions: List<Contribution>, records: Records, names: Map<Party, Text> }
+
+fn load(by: Reviewer, edit tx: Tx, project: ProjectId, written: Written) -> Snapshot {
+  projects.check_exists(edit tx, project)
+  var rows = by.contributions().where("project_id = {project}")
+  if written.written_from is some(first) { rows = rows.where("written_on >= {first}") }
+  if written.written_before is some(end) { rows = rows.where("written_on < {end}") }
+  contributions = tx.all<Contribution>("select * from {rows} order by written_on, id")
+
+  var authors = Set<Email>()
+  for work in contributions { authors.extend(work.authors) }
+  records = evidence.load(by, edit tx, project, authors.keys())
+  Snapshot { contributions, records, names: party_names(by, edit tx) }
+}
+
+// Only a company, or a person who has been independent, can be asked to sign.
+fn party_names(by: Reviewer, edit tx: Tx) -> Map<Party, Text> {
+  var names = Map<Party, Text>()
+  for company in tx.all<Named>("select * from {access.companies()}") {
+    names[:company(CompanyId(company.id))] = company.name
+  }
+
+  independents = tx.all<Named>("""
+    select * from {by.people()}
+    where id in (select person_id from {by.employments()} where company_id is null)
+    """)
+  for person in independents { names[:person(PersonId(person.id))] = person.name }
+  names
+}
+
+data Report is Json {
+  missing_signatures: List<Group>,
+  uncovered: List<Decision>,
+  ambiguous: List<Decision>,
+  cleared: List<Decision>,
+}
+
+data Group is Json { party: Party, name: Text, contribution_ids: List<ContributionId> }
+
+fn Snapshot.report(self) -> Report {
+  verdicts.Lists { cleared, uncovered, ambiguous } =
+    take verdicts.sort_out(@records, @contributions)
+  var groups = verdicts.by_missing_party(uncovered).map((party, contribution_ids) => {
+    name = @names.get(party) else panic("every party that can be missing has a name")
+    Group { party, name, contribution_ids }
+  })
+
+  // The signature that holds up the most comes first.
+  groups.sort_by(group => -group.contribution_ids.size)
+  Report { missing_signatures: groups, uncovered, ambiguous, cleared }
+}
