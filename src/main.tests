@@ -3,8 +3,9 @@ import arrays
 import json
 import keys { FakeKeys }
 import tasks
+import server/access_test { Customer }
 import server/db { Schema }
-import server/scenarios { Reply, TestClient, anonymous, as_user }
+import server/scenarios { Reply, TestClient, anonymous, as_user, kill, start }
 import server/test_db
 import ./period { Period }
 import ./samples { span }
@@ -475,4 +476,137 @@ test "a report shows one moment, while others change the records" {
       }
     }))
   })
+}
+
+// ## Failures
+
+test "a retry doesn't record an agreement twice, whatever fails" {
+  set_time_limit(5m)
+  with_server(() => {
+    cora = add_account("cora", "coordinator")
+    (project, company) =
+      (add_named(cora, "/projects", "Kernel"), add_named(cora, "/companies", "F"))
+    retrying = cora.with_header("idempotency-key", "k")
+    _ = simulate(
+      only: [:lost_request, :lost_reply],
+      () => sign(retrying, project, "company", company),
+    )
+    id = id_of(sign(retrying, project, "company", company))
+
+    kill()
+    start([])
+    saved = cora.get("/agreements")
+    expect saved.int_at("items.size") == 1 and saved.int_at("items.0.id") == id
+  })
+}
+
+// ## Access
+
+// A caller who is let in gets some other answer, since the bodies are empty and the ids unused.
+test "each route lets in just the roles that README.md gives it" {
+  allowed: List<(Str, List<Str>)> = [
+    (
+      "admin",
+      ["GET /accounts", "POST /accounts", "POST /accounts/99/token", "DELETE /accounts/99/token"],
+    ),
+    (
+      "admin coordinator release_manager signer",
+      ["GET /companies", "GET /acquisitions", "GET /projects"],
+    ),
+    (
+      "coordinator release_manager signer",
+      ["GET /people", "GET /agreements", "GET /agreements/9/approvals"],
+    ),
+    (
+      "coordinator release_manager",
+      [
+        "GET /people/9",
+        "GET /projects/9/contributions",
+        "GET /contributions/9",
+        "GET /projects/9/report",
+      ],
+    ),
+    (
+      "coordinator",
+      [
+        "POST /companies",
+        "POST /acquisitions",
+        "DELETE /acquisitions/9",
+        "POST /people",
+        "POST /people/9/addresses",
+        "PUT /addresses/9/end",
+        "DELETE /addresses/9",
+        "POST /people/9/employments",
+        "PUT /employments/9/end",
+        "DELETE /employments/9",
+        "POST /projects",
+        "POST /projects/9/agreements",
+        "PUT /agreements/9/end",
+        "POST /projects/9/contributions",
+        "DELETE /contributions/9",
+      ],
+    ),
+    ("signer", ["POST /agreements/9/approvals", "PUT /approvals/9/end"]),
+  ]
+
+  with_server(() => {
+    company = add_named(add_account("cora", "coordinator"), "/companies", "Foundry")
+    for role in Role.all {
+      client = add_account(role.name, role.name, if role == :signer { some(company) } else { none })
+      for (roles, routes) in allowed {
+        for route in routes {
+          [method, path] = route.words().list() else panic("a route is a method and a path")
+          expect (client.call(method, path, "").status() != 403) == roles.words().has(role.name)
+          expect anonymous().call(method, path, "").status() == 401
+        }
+      }
+    }
+  })
+}
+
+fn set_up_company(name: Str) -> Customer {
+  (cora, remy) = (add_account("cora", "coordinator"), add_account("remy", "release_manager"))
+  project = add_named(cora, "/projects", "Project {cora.get("/projects").int_at("items.size")}")
+  firm = add_firm(cora, project, name)
+  entry = id_of(approve(firm.signer, firm.agreement, firm.person, span("2020-01-01", "2021-01-01")))
+  expect end(firm.signer, "/approvals/{entry}", "2022-01-01").status() == 204
+  _ = id_of(contribute(cora, project, "c1", "2021-06-01", ["staff@{name}.cn"]))
+  _ = id_of(employ(cora, firm.person, none, span("2010-01-01", "2011-01-01"), "independent"))
+  _ = id_of(
+    sell(cora, add_named(cora, "/companies", "Unit {project}"), to: firm.id, day: "2021-01-01")
+  )
+
+  Customer {
+    people: [firm.signer],
+    staff: [cora, remy],
+    staff_only: [
+      "POST /companies",
+      "POST /acquisitions",
+      "DELETE /acquisitions/:id",
+      "POST /people",
+      "/people/:id/*",
+      "/addresses/*",
+      "/employments/*",
+      "POST /projects",
+      "/projects/:id/*",
+      "PUT /agreements/:id/end",
+      "/contributions/*",
+    ],
+    refused: [
+      (remy, "POST PUT DELETE /*"),
+      (cora, "POST /agreements/:id/approvals"),
+      (cora, "PUT /approvals/:id/end"),
+    ],
+  }
+}
+
+// This finds each route by itself, including any that's added later.
+test "each route keeps companies' signers apart, and each role to its own work" {
+  set_time_limit(5m)
+  access_test.run(with_server, set_up_company, [
+    :shared("GET /companies"),
+    :shared("GET /acquisitions"),
+    :shared("GET /projects"),
+    :untested("/accounts/*"),  // Only the admin can call these, as the test above shows.
+  ])
 }
