@@ -1,0 +1,99 @@
+#!/usr/bin/env python3
+"""Asks the built program for a large project's report, and sends it the largest contribution."""
+import json
+import os
+import subprocess
+import time
+import urllib.error
+import urllib.request
+
+CONTRIBUTIONS = int(os.environ.get("CONTRIBUTIONS", 200_000))
+PEOPLE, COMPANIES = 20_000, 200
+ADMIN = "the-admin-token-for-this-script"
+
+# Person n works for company n % 200 + 1. The first 100 companies approve all of their people. The
+# others have signed nothing, and in 2022 company 100 + k was acquired by company k.
+ROWS = f"""
+insert into project (name) values ('Kernel');
+insert into company (name) select 'Company ' || n from generate_series(1, {COMPANIES}) n;
+insert into acquisition (company_id, acquirer_id, acquired_on)
+  select 100 + k, k, '2022-01-01' from generate_series(1, 100) k;
+insert into person (name) select 'Person ' || n from generate_series(1, {PEOPLE}) n;
+insert into address (person_id, email, starts_on)
+  select id, 'engineer' || id || '@example.cn', '2015-01-01' from person;
+insert into employment (person_id, kind, company_id, starts_on)
+  select id, 'employee', id % {COMPANIES} + 1, '2015-01-01' from person;
+insert into agreement
+    (project_id, company_id, signed_on, starts_on, covers_before_acquisition, survives_acquisition)
+  select 1, k, '2015-01-01', '2015-01-01', false, false from generate_series(1, 100) k;
+insert into approval (agreement_id, person_id, starts_on, approved_by)
+  select agreement.id, employment.person_id, '2015-01-01', 1
+  from agreement join employment using (company_id);
+insert into contribution (project_id, reference, written_on, authors)
+  select 1, md5(n::text), date '2020-01-01' + n % 1500, array[
+    'engineer' || n % {PEOPLE} + 1 || '@example.cn',
+    case when n % 7 = 0 then 'stranger@example.cn' else 'engineer200@example.cn' end]
+  from generate_series(1, {CONTRIBUTIONS}) n;
+analyze address, employment, agreement, approval, contribution;
+"""
+
+
+def call(token, path, body=None):
+    data = None if body is None else json.dumps(body, separators=(",", ":")).encode()
+    headers = {"authorization": f"Bearer {token}", "content-type": "application/json"}
+    with urllib.request.urlopen(urllib.request.Request(os.environ["URL"] + path, data, headers)) as reply:
+        return json.load(reply)
+
+
+def wait_until_up():
+    for _ in range(600):
+        try:
+            return call(ADMIN, "/accounts")
+        except urllib.error.URLError:
+            time.sleep(0.1)
+    raise SystemExit("the server didn't start")
+
+
+def check_report(token):
+    started = time.time()
+    report = call(token, "/projects/1/report")
+    print(f"a report of {CONTRIBUTIONS} contributions took {time.time() - started:.1f} s")
+
+    lists, groups = {"cleared": [], "uncovered": [], "ambiguous": []}, {}
+    for n in range(1, CONTRIBUTIONS + 1):
+        company = (n % PEOPLE + 1) % COMPANIES + 1
+        if company > 100:
+            lists["uncovered"].append(n)
+            groups.setdefault(company - 100, []).append(n)
+        else:
+            lists["ambiguous" if n % 7 == 0 else "cleared"].append(n)
+
+    for name, ids in lists.items():
+        assert sorted(entry["id"] for entry in report[name]) == ids, name
+    assert groups == {
+        group["party"]["company"]: sorted(group["contribution_ids"])
+        for group in report["missing_signatures"]
+    }
+
+
+def check_largest_contribution(token):
+    authors = [f"{n}@x" for n in range(7000)]  # This nearly fills a request's 64 KiB.
+    body = {"reference": "wide", "written_on": "2024-01-01", "authors": authors}
+    added = call(token, "/projects/1/contributions", body)
+    decision = call(token, f"/contributions/{added['id']}")
+    assert decision["verdict"] == "ambiguous"
+    assert [author["email"] for author in decision["authors"]] == authors
+
+
+server = subprocess.Popen([os.environ["PROGRAM"]], env={**os.environ, "ADMIN_TOKEN": ADMIN})
+try:
+    wait_until_up()
+    psql = ["psql", "-q", "-v", "ON_ERROR_STOP=1", os.environ["DATABASE_URL"]]
+    subprocess.run(psql, input=ROWS, text=True, check=True)
+    account = call(ADMIN, "/accounts", {"name": "cora", "role": "coordinator"})
+    coordinator = call(ADMIN, f"/accounts/{account['id']}/token", {})["token"]
+    check_report(coordinator)
+    check_largest_contribution(coordinator)
+finally:
+    server.terminate()
+    server.wait()
