@@ -48,6 +48,11 @@ pub fn Records.new(
   addresses: [Address],
 ) -> Records {
   // A lookup finds all of the rows that match it, and no others.
+  claim every sale in acquisitions { result.acquisitions.has(sale.company_id) }
+  claim every company, sale in result.acquisitions {
+    sale.company_id == company and acquisitions.has(sale)
+  }
+
   claim every project: ProjectId, party: Party {
     result.agreements_of(project, party)
       == agreements.filter(row => (row.project_id, row.party) == (project, party))

@@ -150,6 +150,11 @@ pub fn at_company(records: Records, work: Work, company: CompanyId) -> Standing 
 pub fn as_independent(records: Records, work: Work) -> Standing {
   claim (result is :covered(_)) == is_covered_alone(records, work)
   claim if result is :uncovered(gap) { gap.missing_party == :person(work.person) }
+  claim if result is :covered(cover) {
+    any own in records.agreements_of(work.project, :person(work.person)) {
+      own.id == cover.agreement_id and is_during(work.day, own.period)
+    }
+  }
 
   employer = Party.person(work.person)
   agreement = records.agreements_of(work.project, employer)

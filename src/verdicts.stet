@@ -32,6 +32,7 @@ pub spec fn is_every_author_covered(records: Records, work: Contribution) -> Boo
 
 pub fn decide(records: Records, work: Contribution) -> Decision {
   claim result.id == work.id
+  claim result.authors.map(one => one.email) == work.authors
   claim (result.verdict == :cleared) == is_every_author_covered(records, work)
   claim (result.verdict == :uncovered) == any one in result.authors { one.status == :uncovered }
 
