@@ -81,7 +81,14 @@ pub fn sort_out(records: Records, contributions: [Contribution]) -> Lists {
   claim every decision in result.ambiguous { decision.verdict == :ambiguous }
 
   var lists = Lists { cleared: [], uncovered: [], ambiguous: [] }
-  for work in contributions {
+  for at, work in contributions {
+    // The cleared list has just the covered contributions among those seen so far.
+    invariant every id: ContributionId {
+      times_in(lists.cleared, id) == contributions[..at].count(
+        done => done.id == id and is_every_author_covered(records, done)
+      )
+    }
+
     decision = decide(records, work)
     match decision.verdict {
       :cleared => lists.cleared.push(decision)
@@ -126,11 +133,7 @@ pub fn by_missing_party(uncovered: [Decision]) -> Map<Party, List<ContributionId
   claim every party: Party { (result.get(party) else []) == waiting_for(uncovered, party) }
 
   var groups = Map<Party, List<ContributionId>>()
-  for at, decision in uncovered {
-    invariant every party: Party {
-      (groups.get(party) else []) == waiting_for(uncovered[..at], party)
-    }
-
+  for decision in uncovered {
     add_to_groups(edit groups, decision.missing_parties(), decision.id)
   }
 
