@@ -18,3 +18,19 @@ Each has the answer that the program gives today.
 5. Nobody is cleared on a guess. If the records don't say who held an address that day, or who they worked for, the author is in doubt.
 6. An uncovered contribution is listed under every party whose signature is missing, and under no other.
 7. Only a company's own signers, or those of its acquirer, change its lists of approved authors.
+
+## Other rules
+- A writing date is a calendar day, taken as it's given. No time zone is applied.
+- A writing, signing or acquisition date is refused until that day has begun somewhere on Earth. Periods may reach into the future.
+- Addresses are compared without regard to ASCII case. Dots and `+tags` count, and a domain says nothing about the employer.
+- A gap in someone's employment history is a doubt. It isn't taken to mean that they were independent.
+- A person's own agreement never covers work for a company.
+- From the day of an acquisition, an employment period at the acquired company counts as one at the acquirer, with no need to edit it. Periods at both companies then count as one employer, and each has to be covered.
+- An acquired company is part of its acquirer for good. It can't be sold again, or acquire another from that day on. Record a unit that's sold on as a new company, and a merger of equals as a new company that acquires both.
+- `covers_before_acquisition` reaches back only as far as the agreement's own period and the author's approval, and only if the agreement was still running on the day of the acquisition.
+- If several agreements cover the work, the one named is the earliest owner's, and then the first that was recorded.
+- A contribution that lacks two signatures is once in the uncovered list, and in both parties' groups. The largest group comes first, and each list is in order of writing date.
+- A signer sees, and can approve, only people who have worked at some time for their company or one that it has acquired. They don't see those people's histories.
+- An acquired company's signers keep its own lists until the admin revokes their tokens. They never reach the acquirer's.
+- Agreements and approvals are never deleted. End a mistaken one on its first day. An end can be moved, but not removed.
+- Names of companies and of projects are unique, and so is a contribution's reference within its project. Each has at most 200 characters, and a request at most 64 KiB.

@@ -1,3 +1,96 @@
 # Contributions and Employer Agreements
 
-An HTTP service on Postgres that decides which agreement covered each open source contribution. SPEC.md is the brief, and NOTES.md has the rules.
+An HTTP service on Postgres that decides which agreement covered each open source contribution. Coordinators record who held which address, who worked where, which company bought which, and what was signed. Companies' signers keep lists of approved authors. Release managers get each project's contributions as **cleared**, **uncovered** or **ambiguous**, with the uncovered ones grouped by the party whose signature is missing.
+
+## Running it
+
+Build it with `stet build`, which writes tmp/main. It needs Postgres 14 or later, and creates its own tables.
+
+    export ADMIN_TOKEN=$(openssl rand -hex 16)
+    kit/bin/with-database tmp/main &
+
+That starts a development database, unless DATABASE_URL names one. HOST and PORT default to 127.0.0.1 and 8080, and HOSTS lists the names that it answers to.
+
+Once it's ready, this records one contribution in an empty database, and clears it:
+
+    api() { curl -sS "127.0.0.1:8080$2" -H "Authorization: Bearer $1" ${3:+--json} ${3:+"$3"}; echo; }
+    account() {
+      id=$(api $ADMIN_TOKEN /accounts "$1" | jq .id)
+      api $ADMIN_TOKEN /accounts/$id/token '{}' | jq -r .token
+    }
+
+    cora=$(account '{"name": "Cora", "role": "coordinator"}')
+    api $cora /projects '{"name": "Linux"}'
+    api $cora /companies '{"name": "Foundry"}'
+    api $cora /people '{"name": "Mei"}'
+    api $cora /people/1/addresses '{"email": "mei@foundry.example", "period": {"starts_on": "2020-01-01"}}'
+    api $cora /people/1/employments '{"kind": "employee", "company_id": 1, "period": {"starts_on": "2020-01-01"}}'
+    api $cora /projects/1/agreements '{"party": {"company": 1}, "signed_on": "2021-01-01"}'
+    api $cora /projects/1/contributions '{"reference": "9fceb02", "written_on": "2022-06-01", "authors": ["mei@foundry.example"]}'
+    api $cora /projects/1/report    # uncovered: Foundry hasn't approved Mei
+
+    sam=$(account '{"name": "Sam", "role": "signer", "company_id": 1}')
+    api $sam /agreements/1/approvals '{"person_id": 1, "period": {"starts_on": "2021-01-01"}}'
+    api $cora /projects/1/report    # cleared
+
+## How it decides
+
+For each coauthor, it finds who held the address on the writing date, and who employed them that day. Work for a company is covered if the company, or an owner of it, has an agreement with the project for that day, and has approved the author for that day. An independent author only needs an agreement of their own. An agreement reaches across an acquisition only by one of its clauses:
+
+- `covers_before_acquisition`: it covers work done at a company before the party bought that company.
+- `survives_acquisition`: it goes on covering the party's people after the party is bought.
+
+| An author's `status` | Meaning |
+|-|-|
+| `covered` | Each of their `standings` names an `employer` and the `agreement_id` |
+| `uncovered` | A standing names the `missing_party`, and a `reason`: `no_agreement` or `not_approved` |
+| `unknown_address`, `shared_address` | Nobody held the address that day, or several people did |
+| `unknown_employer`, `several_employers` | No employment is recorded for that day, or there are several employers and not all of them cover the author |
+
+A contribution is cleared if every author is covered, uncovered if any is uncovered, and otherwise ambiguous. Decisions are made afresh on each request, so they follow the records. NOTES.md has the finer points.
+
+## Routes
+
+Send `Authorization: Bearer TOKEN`. A `period` is `{"starts_on": DATE, "ends_before": DATE}`. Its end is optional, and is the first day left out. A `party` is `{"company": ID}` or `{"person": ID}`. A POST that adds a record returns its `id`, and is safe to repeat with an `Idempotency-Key` header. Each `PUT …/end` takes `ends_before`. Lists return `items`, and a `next` to pass as `?after=`. Fields marked ? are optional.
+
+| Who | Route | Fields |
+|-|-|-|
+| admin | `GET`, `POST /accounts` | `name`, `role` (`admin`, `coordinator`, `release_manager` or `signer`), and a signer's `company_id` |
+| | `POST`, `DELETE /accounts/:id/token` | |
+| coordinator | `POST /projects`, `/companies`, `/people` | `name` |
+| | `POST /acquisitions` | `company_id`, `acquirer_id`, `acquired_on` |
+| | `POST /people/:id/addresses` | `email`, `period` |
+| | `POST /people/:id/employments` | `kind` (`employee`, `contractor` or `independent`), `company_id` unless independent, `period` |
+| | `POST /projects/:id/agreements` | `party`, `signed_on`, `period`? (by default, from the signing on), and the two clauses? (by default, false) |
+| | `POST /projects/:id/contributions` | `reference`, `written_on`, `authors` (a list of addresses) |
+| | `PUT /addresses/:id/end`, `/employments/:id/end`, `/agreements/:id/end` | |
+| | `DELETE /acquisitions/:id`, `/addresses/:id`, `/employments/:id`, `/contributions/:id` | |
+| signer | `POST /agreements/:id/approvals` | `person_id`, `period` |
+| | `PUT /approvals/:id/end` | |
+| coordinator, release manager | `GET /projects/:id/report` | `written_from`?, `written_before`? |
+| | `GET /projects/:id/contributions` | `reference`? |
+| | `GET /contributions/:id` (its decision), `/people/:id` (their history) | |
+| those two, and a signer for their own companies | `GET /people` | `email`? |
+| | `GET /agreements` | `project_id`? |
+| | `GET /agreements/:id/approvals` | |
+| any account | `GET /projects`, `/companies`, `/acquisitions` | |
+| anyone | `GET /healthz` | |
+
+A report has the lists `cleared`, `uncovered` and `ambiguous`, and `missing_signatures`, whose entries have a `party`, its `name` and `contribution_ids`. It's one reply, about one moment. For 200,000 contributions it took about 6 s and 350 MB, and for a million 30 s and 1.2 GB. It's stopped at 2 minutes or 2 GiB, so ask for a larger project's by dates.
+
+## What's proved, and what isn't
+
+**Proved,** of the code that decides, for whatever rows it's given:
+- A contribution is cleared exactly when every coauthor was covered on its writing date. So nobody is cleared whose address or employer is unknown, or on a day outside their agreement or approval.
+- An acquirer's agreement never covers work from before the acquisition, unless it has the clause that says so.
+- Each contribution is in exactly one of the three lists.
+- For each employment, the agreement that's named does cover the work, and the missing party that's named is the employer's present owner, or the independent author.
+- A party's group has just the uncovered contributions in which an uncovered author's standing names that party.
+
+**Checked at run time,** by the database: a company is acquired once, acquisitions never form a circle, an author's approvals under one agreement never overlap, and no period ends before it starts.
+
+**Only tested:**
+- Whether an author who isn't covered is uncovered or in doubt, and that the missing party reaches their entry. These are compared with a slow model on 2,000 generated histories.
+- That a withdrawal of approval leaves earlier work covered, on generated histories.
+- The `employer` and `reason` that are shown, the spelling of addresses, reading the right rows at one moment, and writing the reply.
+- Who may call each route, and that a signer reaches only their own companies' lists.

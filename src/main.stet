@@ -1,6 +1,7 @@
 // Decides which agreement covered each contribution. Any number of copies can share the database.
-// database.stet has the tables, and access.stet says who may do what. NOTES.md has the rules that
-// must always hold.
+// database.stet has the tables, and access.stet says who may do what. The decision uses no port,
+// and is built up in ownership, standing, authors and verdicts, in that order. NOTES.md has the
+// rules that must always hold.
 
 import cores
 import keys
