@@ -1,5 +1,4 @@
 // These tests run the real server beside an empty database, on a simulated network and clock.
-import arrays
 import json
 import keys { FakeKeys }
 import tasks
@@ -89,7 +88,9 @@ test "a coordinator adds companies, and anyone who is signed in sees them" {
 test "acquisitions have to make a history that could have happened" {
   with_server(() => {
     cora = add_account("cora", "coordinator")
-    [a, b, c] = arrays.map(["a", "b", "c"], name => add_named(cora, "/companies", name))
+    [a, b, c] = ["a", "b", "c"].map(name => add_named(cora, "/companies", name))
+      else panic("three names make three companies")
+
     first = id_of(sell(cora, a, to: b, day: "2022-01-01"))
 
     expect sell(cora, a, to: c, day: "2023-01-01").text_at("code") == "already_acquired"
@@ -285,7 +286,9 @@ test "a company's list is kept by its own signers, and then by its acquirer's to
   with_server(() => {
     cora = add_account("cora", "coordinator")
     project = add_named(cora, "/projects", "Kernel")
-    [small, middle, large] = arrays.map(["s", "m", "l"], name => add_firm(cora, project, name))
+    [small, middle, large] = ["s", "m", "l"].map(name => add_firm(cora, project, name))
+      else panic("three names make three companies")
+
     entry = id_of(approve(small.signer, small.agreement, small.person))
     list = "/agreements/{small.agreement}/approvals"
 
