@@ -32,10 +32,15 @@ fn with_token(name: Str, token: Str) -> TestClient {
 
 fn admin() -> TestClient { with_token("admin", admin_token) }
 
-fn add_account(name: Str, role: Str, company: Int? = none) -> TestClient {
+// Returns the account's id, and a client who has its token.
+fn open_account(name: Str, role: Str, company: Int? = none) -> (Int, TestClient) {
   body = json.object().put("name", name).put("role", role).put("company_id", company)
   id = id_of(admin().post("/accounts", body.finish()))
-  with_token(name, admin().post("/accounts/{id}/token", "").text_at("token"))
+  (id, with_token(name, admin().post("/accounts/{id}/token", "").text_at("token")))
+}
+
+fn add_account(name: Str, role: Str, company: Int? = none) -> TestClient {
+  open_account(name, role, company).1
 }
 
 test "only the admin manages accounts" {
@@ -568,6 +573,10 @@ test "each route lets in just the roles that README.md gives it" {
 }
 
 fn set_up_company(name: Str) -> Customer {
+  // The access test repeats the set-up's first request to each route, and a repeat of
+  // `POST /accounts/:id/token` ends that account's token. So the first is one that nobody uses.
+  _ = add_account("spare", "release_manager")
+
   (cora, remy) = (add_account("cora", "coordinator"), add_account("remy", "release_manager"))
   project = add_named(cora, "/projects", "Project {cora.get("/projects").int_at("items.size")}")
   firm = add_firm(cora, project, name)
@@ -579,10 +588,13 @@ fn set_up_company(name: Str) -> Customer {
     sell(cora, add_named(cora, "/companies", "Unit {project}"), to: firm.id, day: "2021-01-01")
   )
 
+  (deputy_id, deputy) = open_account("{name}'s deputy", "signer", firm.id)
+
   Customer {
     people: [firm.signer],
-    staff: [cora, remy],
+    staff: [admin(), cora, remy],
     staff_only: [
+      "/accounts/*",
       "POST /companies",
       "POST /acquisitions",
       "DELETE /acquisitions/:id",
@@ -599,17 +611,26 @@ fn set_up_company(name: Str) -> Customer {
       (remy, "POST PUT DELETE /*"),
       (cora, "POST /agreements/:id/approvals"),
       (cora, "PUT /approvals/:id/end"),
+      (cora, "/accounts/*"),
+      (remy, "/accounts/*"),
+      (admin(), "/* except /accounts/* /companies /acquisitions /projects /healthz"),
+      (admin(), "POST /companies /acquisitions /projects"),
     ],
+    never_changes: [
+      ([admin(), cora, remy], "select * from approval"),
+      ([firm.signer, cora, remy], "select account::text from account"),
+    ],
+    leavers: [(deputy, admin().new_request("DELETE", "/accounts/{deputy_id}/token", ""))],
   }
 }
 
 // This finds each route by itself, including any that's added later.
 test "each route keeps companies' signers apart, and each role to its own work" {
   set_time_limit(5m)
-  access_test.run(with_server, set_up_company, [
-    :shared("GET /companies"),
-    :shared("GET /acquisitions"),
-    :shared("GET /projects"),
-    :untested("/accounts/*"),  // Only the admin can call these, as the test above shows.
-  ])
+  access_test.run(
+    with_server,
+    set_up_company,
+    [:shared("GET /companies"), :shared("GET /acquisitions"), :shared("GET /projects")],
+    read_rows: test_db.rows,
+  )
 }
