@@ -2,12 +2,13 @@
 // SPEC.md and NOTES.md, and calls none of the program's functions.
 import random { Rng }
 import time { Date }
-import ./authors { Status }
+import ./authors { Finding, Status }
 import ./ids { CompanyId, PersonId }
 import ./ownership { Acquisition }
 import ./period { Period }
 import ./records { Agreement, Party }
 import ./samples { Story, kernel, mail }
+import ./standing { Cover, Gap, Reason, Standing }
 
 // ## Histories
 // There are four companies, two people, two addresses and eight days, so ties are common.
@@ -81,14 +82,8 @@ fn Story.owner(self, party: Party, number: Int) -> Party {
 }
 
 // The days on which the agreement's party owned the employer decide which clause is needed.
-fn Story.covers(self, agreement: Agreement, employer: Party, person: PersonId, today: Int) -> Bool {
-  is_listed = agreement.party == :person(person) or @approvals.any(approval => {
-    approval.agreement_id == agreement.id
-      and approval.person_id == person
-      and includes(approval.period, today)
-  })
-
-  is_listed and includes(agreement.period, today) and every_day.any(then => {
+fn Story.reaches(self, agreement: Agreement, employer: Party, today: Int) -> Bool {
+  agreement.project_id == kernel and includes(agreement.period, today) and every_day.any(then => {
     @owner(employer, then) == agreement.party
       and (then == today
         or (then < today and agreement.survives_acquisition)
@@ -98,26 +93,57 @@ fn Story.covers(self, agreement: Agreement, employer: Party, person: PersonId, t
   })
 }
 
-// Returns the status, and for an uncovered author, who has to sign.
-fn Story.expected(self, name: Str, today: Int) -> (Status, Party?) {
-  held = @addresses.filter(row => row.email == mail(name) and includes(row.period, today))
-  person = (held.first() else return (:unknown_address, none)).person_id
-  if held.any(row => row.person_id != person) { return (:shared_address, none) }
+fn Story.lists(self, agreement: Agreement, person: PersonId, today: Int) -> Bool {
+  agreement.party == :person(person) or @approvals.any(approval => {
+    approval.agreement_id == agreement.id
+      and approval.person_id == person
+      and includes(approval.period, today)
+  })
+}
+
+fn Story.expected_standing(self, named: Party, person: PersonId, today: Int) -> Standing {
+  employer = @owner(named, today)
+  reaching = @agreements.filter(agreement => @reaches(agreement, named, today))
+
+  // Going through the days finds the earliest owner's agreement first.
+  for then in every_day {
+    for agreement in reaching {
+      if agreement.party == @owner(named, then) and @lists(agreement, person, today) {
+        return :covered(Cover { employer, agreement_id: agreement.id })
+      }
+    }
+  }
+
+  reason: Reason = if reaching.is_empty() { :no_agreement } else { :not_approved }
+  :uncovered(Gap { employer, missing_party: @owner(named, days), reason })
+}
+
+// Returns all that's shown about an author.
+fn Story.expected(self, name: Str, today: Int) -> Finding {
+  email = mail(name)
+  held = @addresses.filter(row => row.email == email and includes(row.period, today))
+  person_ids = Set.of(held.map(row => row.person_id)).keys()
+  [person] = person_ids else {
+    status: Status = if held.is_empty() { :unknown_address } else { :shared_address }
+    return Finding { email, status, person_ids }
+  }
 
   employers = @employments
     .filter(job => job.person_id == person and includes(job.period, today))
     .map(job => job.company_id.map(id => Party.company(id)) else Party.person(person))
 
-  first = employers.first() else return (:unknown_employer, none)
-  if employers.all(one => @agreements.any(agreement => @covers(agreement, one, person, today))) {
-    return (:covered, none)
+  standings = employers.map(one => @expected_standing(one, person, today))
+  status: Status = if employers.is_empty() {
+    :unknown_employer
+  } else if standings.all(one => one is :covered(_)) {
+    :covered
+  } else if Set.of(employers.map(one => @owner(one, today))).size > 1 {
+    :several_employers
+  } else {
+    :uncovered
   }
 
-  if employers.any(one => @owner(one, today) != @owner(first, today)) {
-    return (:several_employers, none)
-  }
-
-  (:uncovered, @owner(first, days))
+  Finding { email, status, person_ids, standings }
 }
 
 fn Story.status(self, name: Str, today: Int) -> Status {
@@ -126,25 +152,24 @@ fn Story.status(self, name: Str, today: Int) -> Status {
 
 // ## Tests
 
-test "every author's status and missing party agree with the model" {
-  var seen = Set<Status>()
+test "all that's shown about an author agrees with the model" {
+  var statuses = Set<Status>(), reasons = Set<Reason>()
   for seed in 0..2000 {
     story = any_story(seed)
     for name in names {
       for today in 0..days {
-        (status, party) = story.expected(name, today)
         finding = authors.examine(story.records(), kernel, mail(name), day(today))
-        expect finding.status == status
-        for one in finding.standings {
-          if party is some(wanted) and one is :uncovered(gap) { expect gap.missing_party == wanted }
-        }
+        expect finding == story.expected(name, today)
 
-        seen.add(status)
+        statuses.add(finding.status)
+        for one in finding.standings {
+          if one is :uncovered(gap) { reasons.add(gap.reason) }
+        }
       }
     }
   }
 
-  expect seen.size == Status.all.size
+  expect statuses.size == Status.all.size and reasons.size == Reason.all.size
 }
 
 test "later acquisitions change nothing, unless an agreement says that it reaches back" (
