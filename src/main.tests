@@ -1,13 +1,17 @@
 // These tests run the real server beside an empty database, on a simulated network and clock.
-import json
+import json { Json }
 import keys { FakeKeys }
 import tasks
 import server/access_test { Customer }
 import server/db { Schema }
 import server/scenarios { Reply, TestClient, anonymous, as_user, kill, start }
 import server/test_db
+import ./ids { CompanyId, PersonId }
+import ./model
 import ./period { Period }
-import ./samples { span }
+import ./records { Party }
+import ./samples { Story, span }
+import ./verdicts { Decision, Verdict }
 
 with scenarios
 
@@ -463,6 +467,90 @@ test "an acquirer has to sign for earlier work, and say that it reaches back" {
   })
 }
 
+// A firm whose engineer is approved, and has written a contribution on 2022-06-01 that's cleared.
+data Cleared { cora: TestClient, project: Int, firm: Firm, contribution: Int }
+
+fn add_cleared_work(clauses: [Str] = []) -> Cleared {
+  cora = add_account("cora", "coordinator")
+  project = add_named(cora, "/projects", "Kernel")
+  firm = add_firm(cora, project, "foundry", clauses)
+  _ = id_of(approve(firm.signer, firm.agreement, firm.person))
+  contribution = id_of(contribute(cora, project, "c1", "2022-06-01", ["staff@foundry.cn"]))
+  work = Cleared { cora, project, firm, contribution }
+  expect work.author_in("cleared").contains(`"status":"covered"`)
+  work
+}
+
+// Returns the author's entry, which has to be the same in the report's list as on its own page.
+fn Cleared.author_in(self, list: Str) -> Text {
+  report = @cora.get("/projects/{@project}/report")
+  for verdict in Verdict.all {
+    expect listed(report, verdict.name) == if verdict.name == list { "c1" } else { "" }
+  }
+
+  expect (report.int_at("missing_signatures.size") > 0) == (list == "uncovered")
+  expect report.json_at("{list}.0") == @cora.get("/contributions/{@contribution}").body
+  report.json_at("{list}.0.authors.0")
+}
+
+test "a second holder of the address puts the work in doubt, even if both are approved" {
+  with_server(() => {
+    work = add_cleared_work()
+    colleague = add_named(work.cora, "/people", "Wei")
+    _ = id_of(employ(work.cora, colleague, work.firm.id))
+    _ = id_of(approve(work.firm.signer, work.firm.agreement, colleague))
+    _ = id_of(assign(work.cora, colleague, "STAFF@foundry.cn", span("2022-06-01", "2022-06-02")))
+
+    expect work.author_in("ambiguous")
+      == `{"email":"staff@foundry.cn","status":"shared_address","person_ids":[1,2],"standings":[]}`
+  })
+}
+
+test "a second employer puts the work in doubt until they cover it too" {
+  with_server(() => {
+    work = add_cleared_work()
+    agency = add_firm(work.cora, work.project, "agency")
+    one_day = span("2022-06-01", "2022-06-02")
+    _ = id_of(employ(work.cora, work.firm.person, agency.id, one_day, "contractor"))
+
+    expect work.author_in("ambiguous")
+      == `{"email":"staff@foundry.cn","status":"several_employers","person_ids":[1],"standings":[`
+        + `{"status":"covered","employer":{"company":1},"agreement_id":1},`
+        + `{"status":"uncovered","employer":{"company":2},"missing_party":{"company":2},`
+        + `"reason":"not_approved"}]}`
+
+    _ = id_of(approve(agency.signer, agency.agreement, work.firm.person))
+    expect work.author_in("cleared").contains(`"employer":{"company":2},"agreement_id":2`)
+  })
+}
+
+test "a day's gap in employment puts the work in doubt, even if the author has signed too" {
+  with_server(() => {
+    work = add_cleared_work()
+    _ = id_of(sign(work.cora, work.project, "person", work.firm.person))
+    expect end(work.cora, "/employments/1", "2022-06-01").status() == 204
+    _ = id_of(employ(work.cora, work.firm.person, work.firm.id, span("2022-06-02")))
+
+    expect work.author_in("ambiguous").contains(`"status":"unknown_employer"`)
+  })
+}
+
+test "an acquired company's agreement covers later work only if it says that it survives" {
+  survives = each(false, true)
+  with_server(() => {
+    work = add_cleared_work(if survives { ["survives_acquisition"] } else { [] })
+    giant = add_named(work.cora, "/companies", "Giant")
+    _ = id_of(sell(work.cora, work.firm.id, to: giant, day: "2022-06-01"))
+
+    if survives {
+      expect work.author_in("cleared").contains(`"employer":{"company":2},"agreement_id":1`)
+    } else {
+      expect work.author_in("uncovered")
+        .contains(`"employer":{"company":2},"missing_party":{"company":2},"reason":"no_agreement"`)
+    }
+  })
+}
+
 // The author is first employed and not approved, and then approved and not employed. A report that
 // mixed the two moments would clear the work.
 test "a report shows one moment, while others change the records" {
@@ -483,6 +571,113 @@ test "a report shows one moment, while others change the records" {
         expect listed(report, "uncovered") + listed(report, "ambiguous") == "c1"
       }
     }))
+  })
+}
+
+// ## Generated histories
+
+const company_names: List<Text> = ["first", "second", "third", "fourth"]
+const person_names: List<Text> = ["Mei", "Wei"]
+
+// Sends all of a history but its approvals to an empty server. Returns what was recorded.
+fn record_history(cora: TestClient, story: Story) -> Story {
+  for name in ["Kernel", "LLVM"] { _ = add_named(cora, "/projects", name) }
+  for name in company_names { _ = add_named(cora, "/companies", name) }
+  for name in person_names { _ = add_named(cora, "/people", name) }
+  for sale in story.acquisitions { _ = id_of(cora.post("/acquisitions", json.encode(sale))) }
+  for held in story.addresses {
+    _ = id_of(assign(cora, Int(held.person_id), "{held.email}", held.period))
+  }
+
+  for job in story.employments {
+    kind = if job.company_id is none { "independent" } else { "contractor" }
+    _ = id_of(employ(cora, Int(job.person_id), job.company_id.map(id => Int(id)), job.period, kind))
+  }
+
+  for agreement in story.agreements {
+    is_company = agreement.party is :company(_)
+    body = json.object()
+      .put("party", agreement.party)
+      .put("signed_on", "2020-01-01")
+      .put("period", agreement.period)
+      .put("covers_before_acquisition", is_company and agreement.covers_before_acquisition)
+      .put("survives_acquisition", is_company and agreement.survives_acquisition)
+    _ = id_of(cora.post("/projects/{Int(agreement.project_id)}/agreements", body.finish()))
+  }
+
+  Story { ..story, approvals: [] }
+}
+
+// Every company's signer tries each approval, starting with a different one each time. Those that
+// are accepted are added to `recorded`.
+fn record_approvals(edit recorded: Story, story: Story) {
+  signers = List.filled_by(4, at => add_account("signer {at + 1}", "signer", at + 1))
+  for first, new in story.approvals {
+    for turn in 0..4 {
+      at = (first + turn) % 4
+      status = approve(signers[at], Int(new.agreement_id), Int(new.person_id), new.period).status()
+      expect status == model.expected_reply(recorded, CompanyId(at + 1), new)
+      if status == 201 { recorded.approvals.push(new) }
+    }
+  }
+}
+
+data Group is Json { party: Party, name: Text, contribution_ids: List<Int> }
+
+fn expected_groups(decisions: [Decision]) -> List<Group> {
+  parties = List.filled_by(4, at => (Party.company(CompanyId(at + 1)), copy company_names[at]))
+    + List.filled_by(2, at => (Party.person(PersonId(at + 1)), copy person_names[at]))
+
+  parties.filter_map(((party, name)) => {
+    ids = decisions.filter(one => model.waits_for(one, party)).map(one => Int(one.id))
+    if ids.is_empty() { none } else { some(Group { party, name, contribution_ids: ids }) }
+  })
+}
+
+test "the server decides as the model does, on a history that's sent through its routes" (
+  seed: Int,
+) {
+  set_time_limit(2m)
+  story = model.any_story(seed)
+  with_server(() => {
+    cora = add_account("cora", "coordinator")
+    var recorded = record_history(cora, story)
+    record_approvals(edit recorded, story)
+
+    // The latest work is sent first, so that the order of ids isn't that of the report.
+    var decisions = List<Decision>()
+    teams: List<List<Text>> = [["a"], ["b"], ["b", "a"]]
+    for today in reverse 0..model.days {
+      for team in teams {
+        expected = model.expected_decision(recorded, decisions.size + 1, team, today)
+        emails = expected.authors.map(author => "{author.email}")
+        id = id_of(
+          contribute(
+            cora,
+            1,
+            expected.reference,
+            "{expected.written_on}",
+            emails.map(one => one[..]),
+          )
+        )
+
+        // This loads only its own authors' records, where a report loads everyone's.
+        expect json.decode<Decision>(cora.get("/contributions/{id}").body) == expected
+        decisions.push(expected)
+      }
+    }
+
+    decisions.sort_by(decision => decision.written_on)
+    report = cora.get("/projects/1/report")
+    for verdict in Verdict.all {
+      expect json.decode<List<Decision>>(report.json_at(verdict.name))
+        == decisions.filter(decision => decision.verdict == verdict)
+    }
+
+    groups = json.decode<List<Group>>(report.json_at("missing_signatures"))
+    expect groups.map(group => -group.contribution_ids.size).is_sorted()
+    expect groups.sorted_by(group => group.name[..])
+      == expected_groups(decisions).sorted_by(group => group.name[..])
   })
 }
 

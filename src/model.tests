@@ -3,21 +3,27 @@
 import random { Rng }
 import time { Date }
 import ./authors { Finding, Status }
-import ./ids { CompanyId, PersonId }
+import ./ids { CompanyId, ContributionId, PersonId, ProjectId }
 import ./ownership { Acquisition }
 import ./period { Period }
-import ./records { Agreement, Party }
+import ./records { Agreement, Approval, Party }
 import ./samples { Story, kernel, mail }
 import ./standing { Cover, Gap, Reason, Standing }
+import ./verdicts { Decision, Verdict }
 
 // ## Histories
-// There are four companies, two people, two addresses and eight days, so ties are common.
+// There are four companies, two people, two addresses and eight days, so ties are common. Ids count
+// from 1, as the database's do, so that main.tests can give a history to the server.
 
-const days = 8
+pub const days = 8
 const every_day = [0, 1, 2, 3, 4, 5, 6, 7]
-const names: List<Text> = ["a", "b"]
+pub const names: List<Text> = ["a", "b"]
 
-fn day(number: Int) -> Date { Date.from_day_number(number) }
+pub fn day(number: Int) -> Date { Date.from_day_number(number) }
+
+fn any_company(edit rng: Rng) -> CompanyId { CompanyId(1 + rng.below(4)) }
+
+fn any_person(edit rng: Rng) -> PersonId { PersonId(1 + rng.below(2)) }
 
 fn any_period(edit rng: Rng) -> Period {
   start = rng.below(2) * rng.below(days)
@@ -25,39 +31,39 @@ fn any_period(edit rng: Rng) -> Period {
   Period { starts_on: day(start), ends_before: day(start + rng.below(days)) }
 }
 
-fn any_story(seed: Int) -> Story {
+pub fn any_story(seed: Int) -> Story {
   var rng = random.new(seed), story = Story {}
-  for company in 0..3 {
+  for company in 1..4 {
     story.acquisitions.push(Acquisition {
       company_id: CompanyId(company),
-      acquirer_id: CompanyId(company + 1 + rng.below(3 - company)),
-      acquired_on: day(2 * company + 1 + rng.below(2)),
+      acquirer_id: CompanyId(company + 1 + rng.below(4 - company)),
+      acquired_on: day(2 * company - rng.below(2)),
     })
 
     if rng.below(3) == 0 { _ = story.acquisitions.pop() }
   }
 
-  for _ in 0..rng.below(7) {
-    number = rng.below(6)
-    party: Party = if number < 4 {
-      :company(CompanyId(number))
+  for at in 0..rng.below(8) {
+    party: Party = if rng.below(3) == 0 {
+      :person(any_person(edit rng))
     } else {
-      :person(PersonId(number - 4))
+      :company(any_company(edit rng))
     }
 
     id = story.sign(party, any_period(edit rng), rng.below(2) == 0, rng.below(2) == 0)
+    if rng.below(7) == 0 { story.agreements[at].project_id = ProjectId(2) }
     for _ in 0..3 {
-      story.approve(id, PersonId(rng.below(2)), any_period(edit rng))
+      story.approve(id, any_person(edit rng), any_period(edit rng))
     }
   }
 
   for _ in 0..4 {
-    company = if rng.below(5) == 0 { none } else { some(CompanyId(rng.below(4))) }
-    story.employ(PersonId(rng.below(2)), company, any_period(edit rng))
+    company = if rng.below(5) == 0 { none } else { some(any_company(edit rng)) }
+    story.employ(any_person(edit rng), company, any_period(edit rng))
   }
 
   for _ in 0..3 {
-    story.assign(names[rng.below(2)], PersonId(rng.below(2)), any_period(edit rng))
+    story.assign(names[rng.below(2)], any_person(edit rng), any_period(edit rng))
   }
 
   story
@@ -144,6 +150,55 @@ fn Story.expected(self, name: Str, today: Int) -> Finding {
   }
 
   Finding { email, status, person_ids, standings }
+}
+
+pub fn expected_decision(story: Story, id: Int, authors: [Text], today: Int) -> Decision {
+  findings = authors.map(name => story.expected(name, today))
+  statuses = Set.of(findings.map(finding => finding.status))
+  verdict: Verdict = if statuses == Set.of([Status.covered]) {
+    :cleared
+  } else if statuses.has(:uncovered) {
+    :uncovered
+  } else {
+    :ambiguous
+  }
+
+  Decision {
+    id: ContributionId(id),
+    reference: "c{id}",
+    written_on: day(today),
+    verdict,
+    authors: findings,
+  }
+}
+
+pub fn waits_for(decision: Decision, party: Party) -> Bool {
+  decision.authors.filter(author => author.status == :uncovered).any(author => {
+    author.standings.any(one => one is :uncovered(gap) and gap.missing_party == party)
+  })
+}
+
+// Returns the status with which the server should answer a company's signer who sends `new`.
+pub fn expected_reply(story: Story, signs_for: CompanyId, new: Approval) -> Int {
+  signer = Party.company(signs_for)
+  party = story.agreements[Int(new.agreement_id) - 1].party
+  if not every_day.any(then => story.owner(party, then) == signer) { return 404 }
+
+  has_worked_there = story.employments.any(job => {
+    job.person_id == new.person_id
+      and job.company_id is some(company)
+      and every_day.any(then => story.owner(:company(company), then) == signer)
+  })
+
+  if not has_worked_there { return 400 }
+
+  // Two periods that overlap share the day on which the later one starts.
+  is_listed_twice = story.approvals.any(other => {
+    (other.agreement_id, other.person_id) == (new.agreement_id, new.person_id)
+      and every_day.any(then => includes(other.period, then) and includes(new.period, then))
+  })
+
+  if is_listed_twice { 409 } else { 201 }
 }
 
 fn Story.status(self, name: Str, today: Int) -> Status {
