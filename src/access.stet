@@ -202,7 +202,12 @@ fn approvals_of(owned: [CompanyId]) -> Editable<Approvals> {
 
 pub fn Signer.people(self) -> sql.Rows<People> { people_of(@companies) }
 pub fn Signer.agreements(self) -> sql.Rows<Agreements> { agreements_of(@companies) }
-pub fn Signer.approvals(self) -> Editable<Approvals> { approvals_of(@companies) }
+
+// The database checks the account that an approval names, so a write has to name the caller's.
+pub fn Signer.approvals(self) -> Editable<Approvals> {
+  approvals_of(@companies)
+    .restrict_to("true", after_write: "coalesce(ended_by, approved_by) = {@account}")
+}
 
 pub fn Viewer.people(self, with_address: Email?) -> sql.Rows<People> {
   rows = if @only_companies is some(owned) { people_of(owned) } else { People.rows().read_only() }

@@ -5,6 +5,19 @@ import server/idempotency_sql
 
 pub type Migrations {}
 
+// The account that an approval names as its last writer signs for the agreement's company, or for
+// an owner of it. This walks up from the agreement, where access.stet walks down from the signer,
+// so one slip can't change both. It's part of two steps that have run, so never edit it.
+const is_by_its_signer: Literal = """
+  exists (
+    with recursive owners (id) as (
+      select agreement.company_id from agreement where agreement.id = new.agreement_id
+      union
+      select sale.acquirer_id from acquisition sale join owners on sale.company_id = owners.id)
+    select 1 from account join owners on owners.id = account.company_id
+    where account.id = coalesce(new.ended_by, new.approved_by) and account.role = 'signer')
+  """
+
 // At startup the server runs any of these that it hasn't run before. To change a table, add a step
 // at the end, and never edit one that has run.
 pub Migrations is db.Schema {
@@ -136,5 +149,31 @@ pub Migrations is db.Schema {
         create index contribution_by_project on contribution (project_id, id)
         """,
     ),
+    db_rules.on_insert("approved_by_its_signer", "approval", is_by_its_signer),
+    db_rules.on_update("ended_by_its_signer", "approval", is_by_its_signer),
+    db_rules.on_update(
+      "approval_is_only_ended",
+      "approval",
+      """
+        (new.agreement_id, new.person_id, new.starts_on, new.approved_by)
+            = (old.agreement_id, old.person_id, old.starts_on, old.approved_by)
+          and new.ends_before is not null and new.ended_by is not null
+        """,
+    ),
+    db_rules.on_delete("approval_is_kept", "approval", "false"),
+    // Otherwise a list could be moved to another company or project, along with its agreement.
+    db_rules.on_update(
+      "agreement_is_only_ended",
+      "agreement",
+      """
+        (new.project_id, new.company_id, new.person_id, new.signed_on, new.starts_on,
+            new.covers_before_acquisition, new.survives_acquisition)
+          is not distinct from
+          (old.project_id, old.company_id, old.person_id, old.signed_on, old.starts_on,
+            old.covers_before_acquisition, old.survives_acquisition)
+          and new.ends_before is not null
+        """,
+    ),
+    db_rules.on_delete("agreement_is_kept", "agreement", "false"),
   ]
 }

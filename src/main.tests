@@ -1,6 +1,8 @@
 // These tests run the real server beside an empty database, on a simulated network and clock.
+import error
 import json { Json }
 import keys { FakeKeys }
+import sql
 import tasks
 import server/access_test { Customer }
 import server/db { Schema }
@@ -337,6 +339,65 @@ test "an author is on a list once for any day, even if two signers add them at o
     expect end(firm.signer, entry, "2022-01-01").status() == 204
     expect approve(firm.signer, firm.agreement, firm.person, span("2022-01-01")).status() == 201
     expect end(firm.signer, entry, "2022-01-02").status() == 409
+  })
+}
+
+// Sends a statement as a new route or another program might, and returns whether it was committed.
+fn is_accepted(statement: sql.Statement) -> Bool {
+  with db.Pool = db.new_pool(), db.Db = test_db.of_scene() {
+    db.transaction(tx => tx.must_change(statement)) catch error.Error { status: 500, .. } {
+      return false
+    }
+  }
+
+  true
+}
+
+test "the database only takes a change to a list from its company's signer, or an owner's" {
+  with_server(() => {
+    cora = add_account("cora", "coordinator")
+    project = add_named(cora, "/projects", "Kernel")
+    [unit, small, middle, large, _] = ["u", "s", "m", "l", "rival"].map(
+      name => add_firm(cora, project, name)
+    ) else panic("five names make five companies")
+
+    _ = id_of(sell(cora, unit.id, to: small.id, day: "2021-01-01"))
+    _ = id_of(sell(cora, small.id, to: middle.id, day: "2022-01-01"))
+    _ = id_of(sell(cora, middle.id, to: large.id, day: "2023-01-01"))
+    entry = id_of(approve(small.signer, small.agreement, small.person))
+
+    // The accounts are the admin's, Cora's, and then the five signers'.
+    for account in 1..=7 {
+      may_sign = account is 4..=6
+      expect may_sign == is_accepted("""
+        insert into approval (agreement_id, person_id, starts_on, ends_before, approved_by)
+        values ({small.agreement}, {small.person}, '2010-01-01', '2010-01-01', {account})
+        """)
+      expect may_sign == is_accepted(
+        "update approval set ends_before = '2024-01-01', ended_by = {account} where id = {entry}"
+      )
+    }
+  })
+}
+
+test "the database lets an approval or an agreement be ended, and nothing else" {
+  with_server(() => {
+    cora = add_account("cora", "coordinator")
+    project = add_named(cora, "/projects", "Kernel")
+    (firm, _) = (add_firm(cora, project, "foundry"), add_firm(cora, project, "rival"))
+    _ = id_of(approve(firm.signer, firm.agreement, firm.person))
+    expect not is_accepted("update approval set ends_before = '2024-01-01'")
+    expect is_accepted("update approval set ends_before = '2024-01-01', ended_by = 3")
+    expect is_accepted("update agreement set ends_before = '2024-01-01'")
+
+    expect not is_accepted("update approval set ends_before = null")
+    expect not is_accepted("update approval set person_id = 2")
+    expect not is_accepted("update approval set starts_on = '2010-01-01'")
+    expect not is_accepted("delete from approval")
+    expect not is_accepted("update agreement set ends_before = null")
+    expect not is_accepted("update agreement set company_id = 2 where id = 1")
+    expect not is_accepted("update agreement set covers_before_acquisition = true")
+    expect not is_accepted("delete from agreement where id = 2")
   })
 }
 

@@ -26,9 +26,11 @@ insert into employment (person_id, kind, company_id, starts_on)
 insert into agreement
     (project_id, company_id, signed_on, starts_on, covers_before_acquisition, survives_acquisition)
   select 1, k, '2015-01-01', '2015-01-01', false, false from generate_series(1, 100) k;
+insert into account (name, role, company_id)
+  select 'Signer ' || k, 'signer', k from generate_series(1, 100) k;
 insert into approval (agreement_id, person_id, starts_on, approved_by)
-  select agreement.id, employment.person_id, '2015-01-01', 1
-  from agreement join employment using (company_id);
+  select agreement.id, employment.person_id, '2015-01-01', account.id
+  from agreement join employment using (company_id) join account using (company_id);
 insert into contribution (project_id, reference, written_on, authors)
   select 1, md5(n::text), date '2020-01-01' + n % 1500, array[
     'engineer' || n % {PEOPLE} + 1 || '@example.cn',
