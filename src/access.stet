@@ -209,12 +209,25 @@ pub fn Signer.approvals(self) -> Editable<Approvals> {
     .restrict_to("true", after_write: "coalesce(ended_by, approved_by) = {@account}")
 }
 
+// Otherwise a signer could learn where someone worked before or afterward, by guessing an address.
+fn addresses_at(owned: [CompanyId]) -> sql.Rows<Addresses> {
+  Addresses.rows().read_only().where("""
+    exists (
+      select 1 from {Employments.rows()}
+      where employment.person_id = address.person_id and employment.company_id = any({owned})
+        and daterange(employment.starts_on, employment.ends_before)
+          && daterange(address.starts_on, address.ends_before))
+    """)
+}
+
+fn Viewer.addresses(self) -> sql.Rows<Addresses> {
+  addresses_at(@only_companies else return Addresses.rows().read_only())
+}
+
 pub fn Viewer.people(self, with_address: Email?) -> sql.Rows<People> {
   rows = if @only_companies is some(owned) { people_of(owned) } else { People.rows().read_only() }
   email = with_address else return rows
-  rows.where(
-    "id in (select address.person_id from {Addresses.rows()} where address.email = {email})"
-  )
+  rows.where("id in (select address.person_id from {@addresses()} where address.email = {email})")
 }
 
 pub fn Viewer.agreements(self) -> sql.Rows<Agreements> {

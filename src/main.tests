@@ -8,6 +8,7 @@ import server/access_test { Customer }
 import server/db { Schema }
 import server/scenarios { Reply, TestClient, anonymous, as_user, kill, start }
 import server/test_db
+import server/two_worlds
 import ./ids { CompanyId, PersonId }
 import ./model
 import ./period { Period }
@@ -889,4 +890,47 @@ test "each route keeps companies' signers apart, and each role to its own work" 
     [:shared("GET /companies"), :shared("GET /acquisitions"), :shared("GET /projects")],
     read_rows: test_db.rows,
   )
+}
+
+// ## Hidden histories
+
+test "a signer finds someone only by an address that they held while at the signer's company" {
+  with_server(() => {
+    cora = add_account("cora", "coordinator")
+    (company, mei) = (add_named(cora, "/companies", "Foundry"), add_named(cora, "/people", "Mei"))
+    signer = add_account("sam", "signer", company)
+    _ = id_of(employ(cora, mei, company, span("2021-01-01", "2022-01-01")))
+    _ = id_of(employ(cora, mei, none, span("2022-01-01"), "independent"))
+
+    for (email, held, found) in [
+      ("before@x", span("2020-01-01", "2021-01-01"), 0),
+      ("first.day@x", span("2020-01-01", "2021-01-02"), 1),
+      ("last.day@x", span("2021-12-31"), 1),
+      ("after@x", span("2022-01-01"), 0),
+    ] {
+      _ = id_of(assign(cora, mei, email, held))
+      expect signer.get("/people?email={email}").int_at("items.size") == found
+      expect cora.get("/people?email={email}").int_at("items.size") == 1
+    }
+  })
+}
+
+test "a signer can't tell where a former employee went, or what they wrote there" {
+  set_time_limit(5m)
+  two_worlds.run(with_server, worlds => {
+    cora = add_account("cora", "coordinator")
+    project = add_named(cora, "/projects", "Kernel")
+    (foundry, rival) = (add_firm(cora, project, "foundry"), add_named(cora, "/companies", "rival"))
+    _ = id_of(approve(foundry.signer, foundry.agreement, foundry.person))
+    expect end(cora, "/employments/1", "2022-01-01").status() == 204
+
+    _ = worlds.secretly(owner: cora, outsiders: [foundry.signer], () => {
+      since = span("2022-01-01")
+      _ = id_of(employ(cora, foundry.person, rival, since))
+      _ = id_of(assign(cora, foundry.person, "mei@rival.cn", since))
+      contribute(cora, project, "c1", "2022-06-01", ["mei@rival.cn"])
+    })
+
+    worlds.also_get(["/people?email=mei@rival.cn"])
+  })
 }
