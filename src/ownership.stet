@@ -45,10 +45,31 @@ pub spec fn is_first_sale_earliest(tenures: [Tenure]) -> Bool {
   }
 }
 
+// No two tenures share a day.
+pub spec fn is_in_order(tenures: [Tenure]) -> Bool {
+  every later in 0..tenures.size {
+    every earlier in 0..later {
+      tenures[earlier].until is some(sold_on)
+        and tenures[later].since is some(bought_on)
+        and sold_on <= bought_on
+    }
+  }
+}
+
+pub spec fn is_held_on(tenure: Tenure, day: Date) -> Bool {
+  (if tenure.since is some(bought_on) { bought_on <= day })
+    and (if tenure.until is some(sold_on) { day < sold_on })
+}
+
+pub spec fn holder_on(tenures: [Tenure], day: Date) -> CompanyId? {
+  tenures.first_where(tenure => is_held_on(tenure, day))?.owner
+}
+
 // Returns the company's owners, from itself to the one that owns it today.
 pub fn lineage(acquisitions: Acquisitions, company: CompanyId) -> List<Tenure> {
   claim is_lineage(result, acquisitions, company)
   claim is_first_sale_earliest(result)
+  claim is_in_order(result)
 
   var tenures: List<Tenure> = [Tenure { owner: company, since: none, until: none }]
   while acquisitions.get(tenures[tenures.size - 1].owner) is some(sale) {
@@ -73,6 +94,10 @@ pub fn lineage(acquisitions: Acquisitions, company: CompanyId) -> List<Tenure> {
 
 // Returns the company that a lineage's first company was part of on that day.
 pub fn owner_on(tenures: [Tenure], day: Date) -> CompanyId {
+  proved require tenures.size > 0 and tenures[0].since is none
+  proved require every at in 1..tenures.size { tenures[at].since == tenures[at - 1].until }
+  claim holder_on(tenures, day) == result
+
   tenure = tenures.first_where(tenure => not (tenure.until is some(sold_on) and sold_on <= day))
     else panic("a lineage's last tenure has no end")
 

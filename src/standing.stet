@@ -21,6 +21,9 @@ pub data Gap { employer: Party, missing_party: Party, reason: Reason }
 pub type Reason = no_agreement | not_approved
 
 pub fn Standing.employer(self) -> Party {
+  claim if self is :covered(cover) { result == cover.employer }
+  claim if self is :uncovered(gap) { result == gap.employer }
+
   match self {
     :covered(cover) => cover.employer
     :uncovered(gap) => gap.employer
@@ -73,6 +76,15 @@ pub spec fn is_covered_under(records: Records, work: Work, tenures: [Tenure]) ->
   }
 }
 
+// An agreement would cover the work, if its author were on that agreement's list.
+pub spec fn is_signed_for(records: Records, work: Work, tenures: [Tenure]) -> Bool {
+  any tenure in tenures {
+    any agreement in records.agreements_of(work.project, :company(tenure.owner)) {
+      is_in_scope(agreement, tenure, work.day)
+    }
+  }
+}
+
 pub spec fn is_covered_alone(records: Records, work: Work) -> Bool {
   any agreement in records.agreements_of(work.project, :person(work.person)) {
     is_during(work.day, agreement.period)
@@ -114,7 +126,10 @@ pub fn at_company(records: Records, work: Work, company: CompanyId) -> Standing 
   claim if result is :covered(cover) { is_covered_by(records, work, owners, cover.agreement_id) }
   claim if result is :uncovered(gap) {
     gap.missing_party == :company(owners[owners.size - 1].owner)
+      and (gap.reason == :not_approved) == is_signed_for(records, work, owners)
   }
+
+  claim result.employer() is :company(owner) and ownership.holder_on(owners, work.day) == owner
 
   // The harm: a company is taken to have given away work that wasn't yet its own. Until the
   // employer is sold, it's covered by its own agreement, or by one that says it reaches back.
@@ -149,7 +164,11 @@ pub fn at_company(records: Records, work: Work, company: CompanyId) -> Standing 
 // A person's own agreement has no list of authors.
 pub fn as_independent(records: Records, work: Work) -> Standing {
   claim (result is :covered(_)) == is_covered_alone(records, work)
-  claim if result is :uncovered(gap) { gap.missing_party == :person(work.person) }
+  claim result.employer() == :person(work.person)
+  claim if result is :uncovered(gap) {
+    gap.missing_party == :person(work.person) and gap.reason == :no_agreement
+  }
+
   claim if result is :covered(cover) {
     any own in records.agreements_of(work.project, :person(work.person)) {
       own.id == cover.agreement_id and is_during(work.day, own.period)
