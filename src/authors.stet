@@ -2,9 +2,9 @@
 import json { Json }
 import time { Date }
 import ./email { Email }
-import ./ids { PersonId, ProjectId }
+import ./ids { AgreementId, PersonId, ProjectId }
 import ./ownership { lineage }
-import ./records { Employment, Records }
+import ./records { Employment, Party, Records }
 import ./standing { Standing, Work, is_during }
 
 // All but the first two are doubts, which a coordinator has to settle in the records.
@@ -55,6 +55,86 @@ pub spec fn is_covered(records: Records, project: ProjectId, email: Email, day: 
   }
 }
 
+// Who owned the work that was done in this job.
+spec fn employer_in(records: Records, work: Work, job: Employment) -> Party? {
+  company = job.company_id else return Party.person(work.person)
+  Party.company(try ownership.holder_on(lineage(records.acquisitions, company), work.day))
+}
+
+// Who can sign for that work today.
+spec fn signer_for(records: Records, work: Work, job: Employment) -> Party? {
+  company = job.company_id else return Party.person(work.person)
+  Party.company((try lineage(records.acquisitions, company).last()).owner)
+}
+
+spec fn has_several_employers(records: Records, work: Work) -> Bool {
+  any one in records.employments_of(work.person) {
+    any other in records.employments_of(work.person) {
+      is_during(work.day, one.period)
+        and is_during(work.day, other.period)
+        and employer_in(records, work, one) != employer_in(records, work, other)
+    }
+  }
+}
+
+// The records say whose work it was, and nothing covers it.
+spec fn is_person_uncovered(records: Records, work: Work) -> Bool {
+  not has_several_employers(records, work) and any job in records.employments_of(work.person) {
+    is_during(work.day, job.period) and not is_job_covered(records, work, job)
+  }
+}
+
+pub spec fn is_uncovered(records: Records, project: ProjectId, email: Email, day: Date) -> Bool {
+  any held in records.holders_of(email) {
+    is_sole_holder(records, email, day, held.person_id)
+      and is_person_uncovered(records, Work { project, person: held.person_id, day })
+  }
+}
+
+spec fn jobs_on(jobs: [Employment], day: Date) -> [Employment] {
+  jobs.filter(job => is_during(day, job.period))
+}
+
+// The standing says what's true of this job.
+spec fn is_standing_in(records: Records, work: Work, job: Employment, one: Standing) -> Bool {
+  employer_in(records, work, job) == one.employer()
+    and (one is :covered(_)) == is_job_covered(records, work, job)
+    and (if one is :covered(cover) { is_cover_for(records, work, job, cover.agreement_id) })
+    and (if one is :uncovered(gap) {
+      signer_for(records, work, job) == gap.missing_party
+        and (gap.reason == :not_approved)
+          == (job.company_id is some(company)
+            and standing.is_signed_for(records, work, lineage(records.acquisitions, company)))
+    })
+}
+
+spec fn is_cover_for(records: Records, work: Work, job: Employment, id: AgreementId) -> Bool {
+  if job.company_id is some(company) {
+    standing.is_covered_by(records, work, lineage(records.acquisitions, company), id)
+  } else {
+    any own in records.agreements_of(work.project, :person(work.person)) {
+      own.id == id and is_during(work.day, own.period)
+    }
+  }
+}
+
+// There's one standing for each of the jobs, in their order.
+spec fn are_standings_in(
+  records: Records,
+  work: Work,
+  jobs: [Employment],
+  standings: [Standing],
+) -> Bool {
+  standings.size == jobs.size
+    and every at in 0..jobs.size { is_standing_in(records, work, jobs[at], standings[at]) }
+}
+
+spec fn names_several_employers(standings: [Standing]) -> Bool {
+  any one in standings {
+    any other in standings { one.employer() != other.employer() }
+  }
+}
+
 // ## The decision
 
 fn holders_on(records: Records, email: Email, day: Date) -> List<PersonId> {
@@ -62,6 +142,12 @@ fn holders_on(records: Records, email: Email, day: Date) -> List<PersonId> {
     == not any held in records.holders_of(email) { is_during(day, held.period) }
   claim every person: PersonId {
     (result.size == 1 and result[0] == person) == is_sole_holder(records, email, day, person)
+  }
+
+  claim every person: PersonId {
+    result.has(person) == any held in records.holders_of(email) {
+      is_during(day, held.period) and held.person_id == person
+    }
   }
 
   var people = List<PersonId>()
@@ -84,7 +170,7 @@ fn holders_on(records: Records, email: Email, day: Date) -> List<PersonId> {
 }
 
 fn standing_in(records: Records, work: Work, job: Employment) -> Standing {
-  claim (result is :covered(_)) == is_job_covered(records, work, job)
+  claim is_standing_in(records, work, job, result)
 
   company = job.company_id else return standing.as_independent(records, work)
   standing.at_company(records, work, company)
@@ -93,6 +179,17 @@ fn standing_in(records: Records, work: Work, job: Employment) -> Standing {
 fn standings_for(records: Records, work: Work) -> List<Standing> {
   claim (result.size > 0 and every one in result { one is :covered(_) })
     == is_person_covered(records, work)
+  claim are_standings_in(
+    records,
+    work,
+    jobs_on(records.employments_of(work.person), work.day),
+    result,
+  )
+  claim names_several_employers(result) == has_several_employers(records, work)
+  claim (any one in result { one is :uncovered(_) })
+    == any job in records.employments_of(work.person) {
+      is_during(work.day, job.period) and not is_job_covered(records, work, job)
+    }
 
   var standings = List<Standing>()
   jobs = records.employments_of(work.person)
@@ -100,6 +197,19 @@ fn standings_for(records: Records, work: Work) -> List<Standing> {
     invariant (standings.size > 0) == any done in jobs[..at] { is_during(work.day, done.period) }
     invariant (every one in standings { one is :covered(_) }) == every done in jobs[..at] {
       if is_during(work.day, done.period) { is_job_covered(records, work, done) }
+    }
+
+    invariant are_standings_in(records, work, jobs_on(jobs[..at], work.day), standings)
+    invariant every one in standings {
+      any done in jobs[..at] {
+        is_during(work.day, done.period) and is_standing_in(records, work, done, one)
+      }
+    }
+
+    invariant every done in jobs[..at] {
+      if is_during(work.day, done.period) {
+        any one in standings { is_standing_in(records, work, done, one) }
+      }
     }
 
     if job.period.has(work.day) { standings.push(standing_in(records, work, job)) }
@@ -110,6 +220,12 @@ fn standings_for(records: Records, work: Work) -> List<Standing> {
 
 // Two employments that overlap aren't a doubt if one company owned both employers that day.
 fn status_of(standings: [Standing]) -> Status {
+  spec has_gap = any one in standings { one is :uncovered(_) }
+  claim (result == :unknown_employer) == (standings.size == 0)
+  claim (result == :covered) == (standings.size > 0 and not has_gap)
+  claim (result == :uncovered) == (has_gap and not names_several_employers(standings))
+  claim (result == :several_employers) == (has_gap and names_several_employers(standings))
+
   first = standings.first() else return :unknown_employer
   if standings.all(one => one is :covered(_)) { return :covered }
   if standings.all(one => one.employer() == first.employer()) {
@@ -122,6 +238,33 @@ fn status_of(standings: [Standing]) -> Status {
 pub fn examine(records: Records, project: ProjectId, email: Email, day: Date) -> Finding {
   claim result.email == email
   claim (result.status == :covered) == is_covered(records, project, email, day)
+  claim (result.status == :uncovered) == is_uncovered(records, project, email, day)
+
+  // It names everyone who held the address that day, and says which doubt there is.
+  claim every person: PersonId {
+    result.person_ids.has(person) == any held in records.holders_of(email) {
+      is_during(day, held.period) and held.person_id == person
+    }
+  }
+
+  claim (result.status == :unknown_address) == result.person_ids.is_empty()
+  claim (result.status == :shared_address) == any one in result.person_ids {
+    any other in result.person_ids { one != other }
+  }
+
+  claim if result.person_ids.size != 1 { result.standings.is_empty() }
+
+  // If one person held it, each of their jobs that day has its standing.
+  claim every person: PersonId {
+    if is_sole_holder(records, email, day, person) {
+      work = Work { project, person, day }
+      jobs = jobs_on(records.employments_of(person), day)
+      are_standings_in(records, work, jobs, result.standings)
+        and (result.status == :unknown_employer) == (jobs.size == 0)
+        and (result.status == :several_employers)
+          == (has_several_employers(records, work) and not is_person_covered(records, work))
+    }
+  }
 
   // Nobody is blamed on a guess either, and whoever is uncovered has a signature to ask for.
   claim if result.status == :uncovered {
