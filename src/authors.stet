@@ -91,6 +91,37 @@ pub spec fn is_uncovered(records: Records, project: ProjectId, email: Email, day
   }
 }
 
+spec fn is_person_waiting_for(records: Records, work: Work, party: Party) -> Bool {
+  not has_several_employers(records, work) and any job in records.employments_of(work.person) {
+    is_during(work.day, job.period)
+      and not is_job_covered(records, work, job)
+      and signer_for(records, work, job) == party
+  }
+}
+
+// The author is uncovered, and it's this party who can sign for them.
+pub spec fn is_waiting_for(
+  records: Records,
+  project: ProjectId,
+  email: Email,
+  day: Date,
+  party: Party,
+) -> Bool {
+  any held in records.holders_of(email) {
+    is_sole_holder(records, email, day, held.person_id)
+      and is_person_waiting_for(records, Work { project, person: held.person_id, day }, party)
+  }
+}
+
+// An author who is in doubt doesn't count, since nobody knows yet who has to sign for them.
+pub spec fn names_as_missing(finding: Finding, party: Party) -> Bool {
+  finding.status == :uncovered and has_gap_for(finding.standings, party)
+}
+
+spec fn has_gap_for(standings: [Standing], party: Party) -> Bool {
+  any one in standings { one is :uncovered(gap) and gap.missing_party == party }
+}
+
 spec fn jobs_on(jobs: [Employment], day: Date) -> [Employment] {
   jobs.filter(job => is_during(day, job.period))
 }
@@ -191,6 +222,14 @@ fn standings_for(records: Records, work: Work) -> List<Standing> {
       is_during(work.day, job.period) and not is_job_covered(records, work, job)
     }
 
+  claim every party: Party {
+    has_gap_for(result, party) == any job in records.employments_of(work.person) {
+      is_during(work.day, job.period)
+        and not is_job_covered(records, work, job)
+        and signer_for(records, work, job) == party
+    }
+  }
+
   var standings = List<Standing>()
   jobs = records.employments_of(work.person)
   for at, job in jobs {
@@ -239,6 +278,9 @@ pub fn examine(records: Records, project: ProjectId, email: Email, day: Date) ->
   claim result.email == email
   claim (result.status == :covered) == is_covered(records, project, email, day)
   claim (result.status == :uncovered) == is_uncovered(records, project, email, day)
+  claim every party: Party {
+    names_as_missing(result, party) == is_waiting_for(records, project, email, day, party)
+  }
 
   // It names everyone who held the address that day, and says which doubt there is.
   claim every person: PersonId {

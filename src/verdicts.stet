@@ -2,7 +2,7 @@
 import json { Json }
 import sql { Row }
 import time { Date }
-import ./authors { Finding, is_covered }
+import ./authors { Finding, is_covered, is_uncovered, is_waiting_for }
 import ./email { Email }
 import ./ids { ContributionId, ProjectId }
 import ./records { Party, Records }
@@ -30,11 +30,47 @@ pub spec fn is_every_author_covered(records: Records, work: Contribution) -> Boo
     and every email in work.authors { is_covered(records, work.project_id, email, work.written_on) }
 }
 
+pub spec fn is_any_author_uncovered(records: Records, work: Contribution) -> Bool {
+  any email in work.authors {
+    is_uncovered(records, work.project_id, email, work.written_on)
+  }
+}
+
+pub spec fn needs_signature(records: Records, work: Contribution, party: Party) -> Bool {
+  any email in work.authors {
+    is_waiting_for(records, work.project_id, email, work.written_on, party)
+  }
+}
+
+// The contributions that need this party's signature, in their order.
+pub spec fn held_up_by(
+  records: Records,
+  contributions: [Contribution],
+  party: Party,
+) -> [ContributionId] {
+  contributions.filter(work => needs_signature(records, work, party)).map(work => work.id)
+}
+
+pub spec fn verdict_for(records: Records, work: Contribution) -> Verdict {
+  opaque
+  if is_every_author_covered(records, work) { return :cleared }
+  if is_any_author_uncovered(records, work) { :uncovered } else { :ambiguous }
+}
+
 pub fn decide(records: Records, work: Contribution) -> Decision {
   claim result.id == work.id
+  claim result.reference == work.reference and result.written_on == work.written_on
   claim result.authors.map(one => one.email) == work.authors
   claim (result.verdict == :cleared) == is_every_author_covered(records, work)
   claim (result.verdict == :uncovered) == any one in result.authors { one.status == :uncovered }
+  claim (result.verdict == :uncovered) == is_any_author_uncovered(records, work)
+  claim result.verdict == verdict_for(records, work) by { unfold verdict_for(records, work) }
+  claim every party: Party {
+    lacks_signature(result, party) == needs_signature(records, work, party)
+  }
+
+  claim result.authors
+    == work.authors.map(email => authors.examine(records, work.project_id, email, work.written_on))
 
   findings =
     work.authors.map(email => authors.examine(records, work.project_id, email, work.written_on))
@@ -61,7 +97,19 @@ pub fn decide(records: Records, work: Contribution) -> Decision {
 
 pub data Lists { cleared: List<Decision>, uncovered: List<Decision>, ambiguous: List<Decision> }
 
-spec fn times_in(decisions: [Decision], id: ContributionId) -> Int {
+// The list has the decision on each contribution that should get this verdict, in their order.
+pub spec fn is_list_of(
+  decisions: [Decision],
+  verdict: Verdict,
+  records: Records,
+  contributions: [Contribution],
+) -> Bool {
+  members = contributions.filter(work => verdict_for(records, work) == verdict)
+  decisions.size == members.size
+    and every at in 0..members.size { decisions[at] == decide(records, members[at]) }
+}
+
+pub spec fn times_in(decisions: [Decision], id: ContributionId) -> Int {
   decisions.count(decision => decision.id == id)
 }
 
@@ -79,6 +127,12 @@ pub fn sort_out(records: Records, contributions: [Contribution]) -> Lists {
 
   claim every decision in result.uncovered { decision.verdict == :uncovered }
   claim every decision in result.ambiguous { decision.verdict == :ambiguous }
+  claim is_list_of(result.cleared, :cleared, records, contributions)
+  claim is_list_of(result.uncovered, :uncovered, records, contributions)
+  claim is_list_of(result.ambiguous, :ambiguous, records, contributions)
+  claim every party: Party {
+    waiting_for(result.uncovered, party) == held_up_by(records, contributions, party)
+  }
 
   var lists = Lists { cleared: [], uncovered: [], ambiguous: [] }
   for at, work in contributions {
@@ -87,6 +141,13 @@ pub fn sort_out(records: Records, contributions: [Contribution]) -> Lists {
       times_in(lists.cleared, id) == contributions[..at].count(
         done => done.id == id and is_every_author_covered(records, done)
       )
+    }
+
+    invariant is_list_of(lists.cleared, :cleared, records, contributions[..at])
+    invariant is_list_of(lists.uncovered, :uncovered, records, contributions[..at])
+    invariant is_list_of(lists.ambiguous, :ambiguous, records, contributions[..at])
+    invariant every party: Party {
+      waiting_for(lists.uncovered, party) == held_up_by(records, contributions[..at], party)
     }
 
     decision = decide(records, work)
@@ -102,12 +163,8 @@ pub fn sort_out(records: Records, contributions: [Contribution]) -> Lists {
 
 // ## Missing signatures
 
-// An author who is in doubt doesn't count, since nobody knows yet who has to sign for them.
 spec fn lacks_signature(decision: Decision, party: Party) -> Bool {
-  any author in decision.authors {
-    author.status == :uncovered
-      and any one in author.standings { one is :uncovered(gap) and gap.missing_party == party }
-  }
+  any author in decision.authors { authors.names_as_missing(author, party) }
 }
 
 fn Decision.missing_parties(self) -> Set<Party> {
@@ -124,7 +181,7 @@ fn Decision.missing_parties(self) -> Set<Party> {
   parties
 }
 
-spec fn waiting_for(decisions: [Decision], party: Party) -> [ContributionId] {
+pub spec fn waiting_for(decisions: [Decision], party: Party) -> [ContributionId] {
   decisions.filter(decision => lacks_signature(decision, party)).map(decision => decision.id)
 }
 
