@@ -118,6 +118,11 @@ pub spec fn names_as_missing(finding: Finding, party: Party) -> Bool {
   finding.status == :uncovered and has_gap_for(finding.standings, party)
 }
 
+// A company that has been bought can no longer sign.
+pub spec fn can_sign(records: Records, party: Party) -> Bool {
+  not (party is :company(company) and records.acquisitions.has(company))
+}
+
 spec fn has_gap_for(standings: [Standing], party: Party) -> Bool {
   any one in standings { one is :uncovered(gap) and gap.missing_party == party }
 }
@@ -280,6 +285,10 @@ pub fn examine(records: Records, project: ProjectId, email: Email, day: Date) ->
   claim (result.status == :uncovered) == is_uncovered(records, project, email, day)
   claim every party: Party {
     names_as_missing(result, party) == is_waiting_for(records, project, email, day, party)
+  }
+
+  claim every party: Party {
+    if names_as_missing(result, party) { can_sign(records, party) }
   }
 
   // It names everyone who held the address that day, and says which doubt there is.

@@ -64,6 +64,17 @@ fn add_contribution(
 }
 
 fn show_decision(by: Reviewer, edit tx: Tx, id: ContributionId) -> Decision {
+  // It's decided from the records that were loaded for its own project and all of its authors.
+  claim if succeeds {
+    any db.Tx.find<Contribution>(_, _, _) returned found {
+      found is some(work) and any evidence.load(_, _, project, authors) returned records {
+        project == work.project_id
+          and authors == work.authors
+          and result == verdicts.decide(records, work)
+      }
+    }
+  }
+
   work = error.found(tx.find<Contribution>(by.contributions(), id))
   verdicts.decide(evidence.load(by, edit tx, work.project_id, work.authors), work)
 }

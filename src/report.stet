@@ -12,7 +12,7 @@ import ./fields { Named }
 import ./ids { CompanyId, ContributionId, PersonId, ProjectId }
 import ./projects
 import ./records { Party, Records }
-import ./verdicts { Contribution, Decision }
+import ./verdicts { Contribution, Decision, held_up_by, is_list_of, times_in }
 
 // The report isn't paged, since a record that changed between two pages could put a contribution in
 // two lists, or in none. So it gets more time and memory than other routes.
@@ -30,6 +30,16 @@ fn show_report(
   id: ProjectId,
   written: Written,
 ) -> http.Response {
+  // What's sent is the report on the rows that were loaded for this project and these dates.
+  claim if succeeds {
+    last http.json(200, _) returned reply and identical(reply, result)
+  }
+
+  claim before load(_, _, project, dates) { project == id and dates == written }
+  claim before http.json(_, body) {
+    any db.snapshot<Snapshot>(_, _) returned loaded { body == json.encode(loaded.report()) }
+  }
+
   // An empty report would look like a release with nothing left to sign.
   if (written.written_from, written.written_before) is (some(first), some(end)) {
     error.check(first < end, "written_before has to be after written_from.")
@@ -79,6 +89,52 @@ data Report is Json {
 data Group is Json { party: Party, name: Text, contribution_ids: List<ContributionId> }
 
 fn Snapshot.report(self) -> Report {
+  claim is_list_of(result.cleared, :cleared, @records, @contributions)
+  claim is_list_of(result.uncovered, :uncovered, @records, @contributions)
+  claim is_list_of(result.ambiguous, :ambiguous, @records, @contributions)
+  claim every id: ContributionId {
+    times_in(result.cleared, id) + times_in(result.uncovered, id) + times_in(result.ambiguous, id)
+      == @contributions.count(work => work.id == id)
+  }
+
+  // Each party who holds something up has one group, with all of that work and no other.
+  claim every party: Party {
+    (any group in result.missing_signatures { group.party == party })
+      == (held_up_by(@records, @contributions, party).size > 0)
+  }
+
+  claim every later in 0..result.missing_signatures.size {
+    every earlier in 0..later {
+      result.missing_signatures[earlier].party != result.missing_signatures[later].party
+    }
+  }
+
+  claim every group in result.missing_signatures {
+    group.contribution_ids == held_up_by(@records, @contributions, group.party)
+      and @names.get(group.party) == group.name
+  }
+
+  // The harms: work is held up with nobody to ask, or someone is asked about work that isn't held
+  // up, or a company is asked that has been bought and can no longer sign.
+  claim every decision in result.uncovered {
+    any group in result.missing_signatures { group.contribution_ids.has(decision.id) }
+  }
+
+  claim every group in result.missing_signatures {
+    every id in group.contribution_ids {
+      any decision in result.uncovered { decision.id == id }
+    }
+  }
+
+  claim every group in result.missing_signatures {
+    if group.party is :company(company) { not @records.acquisitions.has(company) }
+  }
+
+  claim every at in 1..result.missing_signatures.size {
+    result.missing_signatures[at - 1].contribution_ids.size
+      >= result.missing_signatures[at].contribution_ids.size
+  }
+
   verdicts.Lists { cleared, uncovered, ambiguous } =
     take verdicts.sort_out(@records, @contributions)
   var groups = verdicts.by_missing_party(uncovered).map((party, contribution_ids) => {

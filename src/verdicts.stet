@@ -69,6 +69,11 @@ pub fn decide(records: Records, work: Contribution) -> Decision {
     lacks_signature(result, party) == needs_signature(records, work, party)
   }
 
+  claim if result.verdict == :uncovered { has_gap(result) }
+  claim every party: Party {
+    if lacks_signature(result, party) { authors.can_sign(records, party) }
+  }
+
   claim result.authors
     == work.authors.map(email => authors.examine(records, work.project_id, email, work.written_on))
 
@@ -127,6 +132,11 @@ pub fn sort_out(records: Records, contributions: [Contribution]) -> Lists {
 
   claim every decision in result.uncovered { decision.verdict == :uncovered }
   claim every decision in result.ambiguous { decision.verdict == :ambiguous }
+  claim every decision in result.uncovered { has_gap(decision) }
+  claim every party: Party {
+    if waiting_for(result.uncovered, party).size > 0 { authors.can_sign(records, party) }
+  }
+
   claim is_list_of(result.cleared, :cleared, records, contributions)
   claim is_list_of(result.uncovered, :uncovered, records, contributions)
   claim is_list_of(result.ambiguous, :ambiguous, records, contributions)
@@ -167,8 +177,15 @@ spec fn lacks_signature(decision: Decision, party: Party) -> Bool {
   any author in decision.authors { authors.names_as_missing(author, party) }
 }
 
+spec fn has_gap(decision: Decision) -> Bool {
+  any author in decision.authors {
+    author.status == :uncovered and any one in author.standings { one is :uncovered(_) }
+  }
+}
+
 fn Decision.missing_parties(self) -> Set<Party> {
   claim every party: Party { result.has(party) == lacks_signature(self, party) }
+  claim if has_gap(self) { not result.is_empty() }
 
   var parties = Set<Party>()
   for author in @authors {
@@ -188,9 +205,27 @@ pub spec fn waiting_for(decisions: [Decision], party: Party) -> [ContributionId]
 // A contribution that lacks two signatures is in two groups.
 pub fn by_missing_party(uncovered: [Decision]) -> Map<Party, List<ContributionId>> {
   claim every party: Party { (result.get(party) else []) == waiting_for(uncovered, party) }
+  claim every _, ids in result { ids.size > 0 }
+  claim every party, ids in result {
+    every id in ids {
+      any decision in uncovered { decision.id == id and lacks_signature(decision, party) }
+    }
+  }
+
+  claim every decision in uncovered {
+    if has_gap(decision) {
+      any _, ids in result { ids.has(decision.id) }
+    }
+  }
 
   var groups = Map<Party, List<ContributionId>>()
-  for decision in uncovered {
+  for at, decision in uncovered {
+    invariant every done in uncovered[..at] {
+      if has_gap(done) {
+        any _, ids in groups { ids.has(done.id) }
+      }
+    }
+
     add_to_groups(edit groups, decision.missing_parties(), decision.id)
   }
 
@@ -205,6 +240,11 @@ fn add_to_groups(
   claim every party: Party {
     (groups.get(party) else [])
       == ((old groups).get(party) else []) + if parties.has(party) { [id] } else { [] }
+  }
+
+  claim every party in parties { groups.get(party) is some(ids) and ids.has(id) }
+  claim every party, before in old groups {
+    groups.get(party) is some(ids) and every kept in before { ids.has(kept) }
   }
 
   for party in parties { groups.get_or_insert(party, []).push(id) }
