@@ -20,6 +20,7 @@ import ./database
 import ./people
 import ./projects
 import ./report
+import ./withdrawals
 
 fn add_routes(edit router: http.Router<Text>) {
   accounts.add_routes(edit router)
