@@ -59,6 +59,8 @@ pub check Coordinator {}
 pub Coordinator is verbs.Caller<Text> {
   checks = all_but([:coordinator])
   fn admit(take by: SignedIn<Text>, _given: (), edit _tx: verbs.NoDatabase) -> Coordinator {
+    claim succeeds == (by.role == Int(Role.coordinator))
+
     check_role(by, [:coordinator])
     Coordinator {}
   }
@@ -72,6 +74,8 @@ const reviewers: List<Role> = [:coordinator, :release_manager]
 pub Reviewer is verbs.Caller<Text> {
   checks = all_but(reviewers)
   fn admit(take by: SignedIn<Text>, _given: (), edit _tx: verbs.NoDatabase) -> Reviewer {
+    claim succeeds == (by.role == Int(Role.coordinator) or by.role == Int(Role.release_manager))
+
     check_role(by, reviewers)
     Reviewer {}
   }
@@ -83,6 +87,16 @@ pub check Signer { pub readonly account: Int, companies: List<CompanyId> }
 pub Signer is verbs.Caller<Text> {
   checks = all_but([:signer])
   fn admit(take by: SignedIn<Text>, _given: (), edit tx: Tx) -> Signer {
+    claim if succeeds {
+      by.role == Int(Role.signer) and by.id.to_int() == result.account
+    }
+
+    claim if succeeds {
+      any companies_signed_for(_, signer) returned owned {
+        signer.id == by.id and result.companies == owned
+      }
+    }
+
     check_role(by, [:signer])
     Signer { account: account_of(by), companies: companies_signed_for(edit tx, by) }
   }
@@ -96,6 +110,16 @@ const viewers: List<Role> = [:coordinator, :release_manager, :signer]
 pub Viewer is verbs.Caller<Text> {
   checks = all_but(viewers)
   fn admit(take by: SignedIn<Text>, _given: (), edit tx: Tx) -> Viewer {
+    claim if succeeds {
+      if result.only_companies is some(seen) {
+        by.role == Int(Role.signer) and any companies_signed_for(_, signer) returned owned {
+          signer.id == by.id and seen == owned
+        }
+      } else {
+        by.role == Int(Role.coordinator) or by.role == Int(Role.release_manager)
+      }
+    }
+
     check_role(by, viewers)
     if has_role(by, reviewers) { return Viewer { only_companies: none } }
     Viewer { only_companies: companies_signed_for(edit tx, by) }
