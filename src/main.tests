@@ -6,6 +6,7 @@ import sql
 import tasks
 import server/access_test { Customer }
 import server/db { Schema }
+import server/request_search
 import server/scenarios { Reply, TestClient, anonymous, as_user, kill, start }
 import server/test_db
 import server/two_worlds
@@ -340,6 +341,30 @@ test "an author is on a list once for any day, even if two signers add them at o
     expect end(firm.signer, entry, "2022-01-01").status() == 204
     expect approve(firm.signer, firm.agreement, firm.person, span("2022-01-01")).status() == 201
     expect end(firm.signer, entry, "2022-01-02").status() == 409
+  })
+}
+
+test "an approval that races with the removal of an acquisition is saved or refused, not broken" {
+  set_time_limit(5m)
+  with_server(() => {
+    cora = add_account("cora", "coordinator")
+    firm = add_firm(cora, add_named(cora, "/projects", "Kernel"), "foundry")
+    giant = add_named(cora, "/companies", "Giant")
+    buyer = add_account("Giant's signer", "signer", giant)
+    sale = id_of(sell(cora, firm.id, to: giant, day: "2022-01-01"))
+
+    _ = simulate(only: [], () => {
+      statuses = tasks.map_index(2, i => {
+        if i == 0 { return cora.delete("/acquisitions/{sale}").status() }
+        approve(buyer, firm.agreement, firm.person).status()
+      })
+
+      saved = cora.get("/agreements/{firm.agreement}/approvals").int_at("items.size")
+      expect statuses == [204, if saved == 1 { 201 } else { 404 }]
+    })
+
+    expect approve(buyer, firm.agreement, firm.person, span("2010-01-01", "2011-01-01")).status()
+      == 404
   })
 }
 
@@ -890,6 +915,19 @@ test "each route keeps companies' signers apart, and each role to its own work" 
     [:shared("GET /companies"), :shared("GET /acquisitions"), :shared("GET /projects")],
     read_rows: test_db.rows,
   )
+}
+
+// The search only sends requests as `people`, so the staff join them.
+fn set_up_everyone(name: Str) -> Customer {
+  company = set_up_company(name)
+  Customer { people: company.staff + company.people }
+}
+
+// A decision panics on records that the database should have refused, and a rule with no message
+// fails with 500.
+test "no request breaks a rule of the database, or panics" (seed: request_search.Seed) {
+  set_time_limit(5m)
+  request_search.run(with_server, seed, set_up_everyone, requests: 150)
 }
 
 // ## Hidden histories
