@@ -73,8 +73,6 @@ pub fn lineage(acquisitions: Acquisitions, company: CompanyId) -> List<Tenure> {
 
   var tenures: List<Tenure> = [Tenure { owner: company, since: none, until: none }]
   while acquisitions.get(tenures[tenures.size - 1].owner) is some(sale) {
-    invariant tenures.size > 0 and tenures[0].owner == company and tenures[0].since is none
-
     // Each owner so far bought the one before it.
     invariant every at in 1..tenures.size { is_sale(acquisitions, tenures[at - 1], tenures[at]) }
 

@@ -71,7 +71,9 @@ pub fn decide(records: Records, work: Contribution) -> Decision {
 
   claim if result.verdict == :uncovered { has_gap(result) }
   claim every party: Party {
-    if lacks_signature(result, party) { authors.can_sign(records, party) }
+    if lacks_signature(result, party) {
+      result.verdict == :uncovered and authors.can_sign(records, party)
+    }
   }
 
   claim result.authors
