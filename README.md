@@ -80,17 +80,29 @@ A report has the lists `cleared`, `uncovered` and `ambiguous`, and `missing_sign
 
 ## What's proved, and what isn't
 
-**Proved,** of the code that decides, for whatever rows it's given:
+**Proved,** for whatever rows have been loaded:
 - A contribution is cleared exactly when every coauthor was covered on its writing date. So nobody is cleared whose address or employer is unknown, or on a day outside their agreement or approval.
 - An acquirer's agreement never covers work from before the acquisition, unless it has the clause that says so.
-- Each contribution is in exactly one of the three lists.
-- For each employment, the agreement that's named does cover the work, and the missing party that's named is the employer's present owner, or the independent author.
-- A party's group has just the uncovered contributions in which an uncovered author's standing names that party.
+- An approval that has ended covers no later work. Ending approvals never changes whether earlier work is cleared.
+- An author is uncovered exactly when one person held the address, one party owned their work that day, and some of their employment isn't covered. Each of the four doubts is shown exactly when it applies, and `person_ids` has just those who held the address.
+- Each employment on the writing date has one standing. Its `employer` is who owned the work that day, and the agreement that it names does cover the work. Or else its missing party is the employer's present owner or the independent author, and its `reason` is `not_approved` exactly when only an approval is lacking.
+- In a report, each contribution is in exactly one of the three lists, which is the one for its verdict, with the decision on it.
+- Each party whose signature is missing has one group, with just the contributions that wait for it, and the largest group is first. No uncovered contribution is left out of the groups, and no group is for a company that has been bought.
 
-**Checked at run time,** by the database: a company is acquired once, acquisitions never form a circle, an author's approvals under one agreement never overlap, and no period ends before it starts.
+**Proved,** of the routes:
+- The report's route replies with the JSON of that report, made from one database snapshot. `GET /contributions/:id` replies with the decision from the records that it loaded for that contribution's project and authors.
+- Only an account with the right role is let in as a coordinator, a reviewer or a signer. A signer acts under their own account, with the companies that were looked up for it.
+
+**Where the proofs stop.** They don't see which rows a statement returns or changes, or how a value is spelled in JSON. They're about calls that return: deciding panics if acquisitions form a circle, which the database refuses, and so does a report if no name was loaded for a missing party.
+
+**Checked at run time,** by the database, whichever route or program writes:
+- An approval is only added or ended in the name of a signer of its agreement's company, or of an owner of that company. The service's own writes have to name the caller, but another program could name any such signer.
+- Approvals and agreements are never deleted. Only their ends change, and an end is never removed.
+- A company is acquired once, acquisitions never form a circle, an author's approvals under one agreement never overlap, and no period ends before it starts.
 
 **Only tested:**
-- Whether an author who isn't covered is uncovered or in doubt, and that the missing party reaches their entry. These are compared with a slow model on 2,000 generated histories.
-- That a withdrawal of approval leaves earlier work covered, on generated histories.
-- The `employer` and `reason` that are shown, the spelling of addresses, reading the right rows at one moment, and writing the reply.
-- Who may call each route, and that a signer reaches only their own companies' lists.
+- Saving and loading the right rows, and writing the reply. Generated histories are sent through the routes and the database, and every decision, list and group is compared with a slow model. So is each signer's attempt to approve someone.
+- Which agreement is named when several cover the work, a party's name, and that lists are in order of writing date. The same comparison covers these.
+- The report's date filter, the spelling of addresses, and that a report shows one moment while others write.
+- Finding a caller's role from their token, which roles each route takes, and which people, agreements and lists a signer sees.
+- That no reply tells a signer where a former employee went. Ids count up across all companies, so a signer can estimate how many records the others have.
