@@ -163,6 +163,9 @@ pub fn sort_out(records: Records, contributions: [Contribution]) -> Lists {
     }
 
     decision = decide(records, work)
+
+    // Without this step, the proof of the last invariant takes a long search.
+    proof both_grow_alike(records, contributions, at, lists.uncovered, decision)
     match decision.verdict {
       :cleared => lists.cleared.push(decision)
       :uncovered => lists.uncovered.push(decision)
@@ -171,6 +174,30 @@ pub fn sort_out(records: Records, contributions: [Contribution]) -> Lists {
   }
 
   lists
+}
+
+proof fn both_grow_alike(
+  records: Records,
+  contributions: [Contribution],
+  at: Int,
+  decisions: [Decision],
+  next: Decision,
+) {
+  require 0 <= at < contributions.size
+  claim every party: Party {
+    held_up_by(records, contributions[..at + 1], party)
+      == held_up_by(records, contributions[..at], party)
+        + if needs_signature(records, contributions[at], party) {
+          [contributions[at].id]
+        } else {
+          []
+        }
+  }
+
+  claim every party: Party {
+    waiting_for(decisions + [next], party)
+      == waiting_for(decisions, party) + if lacks_signature(next, party) { [next.id] } else { [] }
+  }
 }
 
 // ## Missing signatures
