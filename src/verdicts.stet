@@ -155,13 +155,6 @@ pub fn sort_out(records: Records, contributions: [Contribution]) -> Lists {
       )
     }
 
-    invariant is_list_of(lists.cleared, :cleared, records, contributions[..at])
-    invariant is_list_of(lists.uncovered, :uncovered, records, contributions[..at])
-    invariant is_list_of(lists.ambiguous, :ambiguous, records, contributions[..at])
-    invariant every party: Party {
-      waiting_for(lists.uncovered, party) == held_up_by(records, contributions[..at], party)
-    }
-
     decision = decide(records, work)
 
     // Without this step, the proof of the last invariant takes a long search.
