@@ -157,7 +157,7 @@ pub fn sort_out(records: Records, contributions: [Contribution]) -> Lists {
 
     decision = decide(records, work)
 
-    // Without this step, the proof of the last invariant takes a long search.
+    // Without this step, the claim about who is waited for takes a long search.
     proof both_grow_alike(records, contributions, at, lists.uncovered, decision)
     match decision.verdict {
       :cleared => lists.cleared.push(decision)
