@@ -2,14 +2,17 @@
 """Asks the built program for a large project's report, and sends it the largest contribution."""
 import json
 import os
+import signal
 import subprocess
 import time
 import urllib.error
 import urllib.request
+from concurrent.futures import ThreadPoolExecutor
 
 CONTRIBUTIONS = int(os.environ.get("CONTRIBUTIONS", 200_000))
 PEOPLE, COMPANIES = 20_000, 200
 ADMIN = "the-admin-token-for-this-script"
+PSQL = ["psql", "-qAt", "-v", "ON_ERROR_STOP=1", os.environ["DATABASE_URL"]]
 
 # Person n works for company n % 200 + 1. The first 100 companies approve all of their people. The
 # others have signed nothing, and in 2022 company 100 + k was acquired by company k.
@@ -47,6 +50,10 @@ def call(token, path, body=None):
         return json.load(reply)
 
 
+def sql(statements):
+    return subprocess.check_output(PSQL, input=statements, text=True).strip()
+
+
 def wait_until_up():
     for _ in range(600):
         try:
@@ -78,6 +85,28 @@ def check_report(token):
     }
 
 
+def check_slow_report(token):
+    """The server takes seconds to read a million rows. This pauses it as long, on any machine."""
+    path = "/projects/1/report?written_before=2020-01-02"
+    expected = call(token, path)
+    locker = subprocess.Popen(PSQL, stdin=subprocess.PIPE, stdout=subprocess.PIPE, text=True)
+    print("begin; lock table contribution; select 'locked';", file=locker.stdin, flush=True)
+    assert locker.stdout.readline() == "locked\n"
+
+    report = ThreadPoolExecutor().submit(call, token, path)
+    waiters = "select count(*) from pg_locks where relation = 'contribution'::regclass and not granted"
+    while sql(waiters) == "0":
+        assert not report.done(), report.result()
+
+    server.send_signal(signal.SIGSTOP)
+    try:
+        locker.communicate("commit;")
+        time.sleep(5)
+    finally:
+        server.send_signal(signal.SIGCONT)
+    assert report.result() == expected
+
+
 def check_largest_contribution(token):
     authors = [f"{n}@x" for n in range(7000)]  # This nearly fills a request's 64 KiB.
     body = {"reference": "wide", "written_on": "2024-01-01", "authors": authors}
@@ -90,11 +119,11 @@ def check_largest_contribution(token):
 server = subprocess.Popen([os.environ["PROGRAM"]], env={**os.environ, "ADMIN_TOKEN": ADMIN})
 try:
     wait_until_up()
-    psql = ["psql", "-q", "-v", "ON_ERROR_STOP=1", os.environ["DATABASE_URL"]]
-    subprocess.run(psql, input=ROWS, text=True, check=True)
+    sql(ROWS)
     account = call(ADMIN, "/accounts", {"name": "cora", "role": "coordinator"})
     coordinator = call(ADMIN, f"/accounts/{account['id']}/token", {})["token"]
     check_report(coordinator)
+    check_slow_report(coordinator)
     check_largest_contribution(coordinator)
 finally:
     server.terminate()
