@@ -37,7 +37,9 @@ fn show_report(
 
   claim before load(_, _, project, dates) { project == id and dates == written }
   claim before http.json(_, body) {
-    any db.snapshot<Snapshot>(_, _) returned loaded { body == json.encode(loaded.report()) }
+    any db.long_snapshot<(), Snapshot>(_, _) returned loaded {
+      body == json.encode(loaded.report())
+    }
   }
 
   // An empty report would look like a release with nothing left to sign.
@@ -45,7 +47,9 @@ fn show_report(
     error.check(first < end, "written_before has to be after written_from.")
   }
 
-  snapshot = db.snapshot(tx => load(by, edit tx, id, written))
+  // A plain snapshot allows 3 s between statements, which may not be enough to read a million rows.
+  var no_stream = ()
+  snapshot = db.long_snapshot(edit no_stream, (tx, _) => load(by, edit tx, id, written))
   http.json(200, request.compute(() => json.encode(snapshot.report())))
 }
 
