@@ -554,6 +554,28 @@ test "an acquirer has to sign for earlier work, and say that it reaches back" {
   })
 }
 
+test "an acquirer can sign afterward for just the work from before the acquisition" {
+  with_server(() => {
+    cora = add_account("cora", "coordinator")
+    project = add_named(cora, "/projects", "Kernel")
+    (startup, foundry) = (add_firm(cora, project, "startup"), add_firm(cora, project, "foundry"))
+    _ = id_of(sell(cora, startup.id, to: foundry.id, day: "2022-01-01"))
+    _ = id_of(contribute(cora, project, "before", "2021-12-31", ["staff@startup.cn"]))
+    _ = id_of(contribute(cora, project, "after", "2022-01-01", ["staff@startup.cn"]))
+
+    body = json.object()
+      .put("party", Party.company(CompanyId(foundry.id)))
+      .put("signed_on", "2023-01-01")
+      .put("period", span("2020-01-01", "2022-01-01"))
+      .put("covers_before_acquisition", true)
+    agreement = id_of(cora.post("/projects/{project}/agreements", body.finish()))
+    _ = id_of(approve(foundry.signer, agreement, startup.person))
+
+    report = cora.get("/projects/{project}/report")
+    expect listed(report, "cleared") == "before" and listed(report, "uncovered") == "after"
+  })
+}
+
 // A firm whose engineer is approved, and has written a contribution on 2022-06-01 that's cleared.
 data Cleared { cora: TestClient, project: Int, firm: Firm, contribution: Int }
 
