@@ -1,7 +1,6 @@
 // Coordinators record signed agreements, and their withdrawals. None is ever deleted: one that was
 // entered by mistake is ended on its first day.
 import error
-import format
 import json { Json }
 import sql { Row }
 import time { Date }
@@ -45,6 +44,7 @@ pub fn SavedAgreement.terms(self) -> Agreement {
     id: @id,
     project_id: @project_id,
     party,
+    signed_on: @signed_on,
     period: @period,
     covers_before_acquisition: @covers_before_acquisition,
     survives_acquisition: @survives_acquisition,
@@ -52,19 +52,12 @@ pub fn SavedAgreement.terms(self) -> Agreement {
 }
 
 data Filter is http.Query { project_id: ProjectId? = none }
-data Signed is Json { terms: format.Flat<Agreement>, signed_on: Date }
 
-fn list_agreements(by: Viewer, filter: Filter, paging: Paging) -> Page<Signed> {
+fn list_agreements(by: Viewer, filter: Filter, paging: Paging) -> Page<Agreement> {
   var rows = by.agreements()
   if filter.project_id is some(project) { rows = rows.where("project_id = {project}") }
   page = db.page<SavedAgreement>(rows, "id", paging.page())
-  Page {
-    items: page.items.map(saved => Signed {
-      terms: format.Flat(saved.terms()),
-      signed_on: saved.signed_on,
-    }),
-    next: page.next,
-  }
+  Page { items: page.items.map(saved => saved.terms()), next: page.next }
 }
 
 // By default, an agreement covers work from the day it's signed, and says nothing of acquisitions.

@@ -707,7 +707,7 @@ fn record_history(cora: TestClient, story: Story) -> Story {
     is_company = agreement.party is :company(_)
     body = json.object()
       .put("party", agreement.party)
-      .put("signed_on", "2020-01-01")
+      .put("signed_on", agreement.signed_on)
       .put("period", agreement.period)
       .put("covers_before_acquisition", is_company and agreement.covers_before_acquisition)
       .put("survives_acquisition", is_company and agreement.survives_acquisition)

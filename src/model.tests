@@ -51,6 +51,7 @@ pub fn any_story(seed: Int) -> Story {
     }
 
     id = story.sign(party, any_period(edit rng), rng.below(2) == 0, rng.below(2) == 0)
+    story.agreements[at].signed_on = day(rng.below(days))
     if rng.below(7) == 0 { story.agreements[at].project_id = ProjectId(2) }
     for _ in 0..3 {
       story.approve(id, any_person(edit rng), any_period(edit rng))
@@ -95,7 +96,7 @@ fn Story.reaches(self, agreement: Agreement, employer: Party, today: Int) -> Boo
         or (then < today and agreement.survives_acquisition)
         or (then > today
           and agreement.covers_before_acquisition
-          and includes(agreement.period, then)))
+          and (includes(agreement.period, then) or day(then) <= agreement.signed_on)))
   })
 }
 

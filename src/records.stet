@@ -1,6 +1,7 @@
 // The facts that a decision is made from, arranged for looking up.
 import json { Json }
 import sql { Row }
+import time { Date }
 import ./email { Email }
 import ./ids { AgreementId, CompanyId, PersonId, ProjectId }
 import ./ownership { Acquisition, Acquisitions }
@@ -14,6 +15,7 @@ pub data Agreement is Json {
   id: AgreementId,
   project_id: ProjectId,
   party: Party,
+  signed_on: Date,
   period: Period,  // The writing dates that it covers. A withdrawal ends it.
 
   // It covers work done at a company before the party acquired that company.

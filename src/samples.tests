@@ -52,6 +52,7 @@ pub fn Story.sign(
     id,
     project_id: kernel,
     party,
+    signed_on: during.starts_on,
     period: during,
     covers_before_acquisition: reaches_back,
     survives_acquisition: survives,

@@ -144,6 +144,16 @@ pub fn at_company(records: Records, work: Work, company: CompanyId) -> Standing 
       }
   }
 
+  // The opposite harm: a company is asked for a signature that it has already given.
+  claim if result is :uncovered(gap) {
+    not any given in records.agreements_of(work.project, gap.missing_party) {
+      ownership.is_held_on(owners[owners.size - 1], given.signed_on)
+        and given.covers_before_acquisition
+        and is_during(work.day, given.period)
+        and is_on_list(records, given, work)
+    }
+  }
+
   tenures = lineage(records.acquisitions, company)
   employer = Party.company(ownership.owner_on(tenures, work.day))
   var reason = Reason.no_agreement
