@@ -27,7 +27,7 @@ Each has the answer that the program gives today.
 - A person's own agreement never covers work for a company.
 - From the day of an acquisition, an employment period at the acquired company counts as one at the acquirer, with no need to edit it. Periods at both companies then count as one employer, and each has to be covered.
 - An acquired company is part of its acquirer for good. It can't be sold again, or acquire another from that day on. Record a unit that's sold on as a new company, and a merger of equals as a new company that acquires both.
-- `covers_before_acquisition` reaches back only as far as the agreement's own period and the author's approval, and only if the agreement was still running on the day of the acquisition.
+- `covers_before_acquisition` reaches back only as far as the agreement's own period and the author's approval. It does nothing in an agreement that was signed before the acquisition and had ended by that day.
 - If several agreements cover the work, the one named is the earliest owner's, and then the first that was recorded.
 - A contribution that lacks two signatures is once in the uncovered list, and in both parties' groups. The largest group comes first, and each list is in order of writing date.
 - A signer sees, and can approve, only people who have worked at some time for their company or one that it has acquired. They don't see those people's histories. So their search by address only finds one that was held while the person worked there.

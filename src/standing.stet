@@ -42,7 +42,8 @@ pub spec fn is_during(day: Date, span: Period) -> Bool {
 pub spec fn is_in_scope(agreement: Agreement, tenure: Tenure, day: Date) -> Bool {
   is_during(day, agreement.period)
     and (if tenure.since is some(bought_on) and day < bought_on {
-      agreement.covers_before_acquisition and is_during(bought_on, agreement.period)
+      agreement.covers_before_acquisition
+        and (is_during(bought_on, agreement.period) or bought_on <= agreement.signed_on)
     })
     and (if tenure.until is some(sold_on) and sold_on <= day { agreement.survives_acquisition })
 }
@@ -105,9 +106,10 @@ fn reaches(agreement: Agreement, tenure: Tenure, day: Date) -> Bool {
     return false
   }
 
-  // An agreement that was withdrawn before the purchase never spoke for the company's work.
+  // An agreement that was signed and withdrawn before the purchase never spoke for this company.
   if tenure.since is some(bought_on) and day < bought_on {
-    return agreement.covers_before_acquisition and not agreement.period.has_ended_by(bought_on)
+    had_lapsed = agreement.signed_on < bought_on and agreement.period.has_ended_by(bought_on)
+    return agreement.covers_before_acquisition and not had_lapsed
   }
 
   true

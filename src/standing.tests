@@ -64,6 +64,23 @@ test "an agreement that was withdrawn by the day of the acquisition doesn't reac
   expect story.on_day("2021-01-01") == uncovered(startup, foundry, :no_agreement)
 }
 
+test "an agreement for earlier work alone reaches back if it's signed from the acquisition on" {
+  var story = Story {}
+  story.sell(startup, to: foundry, day: "2022-01-01")
+  id = story.sign(:company(foundry), span("2020-01-01", "2021-06-01"), reaches_back: true)
+  story.approve(id, mei)
+
+  story.agreements[0].signed_on = on("2021-12-31")
+  expect story.on_day("2021-05-31") == uncovered(startup, foundry, :no_agreement)
+
+  story.agreements[0].signed_on = on("2022-01-01")
+  expect story.on_day("2021-05-31") == covered(startup, id)
+  expect story.on_day("2021-06-01") == uncovered(startup, foundry, :no_agreement)
+
+  story.agreements[0].covers_before_acquisition = false
+  expect story.on_day("2021-05-31") == uncovered(startup, foundry, :no_agreement)
+}
+
 test "an acquired company's agreement keeps its earlier work, and later work only if it says so" {
   var story = Story {}
   story.sell(startup, to: foundry, day: "2022-01-01")
