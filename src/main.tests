@@ -406,6 +406,19 @@ test "the database only takes a change to a list from its company's signer, or a
   })
 }
 
+test "an imported approval that has already ended can't name the coordinator as its approver" {
+  with_server(() => {
+    cora = add_account("cora", "coordinator")
+    firm = add_firm(cora, add_named(cora, "/projects", "Kernel"), "foundry")
+
+    // Cora's account is 2, and the signer's is 3.
+    expect not is_accepted("""
+      insert into approval (agreement_id, person_id, starts_on, ends_before, approved_by, ended_by)
+      values ({firm.agreement}, {firm.person}, '2020-01-01', '2024-01-01', 2, 3)
+      """)
+  })
+}
+
 test "the database lets an approval or an agreement be ended, and nothing else" {
   with_server(() => {
     cora = add_account("cora", "coordinator")
