@@ -402,6 +402,14 @@ test "the database only takes a change to a list from its company's signer, or a
       expect may_sign == is_accepted(
         "update approval set ends_before = '2024-01-01', ended_by = {account} where id = {entry}"
       )
+
+      // An import may add an entry that has already been ended, and so names two accounts.
+      for ender in 1..=7 {
+        expect (may_sign and ender is 4..=6) == is_accepted("""
+          insert into approval (agreement_id, person_id, starts_on, ends_before, approved_by, ended_by)
+          values ({small.agreement}, {small.person}, '2010-01-01', '2010-01-01', {account}, {ender})
+          """)
+      }
     }
   })
 }
