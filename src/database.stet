@@ -175,5 +175,19 @@ pub Migrations is db.Schema {
         """,
     ),
     db_rules.on_delete("agreement_is_kept", "agreement", "false"),
+    // If an entry is added with `ended_by`, approved_by_its_signer checks only that account.
+    db_rules.on_insert(
+      "approver_is_its_signer",
+      "approval",
+      """
+        exists (
+          with recursive owners (id) as (
+            select agreement.company_id from agreement where agreement.id = new.agreement_id
+            union
+            select sale.acquirer_id from acquisition sale join owners on sale.company_id = owners.id)
+          select 1 from account join owners on owners.id = account.company_id
+          where account.id = new.approved_by and account.role = 'signer')
+        """,
+    ),
   ]
 }
