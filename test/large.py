@@ -1,5 +1,5 @@
 #!/usr/bin/env python3
-"""Asks the built program for a large project's report, and sends it the largest contribution."""
+"""Tries the built program on a large project, the largest contribution and long histories."""
 import json
 import os
 import signal
@@ -42,12 +42,26 @@ insert into contribution (project_id, reference, written_on, authors)
 analyze address, employment, agreement, approval, contribution;
 """
 
+# Person 200 works for company 1, and its agreement approves them for each of 5,000 single days.
+# The rules are off meanwhile, so that a slow one can't hold up the set-up.
+LONG_HISTORY = """
+alter table approval disable trigger user;
+insert into approval (agreement_id, person_id, starts_on, ends_before, approved_by)
+  select 1, 200, date '1990-01-01' + n, date '1990-01-02' + n, 2 from generate_series(1, 5000) n;
+alter table approval enable trigger user;
+"""
+
 
 def call(token, path, body=None):
     data = None if body is None else json.dumps(body, separators=(",", ":")).encode()
     headers = {"authorization": f"Bearer {token}", "content-type": "application/json"}
     with urllib.request.urlopen(urllib.request.Request(os.environ["URL"] + path, data, headers)) as reply:
         return json.load(reply)
+
+
+def open_account(**fields):
+    account = call(ADMIN, "/accounts", fields)
+    return call(ADMIN, f"/accounts/{account['id']}/token", {})["token"]
 
 
 def sql(statements):
@@ -116,15 +130,24 @@ def check_largest_contribution(token):
     assert [author["email"] for author in decision["authors"]] == authors
 
 
+def check_long_history(signer):
+    sql(LONG_HISTORY)
+    period = {"starts_on": "1980-01-01", "ends_before": "1981-01-01"}
+    started = time.time()
+    call(signer, "/agreements/1/approvals", {"person_id": 200, "period": period})
+    took = time.time() - started
+    assert took < 3, f"an approval took {took:.1f} s"
+
+
 server = subprocess.Popen([os.environ["PROGRAM"]], env={**os.environ, "ADMIN_TOKEN": ADMIN})
 try:
     wait_until_up()
     sql(ROWS)
-    account = call(ADMIN, "/accounts", {"name": "cora", "role": "coordinator"})
-    coordinator = call(ADMIN, f"/accounts/{account['id']}/token", {})["token"]
+    coordinator = open_account(name="cora", role="coordinator")
     check_report(coordinator)
     check_slow_report(coordinator)
     check_largest_contribution(coordinator)
+    check_long_history(open_account(name="sam", role="signer", company_id=1))
 finally:
     server.terminate()
     server.wait()
