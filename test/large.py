@@ -42,21 +42,33 @@ insert into contribution (project_id, reference, written_on, authors)
 analyze address, employment, agreement, approval, contribution;
 """
 
-# Person 200 works for company 1, and its agreement approves them for each of 5,000 single days.
-# The rules are off meanwhile, so that a slow one can't hold up the set-up.
-LONG_HISTORY = """
+# Person 200 works for company 1, which has agreement 1. They get 5,000 more of each kind of record.
+# The rules for approvals are off meanwhile, so that a slow one can't hold up the set-up.
+LONG_HISTORIES = """
+create temporary view days as select date '1990-01-01' + n as day from generate_series(1, 5000) n;
+insert into address (person_id, email, starts_on, ends_before)
+  select 200, 'old@example.cn', day, day + 1 from days;
+insert into employment (person_id, kind, company_id, starts_on, ends_before)
+  select 200, 'employee', 1, day, day + 1 from days;
+insert into agreement
+    (project_id, company_id, signed_on, starts_on, covers_before_acquisition, survives_acquisition)
+  select 1, 1, day, day, false, false from days;
+insert into company (name) select 'Unit ' || day from days;
+insert into acquisition (company_id, acquirer_id, acquired_on)
+  select id, 1, '2000-01-01' from company where name like 'Unit %';
 alter table approval disable trigger user;
 insert into approval (agreement_id, person_id, starts_on, ends_before, approved_by)
-  select 1, 200, date '1990-01-01' + n, date '1990-01-02' + n, 2 from generate_series(1, 5000) n;
+  select 1, 200, day, day + 1, 2 from days;
 alter table approval enable trigger user;
 """
 
 
-def call(token, path, body=None):
+def call(token, path, body=None, method=None):
     data = None if body is None else json.dumps(body, separators=(",", ":")).encode()
     headers = {"authorization": f"Bearer {token}", "content-type": "application/json"}
-    with urllib.request.urlopen(urllib.request.Request(os.environ["URL"] + path, data, headers)) as reply:
-        return json.load(reply)
+    request = urllib.request.Request(os.environ["URL"] + path, data, headers, method=method)
+    with urllib.request.urlopen(request) as reply:
+        return None if reply.status == 204 else json.load(reply)
 
 
 def open_account(**fields):
@@ -130,13 +142,30 @@ def check_largest_contribution(token):
     assert [author["email"] for author in decision["authors"]] == authors
 
 
-def check_long_history(signer):
-    sql(LONG_HISTORY)
-    period = {"starts_on": "1980-01-01", "ends_before": "1981-01-01"}
+def call_quickly(token, path, body, method=None):
     started = time.time()
-    call(signer, "/agreements/1/approvals", {"person_id": 200, "period": period})
+    reply = call(token, path, body, method)
     took = time.time() - started
-    assert took < 3, f"an approval took {took:.1f} s"
+    assert took < 3, f"{path} took {took:.1f} s"
+    return reply
+
+
+def check_long_histories(coordinator, signer):
+    """A record is quick to add and to end, however many others it has to agree with."""
+    sql(LONG_HISTORIES)
+    period = {"starts_on": "1980-01-01", "ends_before": "1982-01-01"}
+    for token, parent, kind, fields in [
+        (coordinator, "/people/200", "addresses", {"email": "old@example.cn"}),
+        (coordinator, "/people/200", "employments", {"kind": "employee", "company_id": 1}),
+        (coordinator, "/projects/1", "agreements", {"party": {"company": 1}, "signed_on": "1980-01-01"}),
+        (signer, "/agreements/1", "approvals", {"person_id": 200}),
+    ]:
+        added = call_quickly(token, f"{parent}/{kind}", {**fields, "period": period})
+        call_quickly(token, f"/{kind}/{added['id']}/end", {"ends_before": "1981-01-01"}, "PUT")
+
+    for company, acquirer, day in [(2, 1, "2023-01-01"), (1, 3, "2024-01-01")]:
+        sale = {"company_id": company, "acquirer_id": acquirer, "acquired_on": day}
+        call_quickly(coordinator, "/acquisitions", sale)
 
 
 server = subprocess.Popen([os.environ["PROGRAM"]], env={**os.environ, "ADMIN_TOKEN": ADMIN})
@@ -147,7 +176,7 @@ try:
     check_report(coordinator)
     check_slow_report(coordinator)
     check_largest_contribution(coordinator)
-    check_long_history(open_account(name="sam", role="signer", company_id=1))
+    check_long_histories(coordinator, open_account(name="sam", role="signer", company_id=1))
 finally:
     server.terminate()
     server.wait()
