@@ -18,6 +18,19 @@ const is_by_its_signer: Literal = """
     where account.id = coalesce(new.ended_by, new.approved_by) and account.role = 'signer')
   """
 
+// Without this, a signer could withdraw an author's approval, and a second entry would still cover
+// them. These two are also part of steps that have run.
+const overlaps_no_other: Literal = """
+  not exists (
+    select 1 from approval other
+    where other.agreement_id = new.agreement_id
+      and other.person_id = new.person_id
+      and other.id <> new.id
+      and daterange(other.starts_on, other.ends_before) && daterange(new.starts_on, new.ends_before))
+  """
+
+const already_approved: Literal = "That author is already approved for some of those days."
+
 // At startup the server runs any of these that it hasn't run before. To change a table, add a step
 // at the end, and never edit one that has run.
 pub Migrations is db.Schema {
@@ -120,8 +133,7 @@ pub Migrations is db.Schema {
         create index approval_by_author on approval (agreement_id, person_id)
         """,
     ),
-    // Otherwise a signer could withdraw an author's approval, and a second entry would still cover
-    // them.
+    // A later step drops this rule.
     db_rules.always(
       "approved_once",
       "approval",
@@ -189,5 +201,19 @@ pub Migrations is db.Schema {
           where account.id = new.approved_by and account.role = 'signer')
         """,
     ),
+    // These check just the entry that's written, where `always` checks each pair of an author's.
+    db_rules.on_insert(
+      "new_approval_is_apart",
+      "approval",
+      overlaps_no_other,
+      message: already_approved,
+    ),
+    db_rules.on_update(
+      "ended_approval_is_apart",
+      "approval",
+      overlaps_no_other,
+      message: already_approved,
+    ),
+    db_rules.drop("approved_once"),
   ]
 }
