@@ -996,6 +996,17 @@ test "a signer finds someone only by an address that they held while at the sign
   })
 }
 
+test "an employment that's ended on its first day doesn't show the person to the company's signer" {
+  with_server(() => {
+    cora = add_account("cora", "coordinator")
+    firm = add_firm(cora, add_named(cora, "/projects", "Kernel"), "foundry")
+    expect end(cora, "/employments/1", "2020-01-01").status() == 204
+
+    expect firm.signer.get("/people").int_at("items.size") == 0
+    expect approve(firm.signer, firm.agreement, firm.person).text_at("field") == "person_id"
+  })
+}
+
 test "a signer can't tell where a former employee went, or what they wrote there" {
   set_time_limit(5m)
   two_worlds.run(with_server, worlds => {
