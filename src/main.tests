@@ -738,10 +738,14 @@ fn record_history(cora: TestClient, story: Story) -> Story {
   Story { ..story, approvals: [] }
 }
 
+fn add_signers() -> List<TestClient> {
+  List.filled_by(4, at => add_account("signer {at + 1}", "signer", at + 1))
+}
+
 // Every company's signer tries each approval, starting with a different one each time. Those that
 // are accepted are added to `recorded`.
 fn record_approvals(edit recorded: Story, story: Story) {
-  signers = List.filled_by(4, at => add_account("signer {at + 1}", "signer", at + 1))
+  signers = add_signers()
   for first, new in story.approvals {
     for turn in 0..4 {
       at = (first + turn) % 4
@@ -808,6 +812,20 @@ test "the server decides as the model does, on a history that's sent through its
     expect groups.map(group => -group.contribution_ids.size).is_sorted()
     expect groups.sorted_by(group => group.name[..])
       == expected_groups(decisions).sorted_by(group => group.name[..])
+  })
+}
+
+data Listed is Json { id: Int }
+
+test "each signer sees just the people whom the model says have worked for them" {
+  story = model.any_story(each(0..20))
+  with_server(() => {
+    _ = record_history(add_account("cora", "coordinator"), story)
+    for at, signer in add_signers() {
+      seen = json.decode<List<Listed>>(signer.get("/people").json_at("items"))
+      expect seen.map(person => person.id)
+        == [1, 2].filter(id => model.has_worked_for(story, PersonId(id), CompanyId(at + 1)))
+    }
   })
 }
 

@@ -179,19 +179,22 @@ pub fn waits_for(decision: Decision, party: Party) -> Bool {
   })
 }
 
+// Whether, on some day, the person worked for the company or for one that it has acquired.
+pub fn has_worked_for(story: Story, person: PersonId, company: CompanyId) -> Bool {
+  story.employments.any(job => {
+    job.person_id == person
+      and every_day.any(then => includes(job.period, then))
+      and job.company_id is some(employer)
+      and every_day.any(then => story.owner(:company(employer), then) == :company(company))
+  })
+}
+
 // Returns the status with which the server should answer a company's signer who sends `new`.
 pub fn expected_reply(story: Story, signs_for: CompanyId, new: Approval) -> Int {
   signer = Party.company(signs_for)
   party = story.agreements[Int(new.agreement_id) - 1].party
   if not every_day.any(then => story.owner(party, then) == signer) { return 404 }
-
-  has_worked_there = story.employments.any(job => {
-    job.person_id == new.person_id
-      and job.company_id is some(company)
-      and every_day.any(then => story.owner(:company(company), then) == signer)
-  })
-
-  if not has_worked_there { return 400 }
+  if not has_worked_for(story, new.person_id, signs_for) { return 400 }
 
   // Two periods that overlap share the day on which the later one starts.
   is_listed_twice = story.approvals.any(other => {
