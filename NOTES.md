@@ -30,7 +30,7 @@ Each has the answer that the program gives today.
 - `covers_before_acquisition` reaches back only as far as the agreement's own period and the author's approval. It does nothing in an agreement that was signed before the acquisition and had ended by that day.
 - If several agreements cover the work, the one named is the earliest owner's, and then the first that was recorded.
 - A contribution that lacks two signatures is once in the uncovered list, and in both parties' groups. The largest group comes first, and each list is in order of writing date.
-- A signer sees, and can approve, only people who have worked at some time for their company or one that it has acquired. They don't see those people's histories. So their search by address only finds one that was held while the person worked there.
+- A signer sees, and can approve, only people with at least a day's employment, past or future, at their company or one that it has acquired. They don't see those people's histories. So their search by address only finds one that was held while the person worked there.
 - An acquired company's signers keep its own lists until the admin revokes their tokens. They never reach the acquirer's.
 - Agreements and approvals are never deleted. End a mistaken one on its first day. An end can be moved, but not removed.
 - Names of companies and of projects are unique, and so is a contribution's reference within its project. Each has at most 200 characters, and a request at most 64 KiB.

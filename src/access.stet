@@ -212,7 +212,10 @@ pub fn Coordinator.contributions(self) -> Editable<Contributions> { Contribution
 
 fn people_of(owned: [CompanyId]) -> sql.Rows<People> {
   People.rows().read_only().where("""
-    id in (select employment.person_id from {Employments.rows()} where employment.company_id = any({owned}))
+    id in (
+      select employment.person_id from {Employments.rows()}
+      where employment.company_id = any({owned})
+        and not isempty(daterange(employment.starts_on, employment.ends_before)))
     """)
 }
 
