@@ -9,6 +9,12 @@ Each has the answer that the program gives today.
 4. **Who owns the work of someone with two employers on one day?** The records can't say. They're covered if both employers cover them, and ambiguous otherwise.
 5. **Who signs for a contractor?** The company that their employment period names, so record the one that owns the work under their contract. Someone who owns their own work is recorded as `independent`, and signs for themselves.
 6. **May an approval or a withdrawal be backdated?** Yes, since history has to be entered, and old work has to be put right. So a backdated withdrawal can uncover work that an earlier report cleared.
+7. **May ending an approval or an agreement make it longer?** Yes, since that's how a wrong end is corrected. So "withdrawing" one that has already ended clears the work in between, with no warning, and the earlier end isn't kept. The alternative is to refuse a later end, and ask for a new entry.
+8. **May an acquired company still sign and approve?** Yes. An agreement in its name counts even if it's dated after the acquisition. Its signers keep its lists until the admin revokes their tokens, so they can undo a withdrawal by the acquirer's. The alternative is to refuse both from the day of the acquisition.
+9. **If a mistaken acquisition is deleted, what of the changes that the acquirer's signers made to the company's lists?** They stay, so those approvals go on clearing work. Deleting is also how a wrong date is corrected. The alternative is to refuse it while such approvals stand.
+10. **Should `covers_before_acquisition` reach back past an agreement's start?** No. By default an agreement starts at its signing, so one that's signed after the acquisition needs a `period`, or the clause silently does nothing. The alternative is to refuse the clause without one.
+11. **Can a company be sold twice?** No. Record a unit that's sold on as a new company. The first acquirer is then still the one who's asked to sign for its earlier work. Nor can a company buy another and be bought on the same day.
+12. **May a signer confirm an address that someone held for another employer at the same time?** Yes, since an address isn't tied to an employer. If two jobs overlap by a day, a right guess shows where the person went. The alternative is no search by address for signers.
 
 ## Rules that must always hold
 1. A contribution is cleared only when every coauthor was covered on its writing date.
@@ -26,11 +32,11 @@ Each has the answer that the program gives today.
 - A gap in someone's employment history is a doubt. It isn't taken to mean that they were independent.
 - A person's own agreement never covers work for a company.
 - From the day of an acquisition, an employment period at the acquired company counts as one at the acquirer, with no need to edit it. Periods at both companies then count as one employer, and each has to be covered.
-- An acquired company is part of its acquirer for good. It can't be sold again, or acquire another from that day on. Record a unit that's sold on as a new company, and a merger of equals as a new company that acquires both.
+- An acquired company is part of its acquirer for good. It can't acquire another from that day on. Record a merger of equals as a new company that acquires both.
 - `covers_before_acquisition` reaches back only as far as the agreement's own period and the author's approval. It does nothing in an agreement that was signed before the acquisition and had ended by that day.
 - If several agreements cover the work, the one named is the earliest owner's, and then the first that was recorded.
 - A contribution that lacks two signatures is once in the uncovered list, and in both parties' groups. The largest group comes first, and each list is in order of writing date.
 - A signer sees, and can approve, only people with at least a day's employment, past or future, at their company or one that it has acquired. They don't see those people's histories. So their search by address only finds one that was held while the person worked there.
-- An acquired company's signers keep its own lists until the admin revokes their tokens. They never reach the acquirer's.
+- An acquired company's signers never reach the acquirer's lists.
 - Agreements and approvals are never deleted. End a mistaken one on its first day. An end can be moved, but not removed.
 - Names of companies and of projects are unique, and so is a contribution's reference within its project. Each has at most 200 characters, and a request at most 64 KiB.

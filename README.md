@@ -9,7 +9,7 @@ Build it with `stet build`, which writes tmp/main. It needs Postgres 14 or later
     export ADMIN_TOKEN=$(openssl rand -hex 16)
     kit/bin/with-database tmp/main &
 
-That starts a development database, unless DATABASE_URL names one. HOST and PORT default to 127.0.0.1 and 8080, and HOSTS lists the names that it answers to.
+That starts a development database, unless DATABASE_URL names one. HOST and PORT default to 127.0.0.1 and 8080, and HOSTS lists the names that it answers to. ADMIN_TOKEN signs in as account 1. Replacing or revoking that account's token doesn't affect it, so to end it, change the setting and restart.
 
 Once it's ready, this records one contribution in an empty database, and clears it:
 
@@ -37,7 +37,7 @@ Once it's ready, this records one contribution in an empty database, and clears 
 
 For each coauthor, it finds who held the address on the writing date, and who employed them that day. Work for a company is covered if the company, or an owner of it, has an agreement with the project for that day, and has approved the author for that day. An independent author only needs an agreement of their own. An agreement reaches across an acquisition only by one of its clauses:
 
-- `covers_before_acquisition`: it covers work done at a company before the party bought that company.
+- `covers_before_acquisition`: it covers work done at a company before the party bought that company. The agreement's `period` has to include those days.
 - `survives_acquisition`: it goes on covering the party's people after the party is bought.
 
 | An author's `status` | Meaning |
@@ -76,14 +76,14 @@ Send `Authorization: Bearer TOKEN`. A `period` is `{"starts_on": DATE, "ends_bef
 | any account | `GET /projects`, `/companies`, `/acquisitions` | |
 | anyone | `GET /healthz` | |
 
-A report has the lists `cleared`, `uncovered` and `ambiguous`, and `missing_signatures`, whose entries have a `party`, its `name` and `contribution_ids`. It's one reply, about one moment. For 200,000 contributions it took about 6 s and 350 MB, and for a million 30 s and 1.2 GB. It's stopped at 2 minutes or 2 GiB, so ask for a larger project's by dates.
+A report has the lists `cleared`, `uncovered` and `ambiguous`, and `missing_signatures`, whose entries have a `party`, its `name` and `contribution_ids`. It's one reply, about one moment. For 200,000 contributions it took about 6 s and 350 MB, and for a million 30 s and 1.2 GB. It's stopped at 2 minutes or 2 GiB, so ask for a larger project's by dates. Several reports of that size at once can delay other requests by seconds.
 
 ## What's proved, and what isn't
 
 **Proved,** for whatever rows have been loaded:
 - A contribution is cleared exactly when every coauthor was covered on its writing date. So nobody is cleared whose address or employer is unknown, or on a day outside their agreement or approval.
-- An acquirer's agreement never covers work from before the acquisition, unless it has the clause that says so.
-- An approval that has ended covers no later work. Ending approvals never changes whether earlier work is cleared.
+- An acquirer's agreement never covers work from before the acquisition, unless it has the clause that says so. If the present owner has signed with that clause since buying the company, and approved the author, it's never asked to sign again for those days.
+- An approval that has ended covers no later work. Ending an approval, or moving its end, never changes whether work from before both the old end and the new one is cleared.
 - An author is uncovered exactly when one person held the address, one party owned their work that day, and some of their employment isn't covered. Each of the four doubts is shown exactly when it applies, and `person_ids` has just those who held the address.
 - Each employment on the writing date has one standing. Its `employer` is who owned the work that day, and the agreement that it names does cover the work. Or else its missing party is the employer's present owner or the independent author, and its `reason` is `not_approved` exactly when only an approval is lacking.
 - In a report, each contribution is in exactly one of the three lists, which is the one for its verdict, with the decision on it.
@@ -96,13 +96,14 @@ A report has the lists `cleared`, `uncovered` and `ambiguous`, and `missing_sign
 **Where the proofs stop.** They don't see which rows a statement returns or changes, or how a value is spelled in JSON. They're about calls that return: deciding panics if acquisitions form a circle, which the database refuses, and so does a report if no name was loaded for a missing party.
 
 **Checked at run time,** by the database, whichever route or program writes:
-- An approval is only added or ended in the name of a signer of its agreement's company, or of an owner of that company. The service's own writes have to name the caller, but another program could name any such signer.
-- Approvals and agreements are never deleted. Only their ends change, and an end is never removed.
+- An approval is only added or ended in the name of a signer of its agreement's company, or of a company that's recorded as its owner at the time. The service's own writes have to name the caller, but another program could name any such signer.
+- Approvals and agreements are never deleted. Their terms never change, apart from the end, which can be moved either way but not removed.
 - A company is acquired once, acquisitions never form a circle, an author's approvals under one agreement never overlap, and no period ends before it starts.
 
 **Only tested:**
-- Saving and loading the right rows, and writing the reply. Generated histories are sent through the routes and the database, and every decision, list and group is compared with a slow model. So is each signer's attempt to approve someone.
+- Saving and loading the right rows, and writing the reply. Generated histories are sent through the routes and the database, and every decision, list and group is compared with a slow model. So are the people that each signer sees, and each attempt to approve someone.
 - Which agreement is named when several cover the work, a party's name, and that lists are in order of writing date. The same comparison covers these.
 - The report's date filter, the spelling of addresses, and that a report shows one moment while others write.
+- That a report survives a pause while it's read, and that a dated record is quick to add or end, even beside 5,000 others of its kind.
 - Finding a caller's role from their token, which roles each route takes, and which people, agreements and lists a signer sees.
-- That no reply tells a signer where a former employee went. Ids count up across all companies, so a signer can estimate how many records the others have.
+- That no reply tells a signer where a former employee went, unless the new address was held before the old job ended. Ids count up across all companies, so a signer can estimate how many records the others have.

@@ -44,7 +44,7 @@ fn add_account(admin: Staff<Text>, edit tx: Tx, new: NewAccount) -> Created<Adde
     """)))
 }
 
-// The account's last token stops working.
+// The account's last token stops working. ADMIN_TOKEN is a setting, which no route changes.
 fn replace_token(admin: Staff<Text>, edit tx: Tx, id: Int) -> http.Response {
   token = auth.new_token()
   tx.must_change("update {access.accounts(admin)} set token_hash = {token.hash} where id = {id}")
