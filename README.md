@@ -82,7 +82,7 @@ A report has the lists `cleared`, `uncovered` and `ambiguous`, and `missing_sign
 
 **Proved,** for whatever rows have been loaded:
 - A contribution is cleared exactly when every coauthor was covered on its writing date. So nobody is cleared whose address or employer is unknown, or on a day outside their agreement or approval.
-- An acquirer's agreement never covers work from before the acquisition, unless it has the clause that says so. If the present owner has signed with that clause since buying the company, and approved the author, it's never asked to sign again for those days.
+- An acquirer's agreement never covers work from before the acquisition, unless it has the clause that says so. If the present owner has signed with that clause since buying the company, it's never asked to sign again for an author's work there on a day that the agreement and an approval both include.
 - An approval that has ended covers no later work. Ending an approval, or moving its end, never changes whether work from before both the old end and the new one is cleared.
 - An author is uncovered exactly when one person held the address, one party owned their work that day, and some of their employment isn't covered. Each of the four doubts is shown exactly when it applies, and `person_ids` has just those who held the address.
 - Each employment on the writing date has one standing. Its `employer` is who owned the work that day, and the agreement that it names does cover the work. Or else its missing party is the employer's present owner or the independent author, and its `reason` is `not_approved` exactly when only an approval is lacking.
