@@ -159,6 +159,10 @@ fn end(client: TestClient, path: Str, day: Str) -> Reply {
   client.put("{path}/end", json.object().put("ends_before", day).finish())
 }
 
+fn extend(client: TestClient, path: Str, day: Str) -> Reply {
+  client.put("{path}/end", json.object().put("ends_before", day).put("extend", true).finish())
+}
+
 test "a person's history is kept in order, and can be ended and corrected" {
   with_server(() => {
     cora = add_account("cora", "coordinator")
@@ -701,6 +705,77 @@ test "a report shows one moment, while others change the records" {
         expect listed(report, "uncovered") + listed(report, "ambiguous") == "c1"
       }
     }))
+  })
+}
+
+// ## Withdrawals and corrections
+
+data Buyer { id: Int, signer: TestClient }
+
+// Mei has worked for Startup since 2020, when it signed an agreement that survives an acquisition.
+// She wrote one contribution, on 2023-06-01. Nobody has approved her, or bought Startup.
+data Cast { cora: TestClient, project: Int, startup: Firm, foundry: Buyer, group: Buyer, work: Int }
+
+fn add_buyer(cora: TestClient, name: Str) -> Buyer {
+  id = add_named(cora, "/companies", name)
+  Buyer { id, signer: add_account("{name}'s signer", "signer", id) }
+}
+
+fn add_cast() -> Cast {
+  cora = add_account("cora", "coordinator")
+  project = add_named(cora, "/projects", "Kernel")
+  startup = add_firm(cora, project, "startup", ["survives_acquisition"])
+  (foundry, group) = (add_buyer(cora, "foundry"), add_buyer(cora, "group"))
+  work = id_of(contribute(cora, project, "c1", "2023-06-01", ["staff@startup.cn"]))
+  Cast { cora, project, startup, foundry, group, work }
+}
+
+fn Cast.approve_mei(self, signer: TestClient, start: Str = "2020-01-01") -> Reply {
+  approve(signer, @startup.agreement, @startup.person, span(start))
+}
+
+fn Cast.decision(self) -> Reply { @cora.get("/contributions/{@work}") }
+
+fn Cast.verdict(self) -> Text { @decision().text_at("verdict") }
+
+test "a second withdrawal can't make an approval longer, so the signer adds a new one" {
+  with_server(() => {
+    cast = add_cast()
+    signer = cast.startup.signer
+    entry = "/approvals/{id_of(cast.approve_mei(signer))}"
+    expect end(signer, entry, "2023-01-01").status() == 204
+
+    for refusal in [end(signer, entry, "2024-01-01"), extend(signer, entry, "2024-01-01")] {
+      expect refusal.status() == 409
+      expect refusal.contains("2023-01-01") and refusal.contains("add a new approval")
+    }
+
+    expect cast.verdict() == "uncovered"
+    expect end(signer, entry, "2023-01-01").status() == 204
+    expect cast.approve_mei(signer, "2023-01-01").status() == 201
+    expect cast.verdict() == "cleared"
+  })
+}
+
+test "an agreement, an employment or an address is only made longer on purpose" {
+  (record, meanwhile) = each(
+    ("/agreements/1", "uncovered"),
+    ("/employments/1", "ambiguous"),
+    ("/addresses/1", "ambiguous"),
+  )
+
+  with_server(() => {
+    cast = add_cast()
+    _ = id_of(cast.approve_mei(cast.startup.signer))
+    expect end(cast.cora, record, "2023-01-01").status() == 204
+
+    refusal = end(cast.cora, record, "2024-01-01")
+    expect refusal.status() == 409
+    expect refusal.contains("2023-01-01") and refusal.contains(`"extend": true`)
+    expect cast.verdict() == meanwhile
+
+    expect extend(cast.cora, record, "2024-01-01").status() == 204
+    expect cast.verdict() == "cleared"
   })
 }
 
