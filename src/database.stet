@@ -215,5 +215,10 @@ pub Migrations is db.Schema {
       message: already_approved,
     ),
     db_rules.drop("approved_once"),
+    db_rules.on_update(
+      "approval_never_gains_a_day",
+      "approval",
+      "daterange(new.starts_on, new.ends_before) <@ daterange(old.starts_on, old.ends_before)",
+    ),
   ]
 }

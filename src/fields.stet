@@ -29,6 +29,11 @@ pub fn check_has_come(field: Str, day: Date) {
 pub data End is Json { ends_before: Date }
 
 pub fn End.check(self, current: Period) {
+  // The harm: ending a record gives it a day that it didn't have.
+  claim every day: Date {
+    if succeeds and current.starts_on <= day < @ends_before { current.has(day) }
+  }
+
   if @ends_before < current.starts_on {
     fail error.with_field(error.bad_request("A period can't end before it starts."), "ends_before")
   }

@@ -14,7 +14,7 @@ import ./ids { CompanyId, PersonId }
 import ./model
 import ./period { Period }
 import ./records { Party }
-import ./samples { Story, span }
+import ./samples { Story, on, span }
 import ./verdicts { Decision, Verdict }
 
 with scenarios
@@ -221,8 +221,10 @@ fn sign(
   party: Int,
   day: Str = "2020-01-01",
   clauses: [Str] = [],
+  during: Period? = none,
 ) -> Reply {
   var body = json.object().object("party", json.object().put(kind, party)).put("signed_on", day)
+  if during is some(given) { body = body.put("period", given) }
   for clause in clauses { body = body.put(clause, true) }
   client.post("/projects/{project}/agreements", body.finish())
 }
@@ -441,6 +443,7 @@ test "the database lets an approval or an agreement be ended, and nothing else" 
     expect is_accepted("update approval set ends_before = '2024-01-01', ended_by = 3")
     expect is_accepted("update agreement set ends_before = '2024-01-01'")
 
+    expect not is_accepted("update approval set ends_before = '2024-01-02'")
     expect not is_accepted("update approval set ends_before = null")
     expect not is_accepted("update approval set person_id = 2")
     expect not is_accepted("update approval set starts_on = '2010-01-01'")
@@ -776,6 +779,67 @@ test "an agreement, an employment or an address is only made longer on purpose" 
 
     expect extend(cast.cora, record, "2024-01-01").status() == 204
     expect cast.verdict() == "cleared"
+  })
+}
+
+type Dated = approval | agreement | employment | address
+
+// Adds a record of that kind for Mei or Startup, and returns its path.
+fn Cast.add_dated(self, kind: Dated, during: Period) -> Text {
+  Firm { id, signer, agreement, person } = @startup
+  match kind {
+    :approval => "/approvals/{id_of(approve(signer, agreement, person, during))}"
+    :employment => "/employments/{id_of(employ(@cora, person, id, during))}"
+    :address => "/addresses/{id_of(assign(@cora, person, "mei@home.cn", during))}"
+    :agreement => "/agreements/{id_of(sign(@cora, @project, "company", id, during: during))}"
+  }
+}
+
+// The period of the record of that kind that's listed last.
+fn Cast.last_period(self, kind: Dated) -> Period {
+  (path, list) = match kind {
+    :approval => ("/agreements/1/approvals", "items")
+    :agreement => ("/agreements", "items")
+    :employment => ("/people/1", "employments")
+    :address => ("/people/1", "addresses")
+  }
+
+  reply = @cora.get(path)
+  json.decode<Period>(reply.json_at("{list}.{reply.int_at("{list}.size") - 1}.period"))
+}
+
+test "an end moves to any day from the start, but only later if a coordinator asks to extend" {
+  (kind, asks_to_extend) = (each(Dated.all), each(false, true))
+  with_server(() => {
+    cast = add_cast()
+    client = if kind == :approval { cast.startup.signer } else { cast.cora }
+    may_grow = asks_to_extend and kind != :approval
+
+    // Each record starts on 2 January of a year of its own, and is sent one day of that month.
+    var year = 2020
+    for present_end in [some(2), some(4), none] {
+      for day in reverse 1..=5 {
+        year += 1
+        before = Period {
+          starts_on: on("{year}-01-02"),
+          ends_before: present_end.map(last => on("{year}-01-0{last}")),
+        }
+
+        record = cast.add_dated(kind, before)
+        wanted = "{year}-01-0{day}"
+        reply = if asks_to_extend {
+          extend(client, record, wanted)
+        } else {
+          end(client, record, wanted)
+        }
+
+        gains_a_day = present_end is some(last) and last < day
+        status = if day < 2 { 400 } else if gains_a_day and not may_grow { 409 } else { 204 }
+        expect reply.status() == status
+        expect cast.last_period(kind)
+          == if status == 204 { span("{year}-01-02", wanted) } else { before }
+      }
+    }
   })
 }
 
