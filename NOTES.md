@@ -9,7 +9,6 @@ Each has the answer that the program gives today.
 4. **Who owns the work of someone with two employers on one day?** The records can't say. They're covered if both employers cover them, and ambiguous otherwise.
 5. **Who signs for a contractor?** The company that their employment period names, so record the one that owns the work under their contract. Someone who owns their own work is recorded as `independent`, and signs for themselves.
 6. **May an approval or a withdrawal be backdated?** Yes, since history has to be entered, and old work has to be put right. So a backdated withdrawal can uncover work that an earlier report cleared.
-7. **May ending an approval or an agreement make it longer?** Yes, since that's how a wrong end is corrected. So "withdrawing" one that has already ended clears the work in between, with no warning, and the earlier end isn't kept. The alternative is to refuse a later end, and ask for a new entry.
 8. **May an acquired company still sign and approve?** Yes. An agreement in its name counts even if it's dated after the acquisition. Its signers keep its lists until the admin revokes their tokens, so they can undo a withdrawal by the acquirer's. The alternative is to refuse both from the day of the acquisition.
 9. **If a mistaken acquisition is deleted, what of the changes that the acquirer's signers made to the company's lists?** They stay, so those approvals go on clearing work. Deleting is also how a wrong date is corrected. The alternative is to refuse it while such approvals stand.
 10. **Should `covers_before_acquisition` reach back past an agreement's start?** No. By default an agreement starts at its signing, so one that's signed after the acquisition needs a `period`, or the clause silently does nothing. The alternative is to refuse the clause without one.
@@ -24,6 +23,7 @@ Each has the answer that the program gives today.
 5. Nobody is cleared on a guess. If the records don't say who held an address that day, or who they worked for, the author is in doubt.
 6. An uncovered contribution is listed under every party whose signature is missing, and under no other.
 7. Only a company's own signers, or those of its acquirer, change its lists of approved authors.
+8. An approval never gains a day. Without `extend`, ending any other record never gives it one either.
 
 ## Other rules
 - A writing date is a calendar day, taken as it's given. No time zone is applied.
@@ -38,5 +38,5 @@ Each has the answer that the program gives today.
 - A contribution that lacks two signatures is once in the uncovered list, and in both parties' groups. The largest group comes first, and each list is in order of writing date.
 - A signer sees, and can approve, only people with at least a day's employment, past or future, at their company or one that it has acquired. They don't see those people's histories. So their search by address only finds one that was held while the person worked there.
 - An acquired company's signers never reach the acquirer's lists.
-- Agreements and approvals are never deleted. End a mistaken one on its first day. An end can be moved, but not removed.
+- Agreements and approvals are never deleted. End a mistaken one on its first day. An end can't be removed. On an approval, `extend` is accepted and does nothing.
 - Names of companies and of projects are unique, and so is a contribution's reference within its project. Each has at most 200 characters, and a request at most 64 KiB.

@@ -51,7 +51,9 @@ A contribution is cleared if every author is covered, uncovered if any is uncove
 
 ## Routes
 
-Send `Authorization: Bearer TOKEN`. A `period` is `{"starts_on": DATE, "ends_before": DATE}`. Its end is optional, and is the first day left out. A `party` is `{"company": ID}` or `{"person": ID}`. A POST that adds a record returns its `id`, and is safe to repeat with an `Idempotency-Key` header. Each `PUT …/end` takes `ends_before`. Lists return `items`, and a `next` to pass as `?after=`. Fields marked ? are optional.
+Send `Authorization: Bearer TOKEN`. A `period` is `{"starts_on": DATE, "ends_before": DATE}`. Its end is optional, and is the first day left out. A `party` is `{"company": ID}` or `{"person": ID}`. A POST that adds a record returns its `id`, and is safe to repeat with an `Idempotency-Key` header. Lists return `items`, and a `next` to pass as `?after=`. Fields marked ? are optional.
+
+Each `PUT …/end` takes `ends_before`, and refuses with 409 a day that's later than the record's present end. To correct or prolong an agreement, an employment or an address on purpose, add `"extend": true`. An approval can never be made longer, so add a new one.
 
 | Who | Route | Fields |
 |-|-|-|
@@ -63,10 +65,10 @@ Send `Authorization: Bearer TOKEN`. A `period` is `{"starts_on": DATE, "ends_bef
 | | `POST /people/:id/employments` | `kind` (`employee`, `contractor` or `independent`), `company_id` unless independent, `period` |
 | | `POST /projects/:id/agreements` | `party`, `signed_on`, `period`? (by default, from the signing on), and the two clauses? (by default, false) |
 | | `POST /projects/:id/contributions` | `reference`, `written_on`, `authors` (a list of addresses) |
-| | `PUT /addresses/:id/end`, `/employments/:id/end`, `/agreements/:id/end` | |
+| | `PUT /addresses/:id/end`, `/employments/:id/end`, `/agreements/:id/end` | `ends_before`, `extend`? |
 | | `DELETE /acquisitions/:id`, `/addresses/:id`, `/employments/:id`, `/contributions/:id` | |
 | signer | `POST /agreements/:id/approvals` | `person_id`, `period` |
-| | `PUT /approvals/:id/end` | |
+| | `PUT /approvals/:id/end` | `ends_before` |
 | coordinator, release manager | `GET /projects/:id/report` | `written_from`?, `written_before`? |
 | | `GET /projects/:id/contributions` | `reference`? |
 | | `GET /contributions/:id` (its decision), `/people/:id` (their history) | |
@@ -92,12 +94,13 @@ A report has the lists `cleared`, `uncovered` and `ambiguous`, and `missing_sign
 **Proved,** of the routes:
 - The report's route replies with the JSON of that report, made from one database snapshot. `GET /contributions/:id` replies with the decision from the records that it loaded for that contribution's project and authors.
 - Only an account with the right role is let in as a coordinator, a reviewer or a signer. A signer acts under their own account, with the companies that were looked up for it.
+- The check on a new end passes exactly when that's no earlier than the start, and no later than the present end unless an extension is both asked for and allowed. That each route makes this check, and allows none for an approval, is only tested.
 
 **Where the proofs stop.** They don't see which rows a statement returns or changes, or how a value is spelled in JSON. They're about calls that return: deciding panics if acquisitions form a circle, which the database refuses, and so does a report if no name was loaded for a missing party.
 
 **Checked at run time,** by the database, whichever route or program writes:
 - An approval is only added or ended in the name of a signer of its agreement's company, or of a company that's recorded as its owner at the time. The service's own writes have to name the caller, but another program could name any such signer.
-- Approvals and agreements are never deleted. Their terms never change, apart from the end, which can be moved either way but not removed.
+- Approvals and agreements are never deleted. Their terms never change, apart from the end, which can be moved but not removed. An approval never gains a day.
 - A company is acquired once, acquisitions never form a circle, an author's approvals under one agreement never overlap, and no period ends before it starts.
 
 **Only tested:**

@@ -102,6 +102,6 @@ fn add_agreement(by: Coordinator, edit tx: Tx, id: ProjectId, new: NewAgreement)
 }
 
 fn withdraw(by: Coordinator, edit tx: Tx, id: AgreementId, end: End) {
-  end.check(error.found(tx.find<SavedAgreement>(by.agreements(), id)).period)
+  end.check(error.found(tx.find<SavedAgreement>(by.agreements(), id)).period, can_grow: true)
   tx.must_change("update {by.agreements()} set ends_before = {end.ends_before} where id = {id}")
 }

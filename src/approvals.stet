@@ -43,7 +43,7 @@ fn approve(by: Signer, edit tx: Tx, id: AgreementId, new: NewApproval) -> Create
 }
 
 fn withdraw(by: Signer, edit tx: Tx, id: Int, end: End) {
-  end.check(error.found(tx.find<Entry>(by.approvals(), id)).period)
+  end.check(error.found(tx.find<Entry>(by.approvals(), id)).period, can_grow: false)
   tx.must_change("""
     update {by.approvals()} set ends_before = {end.ends_before}, ended_by = {by.account}
     where id = {id}

@@ -4,6 +4,8 @@
 // rules that must always hold.
 
 import cores
+import error
+import json
 import keys
 import settings
 import system
@@ -32,6 +34,15 @@ fn add_routes(edit router: http.Router<Text>) {
   contributions.add_routes(edit router)
   report.add_routes(edit router)
   router.health("/healthz", () => true)
+}
+
+// An error's own message is logged, so it can't quote a record. One that has to comes with a
+// sentence for the caller, which is sent in its place.
+fn error_reply(request: http.Request, failure: error.Error) -> http.Response {
+  (sentence, values) = failure.sentence() else return http.json_errors(request, failure)
+  var message = sentence
+  for (name, value) in values { message = message.replace("\{{name}}", value) }
+  http.json(failure.status, json.object().put("error", message).put("code", failure.code).finish())
 }
 
 // HOSTS lists the names that the server answers to, and DATABASE_URL names the database.
@@ -63,7 +74,7 @@ fn main() {
         port,
         http_config,
         request => access.sign_in(request, admin_token),
-        http.json_errors,
+        error_reply,
         add_routes,
       )
     }

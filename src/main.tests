@@ -504,12 +504,16 @@ test "a decision follows the records as they're filled in, and as approval is wi
     expect cleared.int_at("authors.0.standings.0.employer.company") == firm.id
     expect cleared.int_at("authors.0.standings.0.agreement_id") == firm.agreement
 
-    for (client, record) in [(firm.signer, entry), (cora, "/agreements/{firm.agreement}")] {
-      expect end(client, record, "2022-06-01").status() == 204
-      expect cora.get(path).text_at("verdict") == "uncovered"
-      expect end(client, record, "2022-06-02").status() == 204
-      expect cora.get(path).text_at("verdict") == "cleared"
-    }
+    agreement = "/agreements/{firm.agreement}"
+    expect end(cora, agreement, "2022-06-01").status() == 204
+    expect cora.get(path).text_at("verdict") == "uncovered"
+    expect extend(cora, agreement, "2022-06-02").status() == 204
+    expect cora.get(path).text_at("verdict") == "cleared"
+
+    expect end(firm.signer, entry, "2022-06-02").status() == 204
+    expect cora.get(path).text_at("verdict") == "cleared"
+    expect end(firm.signer, entry, "2022-06-01").status() == 204
+    expect cora.get(path).text_at("verdict") == "uncovered"
   })
 }
 
@@ -774,7 +778,7 @@ test "an agreement, an employment or an address is only made longer on purpose" 
 
     refusal = end(cast.cora, record, "2024-01-01")
     expect refusal.status() == 409
-    expect refusal.contains("2023-01-01") and refusal.contains(`"extend": true`)
+    expect refusal.contains("2023-01-01") and refusal.text_at("error").contains(`"extend": true`)
     expect cast.verdict() == meanwhile
 
     expect extend(cast.cora, record, "2024-01-01").status() == 204
@@ -1062,7 +1066,7 @@ fn set_up_company(name: Str) -> Customer {
   (cora, remy) = (add_account("cora", "coordinator"), add_account("remy", "release_manager"))
   project = add_named(cora, "/projects", "Project {cora.get("/projects").int_at("items.size")}")
   firm = add_firm(cora, project, name)
-  entry = id_of(approve(firm.signer, firm.agreement, firm.person, span("2020-01-01", "2021-01-01")))
+  entry = id_of(approve(firm.signer, firm.agreement, firm.person, span("2020-01-01", "2023-01-01")))
   expect end(firm.signer, "/approvals/{entry}", "2022-01-01").status() == 204
   _ = id_of(contribute(cora, project, "c1", "2021-06-01", ["staff@{name}.cn"]))
   _ = id_of(employ(cora, firm.person, none, span("2010-01-01", "2011-01-01"), "independent"))

@@ -80,7 +80,7 @@ fn add_address(by: Coordinator, edit tx: Tx, id: PersonId, new: NewAddress) -> C
 }
 
 fn end_address(by: Coordinator, edit tx: Tx, id: Int, end: End) {
-  end.check(error.found(tx.find<SavedAddress>(by.addresses(), id)).period)
+  end.check(error.found(tx.find<SavedAddress>(by.addresses(), id)).period, can_grow: true)
   tx.must_change("update {by.addresses()} set ends_before = {end.ends_before} where id = {id}")
 }
 
@@ -120,7 +120,7 @@ fn add_employment(
 }
 
 fn end_employment(by: Coordinator, edit tx: Tx, id: Int, end: End) {
-  end.check(error.found(tx.find<SavedEmployment>(by.employments(), id)).period)
+  end.check(error.found(tx.find<SavedEmployment>(by.employments(), id)).period, can_grow: true)
   tx.must_change("update {by.employments()} set ends_before = {end.ends_before} where id = {id}")
 }
 
