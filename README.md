@@ -61,6 +61,7 @@ Each `PUT …/end` takes `ends_before`, and refuses with 409 a day that's later 
 | | `POST`, `DELETE /accounts/:id/token` | |
 | coordinator | `POST /projects`, `/companies`, `/people` | `name` |
 | | `POST /acquisitions` | `company_id`, `acquirer_id`, `acquired_on` |
+| | `PUT /acquisitions/:id/date` | `acquired_on`, a day on which it could be recorded. Approvals stay as they are |
 | | `POST /people/:id/addresses` | `email`, `period` |
 | | `POST /people/:id/employments` | `kind` (`employee`, `contractor` or `independent`), `company_id` unless independent, `period` |
 | | `POST /projects/:id/agreements` | `party`, `signed_on`, `period`? (by default, from the signing on), and the two clauses? (by default, false) |

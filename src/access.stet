@@ -149,7 +149,11 @@ pub type Companies {}
 Companies is tables.Shared { name = "company" }
 
 pub type Acquisitions {}
-Acquisitions is tables.Shared { name = "acquisition" }
+
+Acquisitions is tables.Shared {
+  name = "acquisition"
+  fixed = ["company_id", "acquirer_id"]
+}
 
 pub type People {}
 People is tables.Shared { name = "person" }

@@ -16,6 +16,7 @@ pub fn add_routes(edit router: http.Router<Text>) {
   router.change("POST /companies", add_company)
   router.read("GET /acquisitions", list_acquisitions)
   router.change("POST /acquisitions", add_acquisition)
+  router.change("PUT /acquisitions/:id/date", correct_date)
   router.change("DELETE /acquisitions/:id", remove_acquisition)
 }
 
@@ -66,6 +67,14 @@ fn add_acquisition(by: Coordinator, edit tx: Tx, new: Acquisition) -> Created<Ad
       """)
       else fail error.conflict("That company has been acquired already.", code: "already_acquired")
   )
+}
+
+data NewDate is Json { acquired_on: Date }
+
+// The database keeps the days in order along a chain of owners, as it does for a new acquisition.
+fn correct_date(by: Coordinator, edit tx: Tx, id: Int, new: NewDate) {
+  fields.check_has_come("acquired_on", new.acquired_on)
+  tx.must_change("update {by.acquisitions()} set acquired_on = {new.acquired_on} where id = {id}")
 }
 
 fn remove_acquisition(by: Coordinator, edit tx: Tx, id: Int) {

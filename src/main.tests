@@ -84,6 +84,10 @@ fn sell(client: TestClient, company: Int, to: Int, day: Str) -> Reply {
   client.post("/acquisitions", body.finish())
 }
 
+fn redate(client: TestClient, sale: Int, day: Str) -> Reply {
+  client.put("/acquisitions/{sale}/date", json.object().put("acquired_on", day).finish())
+}
+
 test "a coordinator adds companies, and anyone who is signed in sees them" {
   with_server(() => {
     (cora, remy) = (add_account("cora", "coordinator"), add_account("remy", "release_manager"))
@@ -121,6 +125,46 @@ test "acquisitions have to make a history that could have happened" {
 
     expect cora.delete("/acquisitions/{first}").status() == 204
     expect cora.get("/acquisitions").int_at("items.size") == 1
+  })
+}
+
+// Each day is on one side of the sale before, the sale after, today, or the first day there is.
+test "an acquisition's date can be changed to just the days on which it could be recorded" {
+  is_sold_on = each(false, true)
+  with_server(() => {
+    cora = add_account("cora", "coordinator")
+    [a, b, c, d] = ["a", "b", "c", "d"].map(name => add_named(cora, "/companies", name))
+      else panic("four names make four companies")
+
+    _ = id_of(sell(cora, a, to: b, day: "2022-01-01"))
+    if is_sold_on { _ = id_of(sell(cora, c, to: d, day: "2024-01-01")) }
+
+    for (day, status) in [
+      ("0000-01-01", 400),
+      ("2022-01-01", 409),
+      ("2022-01-02", 204),
+      ("2023-12-31", 204),
+      ("2024-01-01", if is_sold_on { 409 } else { 204 }),
+      ("2027-03-01", if is_sold_on { 409 } else { 204 }),
+      ("2027-03-02", 400),
+    ] {
+      sale = id_of(sell(cora, b, to: c, day: "2023-01-01"))
+      changed = redate(cora, sale, day)
+      expect changed.status() == status
+      expect cora.get("/acquisitions").text_at("items.{if is_sold_on { 2 } else { 1 }}.acquired_on")
+        == if status == 204 { day } else { "2023-01-01" }
+
+      expect cora.delete("/acquisitions/{sale}").status() == 204
+      recorded = sell(cora, b, to: c, day: day)
+      if status == 204 {
+        expect cora.delete("/acquisitions/{id_of(recorded)}").status() == 204
+      } else {
+        expect (recorded.status(), recorded.body) == (status, changed.body)
+      }
+    }
+
+    expect cora.get("/acquisitions").text_at("items.0.acquired_on") == "2022-01-01"
+    expect redate(cora, 99, "2023-01-01").status() == 404
   })
 }
 
@@ -1025,6 +1069,7 @@ test "each route lets in just the roles that README.md gives it" {
       [
         "POST /companies",
         "POST /acquisitions",
+        "PUT /acquisitions/9/date",
         "DELETE /acquisitions/9",
         "POST /people",
         "POST /people/9/addresses",
@@ -1070,9 +1115,9 @@ fn set_up_company(name: Str) -> Customer {
   expect end(firm.signer, "/approvals/{entry}", "2022-01-01").status() == 204
   _ = id_of(contribute(cora, project, "c1", "2021-06-01", ["staff@{name}.cn"]))
   _ = id_of(employ(cora, firm.person, none, span("2010-01-01", "2011-01-01"), "independent"))
-  _ = id_of(
-    sell(cora, add_named(cora, "/companies", "Unit {project}"), to: firm.id, day: "2021-01-01")
-  )
+  unit = add_named(cora, "/companies", "Unit {project}")
+  sale = id_of(sell(cora, unit, to: firm.id, day: "2021-02-01"))
+  expect redate(cora, sale, "2021-01-01").status() == 204
 
   (deputy_id, deputy) = open_account("{name}'s deputy", "signer", firm.id)
 
@@ -1083,6 +1128,7 @@ fn set_up_company(name: Str) -> Customer {
       "/accounts/*",
       "POST /companies",
       "POST /acquisitions",
+      "PUT /acquisitions/:id/date",
       "DELETE /acquisitions/:id",
       "POST /people",
       "/people/:id/*",

@@ -165,7 +165,8 @@ def check_long_histories(coordinator, signer):
 
     for company, acquirer, day in [(2, 1, "2023-01-01"), (1, 3, "2024-01-01")]:
         sale = {"company_id": company, "acquirer_id": acquirer, "acquired_on": day}
-        call_quickly(coordinator, "/acquisitions", sale)
+        added = call_quickly(coordinator, "/acquisitions", sale)
+        call_quickly(coordinator, f"/acquisitions/{added['id']}/date", {"acquired_on": day[:-1] + "2"}, "PUT")
 
 
 server = subprocess.Popen([os.environ["PROGRAM"]], env={**os.environ, "ADMIN_TOKEN": ADMIN})
