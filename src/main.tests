@@ -891,6 +891,51 @@ test "an end moves to any day from the start, but only later if a coordinator as
   })
 }
 
+// Returns the acquisition's id.
+fn Cast.sell_startup(self, day: Str = "2022-01-01") -> Int {
+  id_of(sell(@cora, @startup.id, to: @foundry.id, day: day))
+}
+
+test "a mistaken acquisition is only deleted once its signer's approvals have no days" {
+  with_server(() => {
+    cast = add_cast()
+    sale = "/acquisitions/{cast.sell_startup()}"
+    entry = id_of(cast.approve_mei(cast.foundry.signer))
+
+    refusal = cast.cora.delete(sale)
+    expect refusal.status() == 409
+    expect refusal.contains("approval {entry} under agreement {cast.startup.agreement}")
+
+    expect end(cast.foundry.signer, "/approvals/{entry}", "2020-01-01").status() == 204
+    expect cast.cora.delete(sale).status() == 204
+    expect cast.verdict() == "uncovered"
+    expect cast.decision().int_at("authors.0.standings.0.missing_party.company") == cast.startup.id
+
+    expect cast.approve_mei(cast.startup.signer).status() == 201
+    expect cast.verdict() == "cleared"
+  })
+}
+
+test "a higher owner's approval keeps each acquisition below it, whose date can still change" {
+  with_server(() => {
+    cast = add_cast()
+    first = cast.sell_startup()
+    second = id_of(sell(cast.cora, cast.foundry.id, to: cast.group.id, day: "2024-01-01"))
+    _ = id_of(cast.approve_mei(cast.group.signer))
+    for sale in [first, second] {
+      expect cast.cora.delete("/acquisitions/{sale}").status() == 409
+    }
+
+    employer = "authors.0.standings.0.employer.company"
+    expect cast.decision().int_at(employer) == cast.foundry.id
+    expect redate(cast.cora, first, "2023-07-01").status() == 204
+    expect cast.verdict() == "cleared" and cast.decision().int_at(employer) == cast.startup.id
+
+    expect redate(cast.cora, first, "2024-02-01").status() == 409
+    expect redate(cast.foundry.signer, first, "2023-01-01").status() == 403
+  })
+}
+
 // ## Generated histories
 
 const company_names: List<Text> = ["first", "second", "third", "fourth"]
