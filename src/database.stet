@@ -220,5 +220,29 @@ pub Migrations is db.Schema {
       "approval",
       "daterange(new.starts_on, new.ends_before) <@ daterange(old.starts_on, old.ends_before)",
     ),
+    // The sale is what lets the acquirer's signers, and its owners', approve for the company that
+    // was sold and those that it owns.
+    db_rules.on_delete(
+      "no_approval_rests_on_deleted_sale",
+      "acquisition",
+      """
+        not exists (
+          with recursive
+            sold (id) as (
+              select old.company_id
+              union
+              select sale.company_id from acquisition sale join sold on sale.acquirer_id = sold.id),
+            buyers (id) as (
+              select old.acquirer_id
+              union
+              select sale.acquirer_id from acquisition sale join buyers on sale.company_id = buyers.id)
+          select 1 from approval
+            join agreement on agreement.id = approval.agreement_id
+            join account on account.id = approval.approved_by
+          where agreement.company_id in (select sold.id from sold)
+            and account.company_id in (select buyers.id from buyers)
+            and not isempty(daterange(approval.starts_on, approval.ends_before)))
+        """,
+    ),
   ]
 }

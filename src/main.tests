@@ -2,6 +2,7 @@
 import error
 import json { Json }
 import keys { FakeKeys }
+import random
 import sql
 import tasks
 import server/access_test { Customer }
@@ -394,7 +395,7 @@ test "an author is on a list once for any day, even if two signers add them at o
   })
 }
 
-test "an approval that races with the removal of an acquisition is saved or refused, not broken" {
+test "of an approval and the deletion of the acquisition that allows it, just one is saved" {
   set_time_limit(5m)
   with_server(() => {
     cora = add_account("cora", "coordinator")
@@ -410,11 +411,14 @@ test "an approval that races with the removal of an acquisition is saved or refu
       })
 
       saved = cora.get("/agreements/{firm.agreement}/approvals").int_at("items.size")
-      expect statuses == [204, if saved == 1 { 201 } else { 404 }]
+      expect statuses == if saved == 1 { [409, 201] } else { [204, 404] }
     })
 
+    is_owner = cora.get("/acquisitions").int_at("items.size") == 1
+    expect is_owner
+      == (cora.get("/agreements/{firm.agreement}/approvals").int_at("items.size") == 1)
     expect approve(buyer, firm.agreement, firm.person, span("2010-01-01", "2011-01-01")).status()
-      == 404
+      == if is_owner { 201 } else { 404 }
   })
 }
 
@@ -936,6 +940,26 @@ test "a higher owner's approval keeps each acquisition below it, whose date can 
   })
 }
 
+test "the database keeps an acquisition on which an approval rests" {
+  with_server(() => {
+    cast = add_cast()
+    sales = [
+      cast.sell_startup(),
+      id_of(sell(cast.cora, cast.foundry.id, to: cast.group.id, day: "2024-01-01")),
+    ]
+
+    entry = id_of(cast.approve_mei(cast.group.signer))
+    for sale in sales {
+      expect not is_accepted("delete from acquisition where id = {sale}")
+    }
+
+    expect end(cast.startup.signer, "/approvals/{entry}", "2020-01-01").status() == 204
+    _ = id_of(cast.approve_mei(cast.foundry.signer))
+    expect not is_accepted("delete from acquisition where id = {sales[0]}")
+    expect is_accepted("delete from acquisition where id = {sales[1]}")
+  })
+}
+
 // ## Generated histories
 
 const company_names: List<Text> = ["first", "second", "third", "fourth"]
@@ -1057,6 +1081,47 @@ test "each signer sees just the people whom the model says have worked for them"
       seen = json.decode<List<Listed>>(signer.get("/people").json_at("items"))
       expect seen.map(person => person.id)
         == [1, 2].filter(id => model.has_worked_for(story, PersonId(id), CompanyId(at + 1)))
+    }
+  })
+}
+
+data SavedEntry is Json { period: Period }
+
+test "the lists and the acquisitions change as the model says, in any order of steps" (seed: Int) {
+  set_time_limit(2m)
+  with_server(() => {
+    var rng = random.new(seed), lists = model.empty_lists()
+    cora = add_account("cora", "coordinator")
+    _ = record_history(cora, lists.story)
+    signers = add_signers()
+
+    var entries = List<Int>(), sales = Map<CompanyId, Int>()
+    for _ in 0..80 {
+      step = lists.any_step(edit rng)
+      reply = match step {
+        :approve(signer, new) =>
+          approve(signers[Int(signer) - 1], Int(new.agreement_id), Int(new.person_id), new.period)
+        :end(signer, at, day) => end(signers[Int(signer) - 1], "/approvals/{entries[at]}", "{day}")
+        :record_sale(sale) => cora.post("/acquisitions", json.encode(sale))
+        :delete_sale(sold) => cora.delete("/acquisitions/{sales[sold]}")
+      }
+
+      expect reply.status() == lists.apply(step)
+      if step is :approve(_, _) and reply.status() == 201 { entries.push(id_of(reply)) }
+      if step is :record_sale(sale) { sales[sale.company_id] = id_of(reply) }
+      if step is :delete_sale(sold) and reply.status() == 409 {
+        for at, id in entries {
+          agreement = Int(lists.story.approvals[at].agreement_id)
+          expect reply.contains("approval {id} under agreement {agreement}")
+            == lists.rests_on_sale(at, sold)
+        }
+      }
+    }
+
+    for id in 1..=2 {
+      saved = cora.get("/agreements/{id}/approvals?limit=500").json_at("items")
+      expect json.decode<List<SavedEntry>>(saved).map(entry => entry.period)
+        == lists.story.approvals.filter(one => Int(one.agreement_id) == id).map(one => one.period)
     }
   })
 }

@@ -3,7 +3,7 @@
 import random { Rng }
 import time { Date }
 import ./authors { Finding, Status }
-import ./ids { CompanyId, ContributionId, PersonId, ProjectId }
+import ./ids { AgreementId, CompanyId, ContributionId, PersonId, ProjectId }
 import ./ownership { Acquisition }
 import ./period { Period }
 import ./records { Agreement, Approval, Party }
@@ -189,11 +189,15 @@ pub fn has_worked_for(story: Story, person: PersonId, company: CompanyId) -> Boo
   })
 }
 
+// Whether the company's signers may change the list that the approval is on.
+fn Story.may_change(self, signs_for: CompanyId, approval: Approval) -> Bool {
+  party = @agreements[Int(approval.agreement_id) - 1].party
+  every_day.any(then => @owner(party, then) == :company(signs_for))
+}
+
 // Returns the status with which the server should answer a company's signer who sends `new`.
 pub fn expected_reply(story: Story, signs_for: CompanyId, new: Approval) -> Int {
-  signer = Party.company(signs_for)
-  party = story.agreements[Int(new.agreement_id) - 1].party
-  if not every_day.any(then => story.owner(party, then) == signer) { return 404 }
+  if not story.may_change(signs_for, new) { return 404 }
   if not has_worked_for(story, new.person_id, signs_for) { return 400 }
 
   // Two periods that overlap share the day on which the later one starts.
@@ -207,6 +211,107 @@ pub fn expected_reply(story: Story, signs_for: CompanyId, new: Approval) -> Int 
 
 fn Story.status(self, name: Str, today: Int) -> Status {
   authors.examine(@records(), kernel, mail(name), day(today)).status
+}
+
+// ## Changes to the lists
+
+// A signer is known by their company, an entry by its position, and a sale by the company sold.
+pub type Step =
+  | approve(signer: CompanyId, new: Approval)
+  | end(signer: CompanyId, entry: Int, day: Date)
+  | record_sale(Acquisition)
+  | delete_sale(CompanyId)
+
+// A history, with who gave each of its approvals.
+pub data Lists { story: Story, approvers: List<CompanyId> = [] }
+
+// The first two companies have an agreement each. Both people work for the first company, and the
+// second person for the second too.
+pub fn empty_lists() -> Lists {
+  var story = Story {}
+  ever = Period { starts_on: day(0) }
+  for company in 1..=2 {
+    _ = story.sign(:company(CompanyId(company)), ever)
+    for person in company..=2 { story.employ(PersonId(person), CompanyId(company), ever) }
+  }
+
+  Lists { story }
+}
+
+pub fn Lists.any_step(self, edit rng: Rng) -> Step {
+  kind = rng.below(8)
+  if kind < 2 {
+    sold = 1 + rng.below(3)
+    if @story.acquisitions.any(sale => Int(sale.company_id) == sold) {
+      return :delete_sale(CompanyId(sold))
+    }
+
+    acquirer_id = CompanyId(sold + 1 + rng.below(2) * rng.below(4 - sold))
+    return :record_sale(Acquisition {
+      company_id: CompanyId(sold),
+      acquirer_id,
+      acquired_on: day(sold),
+    })
+  }
+
+  signer = any_company(edit rng)
+  if kind < 5 and not @story.approvals.is_empty() {
+    entry = rng.below(@story.approvals.size)
+    first_day = @story.approvals[entry].period.starts_on
+    return :end(signer, entry, if rng.below(2) == 0 { first_day } else { day(rng.below(days)) })
+  }
+
+  :approve(signer, Approval {
+    agreement_id: AgreementId(1 + rng.below(2)),
+    person_id: any_person(edit rng),
+    period: any_period(edit rng),
+  })
+}
+
+fn Story.without_sale(self, sold: CompanyId) -> Story {
+  Story { ..self, acquisitions: @acquisitions.filter(sale => sale.company_id != sold) }
+}
+
+// Whether the entry has a day, and its approver may change its list only because of that sale.
+pub fn Lists.rests_on_sale(self, entry: Int, sold: CompanyId) -> Bool {
+  (approval, approver) = (@story.approvals[entry], @approvers[entry])
+  every_day.any(then => includes(approval.period, then))
+    and @story.may_change(approver, approval)
+    and not @story.without_sale(sold).may_change(approver, approval)
+}
+
+// Returns the status with which the server should answer, and takes the step unless it's refused.
+pub fn Lists.apply(edit self, step: Step) -> Int {
+  match step {
+    :approve(signer, new) => {
+      status = expected_reply(@story, signer, new)
+      if status != 201 { return status }
+      @story.approvals.push(new)
+      @approvers.push(signer)
+      201
+    }
+    :end(signer, entry, ends_before) => {
+      before = @story.approvals[entry].period
+      if not @story.may_change(signer, @story.approvals[entry]) { return 404 }
+      if ends_before < before.starts_on { return 400 }
+      after = Period { starts_on: before.starts_on, ends_before }
+      if every_day.any(then => includes(after, then) and not includes(before, then)) { return 409 }
+      @story.approvals[entry].period = after
+      204
+    }
+    :record_sale(sale) => {
+      @story.acquisitions.push(sale)
+      201
+    }
+    :delete_sale(sold) => {
+      for entry in 0..@approvers.size {
+        if @rests_on_sale(entry, sold) { return 409 }
+      }
+
+      @story = @story.without_sale(sold)
+      204
+    }
+  }
 }
 
 // ## Tests
