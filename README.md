@@ -79,6 +79,8 @@ Each `PUT …/end` takes `ends_before`, and refuses with 409 a day that's later 
 | any account | `GET /projects`, `/companies`, `/acquisitions` | |
 | anyone | `GET /healthz` | |
 
+`DELETE /acquisitions/:id` is refused with 409 while an approval rests on it: one that has at least a day, and that a signer of the acquirer or a higher owner gave under an agreement of the acquired company or one below it. The refusal names the first twenty. Once a signer has ended each on its first day, the deletion goes through.
+
 A report has the lists `cleared`, `uncovered` and `ambiguous`, and `missing_signatures`, whose entries have a `party`, its `name` and `contribution_ids`. It's one reply, about one moment. For 200,000 contributions it took about 6 s and 350 MB, and for a million 30 s and 1.2 GB. It's stopped at 2 minutes or 2 GiB, so ask for a larger project's by dates. Several reports of that size at once can delay other requests by seconds.
 
 ## What's proved, and what isn't
@@ -102,10 +104,11 @@ A report has the lists `cleared`, `uncovered` and `ambiguous`, and `missing_sign
 **Checked at run time,** by the database, whichever route or program writes:
 - An approval is only added or ended in the name of a signer of its agreement's company, or of a company that's recorded as its owner at the time. The service's own writes have to name the caller, but another program could name any such signer.
 - Approvals and agreements are never deleted. Their terms never change, apart from the end, which can be moved but not removed. An approval never gains a day.
+- An acquisition isn't deleted while an approval rests on it. Another program could get around that by editing its companies, or by deleting two in a chain in one transaction.
 - A company is acquired once, acquisitions never form a circle, an author's approvals under one agreement never overlap, and no period ends before it starts.
 
 **Only tested:**
-- Saving and loading the right rows, and writing the reply. Generated histories are sent through the routes and the database, and every decision, list and group is compared with a slow model. So are the people that each signer sees, and each attempt to approve someone.
+- Saving and loading the right rows, and writing the reply. Generated histories are sent through the routes and the database, and every decision, list and group is compared with a slow model. So are the people that each signer sees, and each attempt to approve someone, end an approval or delete an acquisition, with the approvals that a refusal names.
 - Which agreement is named when several cover the work, a party's name, and that lists are in order of writing date. The same comparison covers these.
 - The report's date filter, the spelling of addresses, and that a report shows one moment while others write.
 - That a report survives a pause while it's read, and that a dated record is quick to add or end, even beside 5,000 others of its kind.

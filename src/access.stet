@@ -12,6 +12,7 @@ import server/tables
 import server/verbs
 import ./email { Email }
 import ./ids { CompanyId }
+import ./ownership { Acquisition }
 
 // ## Callers
 
@@ -211,6 +212,41 @@ pub fn Coordinator.employments(self) -> Editable<Employments> { Employments.rows
 pub fn Coordinator.projects(self) -> Editable<Projects> { Projects.rows() }
 pub fn Coordinator.agreements(self) -> Editable<Agreements> { Agreements.rows() }
 pub fn Coordinator.contributions(self) -> Editable<Contributions> { Contributions.rows() }
+
+data Relative is Row { id: CompanyId }
+
+fn company_and_units(company: CompanyId) -> sql.Rows<Relative> {
+  """
+    with recursive owned (id) as (
+      select {company}::bigint
+      union
+      select acquisition.company_id from {Acquisitions.rows()} join owned on acquirer_id = owned.id)
+    select id from owned
+    """
+}
+
+fn company_and_owners(company: CompanyId) -> sql.Rows<Relative> {
+  """
+    with recursive owners (id) as (
+      select {company}::bigint
+      union
+      select acquisition.acquirer_id from {Acquisitions.rows()} join owners on company_id = owners.id)
+    select id from owners
+    """
+}
+
+// The approvals that still have a day, and whose signers only reach their lists through this sale.
+pub fn Coordinator.approvals_resting_on(self, sale: Acquisition) -> sql.Rows<Approvals> {
+  Approvals.rows().read_only().where("""
+    not isempty(daterange(approval.starts_on, approval.ends_before))
+      and approval.agreement_id in (
+        select agreement.id from {Agreements.rows()}
+        where agreement.company_id in (select unit.id from {company_and_units(sale.company_id)} unit))
+      and approval.approved_by in (
+        select account.id from {Accounts.rows()}
+        where account.company_id in (select buyer.id from {company_and_owners(sale.acquirer_id)} buyer))
+    """)
+}
 
 // ## What concerns a signer's companies
 

@@ -77,6 +77,23 @@ fn correct_date(by: Coordinator, edit tx: Tx, id: Int, new: NewDate) {
   tx.must_change("update {by.acquisitions()} set acquired_on = {new.acquired_on} where id = {id}")
 }
 
+data Obstacle is Row { id: Int, agreement_id: Int }
+
+// An approval that outlasted its signer's right would clear work on a stranger's word.
 fn remove_acquisition(by: Coordinator, edit tx: Tx, id: Int) {
+  sale = error.found(tx.one<Acquisition>("select * from {by.acquisitions()} where id = {id}"))
+  obstacles = tx.all<Obstacle>(
+    "select id, agreement_id from {by.approvals_resting_on(sale)} order by id limit 20"
+  )
+
+  if not obstacles.is_empty() {
+    names = obstacles.map(one => "approval {one.id} under agreement {one.agreement_id}")
+    fail error.with_sentence(
+      error.conflict("Approvals rest on that acquisition.", code: "has_approvals"),
+      `Approvals rest on that acquisition. Have a signer end each on its first day, starting with: {names}.`,
+      [("names", names.join(", "))],
+    )
+  }
+
   tx.must_change("delete from {by.acquisitions()} where id = {id}")
 }

@@ -940,6 +940,91 @@ test "a higher owner's approval keeps each acquisition below it, whose date can 
   })
 }
 
+test "a refused deletion names the first twenty approvals, even if their days are still to come" {
+  with_server(() => {
+    cast = add_cast()
+    sale = cast.sell_startup()
+    entries = List.filled_by(21, at => {
+      one_year = span("{2030 + at}-01-01", "{2031 + at}-01-01")
+      id_of(approve(cast.foundry.signer, cast.startup.agreement, cast.startup.person, one_year))
+    })
+
+    refusal = cast.cora.delete("/acquisitions/{sale}")
+    expect refusal.text_at("code") == "has_approvals"
+    for id in entries[..20] { expect refusal.contains("approval {id} under agreement 1") }
+  })
+}
+
+test "an acquirer's own list doesn't keep an acquisition, and then clears none of the unit's work" {
+  with_server(() => {
+    cast = add_cast()
+    sale = cast.sell_startup()
+    own = id_of(sign(cast.cora, cast.project, "company", cast.foundry.id))
+    _ = id_of(approve(cast.foundry.signer, own, cast.startup.person))
+    expect cast.verdict() == "cleared"
+
+    expect cast.cora.delete("/acquisitions/{sale}").status() == 204
+    expect cast.verdict() == "uncovered"
+  })
+}
+
+// Starts the server on the cast's records as the release with 20 migrations kept them, after
+// Foundry bought Startup. Startup's signer has account 2 and Foundry's has 3. `later` adds what
+// came next.
+fn with_old_records(later: [Sql], scene: fn(Cast)) {
+  cast_rows: List<Sql> = [
+    """
+      insert into project (name) values ('Kernel');
+      insert into company (name) values ('startup'), ('foundry'), ('group');
+      insert into account (name, role, company_id) values ('s', 'signer', 1), ('f', 'signer', 2);
+      insert into person (name) values ('Mei');
+      insert into address (person_id, email, starts_on) values (1, 'staff@startup.cn', '2020-01-01');
+      insert into employment (person_id, kind, company_id, starts_on)
+        values (1, 'employee', 1, '2020-01-01');
+      insert into agreement (
+          project_id, company_id, signed_on, starts_on, covers_before_acquisition, survives_acquisition)
+        values (1, 1, '2020-01-01', '2020-01-01', false, true);
+      insert into contribution (project_id, reference, written_on, authors)
+        values (1, 'c1', '2023-06-01', array['staff@startup.cn']);
+      insert into acquisition (company_id, acquirer_id, acquired_on) values (1, 2, '2022-01-01')
+      """,
+  ]
+
+  test_db.run(main, database.Migrations.steps[..20], inserts: cast_rows + later, () => {
+    signers = add_signers(3)
+    scene(Cast {
+      cora: add_account("cora", "coordinator"),
+      project: 1,
+      startup: Firm { id: 1, signer: signers[0], agreement: 1, person: 1 },
+      foundry: Buyer { id: 2, signer: signers[1] },
+      group: Buyer { id: 3, signer: signers[2] },
+      work: 1,
+    })
+  })
+}
+
+test "an approval that an earlier deletion left behind stays, and blocks nothing" {
+  left_behind: List<Sql> = [
+    """
+      insert into approval (agreement_id, person_id, starts_on, approved_by)
+      values (1, 1, '2020-01-01', 3)
+      """,
+    "delete from acquisition",
+  ]
+
+  with_old_records(left_behind, cast => {
+    for company in [cast.startup.id, cast.foundry.id] {
+      sale = id_of(sell(cast.cora, company, to: cast.group.id, day: "2022-01-01"))
+      expect cast.cora.delete("/acquisitions/{sale}").status() == 204
+    }
+
+    expect cast.verdict() == "cleared"
+
+    // Once its signer has the right again, it's like any other.
+    expect cast.cora.delete("/acquisitions/{cast.sell_startup()}").status() == 409
+  })
+}
+
 test "the database keeps an acquisition on which an approval rests" {
   with_server(() => {
     cast = add_cast()
@@ -994,8 +1079,9 @@ fn record_history(cora: TestClient, story: Story) -> Story {
   Story { ..story, approvals: [] }
 }
 
-fn add_signers() -> List<TestClient> {
-  List.filled_by(4, at => add_account("signer {at + 1}", "signer", at + 1))
+// Returns a signer for each of the first companies.
+fn add_signers(companies: Size = 4) -> List<TestClient> {
+  List.filled_by(companies, at => add_account("signer {at + 1}", "signer", at + 1))
 }
 
 // Every company's signer tries each approval, starting with a different one each time. Those that

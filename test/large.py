@@ -169,6 +169,28 @@ def check_long_histories(coordinator, signer):
         call_quickly(coordinator, f"/acquisitions/{added['id']}/date", {"acquired_on": day[:-1] + "2"}, "PUT")
 
 
+def check_refused(status, token, path, body, method=None):
+    started = time.time()
+    try:
+        call(token, path, body, method)
+    except urllib.error.HTTPError as refusal:
+        assert refusal.code == status, f"{path} got {refusal.code}"
+        assert time.time() - started < 3, f"{path} took {time.time() - started:.1f} s"
+        return json.load(refusal)["error"]
+    raise AssertionError(f"{path} wasn't refused")
+
+
+def check_large_group(coordinator, owner):
+    """By now company 3, which `owner` signs for, has bought company 1 with its 5,000 units."""
+    sale = "/acquisitions/" + sql("select id from acquisition where company_id = 1")
+    period = {"starts_on": "1970-01-01", "ends_before": "1971-01-01"}
+    added = call_quickly(owner, "/agreements/1/approvals", {"person_id": 200, "period": period})
+    assert f"approval {added['id']} under" in check_refused(409, coordinator, sale, None, "DELETE")
+
+    call_quickly(owner, f"/approvals/{added['id']}/end", {"ends_before": "1970-01-01"}, "PUT")
+    call_quickly(coordinator, sale, None, "DELETE")
+
+
 server = subprocess.Popen([os.environ["PROGRAM"]], env={**os.environ, "ADMIN_TOKEN": ADMIN})
 try:
     wait_until_up()
@@ -178,6 +200,7 @@ try:
     check_slow_report(coordinator)
     check_largest_contribution(coordinator)
     check_long_histories(coordinator, open_account(name="sam", role="signer", company_id=1))
+    check_large_group(coordinator, open_account(name="olga", role="signer", company_id=3))
 finally:
     server.terminate()
     server.wait()
