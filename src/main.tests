@@ -1045,6 +1045,35 @@ test "the database keeps an acquisition on which an approval rests" {
   })
 }
 
+test "an acquired company can't undo its owner's withdrawal, even by moving the end" {
+  with_server(() => {
+    cast = add_cast()
+    (startup, foundry) = (cast.startup.signer, cast.foundry.signer)
+    entry = "/approvals/{id_of(cast.approve_mei(startup))}"
+    _ = cast.sell_startup()
+    expect end(foundry, entry, "2023-01-01").status() == 204
+
+    expect cast.approve_mei(startup, "2023-01-01").status() == 403
+    expect cast.verdict() == "uncovered"
+    expect end(startup, entry, "2022-12-01").status() == 204
+    expect cast.approve_mei(startup, "2022-12-01").status() == 403
+
+    expect cast.approve_mei(foundry, "2023-01-01").status() == 201
+    expect cast.verdict() == "cleared"
+  })
+}
+
+test "an acquired company may approve again someone whom it withdrew itself" {
+  with_server(() => {
+    cast = add_cast()
+    _ = cast.sell_startup()
+    entry = "/approvals/{id_of(cast.approve_mei(cast.foundry.signer))}"
+    expect end(cast.startup.signer, entry, "2023-01-01").status() == 204
+    expect cast.approve_mei(cast.startup.signer, "2023-01-01").status() == 201
+    expect cast.verdict() == "cleared"
+  })
+}
+
 // ## Generated histories
 
 const company_names: List<Text> = ["first", "second", "third", "fourth"]
