@@ -244,5 +244,47 @@ pub Migrations is db.Schema {
             and not isempty(daterange(approval.starts_on, approval.ends_before)))
         """,
     ),
+    // `ended_by` is only the last account that ended an approval. This keeps all of them, whichever
+    // route or program writes.
+    db.step(
+      "create_withdrawal",
+      """
+        create table withdrawal (
+          approval_id bigint not null references approval,
+          account_id bigint not null references account,
+          primary key (approval_id, account_id));
+        create function record_withdrawal() returns trigger language plpgsql as $$
+          begin
+            insert into withdrawal values (new.id, new.ended_by) on conflict do nothing;
+            return null;
+          end $$;
+        create trigger record_withdrawal after insert or update on approval
+          for each row when (new.ended_by is not null) execute function record_withdrawal();
+        insert into withdrawal select id, ended_by from approval where ended_by is not null
+        """,
+    ),
+    db_rules.on_update("withdrawal_is_final", "withdrawal", "false"),
+    db_rules.on_delete("withdrawal_is_kept", "withdrawal", "false"),
+    // Only earlier entries count, so that an import can add one that an owner has already ended.
+    db_rules.on_insert(
+      "no_owner_withdrew_the_author",
+      "approval",
+      """
+        not exists (
+          with recursive owners (id) as (
+            select sale.acquirer_id from acquisition sale
+              join account approver on approver.company_id = sale.company_id
+            where approver.id = new.approved_by
+            union
+            select sale.acquirer_id from acquisition sale join owners on sale.company_id = owners.id)
+          select 1 from approval earlier
+            join withdrawal on withdrawal.approval_id = earlier.id
+            join account on account.id = withdrawal.account_id
+            join owners on owners.id = account.company_id
+          where earlier.agreement_id = new.agreement_id
+            and earlier.person_id = new.person_id
+            and earlier.id < new.id)
+        """,
+    ),
   ]
 }

@@ -446,12 +446,14 @@ test "the database only takes a change to a list from its company's signer, or a
     _ = id_of(sell(cora, middle.id, to: large.id, day: "2023-01-01"))
     entry = id_of(approve(small.signer, small.agreement, small.person))
 
-    // The accounts are the admin's, Cora's, and then the five signers'.
+    // The accounts are the admin's, Cora's, and then the five signers'. Each new entry is for a new
+    // person, whom no owner has withdrawn.
     for account in 1..=7 {
       may_sign = account is 4..=6
+      person = add_named(cora, "/people", "Wei")
       expect may_sign == is_accepted("""
         insert into approval (agreement_id, person_id, starts_on, ends_before, approved_by)
-        values ({small.agreement}, {small.person}, '2010-01-01', '2010-01-01', {account})
+        values ({small.agreement}, {person}, '2010-01-01', '2010-01-01', {account})
         """)
       expect may_sign == is_accepted(
         "update approval set ends_before = '2024-01-01', ended_by = {account} where id = {entry}"
@@ -459,9 +461,10 @@ test "the database only takes a change to a list from its company's signer, or a
 
       // An import may add an entry that has already been ended, and so names two accounts.
       for ender in 1..=7 {
+        leaver = add_named(cora, "/people", "Jun")
         expect (may_sign and ender is 4..=6) == is_accepted("""
           insert into approval (agreement_id, person_id, starts_on, ends_before, approved_by, ended_by)
-          values ({small.agreement}, {small.person}, '2010-01-01', '2010-01-01', {account}, {ender})
+          values ({small.agreement}, {leaver}, '2010-01-01', '2010-01-01', {account}, {ender})
           """)
       }
     }
@@ -487,6 +490,7 @@ test "the database lets an approval or an agreement be ended, and nothing else" 
     project = add_named(cora, "/projects", "Kernel")
     (firm, _) = (add_firm(cora, project, "foundry"), add_firm(cora, project, "rival"))
     _ = id_of(approve(firm.signer, firm.agreement, firm.person))
+    expect not is_accepted("delete from approval")
     expect not is_accepted("update approval set ends_before = '2024-01-01'")
     expect is_accepted("update approval set ends_before = '2024-01-01', ended_by = 3")
     expect is_accepted("update agreement set ends_before = '2024-01-01'")
@@ -495,7 +499,6 @@ test "the database lets an approval or an agreement be ended, and nothing else" 
     expect not is_accepted("update approval set ends_before = null")
     expect not is_accepted("update approval set person_id = 2")
     expect not is_accepted("update approval set starts_on = '2010-01-01'")
-    expect not is_accepted("delete from approval")
     expect not is_accepted("update agreement set ends_before = null")
     expect not is_accepted("update agreement set company_id = 2 where id = 1")
     expect not is_accepted("update agreement set covers_before_acquisition = true")
@@ -1071,6 +1074,60 @@ test "an acquired company may approve again someone whom it withdrew itself" {
     expect end(cast.startup.signer, entry, "2023-01-01").status() == 204
     expect cast.approve_mei(cast.startup.signer, "2023-01-01").status() == 201
     expect cast.verdict() == "cleared"
+  })
+}
+
+test "the database remembers who ended an approval, and takes no new one from a company below" {
+  (ender, is_imported) = (each(3..=5), each(false, true))
+  with_server(() => {
+    cast = add_cast()
+    _ = cast.sell_startup()
+    _ = id_of(sell(cast.cora, cast.foundry.id, to: cast.group.id, day: "2024-01-01"))
+
+    // The accounts 3, 4 and 5 sign for Startup, Foundry and Group.
+    if is_imported {
+      expect is_accepted("""
+        insert into approval (agreement_id, person_id, starts_on, ends_before, approved_by, ended_by)
+        values (1, 1, '2020-01-01', '2023-01-01', 3, {ender})
+        """)
+    } else {
+      _ = id_of(cast.approve_mei(cast.startup.signer))
+      expect is_accepted("update approval set ends_before = '2023-01-01', ended_by = {ender}")
+    }
+
+    expect is_accepted("update approval set ends_before = '2022-01-01', ended_by = 3")
+    expect not is_accepted("delete from withdrawal")
+    expect not is_accepted("update withdrawal set account_id = 1 where account_id = {ender}")
+    for approver in 3..=5 {
+      expect (approver >= ender) == is_accepted("""
+        insert into approval (agreement_id, person_id, starts_on, ends_before, approved_by)
+        values (1, 1, '2023-01-01', '2023-01-01', {approver})
+        """)
+    }
+  })
+}
+
+test "an approval that races with an owner's withdrawal doesn't undo it" {
+  set_time_limit(5m)
+  with_server(() => {
+    cast = add_cast()
+    entry = "/approvals/{id_of(cast.approve_mei(cast.startup.signer))}"
+    _ = cast.sell_startup()
+
+    _ = simulate(only: [], () => {
+      statuses = tasks.map_index(2, i => {
+        if i == 0 {
+          return end(cast.foundry.signer, entry, "2023-01-01").status()
+        }
+
+        cast.approve_mei(cast.startup.signer, "2023-01-01").status()
+      })
+
+      // Before the withdrawal, she's already approved for those days.
+      expect statuses == [204, 403] or statuses == [204, 409]
+    })
+
+    expect cast.verdict() == "uncovered"
   })
 }
 

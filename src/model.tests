@@ -222,8 +222,12 @@ pub type Step =
   | record_sale(Acquisition)
   | delete_sale(CompanyId)
 
-// A history, with who gave each of its approvals.
-pub data Lists { story: Story, approvers: List<CompanyId> = [] }
+// A history, with who gave each of its approvals, and everyone who has ever ended one.
+pub data Lists {
+  story: Story,
+  approvers: List<CompanyId> = [],
+  withdrawals: List<(CompanyId, AgreementId, PersonId)> = [],
+}
 
 // The first two companies have an agreement each. Both people work for the first company, and the
 // second person for the second too.
@@ -280,23 +284,34 @@ pub fn Lists.rests_on_sale(self, entry: Int, sold: CompanyId) -> Bool {
     and not @story.without_sale(sold).may_change(approver, approval)
 }
 
+// Whether a company that now owns the signer's has withdrawn that person under that agreement.
+fn Lists.is_barred(self, signer: CompanyId, new: Approval) -> Bool {
+  @withdrawals.any(((withdrawer, agreement, person)) => {
+    (agreement, person) == (new.agreement_id, new.person_id)
+      and withdrawer != signer
+      and every_day.any(then => @story.owner(:company(signer), then) == :company(withdrawer))
+  })
+}
+
 // Returns the status with which the server should answer, and takes the step unless it's refused.
 pub fn Lists.apply(edit self, step: Step) -> Int {
   match step {
     :approve(signer, new) => {
       status = expected_reply(@story, signer, new)
+      if status != 404 and @is_barred(signer, new) { return 403 }
       if status != 201 { return status }
       @story.approvals.push(new)
       @approvers.push(signer)
       201
     }
     :end(signer, entry, ends_before) => {
-      before = @story.approvals[entry].period
+      Approval { agreement_id, person_id, period: before } = @story.approvals[entry]
       if not @story.may_change(signer, @story.approvals[entry]) { return 404 }
       if ends_before < before.starts_on { return 400 }
       after = Period { starts_on: before.starts_on, ends_before }
       if every_day.any(then => includes(after, then) and not includes(before, then)) { return 409 }
       @story.approvals[entry].period = after
+      @withdrawals.push((signer, agreement_id, person_id))
       204
     }
     :record_sale(sale) => {
