@@ -9,7 +9,6 @@ Each has the answer that the program gives today.
 4. **Who owns the work of someone with two employers on one day?** The records can't say. They're covered if both employers cover them, and ambiguous otherwise.
 5. **Who signs for a contractor?** The company that their employment period names, so record the one that owns the work under their contract. Someone who owns their own work is recorded as `independent`, and signs for themselves.
 6. **May an approval or a withdrawal be backdated?** Yes, since history has to be entered, and old work has to be put right. So a backdated withdrawal can uncover work that an earlier report cleared.
-8. **May an acquired company still sign and approve?** Yes. An agreement in its name counts even if it's dated after the acquisition. Its signers keep its lists until the admin revokes their tokens, so they can undo a withdrawal by the acquirer's. The alternative is to refuse both from the day of the acquisition.
 10. **Should `covers_before_acquisition` reach back past an agreement's start?** No. By default an agreement starts at its signing, so one that's signed after the acquisition needs a `period`, or the clause silently does nothing. The alternative is to refuse the clause without one.
 11. **Can a company be sold twice?** No. Record a unit that's sold on as a new company. The first acquirer is then still the one who's asked to sign for its earlier work. Nor can a company buy another and be bought on the same day.
 12. **May a signer confirm an address that someone held for another employer at the same time?** Yes, since an address isn't tied to an employer. If two jobs overlap by a day, a right guess shows where the person went. The alternative is no search by address for signers.
@@ -25,6 +24,7 @@ Each has the answer that the program gives today.
 7. Only a company's own signers, or those of its acquirer, change its lists of approved authors.
 8. An approval never gains a day. Without `extend`, ending any other record never gives it one either.
 9. Deleting an acquisition never leaves an approval in force whose signer it has deprived of the right to give it, even when requests arrive together.
+10. A signer never approves again a person whom a higher owner's signer withdrew under that agreement, for as long as that company is recorded as an owner.
 
 ## Other rules
 - A writing date is a calendar day, taken as it's given. No time zone is applied.
@@ -39,6 +39,9 @@ Each has the answer that the program gives today.
 - A contribution that lacks two signatures is once in the uncovered list, and in both parties' groups. The largest group comes first, and each list is in order of writing date.
 - A signer sees, and can approve, only people with at least a day's employment, past or future, at their company or one that it has acquired. They don't see those people's histories. So their search by address only finds one that was held while the person worked there.
 - An approval that a deletion left behind, before such deletions were refused, stays in force and blocks nothing. If its signer's company is recorded as an owner again, it counts like any other.
+- An acquired company may still sign, approve and withdraw, as subsidiaries do. An agreement in its name counts even if it's dated after the acquisition.
+- Any end that an owner's signer sends counts as a withdrawal once it's accepted, even one that repeats the present end. An end that's given when the entry is added doesn't count. The bar covers all days, outlasts the owner's own new approval, and returns if a deleted acquisition is recorded again. It doesn't end the person's other entries.
+- For approvals that were ended before withdrawals were kept, only the last signer to end each is known, so only theirs counts.
 - An acquired company's signers never reach the acquirer's lists.
 - Agreements and approvals are never deleted. End a mistaken one on its first day. An end can't be removed. On an approval, `extend` is accepted and does nothing.
 - Names of companies and of projects are unique, and so is a contribution's reference within its project. Each has at most 200 characters, and a request at most 64 KiB.

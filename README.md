@@ -79,6 +79,8 @@ Each `PUT …/end` takes `ends_before`, and refuses with 409 a day that's later 
 | any account | `GET /projects`, `/companies`, `/acquisitions` | |
 | anyone | `GET /healthz` | |
 
+Once an owner's signer has ended a person's approval under an agreement, signers of the companies below that owner get 403 if they try to approve that person under it, whoever moves the end afterward. That owner and higher ones still can. The bar lasts while the company is recorded as an owner.
+
 `DELETE /acquisitions/:id` is refused with 409 while an approval rests on it: one that has at least a day, and that a signer of the acquirer or a higher owner gave under an agreement of the acquired company or one below it. The refusal names the first twenty. Once a signer has ended each on its first day, the deletion goes through.
 
 A report has the lists `cleared`, `uncovered` and `ambiguous`, and `missing_signatures`, whose entries have a `party`, its `name` and `contribution_ids`. It's one reply, about one moment. For 200,000 contributions it took about 6 s and 350 MB, and for a million 30 s and 1.2 GB. It's stopped at 2 minutes or 2 GiB, so ask for a larger project's by dates. Several reports of that size at once can delay other requests by seconds.
@@ -104,6 +106,7 @@ A report has the lists `cleared`, `uncovered` and `ambiguous`, and `missing_sign
 **Checked at run time,** by the database, whichever route or program writes:
 - An approval is only added or ended in the name of a signer of its agreement's company, or of a company that's recorded as its owner at the time. The service's own writes have to name the caller, but another program could name any such signer.
 - Approvals and agreements are never deleted. Their terms never change, apart from the end, which can be moved but not removed. An approval never gains a day.
+- Every account that ends an approval is remembered. No later entry for that person and agreement is added in the name of a signer whose company is below that account's.
 - An acquisition isn't deleted while an approval rests on it. Another program could get around that by editing its companies, or by deleting two in a chain in one transaction.
 - A company is acquired once, acquisitions never form a circle, an author's approvals under one agreement never overlap, and no period ends before it starts.
 

@@ -8,10 +8,11 @@ import sql { Row }
 import server/auth
 import server/db { Tx }
 import server/http { SignedIn, Staff }
+import server/row
 import server/tables
 import server/verbs
 import ./email { Email }
-import ./ids { CompanyId }
+import ./ids { AgreementId, CompanyId, PersonId }
 import ./ownership { Acquisition }
 
 // ## Callers
@@ -178,6 +179,9 @@ Approvals is tables.Shared {
   fixed = ["agreement_id", "person_id"]
 }
 
+type Withdrawals {}
+Withdrawals is tables.Shared { name = "withdrawal" }
+
 pub type Contributions {}
 Contributions is tables.Shared { name = "contribution" }
 
@@ -274,6 +278,26 @@ pub fn Signer.agreements(self) -> sql.Rows<Agreements> { agreements_of(@companie
 pub fn Signer.approvals(self) -> Editable<Approvals> {
   approvals_of(@companies)
     .restrict_to("true", after_write: "coalesce(ended_by, approved_by) = {@account}")
+}
+
+// Whether a company that now owns the signer's has ever ended that person's approval on that list.
+pub fn Signer.is_overruled(self, edit tx: Tx, agreement: AgreementId, person: PersonId) -> Bool {
+  own = row.required(
+    tx.one<CompanyId>(
+      "select company_id from {Accounts.rows()} where id = {@account} and company_id is not null"
+    )
+  )
+
+  tx.one<Int>("""
+    select approval.id from {approvals_of(@companies)}
+      join {Withdrawals.rows()} on withdrawal.approval_id = approval.id
+      join {Accounts.rows()} on account.id = withdrawal.account_id
+    where approval.agreement_id = {agreement} and approval.person_id = {person}
+      and account.company_id in (select buyer.id from {company_and_owners(own)} buyer)
+      and account.company_id <> {own}
+    limit 1
+    """)
+    is not none
 }
 
 // Otherwise a signer could learn where someone worked before or afterward, by guessing an address.

@@ -32,6 +32,13 @@ data NewApproval is Json { person_id: PersonId, period: Period }
 
 fn approve(by: Signer, edit tx: Tx, id: AgreementId, new: NewApproval) -> Created<Added> {
   _ = error.found(tx.find<SavedAgreement>(by.agreements(), id))
+  if by.is_overruled(edit tx, id, new.person_id) {
+    fail error.forbidden(
+      "An owner of your company withdrew that person, so only it or a higher owner can approve them.",
+      code: "withdrawn_by_owner",
+    )
+  }
+
   person = tx.find<Named>(by.people(), new.person_id)
   _ = error.check_field("person_id", person, "isn't someone who has worked for your company")
 

@@ -1077,6 +1077,22 @@ test "an acquired company may approve again someone whom it withdrew itself" {
   })
 }
 
+test "an owner's withdrawal from before the upgrade bars the company too" {
+  withdrawn: List<Sql> = [
+    """
+      insert into approval (agreement_id, person_id, starts_on, ends_before, approved_by, ended_by)
+      values (1, 1, '2020-01-01', '2023-01-01', 2, 3)
+      """,
+  ]
+
+  with_old_records(withdrawn, cast => {
+    expect end(cast.startup.signer, "/approvals/1", "2022-12-01").status() == 204
+    expect cast.approve_mei(cast.startup.signer, "2023-01-01").text_at("code")
+      == "withdrawn_by_owner"
+    expect cast.verdict() == "uncovered"
+  })
+}
+
 test "the database remembers who ended an approval, and takes no new one from a company below" {
   (ender, is_imported) = (each(3..=5), each(false, true))
   with_server(() => {
@@ -1432,6 +1448,7 @@ fn set_up_company(name: Str) -> Customer {
     ],
     never_changes: [
       ([admin(), cora, remy], "select * from approval"),
+      ([admin(), cora, remy], "select * from withdrawal"),
       ([firm.signer, cora, remy], "select account::text from account"),
     ],
     leavers: [(deputy, admin().new_request("DELETE", "/accounts/{deputy_id}/token", ""))],

@@ -60,6 +60,7 @@ alter table approval disable trigger user;
 insert into approval (agreement_id, person_id, starts_on, ends_before, approved_by)
   select 1, 200, day, day + 1, 2 from days;
 alter table approval enable trigger user;
+insert into withdrawal select id, 2 from approval where ends_before is not null;
 """
 
 
@@ -180,15 +181,17 @@ def check_refused(status, token, path, body, method=None):
     raise AssertionError(f"{path} wasn't refused")
 
 
-def check_large_group(coordinator, owner):
+def check_large_group(coordinator, signer, owner):
     """By now company 3, which `owner` signs for, has bought company 1 with its 5,000 units."""
     sale = "/acquisitions/" + sql("select id from acquisition where company_id = 1")
-    period = {"starts_on": "1970-01-01", "ends_before": "1971-01-01"}
-    added = call_quickly(owner, "/agreements/1/approvals", {"person_id": 200, "period": period})
+    approval = {"person_id": 200, "period": {"starts_on": "1970-01-01", "ends_before": "1971-01-01"}}
+    added = call_quickly(owner, "/agreements/1/approvals", approval)
     assert f"approval {added['id']} under" in check_refused(409, coordinator, sale, None, "DELETE")
 
     call_quickly(owner, f"/approvals/{added['id']}/end", {"ends_before": "1970-01-01"}, "PUT")
+    check_refused(403, signer, "/agreements/1/approvals", approval)
     call_quickly(coordinator, sale, None, "DELETE")
+    call_quickly(signer, "/agreements/1/approvals", approval)
 
 
 server = subprocess.Popen([os.environ["PROGRAM"]], env={**os.environ, "ADMIN_TOKEN": ADMIN})
@@ -199,8 +202,9 @@ try:
     check_report(coordinator)
     check_slow_report(coordinator)
     check_largest_contribution(coordinator)
-    check_long_histories(coordinator, open_account(name="sam", role="signer", company_id=1))
-    check_large_group(coordinator, open_account(name="olga", role="signer", company_id=3))
+    signer = open_account(name="sam", role="signer", company_id=1)
+    check_long_histories(coordinator, signer)
+    check_large_group(coordinator, signer, open_account(name="olga", role="signer", company_id=3))
 finally:
     server.terminate()
     server.wait()
