@@ -1147,6 +1147,25 @@ test "an approval that races with an owner's withdrawal doesn't undo it" {
   })
 }
 
+test "an agreement that reaches back has to give a period" {
+  with_server(() => {
+    cast = add_cast()
+    _ = cast.sell_startup("2024-01-01")
+    (cora, foundry) = (cast.cora, cast.foundry)
+    clause: List<Str> = ["covers_before_acquisition"]
+
+    refusal = sign(cora, cast.project, "company", foundry.id, "2025-01-01", clause)
+    expect refusal.status() == 400 and refusal.text_at("field") == "period"
+    expect refusal.contains("must include the earlier work")
+
+    earlier = span("2020-01-01", "2024-01-01")
+    agreement =
+      id_of(sign(cora, cast.project, "company", foundry.id, "2025-01-01", clause, earlier))
+    _ = id_of(approve(foundry.signer, agreement, cast.startup.person))
+    expect cast.verdict() == "cleared"
+  })
+}
+
 // ## Generated histories
 
 const company_names: List<Text> = ["first", "second", "third", "fourth"]
