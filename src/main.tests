@@ -1166,6 +1166,38 @@ test "an agreement that reaches back has to give a period" {
   })
 }
 
+test "no agreement that reaches back is left with a start that nobody chose" {
+  with_server(() => {
+    cast = add_cast()
+    _ = cast.sell_startup()
+    clause_sets: List<List<Str>> = [
+      [],
+      ["survives_acquisition"],
+      ["covers_before_acquisition"],
+      ["covers_before_acquisition", "survives_acquisition"],
+    ]
+
+    // Foundry has bought a company, and Group may yet.
+    for company in [cast.foundry.id, cast.group.id] {
+      for signed_on in ["2021-01-01", "2022-01-01", "2023-01-01"] {
+        for clauses in clause_sets {
+          for given in [none, some(span("2019-01-01"))] {
+            before = cast.last_period(:agreement)
+            reply = sign(cast.cora, cast.project, "company", company, signed_on, clauses, given)
+            if given is none and clauses.has("covers_before_acquisition") {
+              expect reply.status() == 400 and reply.text_at("field") == "period"
+              expect cast.last_period(:agreement) == before
+            } else {
+              expect reply.status() == 201
+              expect cast.last_period(:agreement) == (given else span(signed_on))
+            }
+          }
+        }
+      }
+    }
+  })
+}
+
 // ## Generated histories
 
 const company_names: List<Text> = ["first", "second", "third", "fourth"]
