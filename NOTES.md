@@ -9,7 +9,6 @@ Each has the answer that the program gives today.
 4. **Who owns the work of someone with two employers on one day?** The records can't say. They're covered if both employers cover them, and ambiguous otherwise.
 5. **Who signs for a contractor?** The company that their employment period names, so record the one that owns the work under their contract. Someone who owns their own work is recorded as `independent`, and signs for themselves.
 6. **May an approval or a withdrawal be backdated?** Yes, since history has to be entered, and old work has to be put right. So a backdated withdrawal can uncover work that an earlier report cleared.
-10. **Should `covers_before_acquisition` reach back past an agreement's start?** No. By default an agreement starts at its signing, so one that's signed after the acquisition needs a `period`, or the clause silently does nothing. The alternative is to refuse the clause without one.
 11. **Can a company be sold twice?** No. Record a unit that's sold on as a new company. The first acquirer is then still the one who's asked to sign for its earlier work. Nor can a company buy another and be bought on the same day.
 12. **May a signer confirm an address that someone held for another employer at the same time?** Yes, since an address isn't tied to an employer. If two jobs overlap by a day, a right guess shows where the person went. The alternative is no search by address for signers.
 13. **Does an approval on the acquirer's own list stop an acquisition from being deleted?** Say Foundry's signer approves Startup's Mei under Foundry's agreement. No: the right that counts is the right to change that list (rule 7), which Foundry keeps. The approval stays, though the signer could no longer add her, and it only clears work that she does for Foundry or a company that it still owns. The alternative is to refuse until it's ended on its first day.
@@ -34,7 +33,7 @@ Each has the answer that the program gives today.
 - A person's own agreement never covers work for a company.
 - From the day of an acquisition, an employment period at the acquired company counts as one at the acquirer, with no need to edit it. Periods at both companies then count as one employer, and each has to be covered.
 - An acquired company is part of its acquirer for good. It can't acquire another from that day on. Record a merger of equals as a new company that acquires both.
-- `covers_before_acquisition` reaches back only as far as the agreement's own period and the author's approval. It does nothing in an agreement that was signed before the acquisition and had ended by that day.
+- `covers_before_acquisition` reaches back only as far as the agreement's own period and the author's approval. So a new agreement with that clause has to give a `period`, whenever it's signed. Stored ones keep their meaning. The clause does nothing in an agreement that was signed before the acquisition and had ended by that day.
 - If several agreements cover the work, the one named is the earliest owner's, and then the first that was recorded.
 - A contribution that lacks two signatures is once in the uncovered list, and in both parties' groups. The largest group comes first, and each list is in order of writing date.
 - A signer sees, and can approve, only people with at least a day's employment, past or future, at their company or one that it has acquired. They don't see those people's histories. So their search by address only finds one that was held while the person worked there.

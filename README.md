@@ -37,7 +37,7 @@ Once it's ready, this records one contribution in an empty database, and clears 
 
 For each coauthor, it finds who held the address on the writing date, and who employed them that day. Work for a company is covered if the company, or an owner of it, has an agreement with the project for that day, and has approved the author for that day. An independent author only needs an agreement of their own. An agreement reaches across an acquisition only by one of its clauses:
 
-- `covers_before_acquisition`: it covers work done at a company before the party bought that company. The agreement's `period` has to include those days.
+- `covers_before_acquisition`: it covers work done at a company before the party bought that company. The agreement has to give a `period`, or it's refused with 400, and only days in that period are covered.
 - `survives_acquisition`: it goes on covering the party's people after the party is bought.
 
 | An author's `status` | Meaning |
@@ -64,7 +64,7 @@ Each `PUT …/end` takes `ends_before`, and refuses with 409 a day that's later 
 | | `PUT /acquisitions/:id/date` | `acquired_on`, a day on which it could be recorded. Approvals stay as they are |
 | | `POST /people/:id/addresses` | `email`, `period` |
 | | `POST /people/:id/employments` | `kind` (`employee`, `contractor` or `independent`), `company_id` unless independent, `period` |
-| | `POST /projects/:id/agreements` | `party`, `signed_on`, `period`? (by default, from the signing on), and the two clauses? (by default, false) |
+| | `POST /projects/:id/agreements` | `party`, `signed_on`, `period`? (by default, from the signing on, but needed with `covers_before_acquisition`), and the two clauses? (by default, false) |
 | | `POST /projects/:id/contributions` | `reference`, `written_on`, `authors` (a list of addresses) |
 | | `PUT /addresses/:id/end`, `/employments/:id/end`, `/agreements/:id/end` | `ends_before`, `extend`? |
 | | `DELETE /acquisitions/:id`, `/addresses/:id`, `/employments/:id`, `/contributions/:id` | |

@@ -72,6 +72,13 @@ data NewAgreement is Json {
 fn add_agreement(by: Coordinator, edit tx: Tx, id: ProjectId, new: NewAgreement) -> Created<Added> {
   projects.check_exists(edit tx, id)
   fields.check_has_come("signed_on", new.signed_on)
+  if new.covers_before_acquisition {
+    _ = error.check_field(
+      "period",
+      new.period,
+      "is needed with covers_before_acquisition, and must include the earlier work",
+    )
+  }
 
   var company_id: CompanyId? = none, person_id: PersonId? = none
   match new.party {

@@ -630,8 +630,8 @@ test "an acquirer has to sign for earlier work, and say that it reaches back" {
     expect listed(report, "cleared") == "after" and listed(report, "uncovered") == "before"
     expect report.text_at("missing_signatures.0.name") == "foundry"
 
-    wider =
-      id_of(sign(cora, project, "company", foundry.id, clauses: ["covers_before_acquisition"]))
+    clause: List<Str> = ["covers_before_acquisition"]
+    wider = id_of(sign(cora, project, "company", foundry.id, clauses: clause, during: span()))
     _ = id_of(approve(foundry.signer, wider, startup.person))
     expect listed(cora.get(path), "cleared") == "before after"
   })
@@ -1166,6 +1166,23 @@ test "an agreement that reaches back has to give a period" {
   })
 }
 
+test "a stored agreement that reaches back from its signing keeps its meaning" {
+  signed_later: List<Sql> = [
+    """
+      insert into agreement (
+          project_id, company_id, signed_on, starts_on, covers_before_acquisition, survives_acquisition)
+        values (1, 2, '2025-01-01', '2025-01-01', true, false);
+      update acquisition set acquired_on = '2024-01-01'
+      """,
+  ]
+
+  with_old_records(signed_later, cast => {
+    _ = id_of(approve(cast.foundry.signer, 2, cast.startup.person))
+    expect cast.last_period(:agreement) == span("2025-01-01") and cast.verdict() == "uncovered"
+    expect end(cast.cora, "/agreements/2", "2026-01-01").status() == 204
+  })
+}
+
 test "no agreement that reaches back is left with a start that nobody chose" {
   with_server(() => {
     cast = add_cast()
@@ -1464,6 +1481,9 @@ fn set_up_company(name: Str) -> Customer {
   expect end(firm.signer, "/approvals/{entry}", "2022-01-01").status() == 204
   _ = id_of(contribute(cora, project, "c1", "2021-06-01", ["staff@{name}.cn"]))
   _ = id_of(employ(cora, firm.person, none, span("2010-01-01", "2011-01-01"), "independent"))
+  _ = id_of(
+    sign(cora, project, "company", firm.id, "2022-01-01", ["covers_before_acquisition"], span())
+  )
   unit = add_named(cora, "/companies", "Unit {project}")
   sale = id_of(sell(cora, unit, to: firm.id, day: "2021-02-01"))
   expect redate(cora, sale, "2021-01-01").status() == 204
