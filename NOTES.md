@@ -1,17 +1,9 @@
 # Notes
 
 ## Open questions about the spec
-Each has the answer that the program gives today.
+It has the answer that the program gives today.
 
-1. **Does an acquired company's own agreement cover work written after the acquisition?** Only if it says so (`survives_acquisition`). From that day its people work for the acquirer.
-2. **Whose signature is missing for work done at a company that has since been acquired?** The company that owns it today, since that's who can still sign.
-3. **One coauthor is uncovered and another is in doubt. Which list?** Uncovered: a signature is missing whatever the doubt turns out to be. The entry shows the doubt too.
-4. **Who owns the work of someone with two employers on one day?** The records can't say. They're covered if both employers cover them, and ambiguous otherwise.
-5. **Who signs for a contractor?** The company that their employment period names, so record the one that owns the work under their contract. Someone who owns their own work is recorded as `independent`, and signs for themselves.
-6. **May an approval or a withdrawal be backdated?** Yes, since history has to be entered, and old work has to be put right. So a backdated withdrawal can uncover work that an earlier report cleared.
-11. **Can a company be sold twice?** No. Record a unit that's sold on as a new company. The first acquirer is then still the one who's asked to sign for its earlier work. Nor can a company buy another and be bought on the same day.
-12. **May a signer confirm an address that someone held for another employer at the same time?** Yes, since an address isn't tied to an employer. If two jobs overlap by a day, a right guess shows where the person went. The alternative is no search by address for signers.
-13. **Does an approval on the acquirer's own list stop an acquisition from being deleted?** Say Foundry's signer approves Startup's Mei under Foundry's agreement. No: the right that counts is the right to change that list (rule 7), which Foundry keeps. The approval stays, though the signer could no longer add her, and it only clears work that she does for Foundry or a company that it still owns. The alternative is to refuse until it's ended on its first day.
+1. **Does an approval on the acquirer's own list stop an acquisition from being deleted?** Say Foundry's signer approves Startup's Mei under Foundry's agreement. No: the right that counts is the right to change that list (rule 7), which Foundry keeps. The approval stays, though the signer could no longer add her, and it only clears work that she does for Foundry or a company that it still owns. The alternative is to refuse until it's ended on its first day.
 
 ## Rules that must always hold
 1. A contribution is cleared only when every coauthor was covered on its writing date.
@@ -26,6 +18,22 @@ Each has the answer that the program gives today.
 10. A signer never approves again a person whom a higher owner's signer withdrew under that agreement, for as long as that company is recorded as an owner.
 
 ## Other rules
+The owner has settled these:
+- An acquired company's own agreement covers work written after the acquisition only if it says so (`survives_acquisition`). From that day its people work for the acquirer.
+- For work done at a company that has since been acquired, the missing signature is that of the company that owns it today.
+- If one coauthor is uncovered and another is in doubt, the contribution is uncovered. Its entry shows the doubt too.
+- Someone with two employers on one day is covered if both employers cover them, and ambiguous otherwise.
+- The company that a contractor's employment period names signs for them, so record the one that owns the work under their contract. Someone who owns their own work is recorded as `independent`, and signs for themselves.
+- An approval or a withdrawal may be backdated. So a backdated withdrawal can uncover work that an earlier report cleared.
+- An end only moves later if a coordinator adds `extend`, which lifts no other refusal. On an approval, `extend` does nothing.
+- An acquired company may still sign, approve and withdraw, as subsidiaries do, apart from rule 10. An agreement in its name counts even if it's dated after the acquisition.
+- A mistaken acquisition is deleted once the approvals that rest on it have been ended on their first day. A wrong date is corrected in place, which leaves approvals alone.
+- `covers_before_acquisition` never reaches back past an agreement's start, so a new agreement with that clause has to give a `period`, whenever it's signed. Stored ones keep their meaning.
+- A company is sold only once. Record a unit that's sold on as a new company. The first acquirer is then still the one who's asked to sign for its earlier work. Nor can a company buy another and be bought on the same day.
+- A signer may confirm an address that someone held for another employer at the same time, since an address isn't tied to an employer. If two jobs overlap by a day, a right guess shows where the person went.
+- An acquirer may sign afterward for earlier work alone.
+
+These are the program's own choices:
 - A writing date is a calendar day, taken as it's given. No time zone is applied.
 - A writing, signing or acquisition date is refused until that day has begun somewhere on Earth. Periods may reach into the future.
 - Addresses are compared without regard to ASCII case. Dots and `+tags` count, and a domain says nothing about the employer.
@@ -33,14 +41,13 @@ Each has the answer that the program gives today.
 - A person's own agreement never covers work for a company.
 - From the day of an acquisition, an employment period at the acquired company counts as one at the acquirer, with no need to edit it. Periods at both companies then count as one employer, and each has to be covered.
 - An acquired company is part of its acquirer for good. It can't acquire another from that day on. Record a merger of equals as a new company that acquires both.
-- `covers_before_acquisition` reaches back only as far as the agreement's own period and the author's approval. So a new agreement with that clause has to give a `period`, whenever it's signed. Stored ones keep their meaning. The clause does nothing in an agreement that was signed before the acquisition and had ended by that day.
+- `covers_before_acquisition` reaches back only as far as the agreement's own period and the author's approval. It does nothing in an agreement that was signed before the acquisition and had ended by that day.
 - If several agreements cover the work, the one named is the earliest owner's, and then the first that was recorded.
 - A contribution that lacks two signatures is once in the uncovered list, and in both parties' groups. The largest group comes first, and each list is in order of writing date.
 - A signer sees, and can approve, only people with at least a day's employment, past or future, at their company or one that it has acquired. They don't see those people's histories. So their search by address only finds one that was held while the person worked there.
 - An approval that a deletion left behind, before such deletions were refused, stays in force and blocks nothing. If its signer's company is recorded as an owner again, it counts like any other.
-- An acquired company may still sign, approve and withdraw, as subsidiaries do. An agreement in its name counts even if it's dated after the acquisition.
 - Any end that an owner's signer sends counts as a withdrawal once it's accepted, even one that repeats the present end. An end that's given when the entry is added doesn't count. The bar covers all days, outlasts the owner's own new approval, and returns if a deleted acquisition is recorded again. It doesn't end the person's other entries.
 - For approvals that were ended before withdrawals were kept, only the last signer to end each is known, so only theirs counts.
 - An acquired company's signers never reach the acquirer's lists.
-- Agreements and approvals are never deleted. End a mistaken one on its first day. An end can't be removed. On an approval, `extend` is accepted and does nothing.
+- Agreements and approvals are never deleted. End a mistaken one on its first day. An end can't be removed.
 - Names of companies and of projects are unique, and so is a contribution's reference within its project. Each has at most 200 characters, and a request at most 64 KiB.

@@ -40,6 +40,8 @@ For each coauthor, it finds who held the address on the writing date, and who em
 - `covers_before_acquisition`: it covers work done at a company before the party bought that company. The agreement has to give a `period`, or it's refused with 400, and only days in that period are covered.
 - `survives_acquisition`: it goes on covering the party's people after the party is bought.
 
+A company can be sold only once. Record a unit that's sold on as a new company.
+
 | An author's `status` | Meaning |
 |-|-|
 | `covered` | Each of their `standings` names an `employer` and the `agreement_id` |
