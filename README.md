@@ -108,7 +108,7 @@ A report has the lists `cleared`, `uncovered` and `ambiguous`, and `missing_sign
 **Checked at run time,** by the database, whichever route or program writes:
 - An approval is only added or ended in the name of a signer of its agreement's company, or of a company that's recorded as its owner at the time. The service's own writes have to name the caller, but another program could name any such signer.
 - Approvals and agreements are never deleted. Their terms never change, apart from the end, which can be moved but not removed. An approval never gains a day.
-- Every account that ends an approval is remembered. No later entry for that person and agreement is added in the name of a signer whose company is below that account's.
+- Each company whose signer ends an approval is remembered. No later entry for that person and agreement is added in the name of a signer of a company below it.
 - An acquisition isn't deleted while an approval rests on it. Another program could get around that by editing its companies, or by deleting two in a chain in one transaction.
 - A company is acquired once, acquisitions never form a circle, an author's approvals under one agreement never overlap, and no period ends before it starts.
 

@@ -8,7 +8,6 @@ import sql { Row }
 import server/auth
 import server/db { Tx }
 import server/http { SignedIn, Staff }
-import server/row
 import server/tables
 import server/verbs
 import ./email { Email }
@@ -282,19 +281,14 @@ pub fn Signer.approvals(self) -> Editable<Approvals> {
 
 // Whether a company that now owns the signer's has ever ended that person's approval on that list.
 pub fn Signer.is_overruled(self, edit tx: Tx, agreement: AgreementId, person: PersonId) -> Bool {
-  own = row.required(
-    tx.one<CompanyId>(
-      "select company_id from {Accounts.rows()} where id = {@account} and company_id is not null"
-    )
-  )
-
   tx.one<Int>("""
-    select approval.id from {approvals_of(@companies)}
-      join {Withdrawals.rows()} on withdrawal.approval_id = approval.id
-      join {Accounts.rows()} on account.id = withdrawal.account_id
-    where approval.agreement_id = {agreement} and approval.person_id = {person}
-      and account.company_id in (select buyer.id from {company_and_owners(own)} buyer)
-      and account.company_id <> {own}
+    with recursive owners (id) as (
+      select acquirer_id from {Acquisitions.rows()} join {Accounts.rows()} using (company_id)
+      where account.id = {@account}
+      union
+      select acquirer_id from {Acquisitions.rows()} join owners on company_id = owners.id)
+    select approval_id from {Withdrawals.rows()} join owners on owners.id = company_id
+    where agreement_id = {agreement} and person_id = {person}
     limit 1
     """)
     is not none

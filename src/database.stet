@@ -244,23 +244,33 @@ pub Migrations is db.Schema {
             and not isempty(daterange(approval.starts_on, approval.ends_before)))
         """,
     ),
-    // `ended_by` is only the last account that ended an approval. This keeps all of them, whichever
-    // route or program writes.
+    // `ended_by` is only the last account that ended an approval. This keeps each company that has
+    // ever withdrawn a person, with the first entry that it ended, whichever route or program
+    // writes.
     db.step(
       "create_withdrawal",
       """
         create table withdrawal (
+          agreement_id bigint not null references agreement,
+          person_id bigint not null references person,
+          company_id bigint not null references company,
           approval_id bigint not null references approval,
-          account_id bigint not null references account,
-          primary key (approval_id, account_id));
+          primary key (agreement_id, person_id, company_id));
         create function record_withdrawal() returns trigger language plpgsql as $$
           begin
-            insert into withdrawal values (new.id, new.ended_by) on conflict do nothing;
+            insert into withdrawal
+              select new.agreement_id, new.person_id, company_id, new.id from account
+              where id = new.ended_by and company_id is not null
+              on conflict do nothing;
             return null;
           end $$;
         create trigger record_withdrawal after insert or update on approval
           for each row when (new.ended_by is not null) execute function record_withdrawal();
-        insert into withdrawal select id, ended_by from approval where ended_by is not null
+        insert into withdrawal
+          select agreement_id, person_id, company_id, min(approval.id)
+          from approval join account on account.id = ended_by
+          where company_id is not null
+          group by agreement_id, person_id, company_id
         """,
     ),
     db_rules.on_update("withdrawal_is_final", "withdrawal", "false"),
@@ -277,13 +287,10 @@ pub Migrations is db.Schema {
             where approver.id = new.approved_by
             union
             select sale.acquirer_id from acquisition sale join owners on sale.company_id = owners.id)
-          select 1 from approval earlier
-            join withdrawal on withdrawal.approval_id = earlier.id
-            join account on account.id = withdrawal.account_id
-            join owners on owners.id = account.company_id
-          where earlier.agreement_id = new.agreement_id
-            and earlier.person_id = new.person_id
-            and earlier.id < new.id)
+          select 1 from withdrawal join owners on owners.id = withdrawal.company_id
+          where withdrawal.agreement_id = new.agreement_id
+            and withdrawal.person_id = new.person_id
+            and withdrawal.approval_id < new.id)
         """,
     ),
   ]

@@ -1113,7 +1113,7 @@ test "the database remembers who ended an approval, and takes no new one from a 
 
     expect is_accepted("update approval set ends_before = '2022-01-01', ended_by = 3")
     expect not is_accepted("delete from withdrawal")
-    expect not is_accepted("update withdrawal set account_id = 1 where account_id = {ender}")
+    expect not is_accepted("update withdrawal set person_id = person_id")
     for approver in 3..=5 {
       expect (approver >= ender) == is_accepted("""
         insert into approval (agreement_id, person_id, starts_on, ends_before, approved_by)

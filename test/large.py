@@ -60,7 +60,6 @@ alter table approval disable trigger user;
 insert into approval (agreement_id, person_id, starts_on, ends_before, approved_by)
   select 1, 200, day, day + 1, 2 from days;
 alter table approval enable trigger user;
-insert into withdrawal select id, 2 from approval where ends_before is not null;
 """
 
 
