@@ -1,9 +1,7 @@
 # Notes
 
 ## Open questions about the spec
-It has the answer that the program gives today.
-
-1. **Does an approval on the acquirer's own list stop an acquisition from being deleted?** Say Foundry's signer approves Startup's Mei under Foundry's agreement. No: the right that counts is the right to change that list (rule 7), which Foundry keeps. The approval stays, though the signer could no longer add her, and it only clears work that she does for Foundry or a company that it still owns. The alternative is to refuse until it's ended on its first day.
+None.
 
 ## Rules that must always hold
 1. A contribution is cleared only when every coauthor was covered on its writing date.
@@ -16,6 +14,9 @@ It has the answer that the program gives today.
 8. An approval never gains a day. Without `extend`, ending any other record never gives it one either.
 9. Deleting an acquisition never leaves an approval in force whose signer it has deprived of the right to give it, even when requests arrive together.
 10. A signer never approves again a person whom a higher owner's signer withdrew under that agreement, for as long as that company is recorded as an owner.
+11. A release is signed off only if all of its references were recorded and cleared at one moment, and its evidence has exactly those decisions, even when requests arrive together.
+12. A signed-off release's references and evidence never change, whatever happens to other records.
+13. Each reference of a release is in exactly one of its report's four lists.
 
 ## Other rules
 The owner has settled these:
@@ -28,10 +29,15 @@ The owner has settled these:
 - An end only moves later if a coordinator adds `extend`, which lifts no other refusal. On an approval, `extend` does nothing.
 - An acquired company may still sign, approve and withdraw, as subsidiaries do, apart from rule 10. An agreement in its name counts even if it's dated after the acquisition.
 - A mistaken acquisition is deleted once the approvals that rest on it have been ended on their first day. A wrong date is corrected in place, which leaves approvals alone.
+- An approval on the acquirer's own list doesn't block deleting the acquisition. It stays, and then only clears work for the acquirer or a company that it still owns.
 - `covers_before_acquisition` never reaches back past an agreement's start, so a new agreement with that clause has to give a `period`, whenever it's signed. Stored ones keep their meaning.
 - A company is sold only once. Record a unit that's sold on as a new company. The first acquirer is then still the one who's asked to sign for its earlier work. Nor can a company buy another and be bought on the same day.
 - A signer may confirm an address that someone held for another employer at the same time, since an address isn't tied to an employer. If two jobs overlap by a day, a right guess shows where the person went.
 - An acquirer may sign afterward for earlier work alone.
+- A release is a set of references, matched exactly to its own project's contributions. A reference needn't be recorded yet, and may be in several releases.
+- An empty release can't be signed off. There's no override, and work outside a release never blocks it.
+- A sign-off freezes no other record, and clears nothing in any other report or release. If a contribution is deleted and recorded again, the release uses the new one.
+- A signed-off release is affected for as long as one of its references isn't cleared today. Work that's still cleared, even by another agreement, doesn't count.
 
 These are the program's own choices:
 - A writing date is a calendar day, taken as it's given. No time zone is applied.
@@ -50,4 +56,6 @@ These are the program's own choices:
 - For approvals that were ended before withdrawals were kept, only the last signer to end each is known, so only theirs counts.
 - An acquired company's signers never reach the acquirer's lists.
 - Agreements and approvals are never deleted. End a mistaken one on its first day. An end can't be removed.
-- Names of companies and of projects are unique, and so is a contribution's reference within its project. Each has at most 200 characters, and a request at most 64 KiB.
+- Names of companies and of projects are unique, and so are a contribution's reference and a release's name within their project. Each has at most 200 characters, and a request at most 64 KiB.
+- `signed_off_at` is the moment at which the records were read. A withdrawal that arrives while a sign-off is under way may count as coming after it, and the release is then affected at once.
+- A signed-off release refuses a change to its references with 409 even if it would change nothing. A request that's invalid in itself still gets 400.
