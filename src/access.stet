@@ -82,6 +82,21 @@ pub Reviewer is verbs.Caller<Text> {
   }
 }
 
+pub check ReleaseManager { pub readonly account: Int }
+
+pub ReleaseManager is verbs.Caller<Text> {
+  checks = all_but([:release_manager])
+  fn admit(take by: SignedIn<Text>, _given: (), edit _tx: verbs.NoDatabase) -> ReleaseManager {
+    claim succeeds == (by.role == Int(Role.release_manager))
+    claim if succeeds { by.id.to_int() == result.account }
+
+    check_role(by, [:release_manager])
+    ReleaseManager { account: account_of(by) }
+  }
+}
+
+pub fn ReleaseManager.as_reviewer(self) -> Reviewer { Reviewer {} }
+
 // Someone who signs for a company, and so for all that it has acquired.
 pub check Signer { pub readonly account: Int, companies: List<CompanyId> }
 
@@ -184,6 +199,12 @@ Withdrawals is tables.Shared { name = "withdrawal" }
 pub type Contributions {}
 Contributions is tables.Shared { name = "contribution" }
 
+pub type Releases {}
+Releases is tables.Shared { name = "release" }
+
+pub type ReleaseReferences {}
+ReleaseReferences is tables.Shared { name = "release_reference" }
+
 type Editable<T> = sql.Writable<T, sql.Everyone>
 
 // ## What anyone who is signed in may read
@@ -200,6 +221,15 @@ pub fn Reviewer.employments(self) -> sql.Rows<Employments> { Employments.rows().
 pub fn Reviewer.agreements(self) -> sql.Rows<Agreements> { Agreements.rows().read_only() }
 pub fn Reviewer.approvals(self) -> sql.Rows<Approvals> { Approvals.rows().read_only() }
 pub fn Reviewer.contributions(self) -> sql.Rows<Contributions> { Contributions.rows().read_only() }
+pub fn Reviewer.releases(self) -> sql.Rows<Releases> { Releases.rows().read_only() }
+
+// ## What a release manager may change
+
+pub fn ReleaseManager.releases(self) -> Editable<Releases> { Releases.rows() }
+
+pub fn ReleaseManager.release_references(self) -> Editable<ReleaseReferences> {
+  ReleaseReferences.rows()
+}
 
 // ## What the admin may change
 

@@ -293,5 +293,21 @@ pub Migrations is db.Schema {
             and withdrawal.approval_id < new.id)
         """,
     ),
+    // A reference needn't be recorded, so it has no foreign key to a contribution.
+    db.step(
+      "create_release",
+      """
+        create table release (
+          id bigserial primary key,
+          project_id bigint not null references project,
+          name text not null,
+          unique (project_id, name));
+        create index release_by_project on release (project_id, id);
+        create table release_reference (
+          release_id bigint not null references release on delete cascade,
+          reference text not null,
+          primary key (release_id, reference))
+        """,
+    ),
   ]
 }

@@ -16,3 +16,6 @@ pub AgreementId is Json, Row
 
 pub type ContributionId = distinct Int
 pub ContributionId is Json, Row
+
+pub type ReleaseId = distinct Int
+pub ReleaseId is Json, Row

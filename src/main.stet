@@ -21,6 +21,7 @@ import ./contributions
 import ./database
 import ./people
 import ./projects
+import ./releases
 import ./report
 import ./withdrawals
 
@@ -33,6 +34,7 @@ fn add_routes(edit router: http.Router<Text>) {
   approvals.add_routes(edit router)
   contributions.add_routes(edit router)
   report.add_routes(edit router)
+  releases.add_routes(edit router)
   router.health("/healthz", () => true)
 }
 

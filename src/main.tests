@@ -1215,6 +1215,97 @@ test "no agreement that reaches back is left with a start that nobody chose" {
   })
 }
 
+// ## Releases
+
+// Mei and Wei work for Foundry, whose signer has approved only Mei. Of the project's contributions,
+// a1 and b2 are cleared, c3 is uncovered and d4 is ambiguous.
+data Linux { cora: TestClient, remy: TestClient, remy_id: Int, project: Int, foundry: Firm }
+
+const by_mei: List<Str> = ["staff@foundry.cn"]
+
+fn add_linux() -> Linux {
+  cora = add_account("cora", "coordinator")
+  (remy_id, remy) = open_account("remy", "release_manager")
+  project = add_named(cora, "/projects", "Linux")
+  foundry = add_firm(cora, project, "foundry")
+  _ = id_of(approve(foundry.signer, foundry.agreement, foundry.person))
+  wei = add_named(cora, "/people", "Wei")
+  _ = id_of(employ(cora, wei, foundry.id))
+  _ = id_of(assign(cora, wei, "wei@foundry.cn"))
+
+  // The latest work has the lowest id.
+  _ = id_of(contribute(cora, project, "a1", "2023-06-01", by_mei))
+  _ = id_of(contribute(cora, project, "b2", "2022-03-01", by_mei))
+  _ = id_of(contribute(cora, project, "c3", "2022-09-01", ["wei@foundry.cn"]))
+  _ = id_of(contribute(cora, project, "d4", "2022-10-01", ["nobody@foundry.cn"]))
+  Linux { cora, remy, remy_id, project, foundry }
+}
+
+fn change(client: TestClient, release: Int, add: [Str] = [], remove: [Str] = []) -> Reply {
+  body = json.object().put("add", add).put("remove", remove)
+  client.post("/releases/{release}/references", body.finish())
+}
+
+// `references` has spaces between them.
+fn Linux.draft(self, name: Str, references: Str = "") -> Int {
+  id = add_named(@remy, "/projects/{@project}/releases", name)
+  expect change(@remy, id, references.words().list()).status() == 204
+  id
+}
+
+fn saved_references(release: Int) -> Text {
+  with db.Pool = db.new_pool(), db.Db = test_db.of_scene() {
+    db.all<Text>("select reference from release_reference where release_id = {release} order by 1")
+      .join(" ")
+  }
+}
+
+test "a release's name is unique in its project, and is free again once the draft is deleted" {
+  with_server(() => {
+    linux = add_linux()
+    (remy, path) = (linux.remy, "/projects/{linux.project}/releases")
+    (v1, v0) = (linux.draft("v1", "a1"), linux.draft("v0"))
+    expect remy.post(path, `{"name":"v1"}`).status() == 409
+    expect remy.post(path, `{"name":" "}`).status() == 400
+    _ = add_named(remy, "/projects/{add_named(linux.cora, "/projects", "LLVM")}/releases", "v1")
+
+    first = linux.cora.get("{path}?limit=1")
+    expect first.json_at("items") == "[\{\"id\":{v1},\"name\":\"v1\",\"status\":\"draft\"}]"
+    rest = linux.cora.get("{path}?after={first.text_at("next")}")
+    expect rest.int_at("items.size") == 1 and rest.int_at("items.0.id") == v0
+
+    expect remy.delete("/releases/{v1}").status() == 204
+    expect remy.delete("/releases/{v1}").status() == 404
+    expect change(remy, v1, ["a1"]).status() == 404
+    expect saved_references(linux.draft("v1")) == ""
+
+    expect remy.get("/projects/99/releases").status() == 404
+    expect remy.post("/projects/99/releases", `{"name":"v1"}`).status() == 404
+  })
+}
+
+test "a draft is a set of references, and a request changes it wholly or not at all" {
+  with_server(() => {
+    linux = add_linux()
+    (remy, v1, other) = (linux.remy, linux.draft("v1", "a1 a1"), linux.draft("v2", "a1 b2"))
+    expect change(remy, v1, ["a1"]).status() == 204
+    expect change(remy, v1, ["b2", "c3"], ["c3"]).status() == 400
+    for bad in ["", " ", "a\0b", "x".repeat(201)] {
+      expect contribute(linux.cora, linux.project, bad, "2022-01-01", by_mei).status() == 400
+      expect change(remy, v1, ["b2", bad], ["a1"]).status() == 400
+      expect change(remy, v1, ["b2"], ["a1", bad]).status() == 400
+    }
+
+    for body in ["\{}", `{"remove":["zz"]}`, `{"add":["a1"]}`] {
+      expect remy.post("/releases/{v1}/references", body).status() == 204
+    }
+
+    expect saved_references(v1) == "a1"
+    expect change(remy, v1, ["b2", "B2"], ["a1"]).status() == 204
+    expect saved_references(v1) == "B2 b2" and saved_references(other) == "a1 b2"
+  })
+}
+
 // ## Generated histories
 
 const company_names: List<Text> = ["first", "second", "third", "fourth"]
@@ -1428,7 +1519,12 @@ test "each route lets in just the roles that README.md gives it" {
         "GET /projects/9/contributions",
         "GET /contributions/9",
         "GET /projects/9/report",
+        "GET /projects/9/releases",
       ],
+    ),
+    (
+      "release_manager",
+      ["POST /projects/9/releases", "DELETE /releases/9", "POST /releases/9/references"],
     ),
     (
       "coordinator",
@@ -1488,6 +1584,9 @@ fn set_up_company(name: Str) -> Customer {
   sale = id_of(sell(cora, unit, to: firm.id, day: "2021-02-01"))
   expect redate(cora, sale, "2021-01-01").status() == 204
 
+  draft = add_named(remy, "/projects/{project}/releases", "{name}'s draft")
+  expect change(remy, draft, ["c1", "c2"], ["c3"]).status() == 204
+
   (deputy_id, deputy) = open_account("{name}'s deputy", "signer", firm.id)
 
   Customer {
@@ -1507,9 +1606,11 @@ fn set_up_company(name: Str) -> Customer {
       "/projects/:id/*",
       "PUT /agreements/:id/end",
       "/contributions/*",
+      "/releases/*",
     ],
     refused: [
-      (remy, "POST PUT DELETE /*"),
+      (remy, "POST PUT DELETE /* except /projects/:id/releases /releases/*"),
+      (cora, "POST PUT DELETE /projects/:id/releases /releases/*"),
       (cora, "POST /agreements/:id/approvals"),
       (cora, "PUT /approvals/:id/end"),
       (cora, "/accounts/*"),
@@ -1520,6 +1621,8 @@ fn set_up_company(name: Str) -> Customer {
     never_changes: [
       ([admin(), cora, remy], "select * from approval"),
       ([admin(), cora, remy], "select * from withdrawal"),
+      ([admin(), cora, firm.signer], "select * from release"),
+      ([admin(), cora, firm.signer], "select * from release_reference"),
       ([firm.signer, cora, remy], "select account::text from account"),
     ],
     leavers: [(deputy, admin().new_request("DELETE", "/accounts/{deputy_id}/token", ""))],

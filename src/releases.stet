@@ -1,0 +1,80 @@
+// Release managers keep each release as a set of references, which is a draft until it's signed
+// off.
+import error
+import json { Json }
+import sql { Row }
+import server/db { Page, Tx }
+import server/http { Created }
+import server/verbs { Verbs }
+import ./access { ReleaseManager, Reviewer }
+import ./fields { Added, Name, Paging }
+import ./ids { ProjectId, ReleaseId }
+import ./projects
+
+pub fn add_routes(edit router: http.Router<Text>) {
+  router.query("GET /projects/:id/releases", list_releases)
+  router.change("POST /projects/:id/releases", add_release)
+  router.change("DELETE /releases/:id", remove_release)
+  router.change("POST /releases/:id/references", change_references)
+}
+
+pub type Status = draft | signed_off
+pub Status is Json, Row
+
+pub data Release is Row { id: ReleaseId, project_id: ProjectId, name: Text, status: Status }
+
+fn releases(by: Reviewer) -> sql.Rows<Release> {
+  "select id, project_id, name, 'draft' as status from {by.releases()}"
+}
+
+// Fails with 404 unless the release in a request's path exists.
+pub fn find(by: Reviewer, edit tx: Tx, id: ReleaseId) -> Release {
+  error.found(tx.find<Release>(releases(by), id))
+}
+
+data Listed is Json, Row { id: ReleaseId, name: Text, status: Status }
+
+fn list_releases(by: Reviewer, edit tx: Tx, id: ProjectId, paging: Paging) -> Page<Listed> {
+  projects.check_exists(edit tx, id)
+  tx.page<Listed>(releases(by).where("project_id = {id}"), "id", paging.page())
+}
+
+data NewRelease is Json { name: Name }
+
+fn add_release(by: ReleaseManager, edit tx: Tx, id: ProjectId, new: NewRelease) -> Created<Added> {
+  projects.check_exists(edit tx, id)
+  Created(
+    tx.execute_one<Added>("""
+      insert into {by.releases()} (project_id, name) values ({id}, {new.name})
+      on conflict (project_id, name) do nothing returning id
+      """)
+      else fail error.conflict(
+        "The project has a release of that name already.",
+        code: "name_taken",
+      )
+  )
+}
+
+fn remove_release(by: ReleaseManager, edit tx: Tx, id: ReleaseId) {
+  tx.must_change("delete from {by.releases()} where id = {id}")
+}
+
+data Changes is Json { add: List<Name> = [], remove: List<Name> = [] }
+
+fn change_references(by: ReleaseManager, edit tx: Tx, id: ReleaseId, changes: Changes) {
+  error.check(
+    not Set.of(changes.add).has_any(Set.of(changes.remove)),
+    "A reference can't be both added and removed.",
+  )
+
+  _ = find(by.as_reviewer(), edit tx, id)
+  tx.execute("""
+    insert into {by.release_references()} (release_id, reference)
+    select {id}, unnest({changes.add}::text[])
+    on conflict (release_id, reference) do nothing
+    """)
+  tx.execute("""
+    delete from {by.release_references()}
+    where release_id = {id} and reference = any({changes.remove}::text[])
+    """)
+}
