@@ -223,6 +223,10 @@ pub fn Reviewer.approvals(self) -> sql.Rows<Approvals> { Approvals.rows().read_o
 pub fn Reviewer.contributions(self) -> sql.Rows<Contributions> { Contributions.rows().read_only() }
 pub fn Reviewer.releases(self) -> sql.Rows<Releases> { Releases.rows().read_only() }
 
+pub fn Reviewer.release_references(self) -> sql.Rows<ReleaseReferences> {
+  ReleaseReferences.rows().read_only()
+}
+
 // ## What a release manager may change
 
 pub fn ReleaseManager.releases(self) -> Editable<Releases> { Releases.rows() }

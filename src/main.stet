@@ -21,6 +21,7 @@ import ./contributions
 import ./database
 import ./people
 import ./projects
+import ./release_report
 import ./releases
 import ./report
 import ./withdrawals
@@ -35,6 +36,7 @@ fn add_routes(edit router: http.Router<Text>) {
   contributions.add_routes(edit router)
   report.add_routes(edit router)
   releases.add_routes(edit router)
+  release_report.add_routes(edit router)
   router.health("/healthz", () => true)
 }
 

@@ -1306,6 +1306,66 @@ test "a draft is a set of references, and a request changes it wholly or not at 
   })
 }
 
+fn Linux.report(self, release: Int) -> Reply { @remy.get("/releases/{release}/report") }
+
+// Bare references, with spaces between them.
+fn bare(reply: Reply, path: Str) -> Text { json.decode<List<Text>>(reply.json_at(path)).join(" ") }
+
+test "a release's report has just its own work, and the references that nobody recorded" {
+  with_server(() => {
+    linux = add_linux()
+    v1 = linux.draft("v1", "a1 b2 c3 d4 e5 B2")
+    whole = linux.remy.get("/projects/{linux.project}/report")
+    _ = id_of(contribute(linux.cora, linux.project, "f6", "2022-01-01", ["wei@foundry.cn"]))
+
+    shown = linux.report(v1)
+    expect listed(shown, "cleared") == "b2 a1"
+    expect listed(shown, "uncovered") == "c3" and listed(shown, "ambiguous") == "d4"
+    expect shown.json_at("missing_signatures")
+      == `[{"party":{"company":1},"name":"foundry","contribution_ids":[3]}]`
+    expect shown.body == whole.body.trim_suffix("}") + `,"unrecorded":["B2","e5"]}`
+
+    expect change(linux.remy, v1, remove: ["a1", "b2", "c3", "d4", "e5", "B2"]).status() == 204
+    expect linux.report(v1).body
+      == `{"missing_signatures":[],"uncovered":[],"ambiguous":[],"cleared":[],"unrecorded":[]}`
+
+    expect change(linux.remy, v1, ["a1", "a1"]).status() == 204
+    expect listed(linux.report(v1), "cleared") == "a1"
+    expect linux.remy.delete("/releases/{v1}").status() == 204
+    expect linux.report(v1).status() == 404
+  })
+}
+
+test "a reference is matched exactly, and bare ones are listed in code point order" {
+  with_server(() => {
+    linux = add_linux()
+    v1 = linux.draft("v1")
+    odd: List<Str> = [
+      " a1",
+      `"a,{1}"\`,
+      "A1",
+      "NULL",
+      "Z",
+      "a%",
+      "a1 ",
+      "e\u{301}",
+      "é",
+      "～",
+      "😀",
+    ]
+    expect change(linux.remy, v1, odd.reversed()).status() == 204
+    expect json.decode<List<Text>>(linux.report(v1).json_at("unrecorded")).join("|")
+      == odd.join("|")
+
+    for at, reference in odd {
+      _ = id_of(contribute(linux.cora, linux.project, reference, "2022-01-01", by_mei))
+      shown = linux.report(v1)
+      expect listed(shown, "cleared") == odd[..at + 1].join(" ")
+      expect bare(shown, "unrecorded") == odd[at + 1..].join(" ")
+    }
+  })
+}
+
 // ## Generated histories
 
 const company_names: List<Text> = ["first", "second", "third", "fourth"]
@@ -1520,6 +1580,7 @@ test "each route lets in just the roles that README.md gives it" {
         "GET /contributions/9",
         "GET /projects/9/report",
         "GET /projects/9/releases",
+        "GET /releases/9/report",
       ],
     ),
     (

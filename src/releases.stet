@@ -32,6 +32,10 @@ pub fn find(by: Reviewer, edit tx: Tx, id: ReleaseId) -> Release {
   error.found(tx.find<Release>(releases(by), id))
 }
 
+pub fn references_of(by: Reviewer, edit tx: Tx, id: ReleaseId) -> Set<Text> {
+  Set.of(tx.all<Text>("select reference from {by.release_references()} where release_id = {id}"))
+}
+
 data Listed is Json, Row { id: ReleaseId, name: Text, status: Status }
 
 fn list_releases(by: Reviewer, edit tx: Tx, id: ProjectId, paging: Paging) -> Page<Listed> {

@@ -1,11 +1,12 @@
 // The release manager's report: a project's three lists, and who still has to sign.
 import error
 import json { Json }
+import sql
 import time { Date }
 import server/db { Tx }
 import server/http
 import server/verbs { Verbs }
-import ./access { Reviewer }
+import ./access { Contributions, Reviewer }
 import ./email { Email }
 import ./evidence
 import ./fields { Named }
@@ -16,10 +17,10 @@ import ./verdicts { Contribution, Decision, held_up_by, is_list_of, times_in }
 
 // The report isn't paged, since a record that changed between two pages could put a contribution in
 // two lists, or in none. So it gets more time and memory than other routes.
+pub const limits = http.Options { time_limit: 2m, cpu: 30s, memory: 2 << 30 }
+
 pub fn add_routes(edit router: http.Router<Text>) {
-  router.with(http.Options { time_limit: 2m, cpu: 30s, memory: 2 << 30 }, group => {
-    group.read("GET /projects/:id/report", show_report)
-  })
+  router.with(limits, group => group.read("GET /projects/:id/report", show_report))
 }
 
 data Written is http.Query { written_from: Date? = none, written_before: Date? = none }
@@ -53,13 +54,23 @@ fn show_report(
   http.json(200, request.compute(() => json.encode(snapshot.report())))
 }
 
-data Snapshot { contributions: List<Contribution>, records: Records, names: Map<Party, Text> }
+pub data Snapshot { contributions: List<Contribution>, records: Records, names: Map<Party, Text> }
 
 fn load(by: Reviewer, edit tx: Tx, project: ProjectId, written: Written) -> Snapshot {
   projects.check_exists(edit tx, project)
   var rows = by.contributions().where("project_id = {project}")
   if written.written_from is some(first) { rows = rows.where("written_on >= {first}") }
   if written.written_before is some(end) { rows = rows.where("written_on < {end}") }
+  load_rows(by, edit tx, project, rows)
+}
+
+// `rows` are some of the project's contributions.
+pub fn load_rows(
+  by: Reviewer,
+  edit tx: Tx,
+  project: ProjectId,
+  rows: sql.Rows<Contributions>,
+) -> Snapshot {
   contributions = tx.all<Contribution>("select * from {rows} order by written_on, id")
 
   var authors = Set<Email>()
@@ -83,16 +94,16 @@ fn party_names(by: Reviewer, edit tx: Tx) -> Map<Party, Text> {
   names
 }
 
-data Report is Json {
+pub data Report is Json {
   missing_signatures: List<Group>,
   uncovered: List<Decision>,
   ambiguous: List<Decision>,
   cleared: List<Decision>,
 }
 
-data Group is Json { party: Party, name: Text, contribution_ids: List<ContributionId> }
+pub data Group is Json { party: Party, name: Text, contribution_ids: List<ContributionId> }
 
-fn Snapshot.report(self) -> Report {
+pub fn Snapshot.report(self) -> Report {
   claim is_list_of(result.cleared, :cleared, @records, @contributions)
   claim is_list_of(result.uncovered, :uncovered, @records, @contributions)
   claim is_list_of(result.ambiguous, :ambiguous, @records, @contributions)

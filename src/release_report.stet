@@ -1,0 +1,45 @@
+// A release's report: the project's report on just its contributions, and what isn't recorded.
+import format { Flat }
+import json { Json }
+import server/db { Tx }
+import server/http
+import server/verbs { Verbs }
+import ./access { Reviewer }
+import ./ids { ProjectId, ReleaseId }
+import ./releases
+import ./report { Report, Snapshot }
+
+pub fn add_routes(edit router: http.Router<Text>) {
+  router.with(report.limits, group => group.read("GET /releases/:id/report", show_report))
+}
+
+fn show_report(by: Reviewer, request: http.Request, id: ReleaseId) -> http.Response {
+  var no_stream = ()
+  contents = db.long_snapshot(edit no_stream, (tx, _) => {
+    release = releases.find(by, edit tx, id)
+    load(by, edit tx, release.project_id, releases.references_of(by, edit tx, id))
+  })
+
+  http.json(200, request.compute(() => json.encode(contents.report())))
+}
+
+// Some references, and the contributions that have them.
+pub data Contents { references: Set<Text>, recorded: Snapshot }
+
+pub fn load(by: Reviewer, edit tx: Tx, project: ProjectId, take references: Set<Text>) -> Contents {
+  rows = by.contributions().where("project_id = {project} and reference = any({references.keys()})")
+  recorded = report.load_rows(by, edit tx, project, rows)
+  Contents { references, recorded }
+}
+
+pub data ReleaseReport is Json { recorded: Flat<Report>, unrecorded: List<Text> }
+
+pub fn Contents.report(self) -> ReleaseReport {
+  ReleaseReport { recorded: Flat(@recorded.report()), unrecorded: @unrecorded() }
+}
+
+// Text sorts by its UTF-8 bytes, which is code point order. A database's order may not be.
+fn Contents.unrecorded(self) -> List<Text> {
+  found = Set.of(@recorded.contributions.map(work => copy work.reference))
+  @references.difference(found).keys().sorted()
+}
