@@ -205,6 +205,9 @@ Releases is tables.Shared { name = "release" }
 pub type ReleaseReferences {}
 ReleaseReferences is tables.Shared { name = "release_reference" }
 
+pub type SignOffs {}
+SignOffs is tables.Shared { name = "sign_off" }
+
 type Editable<T> = sql.Writable<T, sql.Everyone>
 
 // ## What anyone who is signed in may read
@@ -222,6 +225,7 @@ pub fn Reviewer.agreements(self) -> sql.Rows<Agreements> { Agreements.rows().rea
 pub fn Reviewer.approvals(self) -> sql.Rows<Approvals> { Approvals.rows().read_only() }
 pub fn Reviewer.contributions(self) -> sql.Rows<Contributions> { Contributions.rows().read_only() }
 pub fn Reviewer.releases(self) -> sql.Rows<Releases> { Releases.rows().read_only() }
+pub fn Reviewer.sign_offs(self) -> sql.Rows<SignOffs> { SignOffs.rows().read_only() }
 
 pub fn Reviewer.release_references(self) -> sql.Rows<ReleaseReferences> {
   ReleaseReferences.rows().read_only()
@@ -230,6 +234,7 @@ pub fn Reviewer.release_references(self) -> sql.Rows<ReleaseReferences> {
 // ## What a release manager may change
 
 pub fn ReleaseManager.releases(self) -> Editable<Releases> { Releases.rows() }
+pub fn ReleaseManager.sign_offs(self) -> Editable<SignOffs> { SignOffs.rows() }
 
 pub fn ReleaseManager.release_references(self) -> Editable<ReleaseReferences> {
   ReleaseReferences.rows()

@@ -309,5 +309,16 @@ pub Migrations is db.Schema {
           primary key (release_id, reference))
         """,
     ),
+    // The evidence is a copy that refers to no other record. Unlike jsonb, json keeps its text.
+    db.step(
+      "create_sign_off",
+      """
+        create table sign_off (
+          release_id bigint primary key references release,
+          signed_off_by bigint not null references account,
+          signed_off_at timestamptz not null,
+          cleared json not null)
+        """,
+    ),
   ]
 }

@@ -24,6 +24,7 @@ import ./projects
 import ./release_report
 import ./releases
 import ./report
+import ./sign_offs
 import ./withdrawals
 
 fn add_routes(edit router: http.Router<Text>) {
@@ -37,6 +38,7 @@ fn add_routes(edit router: http.Router<Text>) {
   report.add_routes(edit router)
   releases.add_routes(edit router)
   release_report.add_routes(edit router)
+  sign_offs.add_routes(edit router)
   router.health("/healthz", () => true)
 }
 

@@ -1366,6 +1366,109 @@ test "a reference is matched exactly, and bare ones are listed in code point ord
   })
 }
 
+// ## Signing off
+
+fn sign_off(client: TestClient, release: Int) -> Reply {
+  client.post("/releases/{release}/sign-off", "")
+}
+
+fn Linux.evidence(self, release: Int) -> Reply { @cora.get("/releases/{release}/sign-off") }
+
+// The statuses of the project's releases, with spaces between them.
+fn Linux.statuses(self) -> Text {
+  page = @cora.get("/projects/{@project}/releases")
+  List.filled_by(Size(page.int_at("items.size")), at => page.text_at("items.{at}.status")).join(" ")
+}
+
+test "a release is signed off once all of it is cleared, and its decisions are kept" {
+  with_server(() => {
+    linux = add_linux()
+    v1 = linux.draft("v1", "a1 b2 c3 d4 e5 B2")
+    refusal = sign_off(linux.remy, v1)
+    expect refusal.status() == 409
+    expect refusal.contains("1 uncovered, 1 ambiguous and 2 unrecorded")
+    expect linux.evidence(v1).status() == 404 and linux.statuses() == "draft"
+
+    expect change(linux.remy, v1, remove: ["c3", "d4", "e5", "B2"]).status() == 204
+    expect linux.report(v1).int_at("missing_signatures.size") == 0
+    expect sign_off(linux.remy, v1).status() == 204
+    expect linux.statuses() == "signed_off"
+
+    kept = linux.evidence(v1)
+    expect kept.int_at("signed_off_by") == linux.remy_id
+    expect kept.text_at("signed_off_at").starts_with("2027-03-01T09:0")
+    expect kept.text_at("signed_off_at").ends_with("Z")
+    expect listed(kept, "cleared") == "b2 a1"
+    expect kept.json_at("cleared") == linux.report(v1).json_at("cleared")
+    expect sign_off(linux.remy, 99).status() == 404 and linux.evidence(99).status() == 404
+  })
+}
+
+test "an empty release isn't signed off, nor one with a single reference that isn't cleared" {
+  with_server(() => {
+    linux = add_linux()
+    for (references, reason) in [
+      ("", "is empty"),
+      ("a1 c3", "1 uncovered, 0 ambiguous and 0 unrecorded"),
+      ("a1 d4", "0 uncovered, 1 ambiguous and 0 unrecorded"),
+      ("e5", "0 uncovered, 0 ambiguous and 1 unrecorded"),
+    ] {
+      refusal = sign_off(linux.remy, linux.draft("With {references}", references))
+      expect refusal.status() == 409 and refusal.contains(reason)
+    }
+
+    expect linux.statuses() == "draft draft draft draft"
+  })
+}
+
+test "a reference has to be recorded in the release's own project, and a sign-off is final" {
+  with_server(() => {
+    linux = add_linux()
+    (cora, remy, foundry) = (linux.cora, linux.remy, linux.foundry)
+    llvm = add_named(cora, "/projects", "LLVM")
+    _ = id_of(
+      approve(foundry.signer, id_of(sign(cora, llvm, "company", foundry.id)), foundry.person)
+    )
+    elsewhere = id_of(contribute(cora, llvm, "e5", "2024-01-01", by_mei))
+    expect cora.get("/contributions/{elsewhere}").text_at("verdict") == "cleared"
+
+    v1 = linux.draft("v1", "a1 e5")
+    refusal = sign_off(remy, v1)
+    expect refusal.status() == 409 and refusal.contains("1 unrecorded")
+    _ = id_of(contribute(cora, linux.project, "e5", "2024-01-01", by_mei))
+    expect sign_off(remy, v1).status() == 204
+
+    for reply in [
+      change(remy, v1, ["b2"]),
+      change(remy, v1, remove: ["a1"]),
+      change(remy, v1),
+      remy.delete("/releases/{v1}"),
+      sign_off(remy, v1),
+    ] {
+      expect reply.status() == 409 and reply.text_at("code") == "signed_off"
+    }
+
+    expect saved_references(v1) == "a1 e5"
+  })
+}
+
+test "a sign-off that's repeated with its key gets its first answer, unless that was a refusal" {
+  with_server(() => {
+    linux = add_linux()
+    v1 = linux.draft("v1", "a1 c3")
+    retrying = linux.remy.with_header("idempotency-key", "k")
+    expect sign_off(retrying, v1).text_at("code") == "not_cleared"
+    expect change(linux.remy, v1, remove: ["c3"]).status() == 204
+    expect sign_off(retrying, v1).status() == 204
+
+    first = linux.evidence(v1)
+    scenarios.wait(1m)
+    expect end(linux.foundry.signer, "/approvals/1", "2020-01-01").status() == 204
+    expect sign_off(retrying, v1).status() == 204
+    expect first.status() == 200 and linux.evidence(v1).body == first.body
+  })
+}
+
 // ## Generated histories
 
 const company_names: List<Text> = ["first", "second", "third", "fourth"]
@@ -1581,11 +1684,17 @@ test "each route lets in just the roles that README.md gives it" {
         "GET /projects/9/report",
         "GET /projects/9/releases",
         "GET /releases/9/report",
+        "GET /releases/9/sign-off",
       ],
     ),
     (
       "release_manager",
-      ["POST /projects/9/releases", "DELETE /releases/9", "POST /releases/9/references"],
+      [
+        "POST /projects/9/releases",
+        "DELETE /releases/9",
+        "POST /releases/9/references",
+        "POST /releases/9/sign-off",
+      ],
     ),
     (
       "coordinator",
@@ -1645,8 +1754,13 @@ fn set_up_company(name: Str) -> Customer {
   sale = id_of(sell(cora, unit, to: firm.id, day: "2021-02-01"))
   expect redate(cora, sale, "2021-01-01").status() == 204
 
+  shipped = add_named(remy, "/projects/{project}/releases", "{name}'s release")
+
+  // The access test can't repeat a request to a release that's since been signed off.
+  expect is_accepted("insert into release_reference values ({shipped}, 'c1')")
+  expect sign_off(remy, shipped).status() == 204
   draft = add_named(remy, "/projects/{project}/releases", "{name}'s draft")
-  expect change(remy, draft, ["c1", "c2"], ["c3"]).status() == 204
+  expect change(remy, draft, ["c1"], ["c2"]).status() == 204
 
   (deputy_id, deputy) = open_account("{name}'s deputy", "signer", firm.id)
 
@@ -1684,6 +1798,7 @@ fn set_up_company(name: Str) -> Customer {
       ([admin(), cora, remy], "select * from withdrawal"),
       ([admin(), cora, firm.signer], "select * from release"),
       ([admin(), cora, firm.signer], "select * from release_reference"),
+      ([admin(), cora, firm.signer], "select sign_off::text from sign_off"),
       ([firm.signer, cora, remy], "select account::text from account"),
     ],
     leavers: [(deputy, admin().new_request("DELETE", "/accounts/{deputy_id}/token", ""))],

@@ -24,12 +24,26 @@ pub Status is Json, Row
 pub data Release is Row { id: ReleaseId, project_id: ProjectId, name: Text, status: Status }
 
 fn releases(by: Reviewer) -> sql.Rows<Release> {
-  "select id, project_id, name, 'draft' as status from {by.releases()}"
+  """
+    select id, project_id, name,
+      case when release_id is null then 'draft' else 'signed_off' end as status
+    from {by.releases()} left join {by.sign_offs()} on release_id = release.id
+    """
 }
 
 // Fails with 404 unless the release in a request's path exists.
 pub fn find(by: Reviewer, edit tx: Tx, id: ReleaseId) -> Release {
   error.found(tx.find<Release>(releases(by), id))
+}
+
+// Like `find`, but also fails with 409 if the release has been signed off.
+pub fn find_draft(by: Reviewer, edit tx: Tx, id: ReleaseId) -> Release {
+  release = find(by, edit tx, id)
+  if release.status != :draft {
+    fail error.conflict("That release has been signed off, which is final.", code: "signed_off")
+  }
+
+  release
 }
 
 pub fn references_of(by: Reviewer, edit tx: Tx, id: ReleaseId) -> Set<Text> {
@@ -60,6 +74,7 @@ fn add_release(by: ReleaseManager, edit tx: Tx, id: ProjectId, new: NewRelease) 
 }
 
 fn remove_release(by: ReleaseManager, edit tx: Tx, id: ReleaseId) {
+  _ = find_draft(by.as_reviewer(), edit tx, id)
   tx.must_change("delete from {by.releases()} where id = {id}")
 }
 
@@ -71,7 +86,7 @@ fn change_references(by: ReleaseManager, edit tx: Tx, id: ReleaseId, changes: Ch
     "A reference can't be both added and removed.",
   )
 
-  _ = find(by.as_reviewer(), edit tx, id)
+  _ = find_draft(by.as_reviewer(), edit tx, id)
   tx.execute("""
     insert into {by.release_references()} (release_id, reference)
     select {id}, unnest({changes.add}::text[])

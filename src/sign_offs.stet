@@ -1,0 +1,104 @@
+// Signing off a release keeps the decisions that cleared it, as evidence.
+import error
+import json { Json, RawJson }
+import sql { Row }
+import server/db { Tx }
+import server/http
+import server/row
+import server/verbs { Verbs }
+import ./access { ReleaseManager, Reviewer }
+import ./ids { ReleaseId }
+import ./release_report { Contents }
+import ./releases
+import ./report
+import ./verdicts { Decision }
+
+pub fn add_routes(edit router: http.Router<Text>) {
+  router.with(report.limits, group => {
+    group.change_after("POST /releases/:id/sign-off", prepare, sign_off)
+    group.read("GET /releases/:id/sign-off", show_sign_off)
+  })
+}
+
+// A draft as it was at one moment.
+data Reading { release: ReleaseId, at: Moment, contents: Contents }
+
+fn read_draft(by: Reviewer, edit tx: Tx, id: ReleaseId) -> Reading {
+  at = row.required(tx.one<Moment>("select now()"))
+  project = releases.find_draft(by, edit tx, id).project_id
+  contents = release_report.load(by, edit tx, project, releases.references_of(by, edit tx, id))
+  Reading { release: id, at, contents }
+}
+
+// Returns the decision on each of the references, or fails with 409 unless all are cleared.
+fn cleared_decisions(contents: Contents) -> List<Decision> {
+  if contents.references.is_empty() {
+    fail error.conflict("The release is empty.", code: "empty_release")
+  }
+
+  shown = contents.report()
+  lists = shown.recorded.value
+  if lists.uncovered.size + lists.ambiguous.size + shown.unrecorded.size > 0 {
+    fail error.with_sentence(
+      error.conflict("The release isn't cleared.", code: "not_cleared"),
+      `The release isn't cleared: {uncovered} uncovered, {ambiguous} ambiguous and {unrecorded} unrecorded.`,
+      [
+        ("uncovered", "{lists.uncovered.size}"),
+        ("ambiguous", "{lists.ambiguous.size}"),
+        ("unrecorded", "{shown.unrecorded.size}"),
+      ],
+    )
+  }
+
+  lists.cleared
+}
+
+// All of these references were cleared at that moment. `cleared` is the JSON of the decisions.
+data Clearance { release: ReleaseId, at: Moment, references: Set<Text>, cleared: Text }
+
+fn Reading.clearance(self) -> Clearance {
+  cleared = json.encode(cleared_decisions(@contents))
+  Clearance { release: @release, at: @at, references: @contents.references, cleared }
+}
+
+// A large release takes seconds to decide. A transaction that long could lose every try to writes
+// that have nothing to do with the release, so it's decided beforehand, from a snapshot.
+fn prepare(
+  by: ReleaseManager,
+  take _key: http.CallKey,
+  request: http.Request,
+  id: ReleaseId,
+) -> Clearance {
+  var no_stream = ()
+  reading = db.long_snapshot(edit no_stream, (tx, _) => read_draft(by.as_reviewer(), edit tx, id))
+  request.compute(() => reading.clearance())
+}
+
+fn sign_off(by: ReleaseManager, edit tx: Tx, prepared: Clearance) {
+  (reviewer, id) = (by.as_reviewer(), prepared.release)
+  _ = releases.find_draft(reviewer, edit tx, id)
+  if releases.references_of(reviewer, edit tx, id) == prepared.references {
+    save(by, edit tx, prepared)
+  } else {
+    // The draft has been changed since the snapshot, so it's decided again.
+    save(by, edit tx, read_draft(reviewer, edit tx, id).clearance())
+  }
+}
+
+fn save(by: ReleaseManager, edit tx: Tx, clearance: Clearance) {
+  tx.execute("""
+    insert into {by.sign_offs()} (release_id, signed_off_by, signed_off_at, cleared)
+    values ({clearance.release}, {by.account}, {clearance.at}, {clearance.cleared}::text::json)
+    """)
+}
+
+// The decisions are sent as they were saved, so a later change to their type can't alter them.
+data SignOff is Json, Row {
+  signed_off_by: Int,
+  signed_off_at: Moment,
+  cleared: json.AsText<RawJson>,
+}
+
+fn show_sign_off(by: Reviewer, id: ReleaseId) -> SignOff {
+  error.found(db.one<SignOff>("select * from {by.sign_offs()} where release_id = {id}"))
+}
