@@ -320,5 +320,20 @@ pub Migrations is db.Schema {
           cleared json not null)
         """,
     ),
+    db_rules.on_update("sign_off_is_final", "sign_off", "false"),
+    db_rules.on_delete("sign_off_is_kept", "sign_off", "false"),
+    // Otherwise a signed-off release could be moved to another project, or a reference out of it.
+    db_rules.on_update("release_is_not_edited", "release", "false"),
+    db_rules.on_update("reference_is_not_edited", "release_reference", "false"),
+    db_rules.on_insert(
+      "reference_is_added_to_draft",
+      "release_reference",
+      "not exists (select 1 from sign_off where sign_off.release_id = new.release_id)",
+    ),
+    db_rules.on_delete(
+      "reference_is_removed_from_draft",
+      "release_reference",
+      "not exists (select 1 from sign_off where sign_off.release_id = old.release_id)",
+    ),
   ]
 }

@@ -1469,6 +1469,107 @@ test "a sign-off that's repeated with its key gets its first answer, unless that
   })
 }
 
+fn Linux.ship(self, name: Str, references: Str) -> Int {
+  id = @draft(name, references)
+  expect sign_off(@remy, id).status() == 204
+  id
+}
+
+test "the database keeps a signed-off release, with its references and its evidence" {
+  with_server(() => {
+    linux = add_linux()
+    _ = add_named(linux.cora, "/projects", "LLVM")
+    (shipped, draft) = (linux.ship("v1", "a1"), linux.draft("v2", "b2"))
+
+    expect not is_accepted("update sign_off set cleared = '[]'")
+    expect not is_accepted("delete from sign_off")
+    expect not is_accepted("update release set project_id = 2 where id = {shipped}")
+    for (from, to) in [(shipped, draft), (draft, shipped)] {
+      expect not is_accepted(
+        "update release_reference set release_id = {to} where release_id = {from}"
+      )
+    }
+
+    for id in [shipped, draft] {
+      may_change = id == draft
+      expect may_change == is_accepted("insert into release_reference values ({id}, 'c3')")
+      expect may_change == is_accepted("delete from release_reference where release_id = {id}")
+    }
+
+    expect is_accepted("delete from release where id = {draft}")
+    expect is_accepted("delete from release where id = {shipped}") fails error.Error {
+      cause: :foreign_key("sign_off_release_id_fkey"),
+      ..,
+    }
+  })
+}
+
+// Each outcome is the two statuses, and then the references in the evidence.
+test "a sign-off and another request to its release act as if one came first" {
+  set_time_limit(5m)
+  (rival, outcomes) = each(
+    ("add b2", ["204 409 a1", "204 204 b2 a1"]),
+    ("add c3", ["204 409 a1", "409 204 "]),
+    ("remove a1", ["204 409 a1", "409 204 "]),
+    ("delete", ["204 409 a1", "404 204 "]),
+    ("sign off", ["204 409 a1", "409 204 a1"]),
+  )
+
+  with_server(() => {
+    linux = add_linux()
+    v1 = linux.draft("v1", "a1")
+    _ = simulate(only: [], () => {
+      statuses = tasks.map_index(2, i => {
+        if i == 0 { return sign_off(linux.remy, v1).status() }
+        reply = match rival.words().list() {
+          ["add", reference] => change(linux.remy, v1, [reference])
+          ["remove", reference] => change(linux.remy, v1, remove: [reference])
+          ["delete"] => linux.remy.delete("/releases/{v1}")
+          else => sign_off(linux.remy, v1)
+        }
+
+        reply.status()
+      })
+
+      kept = linux.evidence(v1)
+      references = if kept.status() == 404 { "" } else { listed(kept, "cleared") }
+      expect outcomes.has("{statuses[0]} {statuses[1]} {references}")
+      if kept.status() == 200 {
+        expect kept.json_at("cleared") == linux.report(v1).json_at("cleared")
+      }
+    })
+  })
+}
+
+// Wei is first employed and not approved, and then approved and not employed.
+test "a release isn't signed off on records from two moments" {
+  set_time_limit(5m)
+  with_server(() => {
+    linux = add_linux()
+    v1 = linux.draft("v1", "c3")
+    _ = simulate(only: [], () => tasks.map_index(2, i => {
+      if i == 0 {
+        expect end(linux.cora, "/employments/2", "2022-01-01").status() == 204
+        _ = id_of(approve(linux.foundry.signer, linux.foundry.agreement, 2))
+      } else {
+        expect sign_off(linux.remy, v1).text_at("code") == "not_cleared"
+      }
+    }))
+  })
+}
+
+test "a sign-off that's retried with its key is saved whole, whatever is lost" {
+  set_time_limit(5m)
+  with_server(() => {
+    linux = add_linux()
+    v1 = linux.draft("v1", "a1 b2")
+    retrying = linux.remy.with_header("idempotency-key", "k")
+    _ = simulate(only: [:lost_request, :lost_reply], () => sign_off(retrying, v1))
+    expect sign_off(retrying, v1).status() == 204
+    expect listed(linux.evidence(v1), "cleared") == "b2 a1"
+  })
+}
+
 // ## Generated histories
 
 const company_names: List<Text> = ["first", "second", "third", "fourth"]
