@@ -14,6 +14,7 @@ import server/db { Db, Tx }
 import server/http
 import ./access { Role }
 import ./accounts
+import ./affected
 import ./agreements
 import ./approvals
 import ./companies
@@ -39,6 +40,7 @@ fn add_routes(edit router: http.Router<Text>) {
   releases.add_routes(edit router)
   release_report.add_routes(edit router)
   sign_offs.add_routes(edit router)
+  affected.add_routes(edit router)
   router.health("/healthz", () => true)
 }
 

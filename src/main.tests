@@ -1570,6 +1570,144 @@ test "a sign-off that's retried with its key is saved whole, whatever is lost" {
   })
 }
 
+// ## After a sign-off
+
+// Each affected release's name and then its three lists, as in "v1: a1 b2||c3".
+fn Linux.affected(self) -> Text {
+  reply = @cora.get("/projects/{@project}/affected-releases")
+  List
+    .filled_by(Size(reply.int_at("items.size")), at => {
+      lists = ["uncovered", "ambiguous", "unrecorded"].map(list => bare(reply, "items.{at}.{list}"))
+      "{reply.text_at("items.{at}.name")}: {lists.join("|")}"
+    })
+    .join(", ")
+}
+
+test "a backdated withdrawal affects just the signed-off releases with that work, until it's undone" {
+  with_server(() => {
+    linux = add_linux()
+    Firm { id: _, signer, agreement, person: mei } = linux.foundry
+    (_, v2, v3) = (linux.ship("v1", "b2"), linux.ship("v2", "a1 b2"), linux.draft("v3", "a1"))
+    kept = linux.evidence(v2).body
+    expect linux.affected() == ""
+
+    expect end(signer, "/approvals/1", "2023-01-01").status() == 204
+    expect linux.remy.get("/projects/{linux.project}/affected-releases").body
+      == `{"items":[{"id":2,"name":"v2","uncovered":["a1"],"ambiguous":[],"unrecorded":[]}]}`
+    expect listed(linux.report(v2), "uncovered") == "a1"
+    expect listed(linux.cora.get("/projects/{linux.project}/report"), "uncovered") == "c3 a1"
+    expect linux.statuses() == "signed_off signed_off draft" and linux.evidence(v2).body == kept
+    expect sign_off(linux.remy, v3).status() == 409
+
+    _ = id_of(approve(signer, agreement, mei, span("2023-01-01")))
+    expect linux.affected() == ""
+  })
+}
+
+test "affected releases are the project's own, oldest first, with references in code point order" {
+  with_server(() => {
+    linux = add_linux()
+    _ = id_of(contribute(linux.cora, linux.project, "Z9", "2024-01-01", by_mei))
+    older = linux.draft("old", "b2 a1 Z9")
+    _ = linux.ship("new", "b2")
+    expect sign_off(linux.remy, older).status() == 204
+
+    expect linux.cora.delete("/addresses/1").status() == 204
+    expect linux.affected() == "old: |Z9 a1 b2|, new: |b2|"
+    expect Linux { ..linux, project: add_named(linux.cora, "/projects", "LLVM") }.affected() == ""
+    expect linux.cora.get("/projects/99/affected-releases").status() == 404
+  })
+}
+
+test "a release follows a contribution that's deleted and recorded again, and its evidence doesn't" {
+  with_server(() => {
+    linux = add_linux()
+    v1 = linux.ship("v1", "a1 b2")
+    kept = linux.evidence(v1)
+    expect kept.text_at("cleared.1.reference") == "a1" and kept.int_at("cleared.1.id") == 1
+    expect kept.int_at("cleared.1.authors.size") == 1
+    expect kept.text_at("cleared.1.authors.0.email") == by_mei[0]
+
+    expect linux.cora.delete("/contributions/1").status() == 204
+    expect linux.affected() == "v1: ||a1" and linux.evidence(v1).body == kept.body
+
+    _ = id_of(contribute(linux.cora, linux.project, "a1", "2023-06-01", [
+      by_mei[0],
+      "wei@foundry.cn",
+    ]))
+    expect linux.affected() == "v1: a1||" and linux.evidence(v1).body == kept.body
+
+    kill()
+    start([])
+    expect linux.affected() == "v1: a1||" and linux.evidence(v1).body == kept.body
+  })
+}
+
+test "work that another agreement now clears isn't affected, and the evidence names the first" {
+  with_server(() => {
+    linux = add_linux()
+    (cora, foundry) = (linux.cora, linux.foundry)
+    v1 = linux.ship("v1", "a1")
+    group = add_buyer(cora, "group")
+    _ = id_of(sell(cora, foundry.id, to: group.id, day: "2023-01-01"))
+    expect linux.affected() == "v1: a1||"
+    expect linux.report(v1).json_at("missing_signatures")
+      == `[{"party":{"company":2},"name":"group","contribution_ids":[1]}]`
+
+    agreement = id_of(sign(cora, linux.project, "company", group.id, "2023-01-01"))
+    _ = id_of(approve(group.signer, agreement, foundry.person, span("2023-01-01")))
+    expect linux.affected() == ""
+
+    standing = "cleared.0.authors.0.standings.0"
+    expect linux.report(v1).json_at(standing)
+      == `{"status":"covered","employer":{"company":2},"agreement_id":2}`
+    expect linux.evidence(v1).json_at(standing)
+      == `{"status":"covered","employer":{"company":1},"agreement_id":1}`
+  })
+}
+
+// Mei is first approved and not employed, and then employed and not approved.
+test "the affected releases are from one moment, while others change the records" {
+  set_time_limit(5m)
+  with_server(() => {
+    linux = add_linux()
+    _ = (linux.ship("v1", "a1"), linux.ship("v2", "b2"))
+    expect linux.cora.delete("/employments/1").status() == 204
+
+    _ = simulate(only: [], () => tasks.map_index(2, i => {
+      if i == 0 {
+        expect end(linux.foundry.signer, "/approvals/1", "2020-01-01").status() == 204
+        _ = id_of(employ(linux.cora, linux.foundry.person, linux.foundry.id))
+      } else {
+        expect ["v1: |a1|, v2: |b2|", "v1: a1||, v2: b2||"].has(linux.affected())
+      }
+    }))
+  })
+}
+
+test "a coordinator only reads releases, and a signer and the admin can't do even that" {
+  with_server(() => {
+    linux = add_linux()
+    _ = (linux.draft("v1", "a1"), linux.ship("v2", "a1"))
+    for client in [linux.cora, linux.foundry.signer, admin()] {
+      expect client.post("/projects/1/releases", `{"name":"v3"}`).status() == 403
+      expect change(client, 1, ["b2"]).status() == 403
+      expect client.delete("/releases/1").status() == 403
+      expect sign_off(client, 1).status() == 403
+    }
+
+    for path in [
+      "/projects/1/releases",
+      "/projects/1/affected-releases",
+      "/releases/1/report",
+      "/releases/2/sign-off",
+    ] {
+      expect linux.cora.get(path).status() == 200
+      expect linux.foundry.signer.get(path).status() == 403 and admin().get(path).status() == 403
+    }
+  })
+}
+
 // ## Generated histories
 
 const company_names: List<Text> = ["first", "second", "third", "fourth"]
@@ -1784,6 +1922,7 @@ test "each route lets in just the roles that README.md gives it" {
         "GET /contributions/9",
         "GET /projects/9/report",
         "GET /projects/9/releases",
+        "GET /projects/9/affected-releases",
         "GET /releases/9/report",
         "GET /releases/9/sign-off",
       ],
@@ -1847,6 +1986,7 @@ fn set_up_company(name: Str) -> Customer {
   entry = id_of(approve(firm.signer, firm.agreement, firm.person, span("2020-01-01", "2023-01-01")))
   expect end(firm.signer, "/approvals/{entry}", "2022-01-01").status() == 204
   _ = id_of(contribute(cora, project, "c1", "2021-06-01", ["staff@{name}.cn"]))
+  _ = id_of(contribute(cora, project, "c2", "2021-06-01", ["staff@{name}.cn", "guest@{name}.cn"]))
   _ = id_of(employ(cora, firm.person, none, span("2010-01-01", "2011-01-01"), "independent"))
   _ = id_of(
     sign(cora, project, "company", firm.id, "2022-01-01", ["covers_before_acquisition"], span())
@@ -1859,11 +1999,11 @@ fn set_up_company(name: Str) -> Customer {
 
   // The access test can't repeat a request to a release that's since been signed off.
   expect is_accepted("insert into release_reference values ({shipped}, 'c1')")
-  expect sign_off(remy, shipped).status() == 204
   draft = add_named(remy, "/projects/{project}/releases", "{name}'s draft")
   expect change(remy, draft, ["c1"], ["c2"]).status() == 204
 
   (deputy_id, deputy) = open_account("{name}'s deputy", "signer", firm.id)
+  expect sign_off(remy, shipped).status() == 204
 
   Customer {
     people: [firm.signer],

@@ -46,6 +46,12 @@ pub fn find_draft(by: Reviewer, edit tx: Tx, id: ReleaseId) -> Release {
   release
 }
 
+// The oldest comes first.
+pub fn signed_off_in(by: Reviewer, edit tx: Tx, project: ProjectId) -> List<Release> {
+  rows = releases(by).where("project_id = {project} and status = 'signed_off'")
+  tx.all<Release>("select * from {rows} order by id")
+}
+
 pub fn references_of(by: Reviewer, edit tx: Tx, id: ReleaseId) -> Set<Text> {
   Set.of(tx.all<Text>("select reference from {by.release_references()} where release_id = {id}"))
 }
