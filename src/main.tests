@@ -1875,6 +1875,78 @@ test "the lists and the acquisitions change as the model says, in any order of s
   })
 }
 
+data AffectedRelease is Json {
+  id: Int,
+  uncovered: List<Text>,
+  ambiguous: List<Text>,
+  unrecorded: List<Text>,
+}
+
+// Compares each release's report and evidence with the model's, and then the affected releases.
+fn compare_releases(client: TestClient, expected: model.Shipping) {
+  var wanted = List<(Int, List<List<Text>>)>()
+  for at, release in expected.releases {
+    shown = client.get("/releases/{at + 1}/report")
+    for verdict in Verdict.all {
+      expect json.decode<List<Decision>>(shown.json_at(verdict.name))
+        == expected.list(release, verdict)
+    }
+
+    problems = expected.problems(release)
+    expect json.decode<List<Text>>(shown.json_at("unrecorded")) == problems[2]
+
+    kept = client.get("/releases/{at + 1}/sign-off")
+    if release.evidence is some(cleared) {
+      expect json.decode<List<Decision>>(kept.json_at("cleared")) == cleared
+      if problems.any(list => not list.is_empty()) { wanted.push((at + 1, problems)) }
+    } else {
+      expect kept.status() == 404
+    }
+  }
+
+  items = client.get("/projects/1/affected-releases").json_at("items")
+  expect wanted == json.decode<List<AffectedRelease>>(items).map(one => {
+    lists: List<List<Text>> = [one.uncovered, one.ambiguous, one.unrecorded]
+    (one.id, lists)
+  })
+}
+
+test "releases are reported, signed off and affected as the model says, in any order of steps" (
+  seed: Int,
+) {
+  set_time_limit(2m)
+  with_server(() => {
+    var rng = random.new(seed)
+    story = model.any_story_with_cleared_work(edit rng)
+    (cora, remy) = (add_account("cora", "coordinator"), add_account("remy", "release_manager"))
+    var recorded = record_history(cora, story)
+    record_approvals(edit recorded, story)
+    for at in 0..3 { _ = add_named(remy, "/projects/1/releases", "v{at}") }
+
+    var expected = model.Shipping { story: recorded, releases: List.filled(3, model.Release {}) }
+    for count in 1..=60 {
+      step = expected.any_step(edit rng)
+      reply = match step {
+        :record(reference, author, today) =>
+          contribute(cora, 1, reference, "{model.day(today)}", ["{samples.mail(author)}"])
+        :forget(id) => cora.delete("/contributions/{id}")
+        :change(at, add, remove) => change(remy, at + 1, [add], [remove])
+        :sign_off(at) => sign_off(remy, at + 1)
+        :end_agreement(id, day) => extend(cora, "/agreements/{id}", "{day}")
+      }
+
+      expect reply.status() == expected.apply(step)
+      if count % 15 == 0 { compare_releases(cora, expected) }
+    }
+
+    trace(
+      expected.releases.map(
+        r => (r.evidence.map(e => e.size) else 0, expected.problems(r).map(l => l.size))
+      )
+    )
+  })
+}
+
 // ## Failures
 
 test "a retry doesn't record an agreement twice, whatever fails" {

@@ -329,6 +329,117 @@ pub fn Lists.apply(edit self, step: Step) -> Int {
   }
 }
 
+// ## Releases
+
+// These are in code point order.
+const references: List<Text> = ["B", "a", "c", "é"]
+
+// Most histories clear too little work for any release to be signed off.
+pub fn any_story_with_cleared_work(edit rng: Rng) -> Story {
+  loop {
+    story = any_story(rng.below(1 << 30))
+    statuses = names.flat_map(name => every_day.map(today => story.expected(name, today).status))
+    if statuses.count(status => status == :covered) >= 6 and statuses.has(:uncovered) {
+      return story
+    }
+  }
+}
+
+// A release is known by its position.
+pub type ReleaseStep =
+  | record(reference: Text, author: Text, today: Int)
+  | forget(id: Int)
+  | change(release: Int, add: Text, remove: Text)
+  | sign_off(release: Int)
+  | end_agreement(id: Int, day: Date)
+
+data Work { id: Int, reference: Text, author: Text, today: Int }
+pub data Release { references: Set<Text> = Set(), evidence: List<Decision>? = none }
+
+// The contributions are in the order of their ids.
+pub data Shipping {
+  story: Story,
+  releases: List<Release>,
+  works: List<Work> = [],
+  last_id: Int = 0,
+}
+
+pub fn Shipping.any_step(self, edit rng: Rng) -> ReleaseStep {
+  (kind, release, at) = (rng.below(12), rng.below(@releases.size), rng.below(4))
+  if kind < 4 {
+    return :change(release, references[at], references[(at + 1 + rng.below(3)) % 4])
+  }
+
+  if kind == 4 and not @story.agreements.is_empty() {
+    agreement = @story.agreements[rng.below(@story.agreements.size)]
+    return :end_agreement(Int(agreement.id), max(agreement.period.starts_on, day(rng.below(days))))
+  }
+
+  if kind < 8 { return :sign_off(release) }
+  if @works.first_where(work => work.reference == references[at]) is some(work) {
+    return :forget(work.id)
+  }
+
+  // This favors cleared work.
+  for _ in 0..2 {
+    (author, today) = (names[rng.below(2)], rng.below(days))
+    if @story.expected(author, today).status == :covered {
+      return :record(references[at], author, today)
+    }
+  }
+
+  :record(references[at], names[rng.below(2)], rng.below(days))
+}
+
+// One of the three lists in a release's report.
+pub fn Shipping.list(self, release: Release, verdict: Verdict) -> List<Decision> {
+  @works
+    .filter(work => release.references.has(work.reference))
+    .sorted_by(work => work.today)
+    .map(work => Decision {
+      ..expected_decision(@story, work.id, [work.author], work.today),
+      reference: work.reference,
+    })
+    .filter(decision => decision.verdict == verdict)
+}
+
+// The release's references that are uncovered, ambiguous and unrecorded.
+pub fn Shipping.problems(self, release: Release) -> List<List<Text>> {
+  own = references.filter(one => release.references.has(one))
+  [Verdict.uncovered, Verdict.ambiguous].map(verdict => {
+    own.filter(one => @list(release, verdict).any(decision => decision.reference == one))
+  }) + [own.filter(one => not @works.any(work => work.reference == one))]
+}
+
+// Returns the status with which the server should answer, and takes the step unless it's refused.
+pub fn Shipping.apply(edit self, step: ReleaseStep) -> Int {
+  match step {
+    :record(reference, author, today) => {
+      @last_id += 1
+      @works.push(Work { id: @last_id, reference, author, today })
+      return 201
+    }
+    :forget(id) => @works.retain(work => work.id != id)
+    :change(at, add, remove) => {
+      if @releases[at].evidence is not none { return 409 }
+      @releases[at].references.add(add)
+      @releases[at].references.retain(one => one != remove)
+    }
+    :sign_off(at) => {
+      cleared = @list(@releases[at], :cleared)
+      if @releases[at].evidence is not none or cleared.is_empty() { return 409 }
+      if cleared.size < @releases[at].references.size { return 409 }
+      @releases[at].evidence = cleared
+    }
+    :end_agreement(id, ends_before) => {
+      edit agreement = @story.agreements[id - 1]
+      agreement.period = Period { starts_on: agreement.period.starts_on, ends_before }
+    }
+  }
+
+  204
+}
+
 // ## Tests
 
 test "all that's shown about an author agrees with the model" {
