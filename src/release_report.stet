@@ -27,6 +27,10 @@ fn show_report(by: Reviewer, request: http.Request, id: ReleaseId) -> http.Respo
 pub data Contents { references: Set<Text>, recorded: Snapshot }
 
 pub fn load(by: Reviewer, edit tx: Tx, project: ProjectId, take references: Set<Text>) -> Contents {
+  // Postgres may reuse a plan from when the table was small, which compares each contribution with
+  // each reference. A new plan uses an index or a hash. The setting ends with the transaction.
+  _ = tx.one<Text>("select set_config('plan_cache_mode', 'force_custom_plan', true)")
+
   rows = by.contributions().where("project_id = {project} and reference = any({references.keys()})")
   recorded = report.load_rows(by, edit tx, project, rows)
   Contents { references, recorded }

@@ -80,7 +80,9 @@ fn sign_off(by: ReleaseManager, edit tx: Tx, prepared: Clearance) {
   if releases.references_of(reviewer, edit tx, id) == prepared.references {
     save(by, edit tx, prepared)
   } else {
-    // The draft has been changed since the snapshot, so it's decided again.
+    // The draft has been changed since the snapshot, so it's decided again. That may take longer
+    // than the 3 s that a transaction is otherwise allowed between statements.
+    _ = tx.one<Text>("select set_config('idle_in_transaction_session_timeout', '2min', true)")
     save(by, edit tx, read_draft(reviewer, edit tx, id).clearance())
   }
 }

@@ -1,15 +1,18 @@
 #!/usr/bin/env python3
-"""Tries the built program on a large project, the largest contribution and long histories."""
+"""Tries the built program on a large project and release, the largest contribution and long histories."""
+import hashlib
 import json
 import os
 import signal
 import subprocess
+import threading
 import time
 import urllib.error
 import urllib.request
 from concurrent.futures import ThreadPoolExecutor
 
 CONTRIBUTIONS = int(os.environ.get("CONTRIBUTIONS", 200_000))
+REFERENCES = int(os.environ.get("REFERENCES", 50_000))
 PEOPLE, COMPANIES = 20_000, 200
 ADMIN = "the-admin-token-for-this-script"
 PSQL = ["psql", "-qAt", "-v", "ON_ERROR_STOP=1", os.environ["DATABASE_URL"]]
@@ -34,12 +37,14 @@ insert into account (name, role, company_id)
 insert into approval (agreement_id, person_id, starts_on, approved_by)
   select agreement.id, employment.person_id, '2015-01-01', account.id
   from agreement join employment using (company_id) join account using (company_id);
+"""
+
+WORK = f"""
 insert into contribution (project_id, reference, written_on, authors)
   select 1, md5(n::text), date '2020-01-01' + n % 1500, array[
     'engineer' || n % {PEOPLE} + 1 || '@example.cn',
     case when n % 7 = 0 then 'stranger@example.cn' else 'engineer200@example.cn' end]
   from generate_series(1, {CONTRIBUTIONS}) n;
-analyze address, employment, agreement, approval, contribution;
 """
 
 # Person 200 works for company 1, which has agreement 1. They get 5,000 more of each kind of record.
@@ -58,7 +63,7 @@ insert into acquisition (company_id, acquirer_id, acquired_on)
   select id, 1, '2000-01-01' from company where name like 'Unit %';
 alter table approval disable trigger user;
 insert into approval (agreement_id, person_id, starts_on, ends_before, approved_by)
-  select 1, 200, day, day + 1, 2 from days;
+  select 1, 200, day, day + 1, account.id from days, account where name = 'Signer 1';
 alter table approval enable trigger user;
 """
 
@@ -111,25 +116,37 @@ def check_report(token):
     }
 
 
-def check_slow_report(token):
-    """The server takes seconds to read a million rows. This pauses it as long, on any machine."""
-    path = "/projects/1/report?written_before=2020-01-02"
-    expected = call(token, path)
+def ask_to_lock_contributions():
     locker = subprocess.Popen(PSQL, stdin=subprocess.PIPE, stdout=subprocess.PIPE, text=True)
     print("begin; lock table contribution; select 'locked';", file=locker.stdin, flush=True)
-    assert locker.stdout.readline() == "locked\n"
+    return locker
 
-    report = ThreadPoolExecutor().submit(call, token, path)
+
+def wait_for_waiters(count, request):
     waiters = "select count(*) from pg_locks where relation = 'contribution'::regclass and not granted"
-    while sql(waiters) == "0":
-        assert not report.done(), report.result()
+    while int(sql(waiters)) < count:
+        assert not request.done(), request.result()
 
+
+def unlock_and_pause(locker):
     server.send_signal(signal.SIGSTOP)
     try:
         locker.communicate("commit;")
         time.sleep(5)
     finally:
         server.send_signal(signal.SIGCONT)
+
+
+def check_slow_report(token):
+    """The server takes seconds to read a million rows. This pauses it as long, on any machine."""
+    path = "/projects/1/report?written_before=2020-01-02"
+    expected = call(token, path)
+    locker = ask_to_lock_contributions()
+    assert locker.stdout.readline() == "locked\n"
+
+    report = ThreadPoolExecutor().submit(call, token, path)
+    wait_for_waiters(1, report)
+    unlock_and_pause(locker)
     assert report.result() == expected
 
 
@@ -193,15 +210,161 @@ def check_large_group(coordinator, signer, owner):
     call_quickly(signer, "/agreements/1/approvals", approval)
 
 
+def cleared_references(count):
+    numbers = (n for n in range(1, CONTRIBUTIONS + 1) if (n % PEOPLE + 1) % COMPANIES < 100 and n % 7)
+    return [hashlib.md5(str(next(numbers)).encode()).hexdigest() for _ in range(count)]
+
+
+def add_draft(manager, name, references):
+    path = f"/releases/{call(manager, '/projects/1/releases', {'name': name})['id']}"
+    for start in range(0, len(references), 1800):  # This nearly fills a request's 64 KiB.
+        call_quickly(manager, path + "/references", {"add": references[start : start + 1800]})
+    return path
+
+
+def call_timed(seconds, token, path, body=None, method=None):
+    started = time.time()
+    reply = call(token, path, body, method)
+    took = time.time() - started
+    print(f"{method or ('GET' if body is None else 'POST')} {path} took {took:.2f} s")
+    assert took < seconds, path
+    return reply
+
+
+def check_small_release(manager):
+    references = cleared_references(10)
+    release = add_draft(manager, "small", references)
+    report = call_timed(1, manager, release + "/report")
+    assert sorted(entry["reference"] for entry in report["cleared"]) == sorted(references)
+    call_timed(1, manager, release + "/sign-off", {})
+
+
+def check_large_release(manager, coordinator, signer):
+    references = cleared_references(REFERENCES)
+    release = add_draft(manager, "large", references)
+    report = call_timed(30, manager, release + "/report")
+    assert sorted(entry["reference"] for entry in report["cleared"]) == sorted(references)
+
+    # Work outside the release goes on all the while, and mustn't hold it up.
+    other, is_done = add_draft(manager, "other", references), threading.Event()
+
+    def keep_writing(writer):
+        for n in range(100_000):
+            if is_done.is_set():
+                return
+            reference = f"{writer}.{n}"
+            work = {"reference": reference, "written_on": "2024-01-01", "authors": ["new@example.cn"]}
+            call(coordinator, "/projects/1/contributions", work)
+            call(manager, other + "/references", {"add": [reference]})
+
+    writers = [ThreadPoolExecutor().submit(keep_writing, writer) for writer in range(2)]
+    try:
+        call_timed(30, manager, release + "/sign-off", {})
+    finally:
+        is_done.set()
+    for writer in writers:
+        writer.result()
+
+    call_timed(30, manager, other, None, "DELETE")
+    assert call_timed(30, manager, "/projects/1/affected-releases") == {"items": []}
+
+    # Person 200 is a coauthor of all the cleared work.
+    approval = sql("select id from approval where person_id = 200")
+    call(signer, f"/approvals/{approval}/end", {"ends_before": "2022-01-01"}, "PUT")
+    affected = call_timed(30, manager, "/projects/1/affected-releases")["items"][-1]
+    assert affected["uncovered"] == sorted(
+        entry["reference"] for entry in report["cleared"] if entry["written_on"] >= "2022-01-01"
+    )
+    assert call_timed(30, manager, release + "/sign-off")["cleared"] == report["cleared"]
+    call(signer, "/agreements/1/approvals", {"person_id": 200, "period": {"starts_on": "2022-01-01"}})
+
+
+def check_slow_second_decision(manager):
+    """A draft that changes during its sign-off is decided again, which may take seconds too."""
+    references = cleared_references(2)
+    release = add_draft(manager, "slow", references[:1])
+    first = ask_to_lock_contributions()
+    assert first.stdout.readline() == "locked\n"
+    sign_off = ThreadPoolExecutor().submit(call, manager, release + "/sign-off", {})
+    wait_for_waiters(1, sign_off)
+    call(manager, release + "/references", {"add": references[1:]})
+
+    # This lock is granted between the two decisions.
+    second = ask_to_lock_contributions()
+    wait_for_waiters(2, sign_off)
+    first.communicate("commit;")
+    assert second.stdout.readline() == "locked\n"
+    wait_for_waiters(1, sign_off)
+    unlock_and_pause(second)
+    sign_off.result()
+    assert len(call(manager, release + "/sign-off")["cleared"]) == 2
+
+
+def load_after_first_reports(manager):
+    """Postgres may keep the plans that it made while the table was nearly empty."""
+    sql("alter table contribution set (autovacuum_enabled = false)")
+    sql(ROWS)
+    sql("""
+        insert into contribution (id, project_id, reference, written_on, authors)
+          values (0, 1, 'first', '2020-01-01', array['stranger@example.cn']);
+        analyze address, employment, agreement, approval, contribution""")
+    release = add_draft(manager, "first", ["first"])
+    for _ in range(200):
+        call(manager, release + "/report")
+
+    sql("delete from contribution;" + WORK)
+    references = cleared_references(REFERENCES)
+    report = call_timed(30, manager, add_draft(manager, "imported", references) + "/report")
+    assert len(report["cleared"]) == len(references)
+    sql("alter table contribution reset (autovacuum_enabled); analyze contribution")
+
+
+def status_of(*request):
+    try:
+        call(*request)
+    except urllib.error.HTTPError as refusal:
+        return refusal.code
+    return 204
+
+
+def check_sign_off_races(manager):
+    """Two sign-offs race with an added reference, and with a deletion in every other round."""
+    first, second = cleared_references(2)
+    pool = ThreadPoolExecutor(4)
+
+    def send_after(delay, path, body, method=None):
+        time.sleep(delay)
+        return status_of(manager, path, body, method)
+
+    for turn in range(40):
+        release, delay = add_draft(manager, f"race {turn}", [first]), turn / 1000
+        sign_offs = [pool.submit(send_after, 0, release + "/sign-off", {}) for _ in range(2)]
+        added = pool.submit(send_after, delay, release + "/references", {"add": [second]})
+        deleted = pool.submit(send_after, delay, release, None, "DELETE").result() if turn % 2 else 409
+        statuses = sorted(one.result() for one in sign_offs)
+        if deleted == 204:
+            assert statuses == [404, 404] and added.result() in (204, 404), (statuses, added.result())
+            continue
+
+        assert (deleted, statuses) == (409, [204, 409]), (deleted, statuses)
+        kept = {entry["reference"] for entry in call(manager, release + "/sign-off")["cleared"]}
+        assert kept == {204: {first, second}, 409: {first}}[added.result()]
+
+
 server = subprocess.Popen([os.environ["PROGRAM"]], env={**os.environ, "ADMIN_TOKEN": ADMIN})
 try:
     wait_until_up()
-    sql(ROWS)
+    manager = open_account(name="remy", role="release_manager")
+    load_after_first_reports(manager)
     coordinator = open_account(name="cora", role="coordinator")
     check_report(coordinator)
     check_slow_report(coordinator)
     check_largest_contribution(coordinator)
     signer = open_account(name="sam", role="signer", company_id=1)
+    check_small_release(manager)
+    check_sign_off_races(manager)
+    check_slow_second_decision(manager)
+    check_large_release(manager, coordinator, signer)
     check_long_histories(coordinator, signer)
     check_large_group(coordinator, signer, open_account(name="olga", role="signer", company_id=3))
 finally:
