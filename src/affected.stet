@@ -6,9 +6,10 @@ import server/verbs { Verbs }
 import ./access { Reviewer }
 import ./ids { ProjectId, ReleaseId }
 import ./projects
-import ./release_report { Contents }
+import ./release_report { Contents, has_verdict, is_unrecorded }
 import ./releases { Release }
 import ./report
+import ./verdicts
 
 pub fn add_routes(edit router: http.Router<Text>) {
   router.with(report.limits, group => {
@@ -20,7 +21,17 @@ pub fn add_routes(edit router: http.Router<Text>) {
 data Problems { uncovered: Set<Text>, ambiguous: Set<Text>, unrecorded: Set<Text> }
 
 fn problems_in(contents: Contents) -> Problems {
+  claim every reference: Text {
+    result.uncovered.has(reference) == has_verdict(contents, reference, :uncovered)
+      and result.ambiguous.has(reference) == has_verdict(contents, reference, :ambiguous)
+      and result.unrecorded.has(reference) == is_unrecorded(contents, reference)
+  }
+
   shown = contents.report()
+  spec works = contents.recorded.contributions
+  spec records = contents.recorded.records
+  proof verdicts.has_its_references(shown.recorded.value.uncovered, :uncovered, records, works)
+  proof verdicts.has_its_references(shown.recorded.value.ambiguous, :ambiguous, records, works)
   Problems {
     uncovered: Set.of(shown.recorded.value.uncovered.map(decision => copy decision.reference)),
     ambiguous: Set.of(shown.recorded.value.ambiguous.map(decision => copy decision.reference)),
@@ -37,6 +48,18 @@ data Affected is Json {
 }
 
 fn Problems.effect_on(self, release: Release, references: Set<Text>) -> Affected? {
+  claim (result is not none) == any reference in references {
+    @uncovered.has(reference) or @ambiguous.has(reference) or @unrecorded.has(reference)
+  }
+
+  claim if result is some(shown) {
+    every one: Text {
+      shown.uncovered.has(one) == (references.has(one) and @uncovered.has(one))
+        and shown.ambiguous.has(one) == (references.has(one) and @ambiguous.has(one))
+        and shown.unrecorded.has(one) == (references.has(one) and @unrecorded.has(one))
+    }
+  }
+
   uncovered = references.intersection(@uncovered).keys().sorted()
   ambiguous = references.intersection(@ambiguous).keys().sorted()
   unrecorded = references.intersection(@unrecorded).keys().sorted()

@@ -8,12 +8,23 @@ import ./access { Reviewer }
 import ./ids { ProjectId, ReleaseId }
 import ./releases
 import ./report { Report, Snapshot }
+import ./verdicts { Verdict, is_list_of, times_named, verdict_for }
 
 pub fn add_routes(edit router: http.Router<Text>) {
   router.with(report.limits, group => group.read("GET /releases/:id/report", show_report))
 }
 
 fn show_report(by: Reviewer, request: http.Request, id: ReleaseId) -> http.Response {
+  claim if succeeds {
+    last http.json(200, _) returned reply and identical(reply, result)
+  }
+
+  claim before http.json(_, body) {
+    any db.long_snapshot<(), Contents>(_, _) returned loaded {
+      body == json.encode(loaded.report())
+    }
+  }
+
   var no_stream = ()
   contents = db.long_snapshot(edit no_stream, (tx, _) => {
     release = releases.find(by, edit tx, id)
@@ -38,12 +49,47 @@ pub fn load(by: Reviewer, edit tx: Tx, project: ProjectId, take references: Set<
 
 pub data ReleaseReport is Json { recorded: Flat<Report>, unrecorded: List<Text> }
 
+pub spec fn is_unrecorded(contents: Contents, reference: Text) -> Bool {
+  contents.references.has(reference)
+    and every work in contents.recorded.contributions { work.reference != reference }
+}
+
+pub spec fn has_verdict(contents: Contents, reference: Text, verdict: Verdict) -> Bool {
+  any work in contents.recorded.contributions {
+    work.reference == reference and verdict_for(contents.recorded.records, work) == verdict
+  }
+}
+
+spec fn times_listed(shown: ReleaseReport, reference: Text) -> Int {
+  times_named(shown.recorded.value.cleared, reference)
+    + times_named(shown.recorded.value.uncovered, reference)
+    + times_named(shown.recorded.value.ambiguous, reference)
+    + shown.unrecorded.count(one => one == reference)
+}
+
 pub fn Contents.report(self) -> ReleaseReport {
+  claim result.recorded.value == @recorded.report()
+  claim every reference: Text {
+    result.unrecorded.has(reference) == is_unrecorded(self, reference)
+  }
+
+  // The database has at most one contribution for each reference in a project.
+  claim every reference in @references {
+    if @recorded.contributions.count(work => work.reference == reference) <= 1 {
+      times_listed(result, reference) == 1
+    }
+  }
+
   ReleaseReport { recorded: Flat(@recorded.report()), unrecorded: @unrecorded() }
 }
 
 // Text sorts by its UTF-8 bytes, which is code point order. A database's order may not be.
 fn Contents.unrecorded(self) -> List<Text> {
+  claim result.is_sorted()
+  claim every reference: Text {
+    result.count(one => one == reference) == if is_unrecorded(self, reference) { 1 } else { 0 }
+  }
+
   found = Set.of(@recorded.contributions.map(work => copy work.reference))
   @references.difference(found).keys().sorted()
 }

@@ -13,7 +13,7 @@ import ./fields { Named }
 import ./ids { CompanyId, ContributionId, PersonId, ProjectId }
 import ./projects
 import ./records { Party, Records }
-import ./verdicts { Contribution, Decision, held_up_by, is_list_of, times_in }
+import ./verdicts { Contribution, Decision, held_up_by, is_list_of, times_in, times_named }
 
 // The report isn't paged, since a record that changed between two pages could put a contribution in
 // two lists, or in none. So it gets more time and memory than other routes.
@@ -110,6 +110,13 @@ pub fn Snapshot.report(self) -> Report {
   claim every id: ContributionId {
     times_in(result.cleared, id) + times_in(result.uncovered, id) + times_in(result.ambiguous, id)
       == @contributions.count(work => work.id == id)
+  }
+
+  claim every reference: Text {
+    times_named(result.cleared, reference)
+        + times_named(result.uncovered, reference)
+        + times_named(result.ambiguous, reference)
+      == @contributions.count(work => work.reference == reference)
   }
 
   // Each party who holds something up has one group, with all of that work and no other.

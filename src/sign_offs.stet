@@ -11,7 +11,7 @@ import ./ids { ReleaseId }
 import ./release_report { Contents }
 import ./releases
 import ./report
-import ./verdicts { Decision }
+import ./verdicts { Decision, is_every_author_covered }
 
 pub fn add_routes(edit router: http.Router<Text>) {
   router.with(report.limits, group => {
@@ -32,12 +32,44 @@ fn read_draft(by: Reviewer, edit tx: Tx, id: ReleaseId) -> Reading {
 
 // Returns the decision on each of the references, or fails with 409 unless all are cleared.
 fn cleared_decisions(contents: Contents) -> List<Decision> {
+  spec works = contents.recorded.contributions
+  spec records = contents.recorded.records
+  claim succeeds
+    == (contents.references.size > 0
+      and (every reference in contents.references {
+        any work in works { work.reference == reference }
+      })
+      and (every work in works { is_every_author_covered(records, work) }))
+
+  claim if succeeds {
+    result.size == works.size
+      and every at in 0..works.size { result[at] == verdicts.decide(records, works[at]) }
+  }
+
+  // The harm: something ships with no decision in the evidence that clears it.
+  claim if succeeds {
+    every reference in contents.references {
+      any decision in result {
+        decision.reference == reference and decision.verdict == :cleared
+      }
+    }
+  }
+
   if contents.references.is_empty() {
     fail error.conflict("The release is empty.", code: "empty_release")
   }
 
   shown = contents.report()
   lists = shown.recorded.value
+  proof verdicts.has_its_references(lists.cleared, :cleared, records, works)
+  proof verdicts.has_its_references(lists.uncovered, :uncovered, records, works)
+  proof verdicts.has_its_references(lists.ambiguous, :ambiguous, records, works)
+  prove every work in works {
+    (verdicts.verdict_for(records, work) == :cleared) == is_every_author_covered(records, work)
+  } by {
+    unfold verdicts.verdict_for(records, work)
+  }
+
   if lists.uncovered.size + lists.ambiguous.size + shown.unrecorded.size > 0 {
     fail error.with_sentence(
       error.conflict("The release isn't cleared.", code: "not_cleared"),
@@ -57,6 +89,16 @@ fn cleared_decisions(contents: Contents) -> List<Decision> {
 data Clearance { release: ReleaseId, at: Moment, references: Set<Text>, cleared: Text }
 
 fn Reading.clearance(self) -> Clearance {
+  claim if succeeds {
+    any cleared_decisions(contents) returned decisions {
+      identical(contents, @contents) and result.cleared == json.encode(decisions)
+    }
+  }
+
+  claim if succeeds {
+    result.release == @release and result.at == @at and result.references == @contents.references
+  }
+
   cleared = json.encode(cleared_decisions(@contents))
   Clearance { release: @release, at: @at, references: @contents.references, cleared }
 }
@@ -75,6 +117,14 @@ fn prepare(
 }
 
 fn sign_off(by: ReleaseManager, edit tx: Tx, prepared: Clearance) {
+  // What's saved is for a draft, and for the references that it has in this transaction.
+  claim before save(_, _, clearance) {
+    releases.find_draft(id: clearance.release) returned _
+      and any releases.references_of(_, _, id) returned references {
+        id == clearance.release and references == clearance.references
+      }
+  }
+
   (reviewer, id) = (by.as_reviewer(), prepared.release)
   _ = releases.find_draft(reviewer, edit tx, id)
   if releases.references_of(reviewer, edit tx, id) == prepared.references {

@@ -113,11 +113,41 @@ pub spec fn is_list_of(
 ) -> Bool {
   members = contributions.filter(work => verdict_for(records, work) == verdict)
   decisions.size == members.size
+    and (every at in 0..members.size {
+      decisions[at].reference == members[at].reference and decisions[at].verdict == verdict
+    })
     and every at in 0..members.size { decisions[at] == decide(records, members[at]) }
+}
+
+// Such a list has the references of just the contributions that should get its verdict.
+pub proof fn has_its_references(
+  decisions: [Decision],
+  verdict: Verdict,
+  records: Records,
+  contributions: [Contribution],
+) {
+  require is_list_of(decisions, verdict, records, contributions)
+  claim every work in contributions {
+    if verdict_for(records, work) == verdict {
+      any decision in decisions {
+        decision.reference == work.reference and decision.verdict == verdict
+      }
+    }
+  }
+
+  claim every decision in decisions {
+    any work in contributions {
+      work.reference == decision.reference and verdict_for(records, work) == verdict
+    }
+  }
 }
 
 pub spec fn times_in(decisions: [Decision], id: ContributionId) -> Int {
   decisions.count(decision => decision.id == id)
+}
+
+pub spec fn times_named(decisions: [Decision], reference: Text) -> Int {
+  decisions.count(decision => decision.reference == reference)
 }
 
 pub fn sort_out(records: Records, contributions: [Contribution]) -> Lists {
@@ -125,6 +155,13 @@ pub fn sort_out(records: Records, contributions: [Contribution]) -> Lists {
   claim every id: ContributionId {
     times_in(result.cleared, id) + times_in(result.uncovered, id) + times_in(result.ambiguous, id)
       == contributions.count(work => work.id == id)
+  }
+
+  claim every reference: Text {
+    times_named(result.cleared, reference)
+        + times_named(result.uncovered, reference)
+        + times_named(result.ambiguous, reference)
+      == contributions.count(work => work.reference == reference)
   }
 
   claim every id: ContributionId {
