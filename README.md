@@ -1,6 +1,6 @@
 # Contributions and Employer Agreements
 
-An HTTP service on Postgres that decides which agreement covered each open source contribution. Coordinators record who held which address, who worked where, which company bought which, and what was signed. Companies' signers keep lists of approved authors. Release managers get each project's contributions as **cleared**, **uncovered** or **ambiguous**, with the uncovered ones grouped by the party whose signature is missing.
+An HTTP service on Postgres that decides which agreement covered each open source contribution. Coordinators record who held which address, who worked where, which company bought which, and what was signed. Companies' signers keep lists of approved authors. Release managers get each project's contributions as **cleared**, **uncovered** or **ambiguous**, with the uncovered ones grouped by the party whose signature is missing. They sign off a release once all of it is cleared, and the service keeps the evidence.
 
 ## Running it
 
@@ -72,7 +72,12 @@ Each `PUT …/end` takes `ends_before`, and refuses with 409 a day that's later 
 | | `DELETE /acquisitions/:id`, `/addresses/:id`, `/employments/:id`, `/contributions/:id` | |
 | signer | `POST /agreements/:id/approvals` | `person_id`, `period` |
 | | `PUT /approvals/:id/end` | `ends_before` |
+| release manager | `POST /projects/:id/releases` | `name` |
+| | `POST /releases/:id/references` | `add`?, `remove`? (lists of references) |
+| | `POST /releases/:id/sign-off`, `DELETE /releases/:id` | |
 | coordinator, release manager | `GET /projects/:id/report` | `written_from`?, `written_before`? |
+| | `GET /projects/:id/releases`, `/projects/:id/affected-releases` | |
+| | `GET /releases/:id/report`, `/releases/:id/sign-off` | |
 | | `GET /projects/:id/contributions` | `reference`? |
 | | `GET /contributions/:id` (its decision), `/people/:id` (their history) | |
 | those two, and a signer for their own companies | `GET /people` | `email`? |
@@ -87,6 +92,18 @@ Once an owner's signer has ended a person's approval under an agreement, signers
 
 A report has the lists `cleared`, `uncovered` and `ambiguous`, and `missing_signatures`, whose entries have a `party`, its `name` and `contribution_ids`. It's one reply, about one moment. For 200,000 contributions it took about 6 s and 350 MB, and for a million 30 s and 1.2 GB. It's stopped at 2 minutes or 2 GiB, so ask for a larger project's by dates. Several reports of that size at once can delay other requests by seconds.
 
+## Releases
+
+A release is a set of references, and its `status` is `draft` until it's `signed_off`. A request has at most 64 KiB, so send a large release in batches, of about 1,500 commit hashes. A reference that's in both `add` and `remove`, or that a contribution couldn't have, gets 400, and nothing of that request is applied.
+
+Its report is the project's report for just its contributions, with a fourth list, `unrecorded`, of the references that have none. It follows today's records, even after sign-off. Lists of bare references are in code point order.
+
+Signing off gets 409 if the release is empty (`empty_release`), or if any of it is uncovered, ambiguous or unrecorded (`not_cleared`, with how many of each). Otherwise `GET /releases/:id/sign-off` has `signed_off_by`, `signed_off_at` and the `cleared` decisions of that moment, for good. Changing the release, deleting it or signing it off again then gets 409 (`signed_off`).
+
+`affected-releases` has each signed-off release with a reference that isn't cleared today, oldest first: its `id`, `name`, and its `uncovered`, `ambiguous` and `unrecorded` references. Its `items` aren't paged, and are from one moment.
+
+Reports, sign-offs and the affected releases have the project report's limits. In a project of 200,000 contributions, a release of 50,000 took about 2 s to report on, to sign off or to read back, and one of ten took 10 ms. Finding the affected ones among 110 releases of 50,000 took 7 s.
+
 ## What's proved, and what isn't
 
 **Proved,** for whatever rows have been loaded:
@@ -97,10 +114,14 @@ A report has the lists `cleared`, `uncovered` and `ambiguous`, and `missing_sign
 - Each employment on the writing date has one standing. Its `employer` is who owned the work that day, and the agreement that it names does cover the work. Or else its missing party is the employer's present owner or the independent author, and its `reason` is `not_approved` exactly when only an approval is lacking.
 - In a report, each contribution is in exactly one of the three lists, which is the one for its verdict, with the decision on it.
 - Each party whose signature is missing has one group, with just the contributions that wait for it, and the largest group is first. No uncovered contribution is left out of the groups, and no group is for a company that has been bought.
+- A release's report is that same report, and `unrecorded` has just the references with no contribution. So each reference is in exactly one of its four lists, given that at most one contribution has it.
+- The check for a sign-off passes exactly when the release has a reference, each has a contribution, and all of their coauthors are covered. It then gives the decision on each of those contributions, and no other.
+- Of the references that are decided for the affected releases, each is noted as uncovered, ambiguous or unrecorded exactly when it is. A release is affected exactly when it has a noted reference, and each of its lists has just those of that kind.
 
 **Proved,** of the routes:
-- The report's route replies with the JSON of that report, made from one database snapshot. `GET /contributions/:id` replies with the decision from the records that it loaded for that contribution's project and authors.
-- Only an account with the right role is let in as a coordinator, a reviewer or a signer. A signer acts under their own account, with the companies that were looked up for it.
+- A project's or a release's report route replies with the JSON of that report, made from one database snapshot. `GET /contributions/:id` replies with the decision from the records that it loaded for that contribution's project and authors.
+- Only an account with the right role is let in as a coordinator, a release manager, a reviewer or a signer. A signer acts under their own account, with the companies that were looked up for it.
+- A sign-off is only saved after its transaction has looked the release up as a draft, and found the same set of references that the evidence was made for. That the route saves the evidence that the check gave is only tested.
 - The check on a new end passes exactly when that's no earlier than the start, and no later than the present end unless an extension is both asked for and allowed. That each route makes this check, and allows none for an approval, is only tested.
 
 **Where the proofs stop.** They don't see which rows a statement returns or changes, or how a value is spelled in JSON. They're about calls that return: deciding panics if acquisitions form a circle, which the database refuses, and so does a report if no name was loaded for a missing party.
@@ -110,10 +131,14 @@ A report has the lists `cleared`, `uncovered` and `ambiguous`, and `missing_sign
 - Approvals and agreements are never deleted. Their terms never change, apart from the end, which can be moved but not removed. An approval never gains a day.
 - Each company whose signer ends an approval is remembered. No later entry for that person and agreement is added in the name of a signer of a company below it.
 - An acquisition isn't deleted while an approval rests on it. Another program could get around that by editing its companies, or by deleting two in a chain in one transaction.
+- A sign-off is never changed or deleted, and nor is its release. No reference is added to that release or removed from it afterward, though a program that doesn't use serializable transactions could slip one in during the sign-off.
 - A company is acquired once, acquisitions never form a circle, an author's approvals under one agreement never overlap, and no period ends before it starts.
 
 **Only tested:**
 - Saving and loading the right rows, and writing the reply. Generated histories are sent through the routes and the database, and every decision, list and group is compared with a slow model. So are the people that each signer sees, and each attempt to approve someone, end an approval or delete an acquisition, with the approvals that a refusal names.
+- Loading a release's references and contributions, keeping its evidence, and going through all of the signed-off releases for the affected ones. Generated steps are compared with the model, for each report, sign-off and affected release.
+- That a sign-off and the affected releases are each from one moment, and that a sign-off which races with a change, a deletion or another sign-off acts as if one came first.
+- That a release of 50,000 references is signed off while other work is being recorded, and that a small one is quick in a large project.
 - Which agreement is named when several cover the work, a party's name, and that lists are in order of writing date. The same comparison covers these.
 - The report's date filter, the spelling of addresses, and that a report shows one moment while others write.
 - That a report survives a pause while it's read, and that a dated record is quick to add or end, even beside 5,000 others of its kind.
