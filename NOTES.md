@@ -1,7 +1,9 @@
 # Notes
 
 ## Open questions about the spec
-None.
+It has the answer that the program gives today.
+
+1. **What should a new reference do to a signed-off release that has the old one?** The ticket says that each release gets the new one, but rule 12 says that a signed-off release's references never change, and the rule is kept. A sign-off freezes no other record, so the request still gets 204, and the contribution and the drafts change. The signed-off release keeps the old reference and its evidence. It's then affected, with that reference unrecorded, just as when the contribution was deleted and typed in again. Changing the reference back undoes that. The alternatives are to refuse the request with 409, or to make an exception to rule 12.
 
 ## Rules that must always hold
 1. A contribution is cleared only when every coauthor was covered on its writing date.
@@ -17,6 +19,8 @@ None.
 11. A release is signed off only if all of its references were recorded and cleared at one moment, and its evidence has exactly those decisions, even when requests arrive together.
 12. A signed-off release's references and evidence never change, whatever happens to other records.
 13. Each reference of a release is in exactly one of its report's four lists.
+14. A new reference changes nothing else in a contribution's decision, so it never clears work that wasn't cleared.
+15. A change of reference takes effect whole or not at all, and no report shows it half done, even when requests arrive together.
 
 ## Other rules
 The owner has settled these:
@@ -38,6 +42,7 @@ The owner has settled these:
 - An empty release can't be signed off. There's no override, and work outside a release never blocks it.
 - A sign-off freezes no other record, and clears nothing in any other report or release. If a contribution is deleted and recorded again, the release uses the new one.
 - A signed-off release is affected for as long as one of its references isn't cleared today. Work that's still cleared, even by another agreement, doesn't count.
+- When a contribution gets a new reference, each of its project's drafts that has the old one gets the new one in its place. That's the only way in which a coordinator changes a release. The old reference isn't kept as a second name, and may be recorded again.
 
 These are the program's own choices:
 - A writing date is a calendar day, taken as it's given. No time zone is applied.
