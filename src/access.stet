@@ -197,7 +197,11 @@ type Withdrawals {}
 Withdrawals is tables.Shared { name = "withdrawal" }
 
 pub type Contributions {}
-Contributions is tables.Shared { name = "contribution" }
+
+Contributions is tables.Shared {
+  name = "contribution"
+  fixed = ["project_id", "written_on", "authors"]
+}
 
 pub type Releases {}
 Releases is tables.Shared { name = "release" }

@@ -17,6 +17,7 @@ pub fn add_routes(edit router: http.Router<Text>) {
   router.query("GET /projects/:id/contributions", list_contributions)
   router.change("POST /projects/:id/contributions", add_contribution)
   router.query("GET /contributions/:id", show_decision)
+  router.change("PUT /contributions/:id/reference", change_reference)
   router.change("DELETE /contributions/:id", remove_contribution)
 }
 
@@ -56,11 +57,12 @@ fn add_contribution(
       values ({id}, {new.reference}, {new.written_on}, {authors}::text[])
       on conflict (project_id, reference) do nothing returning id
       """)
-      else fail error.conflict(
-        "The project has that contribution already.",
-        code: "reference_taken",
-      )
+      else fail reference_taken()
   )
+}
+
+fn reference_taken() -> error.Error {
+  error.conflict("The project has that contribution already.", code: "reference_taken")
 }
 
 fn show_decision(by: Reviewer, edit tx: Tx, id: ContributionId) -> Decision {
@@ -77,6 +79,20 @@ fn show_decision(by: Reviewer, edit tx: Tx, id: ContributionId) -> Decision {
 
   work = error.found(tx.find<Contribution>(by.contributions(), id))
   verdicts.decide(evidence.load(by, edit tx, work.project_id, work.authors), work)
+}
+
+data NewReference is Json { reference: Name }
+
+fn change_reference(by: Coordinator, edit tx: Tx, id: ContributionId, new: NewReference) {
+  work = error.found(tx.find<Contribution>(by.contributions(), id))
+  if new.reference == work.reference { return }
+
+  // The unique key decides, since a look beforehand would miss a request that's still under way.
+  _ = tx.execute_and_count(
+    "update {by.contributions()} set reference = {new.reference} where id = {id}"
+  ) catch error.Error { cause: :duplicate(_), .. } {
+    fail reference_taken()
+  }
 }
 
 fn remove_contribution(by: Coordinator, edit tx: Tx, id: ContributionId) {

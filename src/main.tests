@@ -1708,6 +1708,82 @@ test "a coordinator only reads releases, and a signer and the admin can't do eve
   })
 }
 
+// ## A new reference
+
+// The ids of Linux's contributions.
+const a1_id = 1
+const c3_id = 3
+
+fn rename(client: TestClient, contribution: Int, reference: Str) -> Reply {
+  body = json.object().put("reference", reference)
+  client.put("/contributions/{contribution}/reference", body.finish())
+}
+
+fn Linux.search(self, reference: Str) -> Text {
+  @cora.get("/projects/{@project}/contributions?reference={reference}").json_at("items")
+}
+
+fn Linux.project_report(self) -> Reply { @remy.get("/projects/{@project}/report") }
+
+test "a contribution is found and reported by its new reference alone" {
+  with_server(() => {
+    linux = add_linux()
+    found = linux.search("a1")
+    expect rename(linux.cora, a1_id, "f6").status() == 204
+    expect linux.search("f6") == found.replace("a1", "f6") and linux.search("a1") == "[]"
+
+    shown = linux.project_report()
+    expect listed(shown, "cleared") == "b2 f6" and shown.int_at("cleared.1.id") == a1_id
+    expect rename(linux.cora, a1_id, "f6").status() == 204
+    expect linux.project_report().body == shown.body
+  })
+}
+
+test "a new reference changes nothing else in a decision, whatever its verdict" {
+  with_server(() => {
+    cora = add_linux().cora
+    for id in 1..=4 {
+      before = json.decode<Decision>(cora.get("/contributions/{id}").body)
+      expect rename(cora, id, "new {id}").status() == 204
+      expect cora.get("/contributions/{id}").body
+        == json.encode(Decision { ..before, reference: "new {id}" })
+    }
+  })
+}
+
+test "a new reference is refused just as it would be for a new contribution" {
+  with_server(() => {
+    linux = add_linux()
+    (cora, before) = (linux.cora, linux.project_report())
+    taken = rename(cora, c3_id, "b2")
+    expect taken.status() == 409
+    expect taken.body == contribute(cora, linux.project, "b2", "2022-01-01", by_mei).body
+    for bad in ["", " ", "a\0b", "x".repeat(201)] {
+      expect rename(cora, c3_id, bad).status() == 400
+    }
+
+    expect cora.put("/contributions/{c3_id}/reference", "\{}").status() == 400
+    expect linux.project_report().body == before.body
+
+    for odd in ["B2", "b2 ", `"a,{1}"\`, "😀".repeat(200)] {
+      expect rename(cora, c3_id, odd).status() == 204
+      expect listed(linux.project_report(), "uncovered") == odd
+    }
+  })
+}
+
+test "only a coordinator changes a reference, and only of a contribution that exists" {
+  with_server(() => {
+    linux = add_linux()
+    for client in [linux.remy, linux.foundry.signer, admin()] {
+      expect rename(client, a1_id, "f6").status() == 403
+    }
+
+    expect rename(linux.cora, 99, "f6").status() == 404
+    expect listed(linux.project_report(), "cleared") == "b2 a1"
+  })
+}
+
 // ## Generated histories
 
 const company_names: List<Text> = ["first", "second", "third", "fourth"]
@@ -2026,6 +2102,7 @@ test "each route lets in just the roles that README.md gives it" {
         "POST /projects/9/agreements",
         "PUT /agreements/9/end",
         "POST /projects/9/contributions",
+        "PUT /contributions/9/reference",
         "DELETE /contributions/9",
       ],
     ),
