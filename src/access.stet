@@ -11,7 +11,7 @@ import server/http { SignedIn, Staff }
 import server/tables
 import server/verbs
 import ./email { Email }
-import ./ids { AgreementId, CompanyId, PersonId }
+import ./ids { AgreementId, CompanyId, PersonId, ProjectId }
 import ./ownership { Acquisition }
 
 // ## Callers
@@ -258,6 +258,17 @@ pub fn Coordinator.employments(self) -> Editable<Employments> { Employments.rows
 pub fn Coordinator.projects(self) -> Editable<Projects> { Projects.rows() }
 pub fn Coordinator.agreements(self) -> Editable<Agreements> { Agreements.rows() }
 pub fn Coordinator.contributions(self) -> Editable<Contributions> { Contributions.rows() }
+
+// Drafts follow a contribution to its new reference. A signed-off release's references never
+// change.
+pub fn Coordinator.draft_references(self, project: ProjectId) -> Editable<ReleaseReferences> {
+  ReleaseReferences.rows().restrict_to("""
+    release_id in (
+      select release.id from {Releases.rows()}
+      where release.project_id = {project}
+        and not exists (select 1 from {SignOffs.rows()} where sign_off.release_id = release.id))
+    """)
+}
 
 data Relative is Row { id: CompanyId }
 

@@ -11,6 +11,7 @@ import ./evidence
 import ./fields { Added, Name, Paging }
 import ./ids { ContributionId, ProjectId }
 import ./projects
+import ./releases
 import ./verdicts { Contribution, Decision }
 
 pub fn add_routes(edit router: http.Router<Text>) {
@@ -93,6 +94,8 @@ fn change_reference(by: Coordinator, edit tx: Tx, id: ContributionId, new: NewRe
   ) catch error.Error { cause: :duplicate(_), .. } {
     fail reference_taken()
   }
+
+  releases.replace_in_drafts(by, edit tx, work.project_id, from: work.reference, to: new.reference)
 }
 
 fn remove_contribution(by: Coordinator, edit tx: Tx, id: ContributionId) {

@@ -1685,7 +1685,7 @@ test "the affected releases are from one moment, while others change the records
   })
 }
 
-test "a coordinator only reads releases, and a signer and the admin can't do even that" {
+test "the release routes let a coordinator only read, and a signer and the admin not even that" {
   with_server(() => {
     linux = add_linux()
     _ = (linux.draft("v1", "a1"), linux.ship("v2", "a1"))
@@ -1781,6 +1781,87 @@ test "only a coordinator changes a reference, and only of a contribution that ex
 
     expect rename(linux.cora, 99, "f6").status() == 404
     expect listed(linux.project_report(), "cleared") == "b2 a1"
+  })
+}
+
+// A release's cleared, uncovered, ambiguous and unrecorded references, as in "b2 a1|c3||".
+fn Linux.lists(self, release: Int) -> Text {
+  shown = @report(release)
+  recorded = ["cleared", "uncovered", "ambiguous"].map(list => listed(shown, list))
+  "{recorded.join("|")}|{bare(shown, "unrecorded")}"
+}
+
+test "each draft that has the old reference gets the new one, and is signed off with it" {
+  with_server(() => {
+    linux = add_linux()
+    (v1, v2, v3) =
+      (linux.draft("v1", "a1 b2"), linux.draft("v2", "a1 c3"), linux.draft("v3", "A1 b2"))
+    for _ in 0..2 {
+      expect rename(linux.cora, a1_id, "f6").status() == 204
+      expect linux.lists(v1) == "b2 f6|||" and linux.lists(v2) == "f6|c3||"
+      expect linux.lists(v3) == "b2|||A1"
+    }
+
+    expect sign_off(linux.remy, v1).status() == 204
+    expect listed(linux.evidence(v1), "cleared") == "b2 f6"
+  })
+}
+
+test "a draft that had the new reference already has the contribution once" {
+  with_server(() => {
+    linux = add_linux()
+    (v1, v2) = (linux.draft("v1", "a1 f6"), linux.draft("v2", "f6"))
+    expect linux.lists(v1) == "a1|||f6" and linux.lists(v2) == "|||f6"
+    expect rename(linux.cora, a1_id, "f6").status() == 204
+    expect linux.lists(v1) == "f6|||" and linux.lists(v2) == "f6|||"
+  })
+}
+
+test "a refused reference leaves a draft alone, and an accepted one doesn't clear it" {
+  with_server(() => {
+    linux = add_linux()
+    v1 = linux.draft("v1", "c3")
+    groups = linux.report(v1).json_at("missing_signatures")
+    expect rename(linux.cora, c3_id, "b2").status() == 409
+    for bad in ["", "x".repeat(201)] { expect rename(linux.cora, c3_id, bad).status() == 400 }
+    expect linux.lists(v1) == "|c3||"
+
+    expect rename(linux.cora, c3_id, "B2").status() == 204
+    expect linux.lists(v1) == "|B2||" and linux.report(v1).json_at("missing_signatures") == groups
+    expect sign_off(linux.remy, v1).status() == 409
+  })
+}
+
+test "a new reference leaves other projects alone, and frees the old one" {
+  with_server(() => {
+    linux = add_linux()
+    zephyr = Linux { ..linux, project: add_named(linux.cora, "/projects", "Zephyr") }
+    for reference in ["a1", "f6"] {
+      _ = id_of(contribute(linux.cora, zephyr.project, reference, "2023-06-01", by_mei))
+    }
+
+    (v1, other) = (linux.draft("v1", "a1"), zephyr.draft("v1", "a1"))
+    before = (zephyr.project_report().body, zephyr.report(other).body)
+    expect rename(linux.cora, a1_id, "f6").status() == 204
+    expect (zephyr.project_report().body, zephyr.report(other).body) == before
+
+    _ = id_of(contribute(linux.cora, linux.project, "a1", "2024-01-01", ["wei@foundry.cn"]))
+    expect linux.lists(v1) == "f6|||"
+  })
+}
+
+test "a signed-off release keeps the old reference and its evidence, and is affected meanwhile" {
+  with_server(() => {
+    linux = add_linux()
+    (shipped, draft) = (linux.ship("v1", "a1 b2"), linux.draft("v2", "a1 b2"))
+    kept = linux.evidence(shipped).body
+    expect rename(linux.cora, a1_id, "f6").status() == 204
+    expect linux.lists(shipped) == "b2|||a1" and linux.lists(draft) == "b2 f6|||"
+    expect linux.affected() == "v1: ||a1" and linux.evidence(shipped).body == kept
+
+    expect rename(linux.cora, a1_id, "a1").status() == 204
+    expect linux.lists(shipped) == "b2 a1|||" and linux.lists(draft) == "b2 a1|||"
+    expect linux.affected() == "" and linux.evidence(shipped).body == kept
   })
 }
 
@@ -2187,7 +2268,13 @@ fn set_up_company(name: Str) -> Customer {
       ([admin(), cora, remy], "select * from approval"),
       ([admin(), cora, remy], "select * from withdrawal"),
       ([admin(), cora, firm.signer], "select * from release"),
-      ([admin(), cora, firm.signer], "select * from release_reference"),
+      ([admin(), firm.signer], "select * from release_reference"),
+      // A coordinator only replaces a draft's reference, which never fills or empties one.
+      ([cora], "select distinct release_id from release_reference"),
+      (
+        [cora],
+        "select release_reference.* from release_reference join sign_off using (release_id)",
+      ),
       ([admin(), cora, firm.signer], "select sign_off::text from sign_off"),
       ([firm.signer, cora, remy], "select account::text from account"),
     ],

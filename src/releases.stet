@@ -6,7 +6,7 @@ import sql { Row }
 import server/db { Page, Tx }
 import server/http { Created }
 import server/verbs { Verbs }
-import ./access { ReleaseManager, Reviewer }
+import ./access { Coordinator, ReleaseManager, Reviewer }
 import ./fields { Added, Name, Paging }
 import ./ids { ProjectId, ReleaseId }
 import ./projects
@@ -101,5 +101,17 @@ fn change_references(by: ReleaseManager, edit tx: Tx, id: ReleaseId, changes: Ch
   tx.execute("""
     delete from {by.release_references()}
     where release_id = {id} and reference = any({changes.remove}::text[])
+    """)
+}
+
+// Each of the project's drafts that has `from` gets `to` in its place, which it may have already.
+pub fn replace_in_drafts(by: Coordinator, edit tx: Tx, project: ProjectId, from: Str, to: Str) {
+  rows = by.draft_references(project)
+  drafts =
+    tx.execute_all<ReleaseId>("delete from {rows} where reference = {from} returning release_id")
+  tx.execute("""
+    insert into {rows} (release_id, reference)
+    select unnest({drafts}::bigint[]), {to}
+    on conflict (release_id, reference) do nothing
     """)
 }
