@@ -2081,12 +2081,13 @@ test "releases are reported, signed off and affected as the model says, in any o
     for at in 0..3 { _ = add_named(remy, "/projects/1/releases", "v{at}") }
 
     var expected = model.Shipping { story: recorded, releases: List.filled(3, model.Release {}) }
-    for count in 1..=60 {
+    for count in 1..=75 {
       step = expected.any_step(edit rng)
       reply = match step {
         :record(reference, author, today) =>
           contribute(cora, 1, reference, "{model.day(today)}", ["{samples.mail(author)}"])
         :forget(id) => cora.delete("/contributions/{id}")
+        :rename(id, reference) => rename(cora, id, reference)
         :change(at, add, remove) => change(remy, at + 1, [add], [remove])
         :sign_off(at) => sign_off(remy, at + 1)
         :end_agreement(id, day) => extend(cora, "/agreements/{id}", "{day}")
@@ -2095,12 +2096,6 @@ test "releases are reported, signed off and affected as the model says, in any o
       expect reply.status() == expected.apply(step)
       if count % 15 == 0 { compare_releases(cora, expected) }
     }
-
-    trace(
-      expected.releases.map(
-        r => (r.evidence.map(e => e.size) else 0, expected.problems(r).map(l => l.size))
-      )
-    )
   })
 }
 

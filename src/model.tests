@@ -349,6 +349,7 @@ pub fn any_story_with_cleared_work(edit rng: Rng) -> Story {
 pub type ReleaseStep =
   | record(reference: Text, author: Text, today: Int)
   | forget(id: Int)
+  | rename(id: Int, reference: Text)
   | change(release: Int, add: Text, remove: Text)
   | sign_off(release: Int)
   | end_agreement(id: Int, day: Date)
@@ -365,7 +366,7 @@ pub data Shipping {
 }
 
 pub fn Shipping.any_step(self, edit rng: Rng) -> ReleaseStep {
-  (kind, release, at) = (rng.below(12), rng.below(@releases.size), rng.below(4))
+  (kind, release, at) = (rng.below(15), rng.below(@releases.size), rng.below(4))
   if kind < 4 {
     return :change(release, references[at], references[(at + 1 + rng.below(3)) % 4])
   }
@@ -376,6 +377,7 @@ pub fn Shipping.any_step(self, edit rng: Rng) -> ReleaseStep {
   }
 
   if kind < 8 { return :sign_off(release) }
+  if kind >= 12 and rng.choice(@works) is some(work) { return :rename(work.id, references[at]) }
   if @works.first_where(work => work.reference == references[at]) is some(work) {
     return :forget(work.id)
   }
@@ -420,6 +422,19 @@ pub fn Shipping.apply(edit self, step: ReleaseStep) -> Int {
       return 201
     }
     :forget(id) => @works.retain(work => work.id != id)
+    :rename(id, reference) => {
+      if @works.any(other => other.id != id and other.reference == reference) { return 409 }
+      edit work = @works.first_where(one => one.id == id) else return 404
+      before = replace(edit work.reference, reference)
+      for edit release in @releases {
+        if release.evidence is not none { continue }
+        release.references = Set.of(release.references.map(one => if one == before {
+          copy reference
+        } else {
+          copy one
+        }))
+      }
+    }
     :change(at, add, remove) => {
       if @releases[at].evidence is not none { return 409 }
       @releases[at].references.add(add)
