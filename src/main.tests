@@ -1712,6 +1712,7 @@ test "the release routes let a coordinator only read, and a signer and the admin
 
 // The ids of Linux's contributions.
 const a1_id = 1
+const b2_id = 2
 const c3_id = 3
 
 fn rename(client: TestClient, contribution: Int, reference: Str) -> Reply {
@@ -1862,6 +1863,72 @@ test "a signed-off release keeps the old reference and its evidence, and is affe
     expect rename(linux.cora, a1_id, "a1").status() == 204
     expect linux.lists(shipped) == "b2 a1|||" and linux.lists(draft) == "b2 a1|||"
     expect linux.affected() == "" and linux.evidence(shipped).body == kept
+  })
+}
+
+test "if a draft can't take the new reference, the contribution doesn't get it either" {
+  obstacle: List<Sql> = ["alter table release_reference add check (reference <> 'f6')"]
+  test_db.run(main, database.Migrations.steps, inserts: obstacle, () => {
+    linux = add_linux()
+    v1 = linux.draft("v1", "a1")
+    expect rename(linux.cora, a1_id, "f6").status() == 400  // as for any broken check
+    expect linux.lists(v1) == "a1|||"
+  })
+}
+
+test "no report shows a change of reference half done" {
+  set_time_limit(5m)
+  with_server(() => {
+    linux = add_linux()
+    v1 = linux.draft("v1", "a1 c3")
+    _ = simulate(only: [], () => tasks.map_index(3, i => {
+      if i == 0 {
+        expect rename(linux.cora, a1_id, "f6").status() == 204
+      } else {
+        expect ["a1|c3||", "f6|c3||"].has(linux.lists(v1))
+      }
+    }))
+  })
+}
+
+// Each outcome is the two statuses, and then the lists of a release that began with a1 and b2.
+test "a change of reference and another request act as if one came first" {
+  set_time_limit(5m)
+  (rival, outcomes) = each(
+    ("record f6", ["204 409 b2 f6|||", "409 201 b2 a1|||"]),
+    ("rename b2 f6", ["204 409 b2 f6|||", "409 204 f6 a1|||"]),
+    ("rename a1 g7", ["204 204 b2 g7|||", "204 204 b2 f6|||"]),
+    ("delete a1", ["204 204 b2|||f6", "404 204 b2|||a1"]),
+    ("remove a1", ["204 204 b2 f6|||", "204 204 b2|||"]),
+    ("sign off", ["204 204 b2 f6|||", "204 204 b2|||a1"]),
+  )
+
+  with_server(() => {
+    linux = add_linux()
+    (cora, v1) = (linux.cora, linux.draft("v1", "a1 b2"))
+    _ = simulate(only: [], () => {
+      replies = tasks.map_index(2, i => {
+        if i == 0 { return rename(cora, a1_id, "f6") }
+        match rival {
+          "record f6" => contribute(cora, linux.project, "f6", "2024-01-01", ["wei@foundry.cn"])
+          "rename b2 f6" => rename(cora, b2_id, "f6")
+          "rename a1 g7" => rename(cora, a1_id, "g7")
+          "delete a1" => cora.delete("/contributions/{a1_id}")
+          "remove a1" => change(linux.remy, v1, remove: ["a1"])
+          else => sign_off(linux.remy, v1)
+        }
+      })
+
+      expect outcomes.has("{replies[0].status()} {replies[1].status()} {linux.lists(v1)}")
+      for reply in replies {
+        if reply.status() == 409 { expect reply.text_at("code") == "reference_taken" }
+      }
+
+      if rival == "sign off" {
+        kept = listed(linux.evidence(v1), "cleared")
+        expect kept.words().list().sorted().join(" ") == saved_references(v1)
+      }
+    })
   })
 }
 
