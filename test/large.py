@@ -13,6 +13,7 @@ from concurrent.futures import ThreadPoolExecutor
 
 CONTRIBUTIONS = int(os.environ.get("CONTRIBUTIONS", 200_000))
 REFERENCES = int(os.environ.get("REFERENCES", 50_000))
+DRAFTS = int(os.environ.get("DRAFTS", 3))
 PEOPLE, COMPANIES = 20_000, 200
 ADMIN = "the-admin-token-for-this-script"
 PSQL = ["psql", "-qAt", "-v", "ON_ERROR_STOP=1", os.environ["DATABASE_URL"]]
@@ -351,6 +352,71 @@ def check_sign_off_races(manager):
         assert kept == {204: {first, second}, 409: {first}}[added.result()]
 
 
+def reference_path(reference):
+    return "/contributions/" + sql(f"select id from contribution where reference = '{reference}'") + "/reference"
+
+
+def check_reference_races(manager, coordinator):
+    """A change of reference races with a sign-off, reports, and two others who want that reference."""
+    first, second = cleared_references(2)
+    paths, pool = [reference_path(first), reference_path(second)], ThreadPoolExecutor(4)
+    draft = add_draft(manager, "never signed off", [first, second])
+
+    def send_after(delay, path, body, method=None):
+        time.sleep(delay)
+        try:
+            return call(coordinator, path, body, method) or True
+        except urllib.error.HTTPError as refusal:
+            assert (refusal.code, json.load(refusal).get("code")) == (409, "reference_taken"), refusal
+
+    for turn in range(40):
+        release, new, delay = add_draft(manager, f"rebase {turn}", [first, second]), f"new {turn}", turn / 2000
+        work = {"reference": new, "written_on": "2024-01-01", "authors": ["new@example.cn"]}
+        sign_off = pool.submit(call, manager, release + "/sign-off", {})
+        rivals = [pool.submit(send_after, delay, path, {"reference": new}, "PUT") for path in paths]
+        rivals.append(pool.submit(send_after, delay, "/projects/1/contributions", work))
+        while not all(rival.done() for rival in rivals):
+            report = call(manager, draft + "/report")
+            assert len(report["cleared"]) == 2 and report["unrecorded"] == [], report
+
+        [winner] = [at for at, rival in enumerate(rivals) if rival.result()]
+        sign_off.result()
+        kept = {entry["reference"] for entry in call(manager, release + "/sign-off")["cleared"]}
+        assert kept in [{first, second}, [{new, second}, {first, new}, {first, second}][winner]]
+        report = call(manager, release + "/report")
+        assert kept == {entry["reference"] for entry in report["cleared"]} | set(report["unrecorded"])
+        for path, reference in zip(paths, [first, second]):
+            call(coordinator, path, {"reference": reference}, "PUT")
+
+
+def check_large_rebase(manager, coordinator):
+    """Many commits are rebased at once in large drafts, which mustn't hold up another's sign-off."""
+    references = cleared_references(REFERENCES + 8)
+    paths, is_done = [reference_path(one) for one in references[:8]], threading.Event()
+    drafts = [add_draft(manager, f"rebased {n}", references) for n in range(DRAFTS)]
+    untouched = add_draft(manager, "not rebased", references[8:])
+    call_timed(1, coordinator, paths[0], {"reference": "😀" * 200}, "PUT")
+
+    def keep_rebasing(at):
+        for n in range(100_000):
+            if is_done.is_set() and n >= 25:
+                return call(coordinator, paths[at], {"reference": f"rebased {at}"}, "PUT")
+            call(coordinator, paths[at], {"reference": f"rebased {at}.{n}"}, "PUT")
+
+    writers = [ThreadPoolExecutor().submit(keep_rebasing, at) for at in range(8)]
+    try:
+        call_timed(30, manager, untouched + "/sign-off", {})
+    finally:
+        is_done.set()
+    for writer in writers:
+        writer.result()
+
+    report = call(manager, drafts[-1] + "/report")
+    expected = references[8:] + [f"rebased {at}" for at in range(8)]
+    assert sorted(entry["reference"] for entry in report["cleared"]) == sorted(expected)
+    assert report["unrecorded"] == []
+
+
 server = subprocess.Popen([os.environ["PROGRAM"]], env={**os.environ, "ADMIN_TOKEN": ADMIN})
 try:
     wait_until_up()
@@ -365,6 +431,8 @@ try:
     check_sign_off_races(manager)
     check_slow_second_decision(manager)
     check_large_release(manager, coordinator, signer)
+    check_reference_races(manager, coordinator)
+    check_large_rebase(manager, coordinator)
     check_long_histories(coordinator, signer)
     check_large_group(coordinator, signer, open_account(name="olga", role="signer", company_id=3))
 finally:
