@@ -100,6 +100,22 @@ pub fn decide(records: Records, work: Contribution) -> Decision {
   }
 }
 
+// A new reference changes nothing else in a decision.
+claim every records: Records, work: Contribution, reference: Text {
+  if decide(records, work) returns before {
+    if decide(records, Contribution { ..work, reference }) returns after {
+      after == Decision { ..before, reference }
+    }
+  }
+}
+
+// The harm: work with an author who isn't covered gets cleared under some other name.
+claim every records: Records, work: Contribution, reference: Text {
+  if decide(records, Contribution { ..work, reference }) returns after {
+    if after.verdict == :cleared { is_every_author_covered(records, work) }
+  }
+}
+
 // ## The three lists
 
 pub data Lists { cleared: List<Decision>, uncovered: List<Decision>, ambiguous: List<Decision> }
