@@ -68,6 +68,7 @@ Each `PUT …/end` takes `ends_before`, and refuses with 409 a day that's later 
 | | `POST /people/:id/employments` | `kind` (`employee`, `contractor` or `independent`), `company_id` unless independent, `period` |
 | | `POST /projects/:id/agreements` | `party`, `signed_on`, `period`? (by default, from the signing on, but needed with `covers_before_acquisition`), and the two clauses? (by default, false) |
 | | `POST /projects/:id/contributions` | `reference`, `written_on`, `authors` (a list of addresses) |
+| | `PUT /contributions/:id/reference` | `reference` |
 | | `PUT /addresses/:id/end`, `/employments/:id/end`, `/agreements/:id/end` | `ends_before`, `extend`? |
 | | `DELETE /acquisitions/:id`, `/addresses/:id`, `/employments/:id`, `/contributions/:id` | |
 | signer | `POST /agreements/:id/approvals` | `person_id`, `period` |
@@ -104,6 +105,12 @@ Signing off gets 409 if the release is empty (`empty_release`), or if any of it 
 
 Reports, sign-offs and the affected releases have the project report's limits. In a project of 200,000 contributions, a release of 50,000 took about 2 s to report on, to sign off or to read back, and one of ten took 10 ms. Finding the affected ones among 110 releases of 50,000 took 7 s.
 
+## After a rebase
+
+`PUT /contributions/:id/reference` gives a contribution its new reference, and answers 204. It keeps its id, writing date and authors, and the old reference is free to be recorded again. A reference gets the same 400 or 409 (`reference_taken`) as when recording, except that the contribution's present one gets 204 and changes nothing.
+
+Each of the project's drafts that has the old reference gets the new one in its place. With 110 drafts of 50,000, that took about 20 ms. **A signed-off release keeps the old reference,** and its evidence. So it's then listed as affected, with that reference unrecorded.
+
 ## What's proved, and what isn't
 
 **Proved,** for whatever rows have been loaded:
@@ -112,6 +119,7 @@ Reports, sign-offs and the affected releases have the project report's limits. I
 - An approval that has ended covers no later work. Ending an approval, or moving its end, never changes whether work from before both the old end and the new one is cleared.
 - An author is uncovered exactly when one person held the address, one party owned their work that day, and some of their employment isn't covered. Each of the four doubts is shown exactly when it applies, and `person_ids` has just those who held the address.
 - Each employment on the writing date has one standing. Its `employer` is who owned the work that day, and the agreement that it names does cover the work. Or else its missing party is the employer's present owner or the independent author, and its `reason` is `not_approved` exactly when only an approval is lacking.
+- With another reference, a contribution has the same decision in all else, and is never cleared unless every coauthor was covered.
 - In a report, each contribution is in exactly one of the three lists, which is the one for its verdict, with the decision on it.
 - Each party whose signature is missing has one group, with just the contributions that wait for it, and the largest group is first. No uncovered contribution is left out of the groups, and no group is for a company that has been bought.
 - A release's report is that same report, and `unrecorded` has just the references with no contribution. So each reference is in exactly one of its four lists, given that at most one contribution has it.
@@ -138,6 +146,8 @@ Reports, sign-offs and the affected releases have the project report's limits. I
 - Saving and loading the right rows, and writing the reply. Generated histories are sent through the routes and the database, and every decision, list and group is compared with a slow model. So are the people that each signer sees, and each attempt to approve someone, end an approval or delete an acquisition, with the approvals that a refusal names.
 - Loading a release's references and contributions, keeping its evidence, and going through all of the signed-off releases for the affected ones. Generated steps are compared with the model, for each report, sign-off and affected release.
 - That a sign-off and the affected releases are each from one moment, and that a sign-off which races with a change, a deletion or another sign-off acts as if one came first.
+- That a change of reference saves nothing else about the contribution, and that just its project's drafts follow. Within one project, the generated steps cover this too.
+- That such a change is saved whole or not at all, that no report shows it half done, and that one which races with a sign-off or another request acts as if one came first.
 - That a release of 50,000 references is signed off while other work is being recorded, and that a small one is quick in a large project.
 - Which agreement is named when several cover the work, a party's name, and that lists are in order of writing date. The same comparison covers these.
 - The report's date filter, the spelling of addresses, and that a report shows one moment while others write.
