@@ -113,33 +113,38 @@ Each of the project's drafts that has the old reference gets the new one in its 
 
 ## What's proved, and what isn't
 
-**Proved,** for whatever rows have been loaded:
+The proofs start from the records that a request has loaded. **Loading the right records, and saving the right ones, is only tested.**
+
+**Proved,** of a decision:
 - A contribution is cleared exactly when every coauthor was covered on its writing date. So nobody is cleared whose address or employer is unknown, or on a day outside their agreement or approval.
-- An acquirer's agreement never covers work from before the acquisition, unless it has the clause that says so. If the present owner has signed with that clause since buying the company, it's never asked to sign again for an author's work there on a day that the agreement and an approval both include.
-- An approval that has ended covers no later work. Ending an approval, or moving its end, never changes whether work from before both the old end and the new one is cleared.
-- An author is uncovered exactly when one person held the address, one party owned their work that day, and some of their employment isn't covered. Each of the four doubts is shown exactly when it applies, and `person_ids` has just those who held the address.
-- Each employment on the writing date has one standing. Its `employer` is who owned the work that day, and the agreement that it names does cover the work. Or else its missing party is the employer's present owner or the independent author, and its `reason` is `not_approved` exactly when only an approval is lacking.
-- With another reference, a contribution has the same decision in all else, and is never cleared unless every coauthor was covered.
-- In a report, each contribution is in exactly one of the three lists, which is the one for its verdict, with the decision on it.
+- An acquirer's agreement never covers work from before the acquisition, unless it has `covers_before_acquisition`.
+- An owner isn't asked to sign twice. If it has signed with that clause since buying a company, it's never the missing party for work there on a day that both the agreement and the author's approval include.
+- An approval that has ended covers no later work, though another approval still may. Setting or moving its end never changes whether earlier work is cleared, meaning work from before both the old end and the new one.
+- An author is uncovered exactly when one person held the address, one party owned their work that day, and at least one of their jobs isn't covered. Each of the four doubts is shown exactly when it applies, and `person_ids` has just those who held the address.
+- If one person held the address, each job that they had that day has one standing, whose `employer` is who owned the work then. A covered standing names an agreement that does cover the work. An uncovered one names the employer's present owner, or the independent author, and its `reason` is `not_approved` exactly when only an approval is lacking.
+- A contribution's reference has no effect on the rest of its decision, so no reference can clear it. That a change of reference leaves its date and authors alone is only tested.
+
+**Proved,** of reports and releases:
+- In a report, each contribution's decision is in exactly one of the three lists, the one for its verdict.
 - Each party whose signature is missing has one group, with just the contributions that wait for it, and the largest group is first. No uncovered contribution is left out of the groups, and no group is for a company that has been bought.
-- A release's report is that same report, and `unrecorded` has just the references with no contribution. So each reference is in exactly one of its four lists, given that at most one contribution has it.
-- The check for a sign-off passes exactly when the release has a reference, each has a contribution, and all of their coauthors are covered. It then gives the decision on each of those contributions, and no other.
-- Of the references that are decided for the affected releases, each is noted as uncovered, ambiguous or unrecorded exactly when it is. A release is affected exactly when it has a noted reference, and each of its lists has just those of that kind.
+- A release's report follows the same rules, and `unrecorded` has just the references with no contribution. So each reference is in exactly one of the four lists, since the database lets only one of a project's contributions have it.
+- The check for a sign-off passes exactly when the release isn't empty, each reference has a contribution, and all of their coauthors are covered. The evidence that it gives has the decision on each of those contributions, and no other. That the route makes this check, refuses a release that's already signed off, and saves that evidence is only tested.
+- A release counts as affected exactly when one of its references is uncovered, ambiguous or unrecorded, and each of its three lists has just the references of that kind. That the route goes through every signed-off release, with all of its references, is only tested.
 
 **Proved,** of the routes:
-- A project's or a release's report route replies with the JSON of that report, made from one database snapshot. `GET /contributions/:id` replies with the decision from the records that it loaded for that contribution's project and authors.
-- Only an account with the right role is let in as a coordinator, a release manager, a reviewer or a signer. A signer acts under their own account, with the companies that were looked up for it.
-- A sign-off is only saved after its transaction has looked the release up as a draft, and found the same set of references that the evidence was made for. That the route saves the evidence that the check gave is only tested.
-- The check on a new end passes exactly when that's no earlier than the start, and no later than the present end unless an extension is both asked for and allowed. That each route makes this check, and allows none for an approval, is only tested.
+- The two report routes, and `GET /contributions/:id`, reply with what was decided from the records that they loaded. That those records are all from one moment is only tested.
+- The checks for a coordinator, a release manager and a signer each let in only that role. The one for reading all of the records lets in only the first two. Finding the caller's role and companies, and that each route uses the right check, is only tested.
+- The transaction that saves a sign-off also reads the release's references, and only saves a sign-off that was made for exactly those.
+- The check on a new end passes exactly when that's no earlier than the start, and no later than the present end unless an extension is both asked for and allowed. That each route makes this check, and allows no extension of an approval, is only tested.
 
-**Where the proofs stop.** They don't see which rows a statement returns or changes, or how a value is spelled in JSON. They're about calls that return: deciding panics if acquisitions form a circle, which the database refuses, and so does a report if no name was loaded for a missing party.
+**Where the proofs stop.** They don't see what the SQL does, or how a value is spelled in JSON. Nor do they promise that a request gets an answer. It can run into a limit of time or size, and it panics if acquisitions form a circle, which the database refuses, or if no name was loaded for a missing party.
 
 **Checked at run time,** by the database, whichever route or program writes:
 - An approval is only added or ended in the name of a signer of its agreement's company, or of a company that's recorded as its owner at the time. The service's own writes have to name the caller, but another program could name any such signer.
 - Approvals and agreements are never deleted. Their terms never change, apart from the end, which can be moved but not removed. An approval never gains a day.
 - Each company whose signer ends an approval is remembered. No later entry for that person and agreement is added in the name of a signer of a company below it.
 - An acquisition isn't deleted while an approval rests on it. Another program could get around that by editing its companies, or by deleting two in a chain in one transaction.
-- A sign-off is never changed or deleted, and nor is its release. No reference is added to that release or removed from it afterward, though a program that doesn't use serializable transactions could slip one in during the sign-off.
+- A sign-off is never changed or deleted, and nor is its release. No reference is added to that release or removed from it afterward, though a program that doesn't use serializable transactions could slip one in during the sign-off. The database doesn't check that a new sign-off's evidence is true, so another program could add a false one.
 - A company is acquired once, acquisitions never form a circle, an author's approvals under one agreement never overlap, and no period ends before it starts.
 
 **Only tested:**
