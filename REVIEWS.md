@@ -32,3 +32,34 @@ Each of these was seen, and follows the rules as they're written. The first four
 7. **The list of affected releases only gets slower.** It has no filter, and a signed-off release stays for good. With releases of 50,000, it took 5 s for 110, 15 s for 365 and 44 s for 1,100. At that rate it would reach its 2 minutes at about 3,000. Like the reports, it also has a limit of 30 s of processor time, which README.md leaves out.
 
 Two more gaps were seen that the owner has already settled: a company can't be sold twice, and a signer can confirm a new address that overlaps the old job by a day.
+
+## 2027-01-07, a second review, of eb9ab9e
+
+One bug, in how long a large project's report takes. No wrong decision or lost data was found. The code hasn't changed since the review above, so its bug and its seven points are still open.
+
+### What was tried
+All of it ran on the server and Postgres 15, and is what the review above doesn't list.
+- The same report many times over, alone and 16 at once, in a database with one project and with hundreds. Reports and affected releases with up to 2 million contributions.
+- People, histories, approvals, withdrawals, acquisitions and contributions, sent by 32 clients at once. Every paged list was then read in pages of 1, 7 and 500.
+- 24 sign-offs of 50,000 references at once. One while its own references were being rebased, and one while other releases were being made, signed off and deleted.
+- Cutting the database's connections 3,362 times, while 300 releases were made, rebased and signed off, with retries by idempotency key. Nothing was lost or doubled.
+- Upgrading a database that was written by 7deef61, and restoring a dump. The report, the evidence and the rules that were tried all held.
+- Misspelled fields, empty filters, a second agreement after a withdrawal, and revoking a token that's in use.
+
+### Bug
+**1. A project's report that takes 0.3 s sometimes takes from 17 s to over 2 minutes, and can hold up other projects' sign-offs.**
+- **Input.** Project 1 has agreements with 200 companies, each with 100 approved employees, and with 2,000 independent authors. It has 200,000 contributions, each by one of those 22,000 people in turn. There are 100 other projects, with one agreement each. Record all of that through the routes, and wait a minute, or load it by SQL and run `vacuum analyze`. Then send `GET /projects/1/report` eight times in a row, on one connection.
+- **Right answer.** Each takes about as long as the others, since no record changes. README.md gives about 6 s for 200,000 contributions, and has the limit of 2 minutes as a concern for projects of over a million.
+- **What happened.** The sixth took 17 s, and the others 0.3 s. It happened again after a restart, and now and then on a later request.
+  - With four clients doing that at once, each one's sixth took about 55 s, and over 90 s in another run. Meanwhile, signing off a release of one reference, in another project, took 45 s.
+  - With 40,000 employees and 8,000 independent authors, the sixth took 102 s. With 500 other projects and two clients, both got 504 after 2 minutes, `{"error":"the request took too long"}`. A retry took 0.5 s.
+  - It depends on the mix of records. It wasn't seen with a single project, as in test/large.py, and with 12,000 independent authors the sixth took only 2.4 s. The time was spent in Postgres, reading approvals.
+
+### For the owner to decide
+Each of these was seen, and breaks no written rule. The first two could let work ship without permission.
+
+1. **An owner's withdrawal doesn't reach a second agreement.** Foundry's signer withdraws Mei under Startup's agreement. Startup signs again with the same project, with `survives_acquisition`, and a coordinator records that. Startup's signer then gets 201 for approving her under it, and her later work is cleared, with Foundry shown as its employer.
+2. **An empty search finds everything.** `GET /people?email=` lists people as if there were no filter, though `?email=%20` gets 400. So does `?reference=`, for contributions. A script that looks up a blank address, and approves the first result, would approve the wrong person.
+3. **Revoking a token doesn't stop a sign-off that's under way.** The revocation got 204, and the token's next request 401. Its waiting sign-off then got 204, which is final. The bug above can keep one waiting for most of a minute.
+4. **Deleting a mistaken acquisition leaves its signer's withdrawals.** A company is wrongly recorded as buying Startup, and its signer ends Mei's approval on its first day. Deleting the acquisition gets 204, with no warning, and her work stays uncovered.
+5. **`GET /healthz` gives 200 while the database can't be reached,** and reports get 503.
