@@ -1851,18 +1851,101 @@ test "a new reference leaves other projects alone, and frees the old one" {
   })
 }
 
-test "a signed-off release keeps the old reference and its evidence, and is affected meanwhile" {
+test "a signed-off release keeps the old reference and its evidence, and isn't affected" {
   with_server(() => {
     linux = add_linux()
     (shipped, draft) = (linux.ship("v1", "a1 b2"), linux.draft("v2", "a1 b2"))
     kept = linux.evidence(shipped).body
     expect rename(linux.cora, a1_id, "f6").status() == 204
-    expect linux.lists(shipped) == "b2|||a1" and linux.lists(draft) == "b2 f6|||"
-    expect linux.affected() == "v1: ||a1" and linux.evidence(shipped).body == kept
+    expect linux.lists(shipped) == "b2 a1|||" and linux.lists(draft) == "b2 f6|||"
+    expect linux.affected() == "" and linux.evidence(shipped).body == kept
 
     expect rename(linux.cora, a1_id, "a1").status() == 204
     expect linux.lists(shipped) == "b2 a1|||" and linux.lists(draft) == "b2 a1|||"
     expect linux.affected() == "" and linux.evidence(shipped).body == kept
+  })
+}
+
+test "a withdrawal reaches shipped work that was rebased, even once other work has its reference" {
+  with_server(() => {
+    linux = add_linux()
+    v1 = linux.ship("v1", "a1 b2")
+    (kept, before) = (linux.evidence(v1).body, linux.report(v1).body)
+    expect rename(linux.cora, a1_id, "f6").status() == 204
+    expect linux.affected() == "" and linux.report(v1).body == before
+
+    expect end(linux.foundry.signer, "/approvals/1", "2023-01-01").status() == 204
+    withdrawn = linux.report(v1)
+    expect linux.affected() == "v1: a1||" and linux.lists(v1) == "b2|a1||"
+    expect withdrawn.json_at("missing_signatures")
+      == `[{"party":{"company":1},"name":"foundry","contribution_ids":[1]}]`
+    expect listed(linux.project_report(), "uncovered") == "c3 f6"
+
+    _ = id_of(contribute(linux.cora, linux.project, "a1", "2021-01-01", by_mei))
+    expect listed(linux.project_report(), "cleared") == "a1 b2"
+    expect linux.affected() == "v1: a1||" and linux.report(v1).body == withdrawn.body
+    expect linux.evidence(v1).body == kept
+  })
+}
+
+test "one reference stands for different work in two releases, until the older work is deleted" {
+  with_server(() => {
+    linux = add_linux()
+    _ = linux.ship("v1", "a1")
+    expect rename(linux.cora, a1_id, "f6").status() == 204
+    _ = id_of(contribute(linux.cora, linux.project, "a1", "2024-06-01", by_mei))
+    _ = linux.ship("v2", "a1")
+    expect end(linux.foundry.signer, "/approvals/1", "2024-01-01").status() == 204
+    expect linux.affected() == "v2: a1||"
+
+    expect linux.cora.delete("/contributions/{a1_id}").status() == 204
+    expect linux.affected() == "v1: a1||, v2: a1||"
+  })
+}
+
+test "deleted work isn't replaced by other work that the same evidence names" {
+  with_server(() => {
+    linux = add_linux()
+    v1 = linux.ship("v1", "a1 b2")
+    expect linux.cora.delete("/contributions/{b2_id}").status() == 204
+    expect rename(linux.cora, a1_id, "b2").status() == 204
+    expect linux.lists(v1) == "a1|||b2" and linux.affected() == "v1: ||b2"
+    expect linux.report(v1).text_at("cleared.0.written_on") == "2023-06-01"
+
+    expect rename(linux.cora, a1_id, "f6").status() == 204
+    _ = id_of(contribute(linux.cora, linux.project, "b2", "2022-03-01", ["wei@foundry.cn"]))
+    expect linux.lists(v1) == "a1|b2||" and linux.affected() == "v1: b2||"
+  })
+}
+
+// These are the rows of the build with 34 migrations. v1 and v2 were signed off before their two
+// contributions swapped references. Another program signed off v3, with no evidence. Nobody is
+// recorded, so all of the work is ambiguous.
+test "a sign-off from before the upgrade follows its work too" {
+  old_rows: List<Sql> = [
+    """
+      insert into project (name) values ('Linux');
+      insert into contribution (project_id, reference, written_on, authors)
+        values (1, 'b2', '2023-06-01', array['a@b']), (1, 'a1', '2022-03-01', array['a@b']);
+      insert into release (project_id, name) values (1, 'v1'), (1, 'v2'), (1, 'v3');
+      insert into release_reference values (1, 'a1'), (2, 'b2'), (3, 'a1')
+      """,
+    """
+      insert into sign_off values
+        (1, 1, now(), '[\{"id":1,"reference":"a1","verdict":"cleared"}]'),
+        (2, 1, now(), '[\{"id":2,"reference":"b2","verdict":"cleared"}]'),
+        (3, 1, now(), '[]')
+      """,
+  ]
+
+  test_db.run(main, database.Migrations.steps[..34], inserts: old_rows, () => {
+    cora = add_account("cora", "coordinator")
+    for (release, reference, id) in [(1, "a1", 1), (2, "b2", 2), (3, "a1", 2)] {
+      shown = cora.get("/releases/{release}/report")
+      expect listed(shown, "ambiguous") == reference and shown.int_at("ambiguous.0.id") == id
+      expect bare(cora.get("/projects/1/affected-releases"), "items.{release - 1}.ambiguous")
+        == reference
+    }
   })
 }
 
@@ -1900,7 +1983,7 @@ test "a change of reference and another request act as if one came first" {
     ("rename a1 g7", ["204 204 b2 g7|||", "204 204 b2 f6|||"]),
     ("delete a1", ["204 204 b2|||f6", "404 204 b2|||a1"]),
     ("remove a1", ["204 204 b2 f6|||", "204 204 b2|||"]),
-    ("sign off", ["204 204 b2 f6|||", "204 204 b2|||a1"]),
+    ("sign off", ["204 204 b2 f6|||", "204 204 b2 a1|||"]),
   )
 
   with_server(() => {
