@@ -2218,6 +2218,22 @@ fn compare_releases(client: TestClient, expected: model.Shipping) {
   })
 }
 
+// The harm: shipped work isn't cleared, and its release doesn't say so. This doesn't ask the model.
+fn check_nothing_is_hidden(client: TestClient, release: Int) {
+  kept = client.get("/releases/{release}/sign-off")
+  if kept.status() == 404 { return }
+
+  items = client.get("/projects/1/affected-releases").json_at("items")
+  flagged = json.decode<List<AffectedRelease>>(items)
+    .filter(one => one.id == release)
+    .flat_map(one => one.uncovered + one.ambiguous)
+  for shipped in json.decode<List<Decision>>(kept.json_at("cleared")) {
+    today = client.get("/contributions/{Int(shipped.id)}")
+    if today.status() == 404 { continue }
+    expect flagged.has(shipped.reference) == (today.text_at("verdict") != "cleared")
+  }
+}
+
 test "releases are reported, signed off and affected as the model says, in any order of steps" (
   seed: Int,
 ) {
@@ -2244,7 +2260,10 @@ test "releases are reported, signed off and affected as the model says, in any o
       }
 
       expect reply.status() == expected.apply(step)
-      if count % 15 == 0 { compare_releases(cora, expected) }
+      if count % 15 == 0 {
+        for release in 1..=3 { check_nothing_is_hidden(cora, release) }
+        compare_releases(cora, expected)
+      }
     }
   })
 }

@@ -393,11 +393,22 @@ pub fn Shipping.any_step(self, edit rng: Rng) -> ReleaseStep {
   :record(references[at], names[rng.below(2)], rng.below(days))
 }
 
+// The work that one of a release's references stands for. A draft has no evidence to name any.
+fn Shipping.work_for(self, release: Release, reference: Text) -> Work? {
+  evidence = release.evidence else []
+  for work in @works {
+    if evidence.any(kept => Int(kept.id) == work.id and kept.reference == reference) { return work }
+  }
+
+  holder = try @works.first_where(work => work.reference == reference)
+  if evidence.any(kept => Int(kept.id) == holder.id) { none } else { holder }
+}
+
 // One of the three lists in a release's report.
 pub fn Shipping.list(self, release: Release, verdict: Verdict) -> List<Decision> {
-  @works
-    .filter(work => release.references.has(work.reference))
-    .sorted_by(work => work.today)
+  release.references
+    .filter_map(reference => @work_for(release, reference).map(work => Work { ..work, reference }))
+    .sorted_by(work => (work.today, work.id))
     .map(work => Decision {
       ..expected_decision(@story, work.id, [work.author], work.today),
       reference: work.reference,
@@ -410,7 +421,7 @@ pub fn Shipping.problems(self, release: Release) -> List<List<Text>> {
   own = references.filter(one => release.references.has(one))
   [Verdict.uncovered, Verdict.ambiguous].map(verdict => {
     own.filter(one => @list(release, verdict).any(decision => decision.reference == one))
-  }) + [own.filter(one => not @works.any(work => work.reference == one))]
+  }) + [own.filter(one => @work_for(release, one) is none)]
 }
 
 // Returns the status with which the server should answer, and takes the step unless it's refused.
