@@ -1,9 +1,7 @@
 # Notes
 
 ## Open questions about the spec
-It has the answer that the program gives today.
-
-1. **What should a new reference do to a signed-off release that has the old one?** The ticket says that each release gets the new one, but rule 12 says that a signed-off release's references never change, and the rule is kept. A sign-off freezes no other record, so the request still gets 204, and the contribution and the drafts change. The signed-off release keeps the old reference and its evidence. It's then affected, with that reference unrecorded, just as when the contribution was deleted and typed in again. Changing the reference back undoes that. The alternatives are to refuse the request with 409, or to make an exception to rule 12.
+There are none.
 
 ## Rules that must always hold
 1. A contribution is cleared only when every coauthor was covered on its writing date.
@@ -21,6 +19,7 @@ It has the answer that the program gives today.
 13. Each reference of a release is in exactly one of its report's four lists.
 14. A new reference changes nothing else in a contribution's decision, so it never clears work that wasn't cleared.
 15. A change of reference takes effect whole or not at all, and no report shows it half done, even when requests arrive together.
+16. While a signed-off contribution exists, its release is affected whenever that work isn't cleared, whatever happens to references.
 
 ## Other rules
 The owner has settled these:
@@ -40,7 +39,8 @@ The owner has settled these:
 - An acquirer may sign afterward for earlier work alone.
 - A release is a set of references, matched exactly to its own project's contributions. A reference needn't be recorded yet, and may be in several releases.
 - An empty release can't be signed off. There's no override, and work outside a release never blocks it.
-- A sign-off freezes no other record, and clears nothing in any other report or release. If a contribution is deleted and recorded again, the release uses the new one.
+- A sign-off freezes no other record, and clears nothing in any other report or release. So its work may still be given new references.
+- In a signed-off release's report, and in the affected releases, a reference stands for the contribution that its evidence names, whatever that's called today. Only if that one has been deleted does it stand for the one that has the reference today. If none has it, or the same evidence already names that one, it's unrecorded.
 - A signed-off release is affected for as long as one of its references isn't cleared today. Work that's still cleared, even by another agreement, doesn't count.
 - When a contribution gets a new reference, each of its project's drafts that has the old one gets the new one in its place. That's the only way in which a coordinator changes a release. The old reference isn't kept as a second name, and may be recorded again.
 

@@ -109,7 +109,9 @@ Reports, sign-offs and the affected releases have the project report's limits. I
 
 `PUT /contributions/:id/reference` gives a contribution its new reference, and answers 204. It keeps its id, writing date and authors, and the old reference is free to be recorded again. A reference gets the same 400 or 409 (`reference_taken`) as when recording, except that the contribution's present one gets 204 and changes nothing.
 
-Each of the project's drafts that has the old reference gets the new one in its place. With 110 drafts of 50,000, that took about 20 ms. **A signed-off release keeps the old reference,** and its evidence. So it's then listed as affected, with that reference unrecorded.
+Each of the project's drafts that has the old reference gets the new one in its place. With 110 drafts of 50,000, that took about 20 ms.
+
+**A signed-off release keeps the old reference,** and its evidence. In its report, and in the affected releases, each reference stands for the contribution that the evidence names, and shows today's decision on it. Only if that contribution has been deleted does the reference stand for the one that has it today. If none has it, or the same evidence already names that one, it's unrecorded. That holds for older sign-offs too, so the first start after an upgrade reads their evidence, which took 30 s for 110 releases of 50,000.
 
 ## What's proved, and what isn't
 

@@ -212,6 +212,9 @@ ReleaseReferences is tables.Shared { name = "release_reference" }
 pub type SignOffs {}
 SignOffs is tables.Shared { name = "sign_off" }
 
+pub type Shipments {}
+Shipments is tables.Shared { name = "shipment" }
+
 type Editable<T> = sql.Writable<T, sql.Everyone>
 
 // ## What anyone who is signed in may read
@@ -230,6 +233,7 @@ pub fn Reviewer.approvals(self) -> sql.Rows<Approvals> { Approvals.rows().read_o
 pub fn Reviewer.contributions(self) -> sql.Rows<Contributions> { Contributions.rows().read_only() }
 pub fn Reviewer.releases(self) -> sql.Rows<Releases> { Releases.rows().read_only() }
 pub fn Reviewer.sign_offs(self) -> sql.Rows<SignOffs> { SignOffs.rows().read_only() }
+pub fn Reviewer.shipments(self) -> sql.Rows<Shipments> { Shipments.rows().read_only() }
 
 pub fn Reviewer.release_references(self) -> sql.Rows<ReleaseReferences> {
   ReleaseReferences.rows().read_only()

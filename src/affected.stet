@@ -4,12 +4,12 @@ import server/db { Tx }
 import server/http
 import server/verbs { Verbs }
 import ./access { Reviewer }
-import ./ids { ProjectId, ReleaseId }
+import ./ids { ContributionId, ProjectId, ReleaseId }
 import ./projects
-import ./release_report { Contents, has_verdict, is_unrecorded }
 import ./releases { Release }
-import ./report
-import ./verdicts
+import ./report { Snapshot }
+import ./shipments { Catalog, Entry }
+import ./verdicts { Verdict, is_every_author_covered, verdict_for }
 
 pub fn add_routes(edit router: http.Router<Text>) {
   router.with(report.limits, group => {
@@ -17,26 +17,31 @@ pub fn add_routes(edit router: http.Router<Text>) {
   })
 }
 
-// The references that aren't cleared.
-data Problems { uncovered: Set<Text>, ambiguous: Set<Text>, unrecorded: Set<Text> }
+// The contributions that aren't cleared.
+data Problems { uncovered: Set<ContributionId>, ambiguous: Set<ContributionId> }
 
-fn problems_in(contents: Contents) -> Problems {
-  claim every reference: Text {
-    result.uncovered.has(reference) == has_verdict(contents, reference, :uncovered)
-      and result.ambiguous.has(reference) == has_verdict(contents, reference, :ambiguous)
-      and result.unrecorded.has(reference) == is_unrecorded(contents, reference)
+spec fn has_verdict(recorded: Snapshot, id: ContributionId, verdict: Verdict) -> Bool {
+  any work in recorded.contributions {
+    work.id == id and verdict_for(recorded.records, work) == verdict
+  }
+}
+
+fn problems_in(recorded: Snapshot) -> Problems {
+  claim every id: ContributionId {
+    result.uncovered.has(id) == has_verdict(recorded, id, :uncovered)
+      and result.ambiguous.has(id) == has_verdict(recorded, id, :ambiguous)
   }
 
-  shown = contents.report()
-  spec works = contents.recorded.contributions
-  spec records = contents.recorded.records
-  proof verdicts.has_its_references(shown.recorded.value.uncovered, :uncovered, records, works)
-  proof verdicts.has_its_references(shown.recorded.value.ambiguous, :ambiguous, records, works)
-  Problems {
-    uncovered: Set.of(shown.recorded.value.uncovered.map(decision => copy decision.reference)),
-    ambiguous: Set.of(shown.recorded.value.ambiguous.map(decision => copy decision.reference)),
-    unrecorded: Set.of(shown.unrecorded),
+  var problems = Problems { uncovered: Set(), ambiguous: Set() }
+  for work in recorded.contributions {
+    match verdicts.decide(recorded.records, work).verdict {
+      :cleared => {}
+      :uncovered => problems.uncovered.add(work.id)
+      :ambiguous => problems.ambiguous.add(work.id)
+    }
   }
+
+  problems
 }
 
 data Affected is Json {
@@ -47,46 +52,59 @@ data Affected is Json {
   unrecorded: List<Text>,
 }
 
-fn Problems.effect_on(self, release: Release, references: Set<Text>) -> Affected? {
-  claim (result is not none) == any reference in references {
-    @uncovered.has(reference) or @ambiguous.has(reference) or @unrecorded.has(reference)
+fn is_among(entry: Entry, ids: Set<ContributionId>) -> Bool {
+  entry.contribution_id is some(id) and ids.has(id)
+}
+
+fn sorted_references(entries: [Entry]) -> List<Text> {
+  entries.map(entry => copy entry.reference).sorted()
+}
+
+// `entries` have the contributions that the release's references stand for today.
+fn Problems.effect_on(self, release: Release, entries: [Entry]) -> Affected? {
+  claim (result is not none) == any entry in entries {
+    is_among(entry, @uncovered) or is_among(entry, @ambiguous) or entry.contribution_id is none
   }
 
   claim if result is some(shown) {
     every one: Text {
-      shown.uncovered.has(one) == (references.has(one) and @uncovered.has(one))
-        and shown.ambiguous.has(one) == (references.has(one) and @ambiguous.has(one))
-        and shown.unrecorded.has(one) == (references.has(one) and @unrecorded.has(one))
+      shown.uncovered.has(one)
+          == (any entry in entries { entry.reference == one and is_among(entry, @uncovered) })
+        and shown.ambiguous.has(one)
+          == (any entry in entries { entry.reference == one and is_among(entry, @ambiguous) })
+        and shown.unrecorded.has(one)
+          == (any entry in entries { entry.reference == one and entry.contribution_id is none })
     }
   }
 
-  uncovered = references.intersection(@uncovered).keys().sorted()
-  ambiguous = references.intersection(@ambiguous).keys().sorted()
-  unrecorded = references.intersection(@unrecorded).keys().sorted()
+  uncovered = sorted_references(entries.filter(entry => is_among(entry, @uncovered)))
+  ambiguous = sorted_references(entries.filter(entry => is_among(entry, @ambiguous)))
+  unrecorded = sorted_references(entries.filter(entry => entry.contribution_id is none))
   if uncovered.is_empty() and ambiguous.is_empty() and unrecorded.is_empty() { return none }
   Affected { id: release.id, name: release.name, uncovered, ambiguous, unrecorded }
 }
 
 data AllAffected is Json { items: List<Affected> }
 
-// Releases often share most of their references. So each reference is decided once, and the
-// releases are then gone through one at a time.
+// Releases often share most of their work. So each contribution is decided once, and the releases
+// are then gone through one at a time.
 fn list_affected(by: Reviewer, request: http.Request, id: ProjectId) -> AllAffected {
   var no_stream = ()
   db.long_snapshot(edit no_stream, (tx, _) => {
     projects.check_exists(edit tx, id)
     shipped = releases.signed_off_in(by, edit tx, id)
-    var everything = Set<Text>()
+    var everything = Set<Entry>()
     for release in shipped {
-      everything.add_all(releases.references_of(by, edit tx, release.id))
+      everything.extend(shipments.entries_of(by, edit tx, release.id))
     }
 
-    contents = release_report.load(by, edit tx, id, everything)
-    problems = request.compute(() => problems_in(contents))
+    recorded = shipments.load(by, edit tx, id, everything.keys())
+    (today, problems) =
+      request.compute(() => (Catalog(recorded.contributions), problems_in(recorded)))
     var items = List<Affected>()
     for release in shipped {
-      references = releases.references_of(by, edit tx, release.id)
-      if problems.effect_on(release, references) is some(affected) { items.push(affected) }
+      entries = today.follow(shipments.entries_of(by, edit tx, release.id))
+      if problems.effect_on(release, entries) is some(affected) { items.push(affected) }
     }
 
     AllAffected { items }

@@ -335,5 +335,45 @@ pub Migrations is db.Schema {
       "release_reference",
       "not exists (select 1 from sign_off where sign_off.release_id = old.release_id)",
     ),
+    // Evidence is too slow to parse for each request. So this keeps a signed-off release's
+    // references, and beside each the id that its evidence names, whichever route or program
+    // writes. An id is only null if another program's evidence left the reference out. Postgres
+    // never runs a full join as a nested loop, however small it takes the release to be.
+    db.step(
+      "create_shipment",
+      """
+        create table shipment (
+          release_id bigint primary key references release,
+          signed_references text[] not null,
+          contribution_ids bigint[] not null);
+        create function shipment_of(kept sign_off) returns setof shipment language plpgsql
+          set plan_cache_mode = force_custom_plan as $$
+          begin
+            return query
+              select kept.release_id,
+                coalesce(array_agg(reference), array[]::text[]),
+                coalesce(array_agg(decision.id), array[]::bigint[])
+              from (select reference from release_reference where release_id = kept.release_id) own
+                full join json_to_recordset(kept.cleared) decision (reference text, id bigint)
+                  using (reference);
+          end $$;
+        create function record_shipment() returns trigger language plpgsql as $$
+          begin
+            insert into shipment select * from shipment_of(new);
+            return null;
+          end $$;
+        create trigger record_shipment after insert on sign_off
+          for each row execute function record_shipment()
+        """,
+    ),
+    db.step(
+      "fill_shipment",
+      """
+        insert into shipment select made.* from sign_off, shipment_of(sign_off) made
+        on conflict do nothing
+        """,
+    ),
+    db_rules.on_update("shipment_is_final", "shipment", "false"),
+    db_rules.on_delete("shipment_is_kept", "shipment", "false"),
   ]
 }

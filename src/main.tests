@@ -1483,6 +1483,8 @@ test "the database keeps a signed-off release, with its references and its evide
 
     expect not is_accepted("update sign_off set cleared = '[]'")
     expect not is_accepted("delete from sign_off")
+    expect not is_accepted("update shipment set contribution_ids = array[2]")
+    expect not is_accepted("delete from shipment")
     expect not is_accepted("update release set project_id = 2 where id = {shipped}")
     for (from, to) in [(shipped, draft), (draft, shipped)] {
       expect not is_accepted(

@@ -6,9 +6,10 @@ import server/http
 import server/verbs { Verbs }
 import ./access { Reviewer }
 import ./ids { ProjectId, ReleaseId }
-import ./releases
+import ./releases { Release }
 import ./report { Report, Snapshot }
-import ./verdicts { Verdict, is_list_of, times_named, verdict_for }
+import ./shipments
+import ./verdicts { times_named }
 
 pub fn add_routes(edit router: http.Router<Text>) {
   router.with(report.limits, group => group.read("GET /releases/:id/report", show_report))
@@ -28,16 +29,24 @@ fn show_report(by: Reviewer, request: http.Request, id: ReleaseId) -> http.Respo
   var no_stream = ()
   contents = db.long_snapshot(edit no_stream, (tx, _) => {
     release = releases.find(by, edit tx, id)
-    load(by, edit tx, release.project_id, releases.references_of(by, edit tx, id))
+    match release.status {
+      :draft => load_draft(by, edit tx, release.project_id, releases.references_of(by, edit tx, id))
+      :signed_off => load_signed_off(by, edit tx, release)
+    }
   })
 
   http.json(200, request.compute(() => json.encode(contents.report())))
 }
 
-// Some references, and the contributions that have them.
+// A release's references, and the contributions that they stand for, under those references.
 pub data Contents { references: Set<Text>, recorded: Snapshot }
 
-pub fn load(by: Reviewer, edit tx: Tx, project: ProjectId, take references: Set<Text>) -> Contents {
+pub fn load_draft(
+  by: Reviewer,
+  edit tx: Tx,
+  project: ProjectId,
+  take references: Set<Text>,
+) -> Contents {
   // Postgres may reuse a plan from when the table was small, which compares each contribution with
   // each reference. A new plan uses an index or a hash. The setting ends with the transaction.
   _ = tx.one<Text>("select set_config('plan_cache_mode', 'force_custom_plan', true)")
@@ -47,17 +56,18 @@ pub fn load(by: Reviewer, edit tx: Tx, project: ProjectId, take references: Set<
   Contents { references, recorded }
 }
 
-pub data ReleaseReport is Json { recorded: Flat<Report>, unrecorded: List<Text> }
-
-pub spec fn is_unrecorded(contents: Contents, reference: Text) -> Bool {
-  contents.references.has(reference)
-    and every work in contents.recorded.contributions { work.reference != reference }
+fn load_signed_off(by: Reviewer, edit tx: Tx, release: Release) -> Contents {
+  signed = shipments.entries_of(by, edit tx, release.id)
+  var recorded = shipments.load(by, edit tx, release.project_id, signed)
+  recorded.contributions = shipments.as_signed(recorded.contributions, signed)
+  Contents { references: Set.of(signed.map(entry => copy entry.reference)), recorded }
 }
 
-pub spec fn has_verdict(contents: Contents, reference: Text, verdict: Verdict) -> Bool {
-  any work in contents.recorded.contributions {
-    work.reference == reference and verdict_for(contents.recorded.records, work) == verdict
-  }
+pub data ReleaseReport is Json { recorded: Flat<Report>, unrecorded: List<Text> }
+
+spec fn is_unrecorded(contents: Contents, reference: Text) -> Bool {
+  contents.references.has(reference)
+    and every work in contents.recorded.contributions { work.reference != reference }
 }
 
 spec fn times_listed(shown: ReleaseReport, reference: Text) -> Int {

@@ -26,7 +26,8 @@ data Reading { release: ReleaseId, at: Moment, contents: Contents }
 fn read_draft(by: Reviewer, edit tx: Tx, id: ReleaseId) -> Reading {
   at = row.required(tx.one<Moment>("select now()"))
   project = releases.find_draft(by, edit tx, id).project_id
-  contents = release_report.load(by, edit tx, project, releases.references_of(by, edit tx, id))
+  contents =
+    release_report.load_draft(by, edit tx, project, releases.references_of(by, edit tx, id))
   Reading { release: id, at, contents }
 }
 
