@@ -32,6 +32,12 @@ fn problems_in(recorded: Snapshot) -> Problems {
       and result.ambiguous.has(id) == has_verdict(recorded, id, :ambiguous)
   }
 
+  claim every work in recorded.contributions {
+    is_every_author_covered(recorded.records, work)
+      or result.uncovered.has(work.id)
+      or result.ambiguous.has(work.id)
+  }
+
   var problems = Problems { uncovered: Set(), ambiguous: Set() }
   for work in recorded.contributions {
     match verdicts.decide(recorded.records, work).verdict {
@@ -82,6 +88,28 @@ fn Problems.effect_on(self, release: Release, entries: [Entry]) -> Affected? {
   unrecorded = sorted_references(entries.filter(entry => entry.contribution_id is none))
   if uncovered.is_empty() and ambiguous.is_empty() and unrecorded.is_empty() { return none }
   Affected { id: release.id, name: release.name, uncovered, ambiguous, unrecorded }
+}
+
+// The harm: shipped work has an author who isn't covered, and its release doesn't say so. Nothing
+// is assumed here about what any work is called today.
+claim every recorded: Snapshot, release: Release, signed: List<Entry> {
+  if problems_in(recorded) returns problems {
+    if Catalog(recorded.contributions) returns today {
+      if today.follow(signed) returns entries {
+        if problems.effect_on(release, entries) returns effect {
+          every work in recorded.contributions {
+            is_every_author_covered(recorded.records, work) or every entry in signed {
+              if entry.contribution_id == work.id { warns_of(effect, entry.reference) }
+            }
+          }
+        }
+      }
+    }
+  }
+}
+
+spec fn warns_of(effect: Affected?, reference: Text) -> Bool {
+  effect is some(shown) and (shown.uncovered.has(reference) or shown.ambiguous.has(reference))
 }
 
 data AllAffected is Json { items: List<Affected> }

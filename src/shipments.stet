@@ -76,6 +76,31 @@ fn Catalog.find(self, entry: Entry, named: Set<ContributionId>) -> ContributionI
 
 // Returns those of `works` that a release stands for, under the references that were signed off.
 pub fn as_signed(works: [Contribution], signed: [Entry]) -> List<Contribution> {
+  claim every shown in result {
+    any work in works {
+      shown == Contribution { ..work, reference: shown.reference } and any entry in signed {
+        entry.reference == shown.reference and stands_for(entry, work.id, signed, Catalog(works))
+      }
+    }
+  }
+
+  claim every work in works {
+    every entry in signed {
+      if stands_for(entry, work.id, signed, Catalog(works)) {
+        any shown in result { shown.id == work.id }
+      }
+    }
+  }
+
+  // The harm: work that was shipped, and still exists, is left out of its release's report.
+  claim every work in works {
+    every entry in signed {
+      if entry.contribution_id == work.id {
+        any shown in result { shown.id == work.id }
+      }
+    }
+  }
+
   var references = Map<ContributionId, Text>()
   for entry in Catalog(works).follow(signed) {
     if entry.contribution_id is some(id) { references[id] = entry.reference }
