@@ -1820,6 +1820,40 @@ test "a draft that had the new reference already has the contribution once" {
   })
 }
 
+test "undoing a mistaken change leaves each draft with the reference that it had before" {
+  with_server(() => {
+    linux = add_linux()
+    (v1, v2, v3) = (linux.draft("v1", "a1"), linux.draft("v2", "f6"), linux.draft("v3", "a1 f6"))
+    expect rename(linux.cora, a1_id, "f6").status() == 204
+    for draft in [v1, v2, v3] { expect linux.lists(draft) == "f6|||" }
+
+    kill()
+    start([])
+    expect rename(linux.cora, a1_id, "a1").status() == 204
+    expect linux.lists(v1) == "a1|||"
+    for draft in [v2, v3] {
+      expect linux.lists(draft) == "a1|||f6"
+      expect sign_off(linux.remy, draft).status() == 409
+    }
+
+    expect change(linux.remy, v3, remove: ["f6"]).status() == 204
+    expect sign_off(linux.remy, v3).status() == 204
+  })
+}
+
+test "a reference that a draft had first is kept until it's removed, even if it's sent again" {
+  with_server(() => {
+    linux = add_linux()
+    (v1, v2) = (linux.draft("v1", "f6 g7"), linux.draft("v2", "f6"))
+    expect rename(linux.cora, a1_id, "f6").status() == 204
+    expect change(linux.remy, v1, ["f6"]).status() == 204
+    expect change(linux.remy, v2, remove: ["f6"]).status() == 204
+    expect change(linux.remy, v2, ["f6"]).status() == 204
+    for reference in ["f6", "g7"] { expect rename(linux.cora, a1_id, reference).status() == 204 }
+    expect linux.lists(v1) == "g7|||f6" and linux.lists(v2) == "g7|||"
+  })
+}
+
 test "a refused reference leaves a draft alone, and an accepted one doesn't clear it" {
   with_server(() => {
     linux = add_linux()
