@@ -2051,6 +2051,38 @@ test "a change of reference and another request act as if one came first" {
   })
 }
 
+// The draft has f6 first, and a1 then gets it. Each outcome is the rival's status, and then the
+// draft's references.
+test "only a release manager takes out a reference that a draft had first, whatever races" {
+  set_time_limit(5m)
+  (rival, outcomes) = each(
+    ("rename a1 h8", "204 b2 f6 g7|204 b2 f6 h8"),
+    ("rename b2 f6", "409 b2 f6 g7|204 f6 g7"),
+    ("add f6", "204 b2 f6 g7"),
+    ("remove f6", "204 b2 g7|204 b2"),
+  )
+
+  with_server(() => {
+    linux = add_linux()
+    (cora, v1) = (linux.cora, linux.draft("v1", "b2 f6"))
+    expect rename(cora, a1_id, "f6").status() == 204
+    _ = simulate(only: [], () => {
+      replies = tasks.map_index(2, i => {
+        if i == 0 { return rename(cora, a1_id, "g7") }
+        match rival {
+          "rename a1 h8" => rename(cora, a1_id, "h8")
+          "rename b2 f6" => rename(cora, b2_id, "f6")
+          "add f6" => change(linux.remy, v1, ["f6"])
+          else => change(linux.remy, v1, remove: ["f6"])
+        }
+      })
+
+      expect replies[0].status() == 204
+      expect outcomes.split('|').has("{replies[1].status()} {saved_references(v1)}")
+    })
+  })
+}
+
 // ## Generated histories
 
 const company_names: List<Text> = ["first", "second", "third", "fourth"]

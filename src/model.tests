@@ -355,7 +355,12 @@ pub type ReleaseStep =
   | end_agreement(id: Int, day: Date)
 
 data Work { id: Int, reference: Text, author: Text, today: Int }
-pub data Release { references: Set<Text> = Set(), evidence: List<Decision>? = none }
+
+pub data Release {
+  references: Set<Text> = Set(),
+  had_first: Set<Text> = Set(),  // It had these before a change gave them to a contribution.
+  evidence: List<Decision>? = none,
+}
 
 // The contributions are in the order of their ids.
 pub data Shipping {
@@ -437,19 +442,24 @@ pub fn Shipping.apply(edit self, step: ReleaseStep) -> Int {
       if @works.any(other => other.id != id and other.reference == reference) { return 409 }
       edit work = @works.first_where(one => one.id == id) else return 404
       before = replace(edit work.reference, reference)
+      if before == reference { return 204 }
       for edit release in @releases {
         if release.evidence is not none { continue }
+        if release.references.has(reference) { release.had_first.add(reference) }
         release.references = Set.of(release.references.map(one => if one == before {
           copy reference
         } else {
           copy one
         }))
+
+        release.references.add_all(release.had_first)
       }
     }
     :change(at, add, remove) => {
       if @releases[at].evidence is not none { return 409 }
       @releases[at].references.add(add)
       @releases[at].references.retain(one => one != remove)
+      @releases[at].had_first.retain(one => one != remove)
     }
     :sign_off(at) => {
       cleared = @list(@releases[at], :cleared)

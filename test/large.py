@@ -117,9 +117,9 @@ def check_report(token):
     }
 
 
-def ask_to_lock_contributions():
+def ask_to_lock_contributions(mode="access exclusive"):
     locker = subprocess.Popen(PSQL, stdin=subprocess.PIPE, stdout=subprocess.PIPE, text=True)
-    print("begin; lock table contribution; select 'locked';", file=locker.stdin, flush=True)
+    print(f"begin; lock table contribution in {mode} mode; select 'locked';", file=locker.stdin, flush=True)
     return locker
 
 
@@ -389,6 +389,24 @@ def check_reference_races(manager, coordinator):
             call(coordinator, path, {"reference": reference}, "PUT")
 
 
+def check_reference_added_during_change(manager, coordinator):
+    """The draft has the reference first, though the change has begun, and can't see it there."""
+    [old] = cleared_references(1)
+    path, draft = reference_path(old), add_draft(manager, "overtaking", [])
+    locker = ask_to_lock_contributions("share")
+    assert locker.stdout.readline() == "locked\n"
+    change = ThreadPoolExecutor().submit(call, coordinator, path, {"reference": "unchecked"}, "PUT")
+    wait_for_waiters(1, change)
+    call(manager, draft + "/references", {"add": ["unchecked"]})
+    assert call(manager, draft + "/report")["unrecorded"] == ["unchecked"]
+    locker.communicate("commit;")
+    change.result()
+
+    call(coordinator, path, {"reference": old}, "PUT")
+    assert call(manager, draft + "/report")["unrecorded"] == ["unchecked"]
+    call(manager, draft, None, "DELETE")
+
+
 def check_large_rebase(manager, coordinator):
     """Many commits are rebased at once in large drafts, which mustn't hold up another's sign-off."""
     references = cleared_references(REFERENCES + 8)
@@ -432,6 +450,7 @@ try:
     check_slow_second_decision(manager)
     check_large_release(manager, coordinator, signer)
     check_reference_races(manager, coordinator)
+    check_reference_added_during_change(manager, coordinator)
     check_large_rebase(manager, coordinator)
     check_long_histories(coordinator, signer)
     check_large_group(coordinator, signer, open_account(name="olga", role="signer", company_id=3))
