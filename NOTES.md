@@ -20,6 +20,7 @@ There are none.
 14. A new reference changes nothing else in a contribution's decision, so it never clears work that wasn't cleared.
 15. A change of reference takes effect whole or not at all, and no report shows it half done, even when requests arrive together.
 16. While a signed-off contribution exists, its release is affected whenever that work isn't cleared, whatever happens to references.
+17. A reference that a draft had before a change gave it to a contribution leaves only when a release manager removes it, even when requests arrive together.
 
 ## Other rules
 The owner has settled these:
@@ -42,7 +43,7 @@ The owner has settled these:
 - A sign-off freezes no other record, and clears nothing in any other report or release. So its work may still be given new references.
 - In a signed-off release's report, and in the affected releases, a reference stands for the contribution that its evidence names, whatever that's called today. Only if that one has been deleted does it stand for the one that has the reference today. If none has it, or the same evidence already names that one, it's unrecorded.
 - A signed-off release is affected for as long as one of its references isn't cleared today. Work that's still cleared, even by another agreement, doesn't count.
-- When a contribution gets a new reference, each of its project's drafts that has the old one gets the new one in its place. That's the only way in which a coordinator changes a release. The old reference isn't kept as a second name, and may be recorded again.
+- When a contribution gets a new reference, each of its project's drafts that has the old one gets the new one, and loses the old one unless rule 17 keeps it. That's the only way in which a coordinator changes a release. The old reference isn't kept as a second name, and may be recorded again.
 
 These are the program's own choices:
 - A writing date is a calendar day, taken as it's given. No time zone is applied.
@@ -62,5 +63,6 @@ These are the program's own choices:
 - An acquired company's signers never reach the acquirer's lists.
 - Agreements and approvals are never deleted. End a mistaken one on its first day. An end can't be removed.
 - Names of companies and of projects are unique, and so are a contribution's reference and a release's name within their project. Each has at most 200 characters, and a request at most 64 KiB.
+- Adding a reference that rule 17 keeps changes nothing, but one that's removed and added back follows changes again. Changes from before that rule's upgrade weren't recorded, so they keep nothing.
 - `signed_off_at` is the moment at which the records were read. A withdrawal that arrives while a sign-off is under way may count as coming after it, and the release is then affected at once.
 - A signed-off release refuses a change to its references with 409 even if it would change nothing. A request that's invalid in itself still gets 400.

@@ -111,6 +111,8 @@ Reports, sign-offs and the affected releases have the project report's limits. I
 
 Each of the project's drafts that has the old reference gets the new one in its place. With 110 drafts of 50,000, that took about 20 ms.
 
+If a draft already has the new reference when the change is made, it keeps that reference until a release manager removes it. A later change away from it adds its new reference to that draft, and removes nothing. So correcting a mistake never drops work that nobody has checked. A correction can't be told from a second rebase, so **two real rebases can leave a reference to remove by hand,** which the draft's report lists as unrecorded.
+
 **A signed-off release keeps the old reference,** and its evidence. In its report, and in the affected releases, each reference stands for the contribution that the evidence names, and shows today's decision on it. Only if that contribution has been deleted does the reference stand for the one that has it today. If none has it, or the same evidence already names that one, it's unrecorded. That holds for older sign-offs too, so the first start after an upgrade reads their evidence, which took 30 s for 110 releases of 50,000.
 
 ## What's proved, and what isn't
@@ -155,7 +157,8 @@ The proofs start from the records that a request has loaded. **Loading the right
 - Loading a release's references and contributions, keeping its evidence, and going through all of the signed-off releases for the affected ones. Generated steps are compared with the model, for each report, sign-off and affected release.
 - That a sign-off and the affected releases are each from one moment, and that a sign-off which races with a change, a deletion or another sign-off acts as if one came first.
 - That a change of reference saves nothing else about the contribution, and that just its project's drafts follow. Within one project, the generated steps cover this too.
-- That such a change is saved whole or not at all, that no report shows it half done, and that one which races with a sign-off or another request acts as if one came first.
+- That a draft keeps a reference which it had before a change gave it to a contribution, even one that's added while the change is under way.
+- That a change of reference is saved whole or not at all, that no report shows it half done, and that one which races with a sign-off or another request acts as if one came first.
 - That a release of 50,000 references is signed off while other work is being recorded, and that a small one is quick in a large project.
 - Which agreement is named when several cover the work, a party's name, and that lists are in order of writing date. The same comparison covers these.
 - The report's date filter, the spelling of addresses, and that a report shows one moment while others write.

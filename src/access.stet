@@ -209,6 +209,9 @@ Releases is tables.Shared { name = "release" }
 pub type ReleaseReferences {}
 ReleaseReferences is tables.Shared { name = "release_reference" }
 
+pub type ChangeCounters {}
+ChangeCounters is tables.Shared { name = "change_counter" }
+
 pub type SignOffs {}
 SignOffs is tables.Shared { name = "sign_off" }
 
@@ -248,6 +251,10 @@ pub fn ReleaseManager.release_references(self) -> Editable<ReleaseReferences> {
   ReleaseReferences.rows()
 }
 
+pub fn ReleaseManager.change_counters(self) -> sql.Rows<ChangeCounters> {
+  ChangeCounters.rows().read_only()
+}
+
 // ## What the admin may change
 
 pub fn accounts(_: Staff<Text>) -> Editable<Accounts> { Accounts.rows() }
@@ -262,6 +269,7 @@ pub fn Coordinator.employments(self) -> Editable<Employments> { Employments.rows
 pub fn Coordinator.projects(self) -> Editable<Projects> { Projects.rows() }
 pub fn Coordinator.agreements(self) -> Editable<Agreements> { Agreements.rows() }
 pub fn Coordinator.contributions(self) -> Editable<Contributions> { Contributions.rows() }
+pub fn Coordinator.change_counters(self) -> Editable<ChangeCounters> { ChangeCounters.rows() }
 
 // Drafts follow a contribution to its new reference. A signed-off release's references never
 // change.

@@ -95,7 +95,7 @@ fn change_reference(by: Coordinator, edit tx: Tx, id: ContributionId, new: NewRe
     fail reference_taken()
   }
 
-  releases.replace_in_drafts(by, edit tx, work.project_id, from: work.reference, to: new.reference)
+  releases.follow_in_drafts(by, edit tx, work, to: new.reference)
 }
 
 fn remove_contribution(by: Coordinator, edit tx: Tx, id: ContributionId) {

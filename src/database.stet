@@ -324,6 +324,7 @@ pub Migrations is db.Schema {
     db_rules.on_delete("sign_off_is_kept", "sign_off", "false"),
     // Otherwise a signed-off release could be moved to another project, or a reference out of it.
     db_rules.on_update("release_is_not_edited", "release", "false"),
+    // A later step replaces this rule.
     db_rules.on_update("reference_is_not_edited", "release_reference", "false"),
     db_rules.on_insert(
       "reference_is_added_to_draft",
@@ -375,5 +376,24 @@ pub Migrations is db.Schema {
     ),
     db_rules.on_update("shipment_is_final", "shipment", "false"),
     db_rules.on_delete("shipment_is_kept", "shipment", "false"),
+    // A reference is pinned if the draft had it before a change gave it to a contribution.
+    db.step(
+      "add_reference_is_pinned",
+      "alter table release_reference add column is_pinned boolean not null default false",
+    ),
+    db_rules.on_update(
+      "reference_is_only_pinned_in_draft",
+      "release_reference",
+      """
+        (new.release_id, new.reference) = (old.release_id, old.reference) and new.is_pinned
+          and not exists (select 1 from sign_off where sign_off.release_id = new.release_id)
+        """,
+    ),
+    db_rules.drop("reference_is_not_edited"),
+    // releases.count_change says what this is for.
+    db.step(
+      "create_change_counter",
+      "create table change_counter (shard bigint primary key, changes bigint not null)",
+    ),
   ]
 }

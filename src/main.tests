@@ -1488,13 +1488,21 @@ test "the database keeps a signed-off release, with its references and its evide
     expect not is_accepted("update release set project_id = 2 where id = {shipped}")
     for (from, to) in [(shipped, draft), (draft, shipped)] {
       expect not is_accepted(
-        "update release_reference set release_id = {to} where release_id = {from}"
+        "update release_reference set release_id = {to}, is_pinned = true where release_id = {from}"
       )
     }
 
     for id in [shipped, draft] {
       may_change = id == draft
       expect may_change == is_accepted("insert into release_reference values ({id}, 'c3')")
+      expect may_change
+        == is_accepted("update release_reference set is_pinned = true where release_id = {id}")
+      expect not is_accepted(
+        "update release_reference set is_pinned = false where release_id = {id}"
+      )
+      expect not is_accepted(
+        "update release_reference set reference = reference || '2' where release_id = {id}"
+      )
       expect may_change == is_accepted("delete from release_reference where release_id = {id}")
     }
 
@@ -2501,7 +2509,7 @@ fn set_up_company(name: Str) -> Customer {
       ([admin(), cora, remy], "select * from withdrawal"),
       ([admin(), cora, firm.signer], "select * from release"),
       ([admin(), firm.signer], "select * from release_reference"),
-      // A coordinator only replaces a draft's reference, which never fills or empties one.
+      // A coordinator's change of reference never fills or empties a draft.
       ([cora], "select distinct release_id from release_reference"),
       (
         [cora],

@@ -8,8 +8,9 @@ import server/http { Created }
 import server/verbs { Verbs }
 import ./access { Coordinator, ReleaseManager, Reviewer }
 import ./fields { Added, Name, Paging }
-import ./ids { ProjectId, ReleaseId }
+import ./ids { ContributionId, ProjectId, ReleaseId }
 import ./projects
+import ./verdicts { Contribution }
 
 pub fn add_routes(edit router: http.Router<Text>) {
   router.query("GET /projects/:id/releases", list_releases)
@@ -93,6 +94,7 @@ fn change_references(by: ReleaseManager, edit tx: Tx, id: ReleaseId, changes: Ch
   )
 
   _ = find_draft(by.as_reviewer(), edit tx, id)
+  conflict_with_changes(by, edit tx)
   tx.execute("""
     insert into {by.release_references()} (release_id, reference)
     select {id}, unnest({changes.add}::text[])
@@ -104,11 +106,29 @@ fn change_references(by: ReleaseManager, edit tx: Tx, id: ReleaseId, changes: Ch
     """)
 }
 
-// Each of the project's drafts that has `from` gets `to` in its place, which it may have already.
-pub fn replace_in_drafts(by: Coordinator, edit tx: Tx, project: ProjectId, from: Str, to: Str) {
-  rows = by.draft_references(project)
-  drafts =
-    tx.execute_all<ReleaseId>("delete from {rows} where reference = {from} returning release_id")
+// A change of reference that's under way can't see one that's added meanwhile, and so wouldn't pin
+// it, though the draft had it first. So each change writes a counter that each addition reads. The
+// two then depend on each other, and Postgres runs the later one again. The counter is in shards so
+// that changes seldom hold each other up.
+fn count_change(by: Coordinator, edit tx: Tx, id: ContributionId) {
+  tx.execute("""
+    insert into {by.change_counters()} (shard, changes) values ({Int(id) % 256}, 1)
+    on conflict (shard) do update set changes = change_counter.changes + 1
+    """)
+}
+
+fn conflict_with_changes(by: ReleaseManager, edit tx: Tx) {
+  _ = tx.all<Int>("select changes from {by.change_counters()}")
+}
+
+// Each of the project's drafts that has the work's old reference gets `to`. A draft that has `to`
+// already may have meant other work by it, so there it's pinned until a release manager removes it.
+pub fn follow_in_drafts(by: Coordinator, edit tx: Tx, work: Contribution, to: Str) {
+  count_change(by, edit tx, work.id)
+  (rows, from) = (by.draft_references(work.project_id), work.reference)
+  drafts = tx.all<ReleaseId>("select release_id from {rows} where reference = {from}")
+  tx.execute("update {rows} set is_pinned = true where reference = {to}")
+  tx.execute("delete from {rows} where reference = {from} and not is_pinned")
   tx.execute("""
     insert into {rows} (release_id, reference)
     select unnest({drafts}::bigint[]), {to}
