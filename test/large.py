@@ -8,15 +8,14 @@ import subprocess
 import threading
 import time
 import urllib.error
-import urllib.request
 from concurrent.futures import ThreadPoolExecutor
+
+from harness import PSQL, add_draft, call, call_quickly, call_timed, open_account, running_server, sql
 
 CONTRIBUTIONS = int(os.environ.get("CONTRIBUTIONS", 200_000))
 REFERENCES = int(os.environ.get("REFERENCES", 50_000))
 DRAFTS = int(os.environ.get("DRAFTS", 3))
 PEOPLE, COMPANIES = 20_000, 200
-ADMIN = "the-admin-token-for-this-script"
-PSQL = ["psql", "-qAt", "-v", "ON_ERROR_STOP=1", os.environ["DATABASE_URL"]]
 
 # Person n works for company n % 200 + 1. The first 100 companies approve all of their people. The
 # others have signed nothing, and in 2022 company 100 + k was acquired by company k.
@@ -67,32 +66,6 @@ insert into approval (agreement_id, person_id, starts_on, ends_before, approved_
   select 1, 200, day, day + 1, account.id from days, account where name = 'Signer 1';
 alter table approval enable trigger user;
 """
-
-
-def call(token, path, body=None, method=None):
-    data = None if body is None else json.dumps(body, separators=(",", ":")).encode()
-    headers = {"authorization": f"Bearer {token}", "content-type": "application/json"}
-    request = urllib.request.Request(os.environ["URL"] + path, data, headers, method=method)
-    with urllib.request.urlopen(request) as reply:
-        return None if reply.status == 204 else json.load(reply)
-
-
-def open_account(**fields):
-    account = call(ADMIN, "/accounts", fields)
-    return call(ADMIN, f"/accounts/{account['id']}/token", {})["token"]
-
-
-def sql(statements):
-    return subprocess.check_output(PSQL, input=statements, text=True).strip()
-
-
-def wait_until_up():
-    for _ in range(600):
-        try:
-            return call(ADMIN, "/accounts")
-        except urllib.error.URLError:
-            time.sleep(0.1)
-    raise SystemExit("the server didn't start")
 
 
 def check_report(token):
@@ -160,14 +133,6 @@ def check_largest_contribution(token):
     assert [author["email"] for author in decision["authors"]] == authors
 
 
-def call_quickly(token, path, body, method=None):
-    started = time.time()
-    reply = call(token, path, body, method)
-    took = time.time() - started
-    assert took < 3, f"{path} took {took:.1f} s"
-    return reply
-
-
 def check_long_histories(coordinator, signer):
     """A record is quick to add and to end, however many others it has to agree with."""
     sql(LONG_HISTORIES)
@@ -214,22 +179,6 @@ def check_large_group(coordinator, signer, owner):
 def cleared_references(count):
     numbers = (n for n in range(1, CONTRIBUTIONS + 1) if (n % PEOPLE + 1) % COMPANIES < 100 and n % 7)
     return [hashlib.md5(str(next(numbers)).encode()).hexdigest() for _ in range(count)]
-
-
-def add_draft(manager, name, references):
-    path = f"/releases/{call(manager, '/projects/1/releases', {'name': name})['id']}"
-    for start in range(0, len(references), 1800):  # This nearly fills a request's 64 KiB.
-        call_quickly(manager, path + "/references", {"add": references[start : start + 1800]})
-    return path
-
-
-def call_timed(seconds, token, path, body=None, method=None):
-    started = time.time()
-    reply = call(token, path, body, method)
-    took = time.time() - started
-    print(f"{method or ('GET' if body is None else 'POST')} {path} took {took:.2f} s")
-    assert took < seconds, path
-    return reply
 
 
 def check_small_release(manager):
@@ -435,9 +384,7 @@ def check_large_rebase(manager, coordinator):
     assert report["unrecorded"] == []
 
 
-server = subprocess.Popen([os.environ["PROGRAM"]], env={**os.environ, "ADMIN_TOKEN": ADMIN})
-try:
-    wait_until_up()
+with running_server() as server:
     manager = open_account(name="remy", role="release_manager")
     load_after_first_reports(manager)
     coordinator = open_account(name="cora", role="coordinator")
@@ -454,6 +401,3 @@ try:
     check_large_rebase(manager, coordinator)
     check_long_histories(coordinator, signer)
     check_large_group(coordinator, signer, open_account(name="olga", role="signer", company_id=3))
-finally:
-    server.terminate()
-    server.wait()
