@@ -1,0 +1,67 @@
+#!/usr/bin/env python3
+"""Repeats large requests. Postgres may change its plan for a statement after the first five runs."""
+import http.client
+import json
+import os
+import statistics
+import time
+
+from harness import open_account, running_server, sql
+
+EMPLOYEES, PEOPLE, CONTRIBUTIONS = 20_000, 22_000, 200_000
+
+# Project 1 has agreements with 200 companies and 2,000 independent authors, and all of its work is
+# cleared. The other 100 projects have one agreement each, so it's far from the average.
+ROWS = f"""
+insert into project (name) select 'Project ' || n from generate_series(1, 101) n;
+insert into company (name) select 'Company ' || n from generate_series(1, 200) n;
+insert into account (name, role, company_id) select name, 'signer', id from company;
+insert into person (name) select 'Person ' || n from generate_series(1, {PEOPLE}) n;
+insert into address (person_id, email, starts_on)
+  select id, 'engineer' || id || '@example.cn', '2015-01-01' from person;
+insert into employment (person_id, kind, company_id, starts_on)
+  select id, 'employee', id % 200 + 1, '2015-01-01' from person where id <= {EMPLOYEES};
+insert into employment (person_id, kind, starts_on)
+  select id, 'independent', '2015-01-01' from person where id > {EMPLOYEES};
+insert into agreement (
+    project_id, company_id, person_id, signed_on, starts_on, covers_before_acquisition, survives_acquisition)
+  select *, date '2015-01-01', date '2015-01-01', false, false from (
+    select 1, id, null::bigint from company
+    union all select 1, null, id from person where id > {EMPLOYEES}
+    union all select id, 1, null from project where id > 1) parties;
+insert into approval (agreement_id, person_id, starts_on, approved_by)
+  select agreement.id, employment.person_id, '2015-01-01', account.id
+  from agreement join employment using (company_id) join account using (company_id)
+  where project_id = 1;
+insert into contribution (project_id, reference, written_on, authors)
+  select 1, md5(n::text), date '2020-01-01' + n % 1500, array['engineer' || n % {PEOPLE} + 1 || '@example.cn']
+  from generate_series(1, {CONTRIBUTIONS}) n;
+vacuum analyze project, company, account, person, address, employment, agreement, approval, contribution;
+"""
+
+
+def check_steady(token, method, paths):
+    """Sends the requests on one connection. They get the same reply, in about the same time."""
+    connection = http.client.HTTPConnection("127.0.0.1", int(os.environ["PORT"]))
+    times, bodies = [], set()
+    for path in paths:
+        started = time.time()
+        connection.request(method, path, headers={"authorization": f"Bearer {token}"})
+        reply = connection.getresponse()
+        body = reply.read()
+        times.append(round(time.time() - started, 2))
+        assert reply.status == (200 if method == "GET" else 204), (path, reply.status)
+        bodies.add(body)
+
+    connection.close()
+    print(f"{method} {paths[0]} took {times}")
+    assert max(times) <= statistics.median(times) + 2, f"{paths[0]} took {times}"
+    [body] = bodies
+    return json.loads(body) if body else None
+
+
+with running_server():
+    manager = open_account(name="remy", role="release_manager")
+    sql(ROWS)
+    report = check_steady(manager, "GET", ["/projects/1/report"] * 12)
+    assert len(report["cleared"]) == CONTRIBUTIONS
