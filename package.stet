@@ -8,3 +8,6 @@ limits src/main.stet
   // One file says which rows a statement can reach. Plain SQL can reach any (stet doc POSTGRES).
   only src/access may use server/tables
   nobody may use db.unchecked
+
+  // A long read goes through database.long_read, so that it never gets a plan for other values.
+  only src/database may use db.long_snapshot

@@ -6,7 +6,7 @@ import os
 import statistics
 import time
 
-from harness import open_account, running_server, sql
+from harness import add_draft, call, open_account, running_server, sql
 
 EMPLOYEES, PEOPLE, CONTRIBUTIONS = 20_000, 22_000, 200_000
 
@@ -41,7 +41,7 @@ vacuum analyze project, company, account, person, address, employment, agreement
 
 
 def check_steady(token, method, paths):
-    """Sends the requests on one connection. They get the same reply, in about the same time."""
+    """Sends the requests on one connection. Returns the reply that all get, and the middle time."""
     connection = http.client.HTTPConnection("127.0.0.1", int(os.environ["PORT"]))
     times, bodies = [], set()
     for path in paths:
@@ -55,13 +55,48 @@ def check_steady(token, method, paths):
 
     connection.close()
     print(f"{method} {paths[0]} took {times}")
-    assert max(times) <= statistics.median(times) + 2, f"{paths[0]} took {times}"
+    middle = statistics.median(times)
+    assert max(times) <= middle + 2, f"{paths[0]} took {times}"
     [body] = bodies
-    return json.loads(body) if body else None
+    return json.loads(body or "null"), middle
+
+
+def time_each_route(manager, coordinator, count):
+    """Repeats each request that decides on many authors' work. Returns their middle times."""
+    references = sql(f"select reference from contribution where id <= {PEOPLE}").split()
+    drafts = [add_draft(manager, f"{n} of {count}", references) for n in range(count)]
+    took = {}
+    report, took["project"] = check_steady(manager, "GET", ["/projects/1/report"] * count)
+    assert len(report["cleared"]) == CONTRIBUTIONS
+    draft, took["draft"] = check_steady(manager, "GET", [drafts[0] + "/report"] * count)
+    assert len(draft["cleared"]) == PEOPLE
+    _, took["sign-off"] = check_steady(manager, "POST", [one + "/sign-off" for one in drafts])
+    shipped, took["signed off"] = check_steady(manager, "GET", [drafts[0] + "/report"] * count)
+    assert shipped == draft
+    affected, took["affected"] = check_steady(manager, "GET", ["/projects/1/affected-releases"] * count)
+    assert affected == {"items": []}
+
+    # The authors nearly fill a request's 64 KiB.
+    authors = [f"engineer{n}@example.cn" for n in range(1, 2500)]
+    work = {"reference": "wide", "written_on": "2024-01-01", "authors": authors}
+    wide = f"/contributions/{call(coordinator, '/projects/1/contributions', work)['id']}"
+    decision, took["decision"] = check_steady(manager, "GET", [wide] * count)
+    assert decision["verdict"] == "cleared"
+    call(coordinator, wide, None, "DELETE")
+    return took
 
 
 with running_server():
     manager = open_account(name="remy", role="release_manager")
+    coordinator = open_account(name="cora", role="coordinator")
     sql(ROWS)
-    report = check_steady(manager, "GET", ["/projects/1/report"] * 12)
-    assert len(report["cleared"]) == CONTRIBUTIONS
+    usual = time_each_route(manager, coordinator, 12)
+
+# Whether Postgres turns to a plan for average values depends on the mix of records. From here on it
+# always does, unless the server says otherwise.
+sql(f"""
+    alter role current_user in database "{sql('select current_database()')}"
+    set plan_cache_mode = force_generic_plan""")
+with running_server():
+    for route, took in time_each_route(manager, coordinator, 1).items():
+        assert took <= usual[route] + 2, f"{route} took {took} s, and usually {usual[route]} s"
