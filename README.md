@@ -162,6 +162,7 @@ The proofs start from the records that a request has loaded. **Loading the right
 - That a release of 50,000 references is signed off while other work is being recorded, and that a small one is quick in a large project.
 - Which agreement is named when several cover the work, a party's name, and that lists are in order of writing date. The same comparison covers these.
 - The report's date filter, the spelling of addresses, and that a report shows one moment while others write.
+- That a large report, a sign-off or the affected releases take about as long each time, beside many small projects.
 - That a report survives a pause while it's read, and that a dated record is quick to add or end, even beside 5,000 others of its kind.
 - Finding a caller's role from their token, which roles each route takes, and which people, agreements and lists a signer sees.
 - That no reply tells a signer where a former employee went, unless the new address was held before the old job ended. Ids count up across all companies, so a signer can estimate how many records the others have.

@@ -1,9 +1,9 @@
 // The signed-off releases that have a reference which isn't cleared today.
 import json { Json }
-import server/db { Tx }
 import server/http
 import server/verbs { Verbs }
 import ./access { Reviewer }
+import ./database
 import ./ids { ContributionId, ProjectId, ReleaseId }
 import ./projects
 import ./releases { Release }
@@ -117,8 +117,7 @@ data AllAffected is Json { items: List<Affected> }
 // Releases often share most of their work. So each contribution is decided once, and the releases
 // are then gone through one at a time.
 fn list_affected(by: Reviewer, request: http.Request, id: ProjectId) -> AllAffected {
-  var no_stream = ()
-  db.long_snapshot(edit no_stream, (tx, _) => {
+  database.long_read(tx => {
     projects.check_exists(edit tx, id)
     shipped = releases.signed_off_in(by, edit tx, id)
     var everything = Set<Entry>()

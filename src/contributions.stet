@@ -6,6 +6,7 @@ import server/db { Page, Tx }
 import server/http { Created }
 import server/verbs { Verbs }
 import ./access { Coordinator, Reviewer }
+import ./database
 import ./email { Email }
 import ./evidence
 import ./fields { Added, Name, Paging }
@@ -79,6 +80,7 @@ fn show_decision(by: Reviewer, edit tx: Tx, id: ContributionId) -> Decision {
   }
 
   work = error.found(tx.find<Contribution>(by.contributions(), id))
+  database.plan_afresh(edit tx)
   verdicts.decide(evidence.load(by, edit tx, work.project_id, work.authors), work)
 }
 

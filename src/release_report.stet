@@ -5,6 +5,7 @@ import server/db { Tx }
 import server/http
 import server/verbs { Verbs }
 import ./access { Reviewer }
+import ./database
 import ./ids { ProjectId, ReleaseId }
 import ./releases { Release }
 import ./report { Report, Snapshot }
@@ -26,8 +27,7 @@ fn show_report(by: Reviewer, request: http.Request, id: ReleaseId) -> http.Respo
     }
   }
 
-  var no_stream = ()
-  contents = db.long_snapshot(edit no_stream, (tx, _) => {
+  contents = database.long_read(tx => {
     release = releases.find(by, edit tx, id)
     match release.status {
       :draft => load_draft(by, edit tx, release.project_id, releases.references_of(by, edit tx, id))
@@ -47,10 +47,6 @@ pub fn load_draft(
   project: ProjectId,
   take references: Set<Text>,
 ) -> Contents {
-  // Postgres may reuse a plan from when the table was small, which compares each contribution with
-  // each reference. A new plan uses an index or a hash. The setting ends with the transaction.
-  _ = tx.one<Text>("select set_config('plan_cache_mode', 'force_custom_plan', true)")
-
   rows = by.contributions().where("project_id = {project} and reference = any({references.keys()})")
   recorded = report.load_rows(by, edit tx, project, rows)
   Contents { references, recorded }

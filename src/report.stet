@@ -7,6 +7,7 @@ import server/db { Tx }
 import server/http
 import server/verbs { Verbs }
 import ./access { Contributions, Reviewer }
+import ./database
 import ./email { Email }
 import ./evidence
 import ./fields { Named }
@@ -48,9 +49,7 @@ fn show_report(
     error.check(first < end, "written_before has to be after written_from.")
   }
 
-  // A plain snapshot allows 3 s between statements, which may not be enough to read a million rows.
-  var no_stream = ()
-  snapshot = db.long_snapshot(edit no_stream, (tx, _) => load(by, edit tx, id, written))
+  snapshot = database.long_read(tx => load(by, edit tx, id, written))
   http.json(200, request.compute(() => json.encode(snapshot.report())))
 }
 

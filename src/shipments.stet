@@ -20,8 +20,6 @@ pub fn entries_of(by: Reviewer, edit tx: Tx, id: ReleaseId) -> List<Entry> {
 
 // Loads each contribution that one of the entries could stand for.
 pub fn load(by: Reviewer, edit tx: Tx, project: ProjectId, signed: [Entry]) -> Snapshot {
-  _ = tx.one<Text>("select set_config('plan_cache_mode', 'force_custom_plan', true)")
-
   named = signed.filter_map(entry => entry.contribution_id)
   references = signed.map(entry => copy entry.reference)
   rows = by.contributions()

@@ -7,6 +7,7 @@ import server/http
 import server/row
 import server/verbs { Verbs }
 import ./access { ReleaseManager, Reviewer }
+import ./database
 import ./ids { ReleaseId }
 import ./release_report { Contents }
 import ./releases
@@ -112,8 +113,7 @@ fn prepare(
   request: http.Request,
   id: ReleaseId,
 ) -> Clearance {
-  var no_stream = ()
-  reading = db.long_snapshot(edit no_stream, (tx, _) => read_draft(by.as_reviewer(), edit tx, id))
+  reading = database.long_read(tx => read_draft(by.as_reviewer(), edit tx, id))
   request.compute(() => reading.clearance())
 }
 
@@ -126,6 +126,7 @@ fn sign_off(by: ReleaseManager, edit tx: Tx, prepared: Clearance) {
       }
   }
 
+  database.plan_afresh(edit tx)
   (reviewer, id) = (by.as_reviewer(), prepared.release)
   _ = releases.find_draft(reviewer, edit tx, id)
   if releases.references_of(reviewer, edit tx, id) == prepared.references {
