@@ -74,6 +74,34 @@ test "a token stops working once it's replaced or revoked" {
   })
 }
 
+test "the first admin's token is a setting, which no admin can replace or revoke" {
+  with_server(() => {
+    ann = add_account("ann", "admin")
+    for client in [admin(), ann] {
+      for refusal in [client.delete("/accounts/1/token"), client.post("/accounts/1/token", "")] {
+        expect refusal.status() == 409 and refusal.text_at("code") == "token_is_setting"
+        expect refusal.contains("change ADMIN_TOKEN and restart")
+      }
+    }
+
+    expect admin().get("/accounts").status() == 200
+    expect admin().delete("/accounts/2/token").status() == 204
+    expect ann.get("/accounts").status() == 401
+  })
+}
+
+test "a token that was handed out before the upgrade still works, unless it was the first admin's" {
+  old_rows: List<Sql> = [
+    "update account set token_hash = sha256('first')",
+    "insert into account (name, role, token_hash) values ('ann', 'admin', sha256('second'))",
+  ]
+
+  test_db.run(main, database.Migrations.steps[..34], inserts: old_rows, () => {
+    expect with_token("ann", "second").get("/accounts").status() == 200
+    expect with_token("thief", "first").get("/accounts").status() == 401
+  })
+}
+
 // ## Companies
 
 fn add_named(client: TestClient, path: Str, name: Str) -> Int {
