@@ -102,6 +102,44 @@ test "a token that was handed out before the upgrade still works, unless it was 
   })
 }
 
+type FewAccounts = Int where 1 <= it <= 3
+type TokenStep = replace(FewAccounts) | revoke(FewAccounts)
+type TokenSteps = List<TokenStep> where it.size <= 8
+
+test "a token works until replacing or revoking it has succeeded, and never afterward" (
+  steps: TokenSteps,
+) {
+  with_server(() => {
+    var live: List<(Int, TestClient)> = [
+      (1, admin()),
+      open_account("ann", "admin"),
+      open_account("cora", "coordinator"),
+    ]
+    var ended = List<TestClient>()
+    keeper = add_account("keeper", "admin")
+    for step in steps {
+      (account, reply) = match step {
+        :replace(id) => (id, keeper.post("/accounts/{id}/token", ""))
+        :revoke(id) => (id, keeper.delete("/accounts/{id}/token"))
+      }
+
+      if reply.status() < 300 {
+        for (owner, client) in live {
+          if owner == account { ended.push(client) }
+        }
+
+        live.retain(((owner, _)) => owner != account)
+        if step is :replace(_) {
+          live.push((account, with_token("new", reply.text_at("token"))))
+        }
+      }
+
+      for (_, client) in live { expect client.get("/projects").status() == 200 }
+      for client in ended { expect client.get("/projects").status() == 401 }
+    }
+  })
+}
+
 // ## Companies
 
 fn add_named(client: TestClient, path: Str, name: Str) -> Int {
