@@ -21,6 +21,7 @@ There are none.
 15. A change of reference takes effect whole or not at all, and no report shows it half done, even when requests arrive together.
 16. While a signed-off contribution exists, its release is affected whenever that work isn't cleared, whatever happens to references.
 17. A reference that a draft had before a change gave it to a contribution leaves only when a release manager removes it, even when requests arrive together.
+18. Once revoking or replacing an account's token has succeeded, no earlier token signs in a new request as that account.
 
 ## Other rules
 The owner has settled these:
@@ -46,6 +47,7 @@ The owner has settled these:
 - When a contribution gets a new reference, each of its project's drafts that has the old one gets the new one, and loses the old one unless rule 17 keeps it. That's the only way in which a coordinator changes a release. The old reference isn't kept as a second name, and may be recorded again.
 
 These are the program's own choices:
+- A revocation that's repeated with its `Idempotency-Key` gets its first answer, and doesn't end a token that was handed out since.
 - A writing date is a calendar day, taken as it's given. No time zone is applied.
 - A writing, signing or acquisition date is refused until that day has begun somewhere on Earth. Periods may reach into the future.
 - Addresses are compared without regard to ASCII case. Dots and `+tags` count, and a domain says nothing about the employer.

@@ -9,7 +9,7 @@ Build it with `stet build`, which writes tmp/main. It needs Postgres 14 or later
     export ADMIN_TOKEN=$(openssl rand -hex 16)
     kit/bin/with-database tmp/main &
 
-That starts a development database, unless DATABASE_URL names one. HOST and PORT default to 127.0.0.1 and 8080, and HOSTS lists the names that it answers to. ADMIN_TOKEN signs in as account 1. Replacing or revoking that account's token doesn't affect it, so to end it, change the setting and restart.
+That starts a development database, unless DATABASE_URL names one. HOST and PORT default to 127.0.0.1 and 8080, and HOSTS lists the names that it answers to. ADMIN_TOKEN signs in as account 1, and is its only token. A request to replace or revoke it gets 409 (`token_is_setting`). To end it, change the setting and restart.
 
 Once it's ready, this records one contribution in an empty database, and clears it:
 
@@ -164,5 +164,6 @@ The proofs start from the records that a request has loaded. **Loading the right
 - The report's date filter, the spelling of addresses, and that a report shows one moment while others write.
 - That a large report, a sign-off or the affected releases take about as long each time, beside many small projects.
 - That a report survives a pause while it's read, and that a dated record is quick to add or end, even beside 5,000 others of its kind.
+- That a token stops working once it has been replaced or revoked.
 - Finding a caller's role from their token, which roles each route takes, and which people, agreements and lists a signer sees.
 - That no reply tells a signer where a former employee went, unless the new address was held before the old job ended. Ids count up across all companies, so a signer can estimate how many records the others have.

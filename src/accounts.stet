@@ -44,13 +44,24 @@ fn add_account(admin: Staff<Text>, edit tx: Tx, new: NewAccount) -> Created<Adde
     """)))
 }
 
-// The account's last token stops working. ADMIN_TOKEN is a setting, which no route changes.
+fn check_token_is_stored(account: Int) {
+  if account == access.first_admin {
+    fail error.conflict(
+      "That account's token is a setting. To end it, change ADMIN_TOKEN and restart.",
+      code: "token_is_setting",
+    )
+  }
+}
+
+// The account's last token stops working.
 fn replace_token(admin: Staff<Text>, edit tx: Tx, id: Int) -> http.Response {
+  check_token_is_stored(id)
   token = auth.new_token()
   tx.must_change("update {access.accounts(admin)} set token_hash = {token.hash} where id = {id}")
   http.json_with_token(201, "token", token)
 }
 
 fn revoke_token(admin: Staff<Text>, edit tx: Tx, id: Int) {
+  check_token_is_stored(id)
   tx.must_change("update {access.accounts(admin)} set token_hash = null where id = {id}")
 }
