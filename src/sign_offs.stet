@@ -87,8 +87,15 @@ fn cleared_decisions(contents: Contents) -> List<Decision> {
   lists.cleared
 }
 
-// All of these references were cleared at that moment. `cleared` is the JSON of the decisions.
-data Clearance { release: ReleaseId, at: Moment, references: Set<Text>, cleared: Text }
+// One statement can send 256 MiB, and the rest of the one in `save` takes 98 bytes of that.
+// slow/largest_evidence.py tries both sides of this limit.
+const max_evidence_size = (256 << 20) - 98
+
+// The JSON of a list of decisions.
+type Evidence = Text where it.size <= max_evidence_size
+
+// All of these references were cleared at that moment.
+data Clearance { release: ReleaseId, at: Moment, references: Set<Text>, cleared: Evidence }
 
 fn Reading.clearance(self) -> Clearance {
   claim if succeeds {
