@@ -1,7 +1,9 @@
 # Notes
 
 ## Open questions about the spec
-There are none.
+It has the answer that the program gives today.
+
+1. **Should every release of 600,000 references be refused?** The ticket expects `too_large` for 600,000 with two authors each, and also that whatever could be signed off still can. That size is right at the limit. If every company's and agreement's id has one digit, its evidence is 1 MB under, and it could always be signed off. The program goes by the evidence's bytes, so that release still gets 204, and one with longer ids gets 409. The alternative is a lower limit.
 
 ## Rules that must always hold
 1. A contribution is cleared only when every coauthor was covered on its writing date.
@@ -66,5 +68,6 @@ These are the program's own choices:
 - Agreements and approvals are never deleted. End a mistaken one on its first day. An end can't be removed.
 - Names of companies and of projects are unique, and so are a contribution's reference and a release's name within their project. Each has at most 200 characters, and a request at most 64 KiB.
 - Adding a reference that rule 17 keeps changes nothing, but one that's removed and added back follows changes again. Changes from before that rule's upgrade weren't recorded, so they keep nothing.
+- A draft whose references would pass the limit on evidence with just 100 more bytes each gets `too_large` without being decided, so even if it isn't cleared. That takes about 1.9 million commit hashes.
 - `signed_off_at` is the moment at which the records were read. A withdrawal that arrives while a sign-off is under way may count as coming after it, and the release is then affected at once.
 - A signed-off release refuses a change to its references with 409 even if it would change nothing. A request that's invalid in itself still gets 400.

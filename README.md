@@ -91,7 +91,7 @@ Once an owner's signer has ended a person's approval under an agreement, signers
 
 `DELETE /acquisitions/:id` is refused with 409 while an approval rests on it: one that has at least a day, and that a signer of the acquirer or a higher owner gave under an agreement of the acquired company or one below it. The refusal names the first twenty. Once a signer has ended each on its first day, the deletion goes through.
 
-A report has the lists `cleared`, `uncovered` and `ambiguous`, and `missing_signatures`, whose entries have a `party`, its `name` and `contribution_ids`. It's one reply, about one moment. For 200,000 contributions it took about 6 s and 350 MB, and for a million 30 s and 1.2 GB. It's stopped at 2 minutes or 2 GiB, so ask for a larger project's by dates. Several reports of that size at once can delay other requests by seconds.
+A report has the lists `cleared`, `uncovered` and `ambiguous`, and `missing_signatures`, whose entries have a `party`, its `name` and `contribution_ids`. It's one reply, about one moment. For 200,000 contributions it took about 6 s and 350 MB, and for a million 30 s and 1.2 GB. It's stopped at 2 minutes, 30 s of processor time or 2 GiB, so ask for a larger project's by dates. Several reports of that size at once can delay other requests by seconds.
 
 ## Releases
 
@@ -101,9 +101,11 @@ Its report is the project's report for just its contributions, with a fourth lis
 
 Signing off gets 409 if the release is empty (`empty_release`), or if any of it is uncovered, ambiguous or unrecorded (`not_cleared`, with how many of each). Otherwise `GET /releases/:id/sign-off` has `signed_off_by`, `signed_off_at` and the `cleared` decisions of that moment, for good. Changing the release, deleting it or signing it off again then gets 409 (`signed_off`).
 
+**A release's evidence can have at most 268,435,358 bytes** of JSON, just under 256 MiB. That's about 590,000 commit hashes with two authors each. A cleared release with more gets 409 (`too_large`) and stays a draft, so split it.
+
 `affected-releases` has each signed-off release with a reference that isn't cleared today, oldest first: its `id`, `name`, and its `uncovered`, `ambiguous` and `unrecorded` references. Its `items` aren't paged, and are from one moment.
 
-Reports, sign-offs and the affected releases have the project report's limits. In a project of 200,000 contributions, a release of 50,000 took about 2 s to report on, to sign off or to read back, and one of ten took 10 ms. Finding the affected ones among 110 releases of 50,000 took 7 s.
+Reports, sign-offs and the affected releases have the project report's limits of time, processor time and memory. The affected releases can't be asked for in parts, and take longer with each sign-off. Any report also fails with 500 if the references or the addresses that it has to look up come to 256 MiB. In a project of 200,000 contributions, a release of 50,000 took about 2 s to report on, to sign off or to read back, and one of ten took 10 ms. Finding the affected ones among 110 releases of 50,000 took 7 s.
 
 ## After a rebase
 
@@ -133,7 +135,7 @@ The proofs start from the records that a request has loaded. **Loading the right
 - Each party whose signature is missing has one group, with just the contributions that wait for it, and the largest group is first. No uncovered contribution is left out of the groups, and no group is for a company that has been bought.
 - A release's report follows the same rules, and `unrecorded` has just the references with no contribution. So each of a draft's references is in exactly one of the four lists, since the database lets only one of a project's contributions have it. For a signed-off release, that's only tested.
 - A signed-off reference stands for just the contribution that "After a rebase" describes. The release's report is made from just those contributions, unchanged apart from having the references that were signed off.
-- The check for a sign-off passes exactly when the release isn't empty, each reference has a contribution, and all of their coauthors are covered. The evidence that it gives has the decision on each of those contributions, and no other. That the route makes this check, refuses a release that's already signed off, and saves that evidence is only tested.
+- The check for a sign-off passes exactly when the release isn't empty, each reference has a contribution, and all of their coauthors are covered. The evidence that it gives has the decision on each of those contributions, and no other. That the route makes this check, refuses a release that's too large or already signed off, and saves that evidence is only tested.
 - A release counts as affected exactly when one of its references is uncovered, ambiguous or unrecorded, and each of its three lists has just the references of that kind. If a contribution in its evidence exists and isn't cleared, its reference is listed as uncovered or ambiguous, whatever any work is called today. That the route does this for every signed-off release, with all of its references and the ids in its evidence, is only tested.
 
 **Proved,** of the routes:
@@ -163,6 +165,7 @@ The proofs start from the records that a request has loaded. **Loading the right
 - Which agreement is named when several cover the work, a party's name, and that lists are in order of writing date. The same comparison covers these.
 - The report's date filter, the spelling of addresses, and that a report shows one moment while others write.
 - That a large report, a sign-off or the affected releases take about as long each time, beside many small projects.
+- That a release whose evidence is too large is refused, and that one at the limit is signed off. The second takes minutes, so it's run by hand, after `stet build`: `PROGRAM=tmp/main PORT=8080 URL=http://127.0.0.1:8080 DATA=$(mktemp -d) kit/bin/with-database slow/largest_evidence.py`.
 - That a report survives a pause while it's read, and that a dated record is quick to add or end, even beside 5,000 others of its kind.
 - That a token stops working once it has been replaced or revoked.
 - Finding a caller's role from their token, which roles each route takes, and which people, agreements and lists a signer sees.

@@ -27,8 +27,9 @@ data Reading { release: ReleaseId, at: Moment, contents: Contents }
 fn read_draft(by: Reviewer, edit tx: Tx, id: ReleaseId) -> Reading {
   at = row.required(tx.one<Moment>("select now()"))
   project = releases.find_draft(by, edit tx, id).project_id
-  contents =
-    release_report.load_draft(by, edit tx, project, releases.references_of(by, edit tx, id))
+  references = releases.references_of(by, edit tx, id)
+  check_could_fit(references)
+  contents = release_report.load_draft(by, edit tx, project, references)
   Reading { release: id, at, contents }
 }
 
@@ -94,6 +95,24 @@ const max_evidence_size = (256 << 20) - 98
 // The JSON of a list of decisions.
 type Evidence = Text where it.size <= max_evidence_size
 
+fn too_large() -> error.Error {
+  error.conflict("Its evidence is too large to keep, so split the release.", code: "too_large")
+}
+
+// A decision has over 100 bytes besides its reference. If even that's too much, the draft may be
+// too large to load.
+fn check_could_fit(references: Set<Text>) {
+  if references.map(one => json.encode(one).size + 100).sum() > max_evidence_size {
+    fail too_large()
+  }
+}
+
+fn evidence_of(decisions: List<Decision>) -> Evidence? {
+  // Writing out far too much could use up the request's memory, so the parts are measured first.
+  if decisions.sum(decision => json.encode(decision).size) > max_evidence_size { return none }
+  Evidence.of(json.encode(decisions))
+}
+
 // All of these references were cleared at that moment.
 data Clearance { release: ReleaseId, at: Moment, references: Set<Text>, cleared: Evidence }
 
@@ -108,7 +127,7 @@ fn Reading.clearance(self) -> Clearance {
     result.release == @release and result.at == @at and result.references == @contents.references
   }
 
-  cleared = json.encode(cleared_decisions(@contents))
+  cleared = evidence_of(cleared_decisions(@contents)) else fail too_large()
   Clearance { release: @release, at: @at, references: @contents.references, cleared }
 }
 
