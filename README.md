@@ -89,6 +89,11 @@ Each `PUT …/end` takes `ends_before`, and refuses with 409 a day that's later 
 
 Once an owner's signer has ended a person's approval under an agreement, signers of the companies below that owner get 403 if they try to approve that person under it, whoever moves the end afterward. That owner and higher ones still can. The bar lasts while the company is recorded as an owner.
 
+Take care with these, which could let work ship without permission:
+- **A withdrawal ends just one entry.** The person's other approvals, on that list or another, still clear their work, so end each of them.
+- **An owner's bar holds under just that agreement.** The company below can still approve the person under another one, even with the same project.
+- **An empty search value means no filter.** `GET /people?email=` lists everyone whom the caller may see, and an empty `?reference=` all of the project's contributions.
+
 `DELETE /acquisitions/:id` is refused with 409 while an approval rests on it: one that has at least a day, and that a signer of the acquirer or a higher owner gave under an agreement of the acquired company or one below it. The refusal names the first twenty. Once a signer has ended each on its first day, the deletion goes through.
 
 A report has the lists `cleared`, `uncovered` and `ambiguous`, and `missing_signatures`, whose entries have a `party`, its `name` and `contribution_ids`. It's one reply, about one moment. For 200,000 contributions it took about 6 s and 350 MB, and for a million 30 s and 1.2 GB. It's stopped at 2 minutes, 30 s of processor time or 2 GiB, so ask for a larger project's by dates. Several reports of that size at once can delay other requests by seconds.
