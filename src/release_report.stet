@@ -22,9 +22,7 @@ fn show_report(by: Reviewer, request: http.Request, id: ReleaseId) -> http.Respo
   }
 
   claim before http.json(_, body) {
-    any db.long_snapshot<(), Contents>(_, _) returned loaded {
-      body == json.encode(loaded.report())
-    }
+    last database.long_read<Contents>(_) returned loaded and body == json.encode(loaded.report())
   }
 
   contents = database.long_read(tx => {

@@ -39,9 +39,7 @@ fn show_report(
 
   claim before load(_, _, project, dates) { project == id and dates == written }
   claim before http.json(_, body) {
-    any db.long_snapshot<(), Snapshot>(_, _) returned loaded {
-      body == json.encode(loaded.report())
-    }
+    last database.long_read<Snapshot>(_) returned loaded and body == json.encode(loaded.report())
   }
 
   // An empty report would look like a release with nothing left to sign.
@@ -50,7 +48,9 @@ fn show_report(
   }
 
   snapshot = database.long_read(tx => load(by, edit tx, id, written))
-  http.json(200, request.compute(() => json.encode(snapshot.report())))
+  encoded = request.compute(() => json.encode(snapshot.report()))
+  prove encoded == json.encode(snapshot.report())
+  http.json(200, encoded)
 }
 
 pub data Snapshot { contributions: List<Contribution>, records: Records, names: Map<Party, Text> }
