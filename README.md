@@ -139,7 +139,7 @@ The proofs start from the records that a request has loaded. **Loading the right
 - In a report, each contribution's decision is in exactly one of the three lists, the one for its verdict.
 - Each party whose signature is missing has one group, with just the contributions that wait for it, and the largest group is first. No uncovered contribution is left out of the groups, and no group is for a company that has been bought.
 - A release's report follows the same rules, and `unrecorded` has just the references with no contribution. So each of a draft's references is in exactly one of the four lists, since the database lets only one of a project's contributions have it. For a signed-off release, that's only tested.
-- A signed-off reference stands for just the contribution that "After a rebase" describes. The release's report is made from just those contributions, unchanged apart from having the references that were signed off.
+- A signed-off reference stands for just the contribution that "After a rebase" describes. Just those contributions are picked for its report, unchanged apart from having the references that were signed off. That the route picks them this way is only tested.
 - The check for a sign-off passes exactly when the release isn't empty, each reference has a contribution, and all of their coauthors are covered. The evidence that it gives has the decision on each of those contributions, and no other. That the route makes this check, refuses a release that's too large or already signed off, and saves that evidence is only tested.
 - A release counts as affected exactly when one of its references is uncovered, ambiguous or unrecorded, and each of its three lists has just the references of that kind. If a contribution in its evidence exists and isn't cleared, its reference is listed as uncovered or ambiguous, whatever any work is called today. That the route does this for every signed-off release, with all of its references and the ids in its evidence, is only tested.
 
