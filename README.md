@@ -53,7 +53,7 @@ A contribution is cleared if every author is covered, uncovered if any is uncove
 
 ## Routes
 
-Send `Authorization: Bearer TOKEN`. A `period` is `{"starts_on": DATE, "ends_before": DATE}`. Its end is optional, and is the first day left out. A `party` is `{"company": ID}` or `{"person": ID}`. A POST that adds a record returns its `id`, and is safe to repeat with an `Idempotency-Key` header. Lists return `items`, and a `next` to pass as `?after=`. Fields marked ? are optional.
+Send `Authorization: Bearer TOKEN`. A `period` is `{"starts_on": DATE, "ends_before": DATE}`. Its end is optional, and is the first day left out. A `party` is `{"company": ID}` or `{"person": ID}`. A POST that adds a record returns its `id`, and is safe to repeat with an `Idempotency-Key` header. Lists return `items`, and a `next` to pass as `?after=`. Fields marked ? are optional. A name or a reference has at most 200 characters.
 
 Each `PUT …/end` takes `ends_before`, and refuses with 409 a day that's later than the record's present end. To correct or prolong an agreement, an employment or an address on purpose, add `"extend": true`. An approval can never be made longer, so add a new one.
 
@@ -106,7 +106,7 @@ Its report is the project's report for just its contributions, with a fourth lis
 
 Signing off gets 409 if the release is empty (`empty_release`), or if any of it is uncovered, ambiguous or unrecorded (`not_cleared`, with how many of each). Otherwise `GET /releases/:id/sign-off` has `signed_off_by`, `signed_off_at` and the `cleared` decisions of that moment, for good. Changing the release, deleting it or signing it off again then gets 409 (`signed_off`).
 
-**A release's evidence can have at most 268,435,358 bytes** of JSON, just under 256 MiB. That's about 590,000 commit hashes with two authors each. A cleared release with more gets 409 (`too_large`) and stays a draft, so split it.
+**A release's evidence can have at most 268,435,358 bytes** of JSON, just under 256 MiB. That's about 590,000 commit hashes with two authors each, but the limit is on the bytes, and not on a count of references. A cleared release with more gets 409 (`too_large`) and stays a draft, so split it. A draft whose references would pass the limit with just 100 more bytes each gets that refusal without being decided, so even if it isn't cleared. That takes about 1.9 million commit hashes.
 
 `affected-releases` has each signed-off release with a reference that isn't cleared today, oldest first: its `id`, `name`, and its `uncovered`, `ambiguous` and `unrecorded` references. Its `items` aren't paged, and are from one moment.
 
@@ -121,6 +121,10 @@ Each of the project's drafts that has the old reference gets the new one in its 
 If a draft already has the new reference when the change is made, it keeps that reference until a release manager removes it. A later change away from it adds its new reference to that draft, and removes nothing. So correcting a mistake never drops work that nobody has checked. A correction can't be told from a second rebase, so **two real rebases can leave a reference to remove by hand,** which the draft's report lists as unrecorded.
 
 **A signed-off release keeps the old reference,** and its evidence. In its report, and in the affected releases, each reference stands for the contribution that the evidence names, and shows today's decision on it. Only if that contribution has been deleted does the reference stand for the one that has it today. If none has it, or the same evidence already names that one, it's unrecorded. That holds for older sign-offs too, so the first start after an upgrade reads their evidence, which took 30 s for 110 releases of 50,000.
+
+## Upgrading
+
+An older database has no record of which references its drafts had first, so changes of reference from before the upgrade keep nothing. If it kept no withdrawals, only the last signer to end each approval is known, so only theirs counts as an owner's bar.
 
 ## What's proved, and what isn't
 
