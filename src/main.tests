@@ -8,7 +8,7 @@ import tasks
 import server/access_test { Customer }
 import server/db { Schema }
 import server/request_search
-import server/scenarios { Reply, TestClient, anonymous, as_user, kill, start }
+import server/scenarios { Reply, TestClient, anonymous, kill, start }
 import server/test_db
 import server/two_worlds
 import ./ids { CompanyId, PersonId }
@@ -17,40 +17,39 @@ import ./period { Period }
 import ./records { Party }
 import ./samples { Story, on, span }
 import ./verdicts { Decision, Verdict }
+import ./scenes/requests {
+  add_account, add_named, admin, approve, assign, bare, change_reference, contribute, edit_draft,
+  employ, end, extend, id_of, listed, open_account, redate, sell, sign, sign_off, with_token,
+}
+import ./scenes/stored { is_accepted, saved_references }
 
 with scenarios
 
-const admin_token: Str = "the admin's token for tests"
+pub const admin_token: Str = "the admin's token for tests"
 
 // The test database accepts any client, so its password is empty.
 with Keys, KeyChecks =
   FakeKeys.with_keys([("DATABASE_URL", "".bytes), ("ADMIN_TOKEN", admin_token.bytes)])
 
-fn with_server(scene: fn()) { test_db.run(main, database.Migrations.steps, scene) }
+pub fn with_server(scene: fn()) { test_db.run(main, database.Migrations.steps, scene) }
 
-fn id_of(reply: Reply) -> Int {
-  expect reply.status() == 201
-  reply.int_at("id")
+// `inserts` run before the server starts.
+pub fn with_server_on(inserts: [Sql], scene: fn()) {
+  test_db.run(main, database.Migrations.steps, inserts: inserts, scene)
+}
+
+// Migrations are only added at the end, so an older build had the first so many.
+pub table OldBuild   | migrations: Size {
+  before_withdrawals | 20  // The next was approval_never_gains_a_day.
+  before_shipments   | 34  // The next was create_shipment.
+}
+
+// Starts today's server on the rows that an older build left.
+pub fn with_upgrade(from: OldBuild, rows: [Sql], scene: fn()) {
+  test_db.run(main, database.Migrations.steps[..from.migrations], inserts: rows, scene)
 }
 
 // ## Accounts
-
-fn with_token(name: Str, token: Str) -> TestClient {
-  as_user(name).with_header("authorization", "Bearer {token}")
-}
-
-fn admin() -> TestClient { with_token("admin", admin_token) }
-
-// Returns the account's id, and a client who has its token.
-fn open_account(name: Str, role: Str, company: Int? = none) -> (Int, TestClient) {
-  body = json.object().put("name", name).put("role", role).put("company_id", company)
-  id = id_of(admin().post("/accounts", body.finish()))
-  (id, with_token(name, admin().post("/accounts/{id}/token", "").text_at("token")))
-}
-
-fn add_account(name: Str, role: Str, company: Int? = none) -> TestClient {
-  open_account(name, role, company).1
-}
 
 test "only the admin manages accounts" {
   with_server(() => {
@@ -96,7 +95,7 @@ test "a token that was handed out before the upgrade still works, unless it was 
     "insert into account (name, role, token_hash) values ('ann', 'admin', sha256('second'))",
   ]
 
-  test_db.run(main, database.Migrations.steps[..34], inserts: old_rows, () => {
+  with_upgrade(:before_shipments, old_rows, () => {
     expect with_token("ann", "second").get("/accounts").status() == 200
     expect with_token("thief", "first").get("/accounts").status() == 401
   })
@@ -141,19 +140,6 @@ test "a token works until replacing or revoking it has succeeded, and never afte
 }
 
 // ## Companies
-
-fn add_named(client: TestClient, path: Str, name: Str) -> Int {
-  id_of(client.post(path, json.object().put("name", name).finish()))
-}
-
-fn sell(client: TestClient, company: Int, to: Int, day: Str) -> Reply {
-  body = json.object().put("company_id", company).put("acquirer_id", to).put("acquired_on", day)
-  client.post("/acquisitions", body.finish())
-}
-
-fn redate(client: TestClient, sale: Int, day: Str) -> Reply {
-  client.put("/acquisitions/{sale}/date", json.object().put("acquired_on", day).finish())
-}
 
 test "a coordinator adds companies, and anyone who is signed in sees them" {
   with_server(() => {
@@ -250,30 +236,6 @@ test "when three companies buy each other at once, no circle is saved" {
 
 // ## People
 
-fn assign(client: TestClient, person: Int, email: Str, during: Period = span()) -> Reply {
-  body = json.object().put("email", email).put("period", during)
-  client.post("/people/{person}/addresses", body.finish())
-}
-
-fn employ(
-  client: TestClient,
-  person: Int,
-  company: Int?,
-  during: Period = span(),
-  kind: Str = "employee",
-) -> Reply {
-  body = json.object().put("kind", kind).put("company_id", company).put("period", during)
-  client.post("/people/{person}/employments", body.finish())
-}
-
-fn end(client: TestClient, path: Str, day: Str) -> Reply {
-  client.put("{path}/end", json.object().put("ends_before", day).finish())
-}
-
-fn extend(client: TestClient, path: Str, day: Str) -> Reply {
-  client.put("{path}/end", json.object().put("ends_before", day).put("extend", true).finish())
-}
-
 test "a person's history is kept in order, and can be ended and corrected" {
   with_server(() => {
     cora = add_account("cora", "coordinator")
@@ -324,22 +286,6 @@ test "a history that makes no sense is refused" {
 
 // ## Agreements
 
-// `kind` is "company" or "person", and each clause is the name of a field to set.
-fn sign(
-  client: TestClient,
-  project: Int,
-  kind: Str,
-  party: Int,
-  day: Str = "2020-01-01",
-  clauses: [Str] = [],
-  during: Period? = none,
-) -> Reply {
-  var body = json.object().object("party", json.object().put(kind, party)).put("signed_on", day)
-  if during is some(given) { body = body.put("period", given) }
-  for clause in clauses { body = body.put(clause, true) }
-  client.post("/projects/{project}/agreements", body.finish())
-}
-
 test "an agreement runs from its signing unless it gives a period, and can be withdrawn" {
   with_server(() => {
     cora = add_account("cora", "coordinator")
@@ -385,11 +331,6 @@ test "an agreement needs a project, a party and a signature that has been given"
 }
 
 // ## Approvals
-
-fn approve(client: TestClient, agreement: Int, person: Int, during: Period = span()) -> Reply {
-  body = json.object().put("person_id", person).put("period", during)
-  client.post("/agreements/{agreement}/approvals", body.finish())
-}
 
 // A company with a signer, an agreement, and one employee whose address is staff@NAME.cn.
 data Firm { id: Int, signer: TestClient, agreement: Int, person: Int }
@@ -488,17 +429,6 @@ test "of an approval and the deletion of the acquisition that allows it, just on
   })
 }
 
-// Sends a statement as a new route or another program might, and returns whether it was committed.
-fn is_accepted(statement: sql.Statement) -> Bool {
-  with db.Pool = db.new_pool(), db.Db = test_db.of_scene() {
-    db.transaction(tx => tx.must_change(statement)) catch error.Error { status: 500, .. } {
-      return false
-    }
-  }
-
-  true
-}
-
 test "the database only takes a change to a list from its company's signer, or an owner's" {
   with_server(() => {
     cora = add_account("cora", "coordinator")
@@ -574,11 +504,6 @@ test "the database lets an approval or an agreement be ended, and nothing else" 
 
 // ## Contributions
 
-fn contribute(client: TestClient, project: Int, reference: Str, day: Str, authors: [Str]) -> Reply {
-  body = json.object().put("reference", reference).put("written_on", day).put("authors", authors)
-  client.post("/projects/{project}/contributions", body.finish())
-}
-
 test "a contribution is recorded once for a project, with each of its authors once" {
   with_server(() => {
     cora = add_account("cora", "coordinator")
@@ -635,12 +560,6 @@ test "a decision follows the records as they're filled in, and as approval is wi
 }
 
 // ## Reports
-
-// The references in one of a report's lists, with spaces between them.
-fn listed(report: Reply, list: Str) -> Text {
-  count = report.int_at("{list}.size")
-  List.filled_by(Size(count), at => report.text_at("{list}.{at}.reference")).join(" ")
-}
 
 test "a report has each of the project's contributions once, and says who has to sign" {
   with_server(() => {
@@ -1037,7 +956,7 @@ test "an acquirer's own list doesn't keep an acquisition, and then clears none o
   })
 }
 
-// Starts the server on the cast's records as the release with 20 migrations kept them, after
+// Starts the server on the cast's records as an older build kept them, after
 // Foundry bought Startup. Startup's signer has account 2 and Foundry's has 3. `later` adds what
 // came next.
 fn with_old_records(later: [Sql], scene: fn(Cast)) {
@@ -1059,7 +978,7 @@ fn with_old_records(later: [Sql], scene: fn(Cast)) {
       """,
   ]
 
-  test_db.run(main, database.Migrations.steps[..20], inserts: cast_rows + later, () => {
+  with_upgrade(:before_withdrawals, cast_rows + later, () => {
     signers = add_signers(3)
     scene(Cast {
       cora: add_account("cora", "coordinator"),
@@ -1307,23 +1226,11 @@ fn add_linux() -> Linux {
   Linux { cora, remy, remy_id, project, foundry }
 }
 
-fn change(client: TestClient, release: Int, add: [Str] = [], remove: [Str] = []) -> Reply {
-  body = json.object().put("add", add).put("remove", remove)
-  client.post("/releases/{release}/references", body.finish())
-}
-
 // `references` has spaces between them.
 fn Linux.draft(self, name: Str, references: Str = "") -> Int {
   id = add_named(@remy, "/projects/{@project}/releases", name)
-  expect change(@remy, id, references.words().list()).status() == 204
+  expect edit_draft(@remy, id, references.words().list()).status() == 204
   id
-}
-
-fn saved_references(release: Int) -> Text {
-  with db.Pool = db.new_pool(), db.Db = test_db.of_scene() {
-    db.all<Text>("select reference from release_reference where release_id = {release} order by 1")
-      .join(" ")
-  }
 }
 
 test "a release's name is unique in its project, and is free again once the draft is deleted" {
@@ -1342,7 +1249,7 @@ test "a release's name is unique in its project, and is free again once the draf
 
     expect remy.delete("/releases/{v1}").status() == 204
     expect remy.delete("/releases/{v1}").status() == 404
-    expect change(remy, v1, ["a1"]).status() == 404
+    expect edit_draft(remy, v1, ["a1"]).status() == 404
     expect saved_references(linux.draft("v1")) == ""
 
     expect remy.get("/projects/99/releases").status() == 404
@@ -1354,12 +1261,12 @@ test "a draft is a set of references, and a request changes it wholly or not at 
   with_server(() => {
     linux = add_linux()
     (remy, v1, other) = (linux.remy, linux.draft("v1", "a1 a1"), linux.draft("v2", "a1 b2"))
-    expect change(remy, v1, ["a1"]).status() == 204
-    expect change(remy, v1, ["b2", "c3"], ["c3"]).status() == 400
+    expect edit_draft(remy, v1, ["a1"]).status() == 204
+    expect edit_draft(remy, v1, ["b2", "c3"], ["c3"]).status() == 400
     for bad in ["", " ", "a\0b", "x".repeat(201)] {
       expect contribute(linux.cora, linux.project, bad, "2022-01-01", by_mei).status() == 400
-      expect change(remy, v1, ["b2", bad], ["a1"]).status() == 400
-      expect change(remy, v1, ["b2"], ["a1", bad]).status() == 400
+      expect edit_draft(remy, v1, ["b2", bad], ["a1"]).status() == 400
+      expect edit_draft(remy, v1, ["b2"], ["a1", bad]).status() == 400
     }
 
     for body in ["\{}", `{"remove":["zz"]}`, `{"add":["a1"]}`] {
@@ -1367,15 +1274,12 @@ test "a draft is a set of references, and a request changes it wholly or not at 
     }
 
     expect saved_references(v1) == "a1"
-    expect change(remy, v1, ["b2", "B2"], ["a1"]).status() == 204
+    expect edit_draft(remy, v1, ["b2", "B2"], ["a1"]).status() == 204
     expect saved_references(v1) == "B2 b2" and saved_references(other) == "a1 b2"
   })
 }
 
 fn Linux.report(self, release: Int) -> Reply { @remy.get("/releases/{release}/report") }
-
-// Bare references, with spaces between them.
-fn bare(reply: Reply, path: Str) -> Text { json.decode<List<Text>>(reply.json_at(path)).join(" ") }
 
 test "a release's report has just its own work, and the references that nobody recorded" {
   with_server(() => {
@@ -1391,11 +1295,11 @@ test "a release's report has just its own work, and the references that nobody r
       == `[{"party":{"company":1},"name":"foundry","contribution_ids":[3]}]`
     expect shown.body == whole.body.trim_suffix("}") + `,"unrecorded":["B2","e5"]}`
 
-    expect change(linux.remy, v1, remove: ["a1", "b2", "c3", "d4", "e5", "B2"]).status() == 204
+    expect edit_draft(linux.remy, v1, remove: ["a1", "b2", "c3", "d4", "e5", "B2"]).status() == 204
     expect linux.report(v1).body
       == `{"missing_signatures":[],"uncovered":[],"ambiguous":[],"cleared":[],"unrecorded":[]}`
 
-    expect change(linux.remy, v1, ["a1", "a1"]).status() == 204
+    expect edit_draft(linux.remy, v1, ["a1", "a1"]).status() == 204
     expect listed(linux.report(v1), "cleared") == "a1"
     expect linux.remy.delete("/releases/{v1}").status() == 204
     expect linux.report(v1).status() == 404
@@ -1419,7 +1323,7 @@ test "a reference is matched exactly, and bare ones are listed in code point ord
       "～",
       "😀",
     ]
-    expect change(linux.remy, v1, odd.reversed()).status() == 204
+    expect edit_draft(linux.remy, v1, odd.reversed()).status() == 204
     expect json.decode<List<Text>>(linux.report(v1).json_at("unrecorded")).join("|")
       == odd.join("|")
 
@@ -1433,10 +1337,6 @@ test "a reference is matched exactly, and bare ones are listed in code point ord
 }
 
 // ## Signing off
-
-fn sign_off(client: TestClient, release: Int) -> Reply {
-  client.post("/releases/{release}/sign-off", "")
-}
 
 fn Linux.evidence(self, release: Int) -> Reply { @cora.get("/releases/{release}/sign-off") }
 
@@ -1455,7 +1355,7 @@ test "a release is signed off once all of it is cleared, and its decisions are k
     expect refusal.contains("1 uncovered, 1 ambiguous and 2 unrecorded")
     expect linux.evidence(v1).status() == 404 and linux.statuses() == "draft"
 
-    expect change(linux.remy, v1, remove: ["c3", "d4", "e5", "B2"]).status() == 204
+    expect edit_draft(linux.remy, v1, remove: ["c3", "d4", "e5", "B2"]).status() == 204
     expect linux.report(v1).int_at("missing_signatures.size") == 0
     expect sign_off(linux.remy, v1).status() == 204
     expect linux.statuses() == "signed_off"
@@ -1505,9 +1405,9 @@ test "a reference has to be recorded in the release's own project, and a sign-of
     expect sign_off(remy, v1).status() == 204
 
     for reply in [
-      change(remy, v1, ["b2"]),
-      change(remy, v1, remove: ["a1"]),
-      change(remy, v1),
+      edit_draft(remy, v1, ["b2"]),
+      edit_draft(remy, v1, remove: ["a1"]),
+      edit_draft(remy, v1),
       remy.delete("/releases/{v1}"),
       sign_off(remy, v1),
     ] {
@@ -1524,7 +1424,7 @@ test "a sign-off that's repeated with its key gets its first answer, unless that
     v1 = linux.draft("v1", "a1 c3")
     retrying = linux.remy.with_header("idempotency-key", "k")
     expect sign_off(retrying, v1).text_at("code") == "not_cleared"
-    expect change(linux.remy, v1, remove: ["c3"]).status() == 204
+    expect edit_draft(linux.remy, v1, remove: ["c3"]).status() == 204
     expect sign_off(retrying, v1).status() == 204
 
     first = linux.evidence(v1)
@@ -1598,8 +1498,8 @@ test "a sign-off and another request to its release act as if one came first" {
       statuses = tasks.map_index(2, i => {
         if i == 0 { return sign_off(linux.remy, v1).status() }
         reply = match rival.words().list() {
-          ["add", reference] => change(linux.remy, v1, [reference])
-          ["remove", reference] => change(linux.remy, v1, remove: [reference])
+          ["add", reference] => edit_draft(linux.remy, v1, [reference])
+          ["remove", reference] => edit_draft(linux.remy, v1, remove: [reference])
           ["delete"] => linux.remy.delete("/releases/{v1}")
           else => sign_off(linux.remy, v1)
         }
@@ -1767,7 +1667,7 @@ test "the release routes let a coordinator only read, and a signer and the admin
     _ = (linux.draft("v1", "a1"), linux.ship("v2", "a1"))
     for client in [linux.cora, linux.foundry.signer, admin()] {
       expect client.post("/projects/1/releases", `{"name":"v3"}`).status() == 403
-      expect change(client, 1, ["b2"]).status() == 403
+      expect edit_draft(client, 1, ["b2"]).status() == 403
       expect client.delete("/releases/1").status() == 403
       expect sign_off(client, 1).status() == 403
     }
@@ -1791,11 +1691,6 @@ const a1_id = 1
 const b2_id = 2
 const c3_id = 3
 
-fn rename(client: TestClient, contribution: Int, reference: Str) -> Reply {
-  body = json.object().put("reference", reference)
-  client.put("/contributions/{contribution}/reference", body.finish())
-}
-
 fn Linux.search(self, reference: Str) -> Text {
   @cora.get("/projects/{@project}/contributions?reference={reference}").json_at("items")
 }
@@ -1806,12 +1701,12 @@ test "a contribution is found and reported by its new reference alone" {
   with_server(() => {
     linux = add_linux()
     found = linux.search("a1")
-    expect rename(linux.cora, a1_id, "f6").status() == 204
+    expect change_reference(linux.cora, a1_id, "f6").status() == 204
     expect linux.search("f6") == found.replace("a1", "f6") and linux.search("a1") == "[]"
 
     shown = linux.project_report()
     expect listed(shown, "cleared") == "b2 f6" and shown.int_at("cleared.1.id") == a1_id
-    expect rename(linux.cora, a1_id, "f6").status() == 204
+    expect change_reference(linux.cora, a1_id, "f6").status() == 204
     expect linux.project_report().body == shown.body
   })
 }
@@ -1821,7 +1716,7 @@ test "a new reference changes nothing else in a decision, whatever its verdict" 
     cora = add_linux().cora
     for id in 1..=4 {
       before = json.decode<Decision>(cora.get("/contributions/{id}").body)
-      expect rename(cora, id, "new {id}").status() == 204
+      expect change_reference(cora, id, "new {id}").status() == 204
       expect cora.get("/contributions/{id}").body
         == json.encode(Decision { ..before, reference: "new {id}" })
     }
@@ -1832,18 +1727,18 @@ test "a new reference is refused just as it would be for a new contribution" {
   with_server(() => {
     linux = add_linux()
     (cora, before) = (linux.cora, linux.project_report())
-    taken = rename(cora, c3_id, "b2")
+    taken = change_reference(cora, c3_id, "b2")
     expect taken.status() == 409
     expect taken.body == contribute(cora, linux.project, "b2", "2022-01-01", by_mei).body
     for bad in ["", " ", "a\0b", "x".repeat(201)] {
-      expect rename(cora, c3_id, bad).status() == 400
+      expect change_reference(cora, c3_id, bad).status() == 400
     }
 
     expect cora.put("/contributions/{c3_id}/reference", "\{}").status() == 400
     expect linux.project_report().body == before.body
 
     for odd in ["B2", "b2 ", `"a,{1}"\`, "😀".repeat(200)] {
-      expect rename(cora, c3_id, odd).status() == 204
+      expect change_reference(cora, c3_id, odd).status() == 204
       expect listed(linux.project_report(), "uncovered") == odd
     }
   })
@@ -1853,10 +1748,10 @@ test "only a coordinator changes a reference, and only of a contribution that ex
   with_server(() => {
     linux = add_linux()
     for client in [linux.remy, linux.foundry.signer, admin()] {
-      expect rename(client, a1_id, "f6").status() == 403
+      expect change_reference(client, a1_id, "f6").status() == 403
     }
 
-    expect rename(linux.cora, 99, "f6").status() == 404
+    expect change_reference(linux.cora, 99, "f6").status() == 404
     expect listed(linux.project_report(), "cleared") == "b2 a1"
   })
 }
@@ -1874,7 +1769,7 @@ test "each draft that has the old reference gets the new one, and is signed off 
     (v1, v2, v3) =
       (linux.draft("v1", "a1 b2"), linux.draft("v2", "a1 c3"), linux.draft("v3", "A1 b2"))
     for _ in 0..2 {
-      expect rename(linux.cora, a1_id, "f6").status() == 204
+      expect change_reference(linux.cora, a1_id, "f6").status() == 204
       expect linux.lists(v1) == "b2 f6|||" and linux.lists(v2) == "f6|c3||"
       expect linux.lists(v3) == "b2|||A1"
     }
@@ -1889,7 +1784,7 @@ test "a draft that had the new reference already has the contribution once" {
     linux = add_linux()
     (v1, v2) = (linux.draft("v1", "a1 f6"), linux.draft("v2", "f6"))
     expect linux.lists(v1) == "a1|||f6" and linux.lists(v2) == "|||f6"
-    expect rename(linux.cora, a1_id, "f6").status() == 204
+    expect change_reference(linux.cora, a1_id, "f6").status() == 204
     expect linux.lists(v1) == "f6|||" and linux.lists(v2) == "f6|||"
   })
 }
@@ -1898,19 +1793,19 @@ test "undoing a mistaken change leaves each draft with the reference that it had
   with_server(() => {
     linux = add_linux()
     (v1, v2, v3) = (linux.draft("v1", "a1"), linux.draft("v2", "f6"), linux.draft("v3", "a1 f6"))
-    expect rename(linux.cora, a1_id, "f6").status() == 204
+    expect change_reference(linux.cora, a1_id, "f6").status() == 204
     for draft in [v1, v2, v3] { expect linux.lists(draft) == "f6|||" }
 
     kill()
     start([])
-    expect rename(linux.cora, a1_id, "a1").status() == 204
+    expect change_reference(linux.cora, a1_id, "a1").status() == 204
     expect linux.lists(v1) == "a1|||"
     for draft in [v2, v3] {
       expect linux.lists(draft) == "a1|||f6"
       expect sign_off(linux.remy, draft).status() == 409
     }
 
-    expect change(linux.remy, v3, remove: ["f6"]).status() == 204
+    expect edit_draft(linux.remy, v3, remove: ["f6"]).status() == 204
     expect sign_off(linux.remy, v3).status() == 204
   })
 }
@@ -1919,11 +1814,14 @@ test "a reference that a draft had first is kept until it's removed, even if it'
   with_server(() => {
     linux = add_linux()
     (v1, v2) = (linux.draft("v1", "f6 g7"), linux.draft("v2", "f6"))
-    expect rename(linux.cora, a1_id, "f6").status() == 204
-    expect change(linux.remy, v1, ["f6"]).status() == 204
-    expect change(linux.remy, v2, remove: ["f6"]).status() == 204
-    expect change(linux.remy, v2, ["f6"]).status() == 204
-    for reference in ["f6", "g7"] { expect rename(linux.cora, a1_id, reference).status() == 204 }
+    expect change_reference(linux.cora, a1_id, "f6").status() == 204
+    expect edit_draft(linux.remy, v1, ["f6"]).status() == 204
+    expect edit_draft(linux.remy, v2, remove: ["f6"]).status() == 204
+    expect edit_draft(linux.remy, v2, ["f6"]).status() == 204
+    for reference in ["f6", "g7"] {
+      expect change_reference(linux.cora, a1_id, reference).status() == 204
+    }
+
     expect linux.lists(v1) == "g7|||f6" and linux.lists(v2) == "g7|||"
   })
 }
@@ -1933,11 +1831,14 @@ test "a refused reference leaves a draft alone, and an accepted one doesn't clea
     linux = add_linux()
     v1 = linux.draft("v1", "c3")
     groups = linux.report(v1).json_at("missing_signatures")
-    expect rename(linux.cora, c3_id, "b2").status() == 409
-    for bad in ["", "x".repeat(201)] { expect rename(linux.cora, c3_id, bad).status() == 400 }
+    expect change_reference(linux.cora, c3_id, "b2").status() == 409
+    for bad in ["", "x".repeat(201)] {
+      expect change_reference(linux.cora, c3_id, bad).status() == 400
+    }
+
     expect linux.lists(v1) == "|c3||"
 
-    expect rename(linux.cora, c3_id, "B2").status() == 204
+    expect change_reference(linux.cora, c3_id, "B2").status() == 204
     expect linux.lists(v1) == "|B2||" and linux.report(v1).json_at("missing_signatures") == groups
     expect sign_off(linux.remy, v1).status() == 409
   })
@@ -1953,7 +1854,7 @@ test "a new reference leaves other projects alone, and frees the old one" {
 
     (v1, other) = (linux.draft("v1", "a1"), zephyr.draft("v1", "a1"))
     before = (zephyr.project_report().body, zephyr.report(other).body)
-    expect rename(linux.cora, a1_id, "f6").status() == 204
+    expect change_reference(linux.cora, a1_id, "f6").status() == 204
     expect (zephyr.project_report().body, zephyr.report(other).body) == before
 
     _ = id_of(contribute(linux.cora, linux.project, "a1", "2024-01-01", ["wei@foundry.cn"]))
@@ -1966,11 +1867,11 @@ test "a signed-off release keeps the old reference and its evidence, and isn't a
     linux = add_linux()
     (shipped, draft) = (linux.ship("v1", "a1 b2"), linux.draft("v2", "a1 b2"))
     kept = linux.evidence(shipped).body
-    expect rename(linux.cora, a1_id, "f6").status() == 204
+    expect change_reference(linux.cora, a1_id, "f6").status() == 204
     expect linux.lists(shipped) == "b2 a1|||" and linux.lists(draft) == "b2 f6|||"
     expect linux.affected() == "" and linux.evidence(shipped).body == kept
 
-    expect rename(linux.cora, a1_id, "a1").status() == 204
+    expect change_reference(linux.cora, a1_id, "a1").status() == 204
     expect linux.lists(shipped) == "b2 a1|||" and linux.lists(draft) == "b2 a1|||"
     expect linux.affected() == "" and linux.evidence(shipped).body == kept
   })
@@ -1981,7 +1882,7 @@ test "a withdrawal reaches shipped work that was rebased, even once other work h
     linux = add_linux()
     v1 = linux.ship("v1", "a1 b2")
     (kept, before) = (linux.evidence(v1).body, linux.report(v1).body)
-    expect rename(linux.cora, a1_id, "f6").status() == 204
+    expect change_reference(linux.cora, a1_id, "f6").status() == 204
     expect linux.affected() == "" and linux.report(v1).body == before
 
     expect end(linux.foundry.signer, "/approvals/1", "2023-01-01").status() == 204
@@ -2002,7 +1903,7 @@ test "one reference stands for different work in two releases, until the older w
   with_server(() => {
     linux = add_linux()
     _ = linux.ship("v1", "a1")
-    expect rename(linux.cora, a1_id, "f6").status() == 204
+    expect change_reference(linux.cora, a1_id, "f6").status() == 204
     _ = id_of(contribute(linux.cora, linux.project, "a1", "2024-06-01", by_mei))
     _ = linux.ship("v2", "a1")
     expect end(linux.foundry.signer, "/approvals/1", "2024-01-01").status() == 204
@@ -2018,17 +1919,17 @@ test "deleted work isn't replaced by other work that the same evidence names" {
     linux = add_linux()
     v1 = linux.ship("v1", "a1 b2")
     expect linux.cora.delete("/contributions/{b2_id}").status() == 204
-    expect rename(linux.cora, a1_id, "b2").status() == 204
+    expect change_reference(linux.cora, a1_id, "b2").status() == 204
     expect linux.lists(v1) == "a1|||b2" and linux.affected() == "v1: ||b2"
     expect linux.report(v1).text_at("cleared.0.written_on") == "2023-06-01"
 
-    expect rename(linux.cora, a1_id, "f6").status() == 204
+    expect change_reference(linux.cora, a1_id, "f6").status() == 204
     _ = id_of(contribute(linux.cora, linux.project, "b2", "2022-03-01", ["wei@foundry.cn"]))
     expect linux.lists(v1) == "a1|b2||" and linux.affected() == "v1: b2||"
   })
 }
 
-// These are the rows of the build with 34 migrations. v1 and v2 were signed off before their two
+// These are the rows of a build that kept no shipments. v1 and v2 were signed off before their two
 // contributions swapped references. Another program signed off v3, with no evidence. Nobody is
 // recorded, so all of the work is ambiguous.
 test "a sign-off from before the upgrade follows its work too" {
@@ -2048,7 +1949,7 @@ test "a sign-off from before the upgrade follows its work too" {
       """,
   ]
 
-  test_db.run(main, database.Migrations.steps[..34], inserts: old_rows, () => {
+  with_upgrade(:before_shipments, old_rows, () => {
     cora = add_account("cora", "coordinator")
     for (release, reference, id) in [(1, "a1", 1), (2, "b2", 2), (3, "a1", 2)] {
       shown = cora.get("/releases/{release}/report")
@@ -2061,10 +1962,10 @@ test "a sign-off from before the upgrade follows its work too" {
 
 test "if a draft can't take the new reference, the contribution doesn't get it either" {
   obstacle: List<Sql> = ["alter table release_reference add check (reference <> 'f6')"]
-  test_db.run(main, database.Migrations.steps, inserts: obstacle, () => {
+  with_server_on(obstacle, () => {
     linux = add_linux()
     v1 = linux.draft("v1", "a1")
-    expect rename(linux.cora, a1_id, "f6").status() == 400  // as for any broken check
+    expect change_reference(linux.cora, a1_id, "f6").status() == 400  // as for any broken check
     expect linux.lists(v1) == "a1|||"
   })
 }
@@ -2076,7 +1977,7 @@ test "no report shows a change of reference half done" {
     v1 = linux.draft("v1", "a1 c3")
     _ = simulate(only: [], () => tasks.map_index(3, i => {
       if i == 0 {
-        expect rename(linux.cora, a1_id, "f6").status() == 204
+        expect change_reference(linux.cora, a1_id, "f6").status() == 204
       } else {
         expect ["a1|c3||", "f6|c3||"].has(linux.lists(v1))
       }
@@ -2101,13 +2002,13 @@ test "a change of reference and another request act as if one came first" {
     (cora, v1) = (linux.cora, linux.draft("v1", "a1 b2"))
     _ = simulate(only: [], () => {
       replies = tasks.map_index(2, i => {
-        if i == 0 { return rename(cora, a1_id, "f6") }
+        if i == 0 { return change_reference(cora, a1_id, "f6") }
         match rival {
           "record f6" => contribute(cora, linux.project, "f6", "2024-01-01", ["wei@foundry.cn"])
-          "rename b2 f6" => rename(cora, b2_id, "f6")
-          "rename a1 g7" => rename(cora, a1_id, "g7")
+          "rename b2 f6" => change_reference(cora, b2_id, "f6")
+          "rename a1 g7" => change_reference(cora, a1_id, "g7")
           "delete a1" => cora.delete("/contributions/{a1_id}")
-          "remove a1" => change(linux.remy, v1, remove: ["a1"])
+          "remove a1" => edit_draft(linux.remy, v1, remove: ["a1"])
           else => sign_off(linux.remy, v1)
         }
       })
@@ -2139,15 +2040,15 @@ test "only a release manager takes out a reference that a draft had first, whate
   with_server(() => {
     linux = add_linux()
     (cora, v1) = (linux.cora, linux.draft("v1", "b2 f6"))
-    expect rename(cora, a1_id, "f6").status() == 204
+    expect change_reference(cora, a1_id, "f6").status() == 204
     _ = simulate(only: [], () => {
       replies = tasks.map_index(2, i => {
-        if i == 0 { return rename(cora, a1_id, "g7") }
+        if i == 0 { return change_reference(cora, a1_id, "g7") }
         match rival {
-          "rename a1 h8" => rename(cora, a1_id, "h8")
-          "rename b2 f6" => rename(cora, b2_id, "f6")
-          "add f6" => change(linux.remy, v1, ["f6"])
-          else => change(linux.remy, v1, remove: ["f6"])
+          "rename a1 h8" => change_reference(cora, a1_id, "h8")
+          "rename b2 f6" => change_reference(cora, b2_id, "f6")
+          "add f6" => edit_draft(linux.remy, v1, ["f6"])
+          else => edit_draft(linux.remy, v1, remove: ["f6"])
         }
       })
 
@@ -2395,8 +2296,8 @@ test "releases are reported, signed off and affected as the model says, in any o
         :record(reference, author, today) =>
           contribute(cora, 1, reference, "{model.day(today)}", ["{samples.mail(author)}"])
         :forget(id) => cora.delete("/contributions/{id}")
-        :rename(id, reference) => rename(cora, id, reference)
-        :change(at, add, remove) => change(remy, at + 1, [add], [remove])
+        :rename(id, reference) => change_reference(cora, id, reference)
+        :change(at, add, remove) => edit_draft(remy, at + 1, [add], [remove])
         :sign_off(at) => sign_off(remy, at + 1)
         :end_agreement(id, day) => extend(cora, "/agreements/{id}", "{day}")
       }
@@ -2536,7 +2437,7 @@ fn set_up_company(name: Str) -> Customer {
   // The access test can't repeat a request to a release that's since been signed off.
   expect is_accepted("insert into release_reference values ({shipped}, 'c1')")
   draft = add_named(remy, "/projects/{project}/releases", "{name}'s draft")
-  expect change(remy, draft, ["c1"], ["c2"]).status() == 204
+  expect edit_draft(remy, draft, ["c1"], ["c2"]).status() == 204
 
   (deputy_id, deputy) = open_account("{name}'s deputy", "signer", firm.id)
   expect sign_off(remy, shipped).status() == 204
