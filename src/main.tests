@@ -1,143 +1,24 @@
 // These tests run the real server beside an empty database, on a simulated network and clock.
 import error
 import json { Json }
-import keys { FakeKeys }
 import random
 import sql
 import tasks
-import server/access_test { Customer }
-import server/db { Schema }
-import server/request_search
-import server/scenarios { Reply, TestClient, anonymous, kill, start }
-import server/test_db
-import server/two_worlds
+import server/scenarios { Reply, TestClient, kill, start }
 import ./ids { CompanyId, PersonId }
 import ./model
 import ./period { Period }
 import ./records { Party }
 import ./samples { Story, on, span }
 import ./verdicts { Decision, Verdict }
+import ./scenes/cast { Firm, add_firm }
 import ./scenes/requests {
   add_account, add_named, admin, approve, assign, bare, change_reference, contribute, edit_draft,
-  employ, end, extend, id_of, listed, open_account, redate, sell, sign, sign_off, with_token,
+  employ, end, extend, id_of, listed, open_account, redate, sell, sign, sign_off,
 }
 import ./scenes/stored { is_accepted, saved_references }
 
-with scenarios
-
-pub const admin_token: Str = "the admin's token for tests"
-
-// The test database accepts any client, so its password is empty.
-with Keys, KeyChecks =
-  FakeKeys.with_keys([("DATABASE_URL", "".bytes), ("ADMIN_TOKEN", admin_token.bytes)])
-
-pub fn with_server(scene: fn()) { test_db.run(main, database.Migrations.steps, scene) }
-
-// `inserts` run before the server starts.
-pub fn with_server_on(inserts: [Sql], scene: fn()) {
-  test_db.run(main, database.Migrations.steps, inserts: inserts, scene)
-}
-
-// Migrations are only added at the end, so an older build had the first so many.
-pub table OldBuild   | migrations: Size {
-  before_withdrawals | 20  // The next was approval_never_gains_a_day.
-  before_shipments   | 34  // The next was create_shipment.
-}
-
-// Starts today's server on the rows that an older build left.
-pub fn with_upgrade(from: OldBuild, rows: [Sql], scene: fn()) {
-  test_db.run(main, database.Migrations.steps[..from.migrations], inserts: rows, scene)
-}
-
-// ## Accounts
-
-test "only the admin manages accounts" {
-  with_server(() => {
-    cora = add_account("cora", "coordinator")
-    expect admin().get("/accounts").text_at("items.1.role") == "coordinator"
-    expect anonymous().get("/accounts").status() == 401
-    expect cora.get("/accounts").status() == 403
-    expect cora.post("/accounts", `{"name":"x","role":"admin"}`).status() == 403
-    expect cora.post("/accounts/1/token", "").status() == 403
-    expect cora.delete("/accounts/1/token").status() == 403
-  })
-}
-
-test "a token stops working once it's replaced or revoked" {
-  with_server(() => {
-    (ann, bo) = (add_account("ann", "admin"), add_account("bo", "admin"))
-    expect ann.get("/accounts").status() == 200 and bo.get("/accounts").status() == 200
-    expect admin().post("/accounts/2/token", "").status() == 201
-    expect admin().delete("/accounts/3/token").status() == 204
-    expect ann.get("/accounts").status() == 401 and bo.get("/accounts").status() == 401
-  })
-}
-
-test "the first admin's token is a setting, which no admin can replace or revoke" {
-  with_server(() => {
-    ann = add_account("ann", "admin")
-    for client in [admin(), ann] {
-      for refusal in [client.delete("/accounts/1/token"), client.post("/accounts/1/token", "")] {
-        expect refusal.status() == 409 and refusal.text_at("code") == "token_is_setting"
-        expect refusal.contains("change ADMIN_TOKEN and restart")
-      }
-    }
-
-    expect admin().get("/accounts").status() == 200
-    expect admin().delete("/accounts/2/token").status() == 204
-    expect ann.get("/accounts").status() == 401
-  })
-}
-
-test "a token that was handed out before the upgrade still works, unless it was the first admin's" {
-  old_rows: List<Sql> = [
-    "update account set token_hash = sha256('first')",
-    "insert into account (name, role, token_hash) values ('ann', 'admin', sha256('second'))",
-  ]
-
-  with_upgrade(:before_shipments, old_rows, () => {
-    expect with_token("ann", "second").get("/accounts").status() == 200
-    expect with_token("thief", "first").get("/accounts").status() == 401
-  })
-}
-
-type FewAccounts = Int where 1 <= it <= 3
-type TokenStep = replace(FewAccounts) | revoke(FewAccounts)
-type TokenSteps = List<TokenStep> where it.size <= 8
-
-test "a token works until replacing or revoking it has succeeded, and never afterward" (
-  steps: TokenSteps,
-) {
-  with_server(() => {
-    var live: List<(Int, TestClient)> = [
-      (1, admin()),
-      open_account("ann", "admin"),
-      open_account("cora", "coordinator"),
-    ]
-    var ended = List<TestClient>()
-    keeper = add_account("keeper", "admin")
-    for step in steps {
-      (account, reply) = match step {
-        :replace(id) => (id, keeper.post("/accounts/{id}/token", ""))
-        :revoke(id) => (id, keeper.delete("/accounts/{id}/token"))
-      }
-
-      if reply.status() < 300 {
-        for (owner, client) in live {
-          if owner == account { ended.push(client) }
-        }
-
-        live.retain(((owner, _)) => owner != account)
-        if step is :replace(_) {
-          live.push((account, with_token("new", reply.text_at("token"))))
-        }
-      }
-
-      for (_, client) in live { expect client.get("/projects").status() == 200 }
-      for client in ended { expect client.get("/projects").status() == 401 }
-    }
-  })
-}
+with main
 
 // ## Companies
 
@@ -331,27 +212,6 @@ test "an agreement needs a project, a party and a signature that has been given"
 }
 
 // ## Approvals
-
-// A company with a signer, an agreement, and one employee whose address is staff@NAME.cn.
-data Firm { id: Int, signer: TestClient, agreement: Int, person: Int }
-
-fn add_firm(cora: TestClient, project: Int, name: Str, clauses: [Str] = []) -> Firm {
-  (id, person) =
-    (add_named(cora, "/companies", name), add_named(cora, "/people", "{name}'s engineer"))
-  _ = id_of(employ(cora, person, id))
-  _ = id_of(assign(cora, person, "staff@{name}.cn"))
-  agreement = id_of(sign(cora, project, "company", id, clauses: clauses))
-  Firm { id, signer: add_account("{name}'s signer", "signer", id), agreement, person }
-}
-
-test "a signer's account has a company, and no other has" {
-  with_server(() => {
-    _ = add_named(add_account("cora", "coordinator"), "/companies", "Foundry")
-    for rest in [`"signer"`, `"signer","company_id":2`, `"coordinator","company_id":1`] {
-      expect admin().post("/accounts", `{"name":"x","role":` + rest + "}").status() == 400
-    }
-  })
-}
 
 test "a company's list is kept by its own signers, and then by its acquirer's too" {
   with_server(() => {
@@ -826,7 +686,7 @@ type Dated = approval | agreement | employment | address
 
 // Adds a record of that kind for Mei or Startup, and returns its path.
 fn Cast.add_dated(self, kind: Dated, during: Period) -> Text {
-  Firm { id, signer, agreement, person } = @startup
+  Firm { id, signer, agreement, person, .. } = @startup
   match kind {
     :approval => "/approvals/{id_of(approve(signer, agreement, person, during))}"
     :employment => "/employments/{id_of(employ(@cora, person, id, during))}"
@@ -983,7 +843,15 @@ fn with_old_records(later: [Sql], scene: fn(Cast)) {
     scene(Cast {
       cora: add_account("cora", "coordinator"),
       project: 1,
-      startup: Firm { id: 1, signer: signers[0], agreement: 1, person: 1 },
+      startup: Firm {
+        id: 1,
+        signer: signers[0],
+        signer_id: 4,
+        agreement: 1,
+        person: 1,
+        employment: 1,
+        address: 1,
+      },
       foundry: Buyer { id: 2, signer: signers[1] },
       group: Buyer { id: 3, signer: signers[2] },
       work: 1,
@@ -1562,7 +1430,7 @@ fn Linux.affected(self) -> Text {
 test "a backdated withdrawal affects just the signed-off releases with that work, until it's undone" {
   with_server(() => {
     linux = add_linux()
-    Firm { id: _, signer, agreement, person: mei } = linux.foundry
+    Firm { signer, agreement, person: mei, .. } = linux.foundry
     (_, v2, v3) = (linux.ship("v1", "b2"), linux.ship("v2", "a1 b2"), linux.draft("v3", "a1"))
     kept = linux.evidence(v2).body
     expect linux.affected() == ""
@@ -1658,29 +1526,6 @@ test "the affected releases are from one moment, while others change the records
         expect ["v1: |a1|, v2: |b2|", "v1: a1||, v2: b2||"].has(linux.affected())
       }
     }))
-  })
-}
-
-test "the release routes let a coordinator only read, and a signer and the admin not even that" {
-  with_server(() => {
-    linux = add_linux()
-    _ = (linux.draft("v1", "a1"), linux.ship("v2", "a1"))
-    for client in [linux.cora, linux.foundry.signer, admin()] {
-      expect client.post("/projects/1/releases", `{"name":"v3"}`).status() == 403
-      expect edit_draft(client, 1, ["b2"]).status() == 403
-      expect client.delete("/releases/1").status() == 403
-      expect sign_off(client, 1).status() == 403
-    }
-
-    for path in [
-      "/projects/1/releases",
-      "/projects/1/affected-releases",
-      "/releases/1/report",
-      "/releases/2/sign-off",
-    ] {
-      expect linux.cora.get(path).status() == 200
-      expect linux.foundry.signer.get(path).status() == 403 and admin().get(path).status() == 403
-    }
   })
 }
 
@@ -2330,239 +2175,5 @@ test "a retry doesn't record an agreement twice, whatever fails" {
     start([])
     saved = cora.get("/agreements")
     expect saved.int_at("items.size") == 1 and saved.int_at("items.0.id") == id
-  })
-}
-
-// ## Access
-
-// A caller who is let in gets some other answer, since the bodies are empty and the ids unused.
-test "each route lets in just the roles that README.md gives it" {
-  allowed: List<(Str, List<Str>)> = [
-    (
-      "admin",
-      ["GET /accounts", "POST /accounts", "POST /accounts/99/token", "DELETE /accounts/99/token"],
-    ),
-    (
-      "admin coordinator release_manager signer",
-      ["GET /companies", "GET /acquisitions", "GET /projects"],
-    ),
-    (
-      "coordinator release_manager signer",
-      ["GET /people", "GET /agreements", "GET /agreements/9/approvals"],
-    ),
-    (
-      "coordinator release_manager",
-      [
-        "GET /people/9",
-        "GET /projects/9/contributions",
-        "GET /contributions/9",
-        "GET /projects/9/report",
-        "GET /projects/9/releases",
-        "GET /projects/9/affected-releases",
-        "GET /releases/9/report",
-        "GET /releases/9/sign-off",
-      ],
-    ),
-    (
-      "release_manager",
-      [
-        "POST /projects/9/releases",
-        "DELETE /releases/9",
-        "POST /releases/9/references",
-        "POST /releases/9/sign-off",
-      ],
-    ),
-    (
-      "coordinator",
-      [
-        "POST /companies",
-        "POST /acquisitions",
-        "PUT /acquisitions/9/date",
-        "DELETE /acquisitions/9",
-        "POST /people",
-        "POST /people/9/addresses",
-        "PUT /addresses/9/end",
-        "DELETE /addresses/9",
-        "POST /people/9/employments",
-        "PUT /employments/9/end",
-        "DELETE /employments/9",
-        "POST /projects",
-        "POST /projects/9/agreements",
-        "PUT /agreements/9/end",
-        "POST /projects/9/contributions",
-        "PUT /contributions/9/reference",
-        "DELETE /contributions/9",
-      ],
-    ),
-    ("signer", ["POST /agreements/9/approvals", "PUT /approvals/9/end"]),
-  ]
-
-  with_server(() => {
-    company = add_named(add_account("cora", "coordinator"), "/companies", "Foundry")
-    for role in Role.all {
-      client = add_account(role.name, role.name, if role == :signer { some(company) } else { none })
-      for (roles, routes) in allowed {
-        for route in routes {
-          [method, path] = route.words().list() else panic("a route is a method and a path")
-          expect (client.call(method, path, "").status() != 403) == roles.words().has(role.name)
-          expect anonymous().call(method, path, "").status() == 401
-        }
-      }
-    }
-  })
-}
-
-fn set_up_company(name: Str) -> Customer {
-  // The access test repeats the set-up's first request to each route, and a repeat of
-  // `POST /accounts/:id/token` ends that account's token. So the first is one that nobody uses.
-  _ = add_account("spare", "release_manager")
-
-  (cora, remy) = (add_account("cora", "coordinator"), add_account("remy", "release_manager"))
-  project = add_named(cora, "/projects", "Project {cora.get("/projects").int_at("items.size")}")
-  firm = add_firm(cora, project, name)
-  entry = id_of(approve(firm.signer, firm.agreement, firm.person, span("2020-01-01", "2023-01-01")))
-  expect end(firm.signer, "/approvals/{entry}", "2022-01-01").status() == 204
-  _ = id_of(contribute(cora, project, "c1", "2021-06-01", ["staff@{name}.cn"]))
-  _ = id_of(contribute(cora, project, "c2", "2021-06-01", ["staff@{name}.cn", "guest@{name}.cn"]))
-  _ = id_of(employ(cora, firm.person, none, span("2010-01-01", "2011-01-01"), "independent"))
-  _ = id_of(
-    sign(cora, project, "company", firm.id, "2022-01-01", ["covers_before_acquisition"], span())
-  )
-  unit = add_named(cora, "/companies", "Unit {project}")
-  sale = id_of(sell(cora, unit, to: firm.id, day: "2021-02-01"))
-  expect redate(cora, sale, "2021-01-01").status() == 204
-
-  shipped = add_named(remy, "/projects/{project}/releases", "{name}'s release")
-
-  // The access test can't repeat a request to a release that's since been signed off.
-  expect is_accepted("insert into release_reference values ({shipped}, 'c1')")
-  draft = add_named(remy, "/projects/{project}/releases", "{name}'s draft")
-  expect edit_draft(remy, draft, ["c1"], ["c2"]).status() == 204
-
-  (deputy_id, deputy) = open_account("{name}'s deputy", "signer", firm.id)
-  expect sign_off(remy, shipped).status() == 204
-
-  Customer {
-    people: [firm.signer],
-    staff: [admin(), cora, remy],
-    staff_only: [
-      "/accounts/*",
-      "POST /companies",
-      "POST /acquisitions",
-      "PUT /acquisitions/:id/date",
-      "DELETE /acquisitions/:id",
-      "POST /people",
-      "/people/:id/*",
-      "/addresses/*",
-      "/employments/*",
-      "POST /projects",
-      "/projects/:id/*",
-      "PUT /agreements/:id/end",
-      "/contributions/*",
-      "/releases/*",
-    ],
-    refused: [
-      (remy, "POST PUT DELETE /* except /projects/:id/releases /releases/*"),
-      (cora, "POST PUT DELETE /projects/:id/releases /releases/*"),
-      (cora, "POST /agreements/:id/approvals"),
-      (cora, "PUT /approvals/:id/end"),
-      (cora, "/accounts/*"),
-      (remy, "/accounts/*"),
-      (admin(), "/* except /accounts/* /companies /acquisitions /projects /healthz"),
-      (admin(), "POST /companies /acquisitions /projects"),
-    ],
-    never_changes: [
-      ([admin(), cora, remy], "select * from approval"),
-      ([admin(), cora, remy], "select * from withdrawal"),
-      ([admin(), cora, firm.signer], "select * from release"),
-      ([admin(), firm.signer], "select * from release_reference"),
-      // A coordinator's change of reference never fills or empties a draft.
-      ([cora], "select distinct release_id from release_reference"),
-      (
-        [cora],
-        "select release_reference.* from release_reference join sign_off using (release_id)",
-      ),
-      ([admin(), cora, firm.signer], "select sign_off::text from sign_off"),
-      ([firm.signer, cora, remy], "select account::text from account"),
-    ],
-    leavers: [(deputy, admin().new_request("DELETE", "/accounts/{deputy_id}/token", ""))],
-  }
-}
-
-// This finds each route by itself, including any that's added later.
-test "each route keeps companies' signers apart, and each role to its own work" {
-  set_time_limit(5m)
-  access_test.run(
-    with_server,
-    set_up_company,
-    [:shared("GET /companies"), :shared("GET /acquisitions"), :shared("GET /projects")],
-    read_rows: test_db.rows,
-  )
-}
-
-// The search only sends requests as `people`, so the staff join them.
-fn set_up_everyone(name: Str) -> Customer {
-  company = set_up_company(name)
-  Customer { people: company.staff + company.people }
-}
-
-// A decision panics on records that the database should have refused, and a rule with no message
-// fails with 500.
-test "no request breaks a rule of the database, or panics" (seed: request_search.Seed) {
-  set_time_limit(5m)
-  request_search.run(with_server, seed, set_up_everyone, requests: 150)
-}
-
-// ## Hidden histories
-
-test "a signer finds someone only by an address that they held while at the signer's company" {
-  with_server(() => {
-    cora = add_account("cora", "coordinator")
-    (company, mei) = (add_named(cora, "/companies", "Foundry"), add_named(cora, "/people", "Mei"))
-    signer = add_account("sam", "signer", company)
-    _ = id_of(employ(cora, mei, company, span("2021-01-01", "2022-01-01")))
-    _ = id_of(employ(cora, mei, none, span("2022-01-01"), "independent"))
-
-    for (email, held, found) in [
-      ("before@x", span("2020-01-01", "2021-01-01"), 0),
-      ("first.day@x", span("2020-01-01", "2021-01-02"), 1),
-      ("last.day@x", span("2021-12-31"), 1),
-      ("after@x", span("2022-01-01"), 0),
-    ] {
-      _ = id_of(assign(cora, mei, email, held))
-      expect signer.get("/people?email={email}").int_at("items.size") == found
-      expect cora.get("/people?email={email}").int_at("items.size") == 1
-    }
-  })
-}
-
-test "an employment that's ended on its first day doesn't show the person to the company's signer" {
-  with_server(() => {
-    cora = add_account("cora", "coordinator")
-    firm = add_firm(cora, add_named(cora, "/projects", "Kernel"), "foundry")
-    expect end(cora, "/employments/1", "2020-01-01").status() == 204
-
-    expect firm.signer.get("/people").int_at("items.size") == 0
-    expect approve(firm.signer, firm.agreement, firm.person).text_at("field") == "person_id"
-  })
-}
-
-test "a signer can't tell where a former employee went, or what they wrote there" {
-  set_time_limit(5m)
-  two_worlds.run(with_server, worlds => {
-    cora = add_account("cora", "coordinator")
-    project = add_named(cora, "/projects", "Kernel")
-    (foundry, rival) = (add_firm(cora, project, "foundry"), add_named(cora, "/companies", "rival"))
-    _ = id_of(approve(foundry.signer, foundry.agreement, foundry.person))
-    expect end(cora, "/employments/1", "2022-01-01").status() == 204
-
-    _ = worlds.secretly(owner: cora, outsiders: [foundry.signer], () => {
-      since = span("2022-01-01")
-      _ = id_of(employ(cora, foundry.person, rival, since))
-      _ = id_of(assign(cora, foundry.person, "mei@rival.cn", since))
-      contribute(cora, project, "c1", "2022-06-01", ["mei@rival.cn"])
-    })
-
-    worlds.also_get(["/people?email=mei@rival.cn"])
   })
 }
