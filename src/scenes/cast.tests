@@ -1,6 +1,11 @@
 // The companies and people that scenes start from.
-import server/scenarios { TestClient }
-import ./requests { add_named, assign, employ, id_of, open_account, sign }
+import sql
+import server/scenarios { Reply, TestClient }
+import ../main { with_upgrade }
+import ../samples { span }
+import ./requests {
+  add_account, add_named, approve, assign, contribute, employ, id_of, open_account, sell, sign,
+}
 
 // `signer_id` is the signer's account.
 pub data Company { id: Int, signer: TestClient, signer_id: Int }
@@ -37,4 +42,117 @@ pub fn add_firm(
   address = id_of(assign(cora, person, "{engineer}@{name}.cn"))
   agreement = id_of(sign(cora, project, "company", id, clauses: clauses))
   Firm { id, signer, signer_id, agreement, person, employment, address }
+}
+
+// ## The cast
+
+// Cora is a coordinator, and Remy a release manager. Mei works for Startup, which has signed with
+// the project Linux. She wrote the contribution a1 on 2023-06-01. Nobody has approved her, or
+// bought Startup.
+pub data Cast {
+  cora: TestClient,
+  remy: TestClient,
+  remy_id: Int,
+  project: Int,
+  startup: Firm,
+  a1: Int,
+}
+
+pub const by_mei: List<Str> = ["mei@startup.cn"]
+
+pub fn add_cast(survives_acquisition: Bool = true) -> Cast {
+  cora = add_account("cora", "coordinator")
+  (remy_id, remy) = open_account("remy", "release_manager")
+  project = add_named(cora, "/projects", "Linux")
+  clauses: List<Str> = if survives_acquisition { ["survives_acquisition"] } else { [] }
+  startup = add_firm(cora, project, "startup", clauses, engineer: "mei")
+  a1 = id_of(contribute(cora, project, "a1", "2023-06-01", by_mei))
+  Cast { cora, remy, remy_id, project, startup, a1 }
+}
+
+pub fn Cast.approve_mei(self, signer: TestClient, start: Str = "2020-01-01") -> Reply {
+  approve(signer, @startup.agreement, @startup.person, span(start))
+}
+
+// The path of the first approval on Startup's list.
+pub fn Cast.approval(self) -> Text {
+  "/approvals/{@cora.get("/agreements/{@startup.agreement}/approvals").int_at("items.0.id")}"
+}
+
+// What's decided about a1.
+pub fn Cast.decision(self) -> Reply { @cora.get("/contributions/{@a1}") }
+
+pub fn Cast.verdict(self) -> Text { @decision().text_at("verdict") }
+
+// ## Its owners
+
+// A company that has bought another, by the acquisition `sale`.
+pub data Owner { id: Int, signer: TestClient, signer_id: Int, sale: Int }
+
+fn Cast.sell_to_new(self, company: Int, buyer: Str, day: Str) -> Owner {
+  Company { id, signer, signer_id } = take add_company(@cora, buyer)
+  Owner { id, signer, signer_id, sale: id_of(sell(@cora, company, to: id, day: day)) }
+}
+
+// Returns Foundry, which buys it.
+pub fn Cast.sell_startup(self, day: Str = "2022-01-01") -> Owner {
+  @sell_to_new(@startup.id, "foundry", day)
+}
+
+// Returns Group, which buys it on 2024-01-01.
+pub fn Cast.sell_foundry(self, foundry: Owner) -> Owner {
+  @sell_to_new(foundry.id, "group", "2024-01-01")
+}
+
+// ## In an older database
+
+// Starts the server on the cast's records as the build before withdrawals kept them, after Foundry
+// bought Startup. `later` adds what came next. Each company has an account of the same name, which
+// signs for it.
+pub fn with_old_cast(later: [Sql], scene: fn(Cast, Owner)) {
+  rows: List<Sql> = [
+    """
+      insert into project (name) values ('Linux');
+      insert into company (name) values ('startup'), ('foundry');
+      insert into account (name, role, company_id) select name, 'signer', id from company;
+      insert into person (name) values ('Mei');
+      insert into address (person_id, email, starts_on)
+        select id, 'mei@startup.cn', '2020-01-01' from person;
+      insert into employment (person_id, kind, company_id, starts_on)
+        select person.id, 'employee', company.id, '2020-01-01'
+        from person, company where company.name = 'startup';
+      insert into agreement (
+          project_id, company_id, signed_on, starts_on, covers_before_acquisition, survives_acquisition)
+        select project.id, company.id, '2020-01-01', '2020-01-01', false, true
+        from project, company where company.name = 'startup';
+      insert into contribution (project_id, reference, written_on, authors)
+        select id, 'a1', '2023-06-01', array['mei@startup.cn'] from project;
+      insert into acquisition (company_id, acquirer_id, acquired_on)
+        select sold.id, buyer.id, '2022-01-01'
+        from company sold, company buyer where (sold.name, buyer.name) = ('startup', 'foundry')
+      """,
+  ]
+
+  with_upgrade(:before_withdrawals, rows + later, () => {
+    // Each of these is the first row of its table, but for Foundry.
+    (first, foundry) = (1, 2)
+    (signer_id, signer) = open_account("startup's signer", "signer", first)
+    (buyer_id, buyer) = open_account("foundry's signer", "signer", foundry)
+    (remy_id, remy) = open_account("remy", "release_manager")
+    startup = Firm {
+      id: first,
+      signer,
+      signer_id,
+      agreement: first,
+      person: first,
+      employment: first,
+      address: first,
+    }
+
+    cora = add_account("cora", "coordinator")
+    scene(
+      Cast { cora, remy, remy_id, project: first, startup, a1: first },
+      Owner { id: foundry, signer: buyer, signer_id: buyer_id, sale: first },
+    )
+  })
 }
