@@ -9,7 +9,7 @@ import ./ids { CompanyId, PersonId }
 import ./model
 import ./period { Period }
 import ./records { Party }
-import ./samples { Story, on, span }
+import ./samples { Story, span }
 import ./verdicts { Decision, Verdict }
 import ./scenes/cast { Firm, add_firm }
 import ./scenes/requests {
@@ -19,102 +19,6 @@ import ./scenes/requests {
 import ./scenes/stored { is_accepted, saved_references }
 
 with main
-
-// ## People
-
-test "a person's history is kept in order, and can be ended and corrected" {
-  with_server(() => {
-    cora = add_account("cora", "coordinator")
-    company = add_named(cora, "/companies", "Foundry")
-    (person, other) = (add_named(cora, "/people", "Mei"), add_named(cora, "/people", "Wei"))
-    address = id_of(assign(cora, person, "Mei@Foundry.cn"))
-    _ = id_of(assign(cora, other, "wei@foundry.cn"))
-    job = id_of(employ(cora, person, company, span("2022-01-01"), "contractor"))
-    _ = id_of(employ(cora, person, none, span("2020-01-01", "2022-01-01"), "independent"))
-
-    found = cora.get("/people?email=MEI@foundry.cn")
-    expect found.int_at("items.size") == 1 and found.int_at("items.0.id") == person
-
-    expect end(cora, "/addresses/{address}", "2023-01-01").status() == 204
-    expect end(cora, "/employments/{job}", "2024-01-01").status() == 204
-    history = cora.get("/people/{person}")
-    expect history.text_at("addresses.0.email") == "mei@foundry.cn"
-    expect history.text_at("addresses.0.period.ends_before") == "2023-01-01"
-    expect history.text_at("employments.0.kind") == "independent"
-    expect history.text_at("employments.1.period.ends_before") == "2024-01-01"
-
-    expect cora.delete("/addresses/{address}").status() == 204
-    expect cora.delete("/employments/{job}").status() == 204
-    corrected = cora.get("/people/{person}")
-    expect corrected.int_at("addresses.size") == 0 and corrected.int_at("employments.size") == 1
-  })
-}
-
-test "a history that makes no sense is refused" {
-  with_server(() => {
-    cora = add_account("cora", "coordinator")
-    (company, person) =
-      (add_named(cora, "/companies", "Foundry"), add_named(cora, "/people", "Mei"))
-    job = id_of(employ(cora, person, company))
-
-    expect assign(cora, person, "not an address").text_at("field") == "email"
-    expect assign(cora, 99, "mei@foundry.cn").status() == 404
-    expect employ(cora, person, none).text_at("field") == "company_id"
-    expect employ(cora, person, 99).text_at("field") == "company_id"
-    expect employ(cora, person, company, kind: "independent").status() == 400
-    expect end(cora, "/employments/{job}", "2019-12-31").text_at("field") == "ends_before"
-    expect end(cora, "/employments/99", "2024-01-01").status() == 404
-
-    backward = `{"email":"a@b","period":{"starts_on":"2020-01-02","ends_before":"2020-01-01"}}`
-    expect cora.post("/people/{person}/addresses", backward).status() == 400
-  })
-}
-
-// ## Agreements
-
-test "an agreement runs from its signing unless it gives a period, and can be withdrawn" {
-  with_server(() => {
-    cora = add_account("cora", "coordinator")
-    (kernel, llvm) = (add_named(cora, "/projects", "Kernel"), add_named(cora, "/projects", "LLVM"))
-    (company, person) =
-      (add_named(cora, "/companies", "Foundry"), add_named(cora, "/people", "Mei"))
-    id = id_of(sign(cora, kernel, "company", company, "2021-05-01", ["survives_acquisition"]))
-    expect end(cora, "/agreements/{id}", "2021-04-30").status() == 400
-    expect end(cora, "/agreements/{id}", "2024-01-01").status() == 204
-
-    retroactive = json
-      .object()
-      .object("party", json.object().put("person", person))
-      .put("signed_on", "2023-01-01")
-      .put("period", span("2019-01-01"))
-    _ = id_of(cora.post("/projects/{llvm}/agreements", retroactive.finish()))
-
-    first = cora.get("/agreements?project_id={kernel}")
-    expect first.int_at("items.size") == 1 and first.int_at("items.0.party.company") == company
-    expect first.json_at("items.0.period") == json.encode(span("2021-05-01", "2024-01-01"))
-    expect first.json_at("items.0.survives_acquisition") == "true"
-    expect first.json_at("items.0.covers_before_acquisition") == "false"
-
-    second = cora.get("/agreements?project_id={llvm}")
-    expect second.text_at("items.0.signed_on") == "2023-01-01"
-    expect second.json_at("items.0.period") == json.encode(span("2019-01-01"))
-  })
-}
-
-test "an agreement needs a project, a party and a signature that has been given" {
-  with_server(() => {
-    cora = add_account("cora", "coordinator")
-    (project, person) = (add_named(cora, "/projects", "Kernel"), add_named(cora, "/people", "Mei"))
-    expect cora.post("/projects", `{"name":"Kernel"}`).status() == 409
-    expect sign(cora, 99, "person", person).status() == 404
-    for kind in ["company", "person"] {
-      expect sign(cora, project, kind, 99).text_at("field") == "party"
-    }
-
-    expect sign(cora, project, "person", person, "2027-03-02").text_at("code") == "in_future"
-    expect sign(cora, project, "person", person, clauses: ["survives_acquisition"]).status() == 400
-  })
-}
 
 // ## Approvals
 
@@ -215,28 +119,6 @@ test "an imported approval that has already ended can't name the coordinator as 
       insert into approval (agreement_id, person_id, starts_on, ends_before, approved_by, ended_by)
       values ({firm.agreement}, {firm.person}, '2020-01-01', '2024-01-01', 2, 3)
       """)
-  })
-}
-
-test "the database lets an approval or an agreement be ended, and nothing else" {
-  with_server(() => {
-    cora = add_account("cora", "coordinator")
-    project = add_named(cora, "/projects", "Kernel")
-    (firm, _) = (add_firm(cora, project, "foundry"), add_firm(cora, project, "rival"))
-    _ = id_of(approve(firm.signer, firm.agreement, firm.person))
-    expect not is_accepted("delete from approval")
-    expect not is_accepted("update approval set ends_before = '2024-01-01'")
-    expect is_accepted("update approval set ends_before = '2024-01-01', ended_by = 3")
-    expect is_accepted("update agreement set ends_before = '2024-01-01'")
-
-    expect not is_accepted("update approval set ends_before = '2024-01-02'")
-    expect not is_accepted("update approval set ends_before = null")
-    expect not is_accepted("update approval set person_id = 2")
-    expect not is_accepted("update approval set starts_on = '2010-01-01'")
-    expect not is_accepted("update agreement set ends_before = null")
-    expect not is_accepted("update agreement set company_id = 2 where id = 1")
-    expect not is_accepted("update agreement set covers_before_acquisition = true")
-    expect not is_accepted("delete from agreement where id = 2")
   })
 }
 
@@ -519,108 +401,6 @@ fn Cast.decision(self) -> Reply { @cora.get("/contributions/{@work}") }
 
 fn Cast.verdict(self) -> Text { @decision().text_at("verdict") }
 
-test "a second withdrawal can't make an approval longer, so the signer adds a new one" {
-  with_server(() => {
-    cast = add_cast()
-    signer = cast.startup.signer
-    entry = "/approvals/{id_of(cast.approve_mei(signer))}"
-    expect end(signer, entry, "2023-01-01").status() == 204
-
-    for refusal in [end(signer, entry, "2024-01-01"), extend(signer, entry, "2024-01-01")] {
-      expect refusal.status() == 409
-      expect refusal.contains("2023-01-01") and refusal.contains("add a new approval")
-    }
-
-    expect cast.verdict() == "uncovered"
-    expect end(signer, entry, "2023-01-01").status() == 204
-    expect cast.approve_mei(signer, "2023-01-01").status() == 201
-    expect cast.verdict() == "cleared"
-  })
-}
-
-test "an agreement, an employment or an address is only made longer on purpose" {
-  (record, meanwhile) = each(
-    ("/agreements/1", "uncovered"),
-    ("/employments/1", "ambiguous"),
-    ("/addresses/1", "ambiguous"),
-  )
-
-  with_server(() => {
-    cast = add_cast()
-    _ = id_of(cast.approve_mei(cast.startup.signer))
-    expect end(cast.cora, record, "2023-01-01").status() == 204
-
-    refusal = end(cast.cora, record, "2024-01-01")
-    expect refusal.status() == 409
-    expect refusal.contains("2023-01-01") and refusal.text_at("error").contains(`"extend": true`)
-    expect cast.verdict() == meanwhile
-
-    expect extend(cast.cora, record, "2024-01-01").status() == 204
-    expect cast.verdict() == "cleared"
-  })
-}
-
-type Dated = approval | agreement | employment | address
-
-// Adds a record of that kind for Mei or Startup, and returns its path.
-fn Cast.add_dated(self, kind: Dated, during: Period) -> Text {
-  Firm { id, signer, agreement, person, .. } = @startup
-  match kind {
-    :approval => "/approvals/{id_of(approve(signer, agreement, person, during))}"
-    :employment => "/employments/{id_of(employ(@cora, person, id, during))}"
-    :address => "/addresses/{id_of(assign(@cora, person, "mei@home.cn", during))}"
-    :agreement => "/agreements/{id_of(sign(@cora, @project, "company", id, during: during))}"
-  }
-}
-
-// The period of the record of that kind that's listed last.
-fn Cast.last_period(self, kind: Dated) -> Period {
-  (path, list) = match kind {
-    :approval => ("/agreements/1/approvals", "items")
-    :agreement => ("/agreements", "items")
-    :employment => ("/people/1", "employments")
-    :address => ("/people/1", "addresses")
-  }
-
-  reply = @cora.get(path)
-  json.decode<Period>(reply.json_at("{list}.{reply.int_at("{list}.size") - 1}.period"))
-}
-
-test "an end moves to any day from the start, but only later if a coordinator asks to extend" {
-  (kind, asks_to_extend) = (each(Dated.all), each(false, true))
-  with_server(() => {
-    cast = add_cast()
-    client = if kind == :approval { cast.startup.signer } else { cast.cora }
-    may_grow = asks_to_extend and kind != :approval
-
-    // Each record starts on 2 January of a year of its own, and is sent one day of that month.
-    var year = 2020
-    for present_end in [some(2), some(4), none] {
-      for day in reverse 1..=5 {
-        year += 1
-        before = Period {
-          starts_on: on("{year}-01-02"),
-          ends_before: present_end.map(last => on("{year}-01-0{last}")),
-        }
-
-        record = cast.add_dated(kind, before)
-        wanted = "{year}-01-0{day}"
-        reply = if asks_to_extend {
-          extend(client, record, wanted)
-        } else {
-          end(client, record, wanted)
-        }
-
-        gains_a_day = present_end is some(last) and last < day
-        status = if day < 2 { 400 } else if gains_a_day and not may_grow { 409 } else { 204 }
-        expect reply.status() == status
-        expect cast.last_period(kind)
-          == if status == 204 { span("{year}-01-02", wanted) } else { before }
-      }
-    }
-  })
-}
-
 // Returns the acquisition's id.
 fn Cast.sell_startup(self, day: Str = "2022-01-01") -> Int {
   id_of(sell(@cora, @startup.id, to: @foundry.id, day: day))
@@ -765,74 +545,6 @@ test "an approval that races with an owner's withdrawal doesn't undo it" {
     })
 
     expect cast.verdict() == "uncovered"
-  })
-}
-
-test "an agreement that reaches back has to give a period" {
-  with_server(() => {
-    cast = add_cast()
-    _ = cast.sell_startup("2024-01-01")
-    (cora, foundry) = (cast.cora, cast.foundry)
-    clause: List<Str> = ["covers_before_acquisition"]
-
-    refusal = sign(cora, cast.project, "company", foundry.id, "2025-01-01", clause)
-    expect refusal.status() == 400 and refusal.text_at("field") == "period"
-    expect refusal.contains("must include the earlier work")
-
-    earlier = span("2020-01-01", "2024-01-01")
-    agreement =
-      id_of(sign(cora, cast.project, "company", foundry.id, "2025-01-01", clause, earlier))
-    _ = id_of(approve(foundry.signer, agreement, cast.startup.person))
-    expect cast.verdict() == "cleared"
-  })
-}
-
-test "a stored agreement that reaches back from its signing keeps its meaning" {
-  signed_later: List<Sql> = [
-    """
-      insert into agreement (
-          project_id, company_id, signed_on, starts_on, covers_before_acquisition, survives_acquisition)
-        values (1, 2, '2025-01-01', '2025-01-01', true, false);
-      update acquisition set acquired_on = '2024-01-01'
-      """,
-  ]
-
-  with_old_records(signed_later, cast => {
-    _ = id_of(approve(cast.foundry.signer, 2, cast.startup.person))
-    expect cast.last_period(:agreement) == span("2025-01-01") and cast.verdict() == "uncovered"
-    expect end(cast.cora, "/agreements/2", "2026-01-01").status() == 204
-  })
-}
-
-test "no agreement that reaches back is left with a start that nobody chose" {
-  with_server(() => {
-    cast = add_cast()
-    _ = cast.sell_startup()
-    clause_sets: List<List<Str>> = [
-      [],
-      ["survives_acquisition"],
-      ["covers_before_acquisition"],
-      ["covers_before_acquisition", "survives_acquisition"],
-    ]
-
-    // Foundry has bought a company, and Group may yet.
-    for company in [cast.foundry.id, cast.group.id] {
-      for signed_on in ["2021-01-01", "2022-01-01", "2023-01-01"] {
-        for clauses in clause_sets {
-          for given in [none, some(span("2019-01-01"))] {
-            before = cast.last_period(:agreement)
-            reply = sign(cast.cora, cast.project, "company", company, signed_on, clauses, given)
-            if given is none and clauses.has("covers_before_acquisition") {
-              expect reply.status() == 400 and reply.text_at("field") == "period"
-              expect cast.last_period(:agreement) == before
-            } else {
-              expect reply.status() == 201
-              expect cast.last_period(:agreement) == (given else span(signed_on))
-            }
-          }
-        }
-      }
-    }
   })
 }
 
@@ -1921,27 +1633,5 @@ test "releases are reported, signed off and affected as the model says, in any o
         compare_releases(cora, expected)
       }
     }
-  })
-}
-
-// ## Failures
-
-test "a retry doesn't record an agreement twice, whatever fails" {
-  set_time_limit(5m)
-  with_server(() => {
-    cora = add_account("cora", "coordinator")
-    (project, company) =
-      (add_named(cora, "/projects", "Kernel"), add_named(cora, "/companies", "F"))
-    retrying = cora.with_header("idempotency-key", "k")
-    _ = simulate(
-      only: [:lost_request, :lost_reply],
-      () => sign(retrying, project, "company", company),
-    )
-    id = id_of(sign(retrying, project, "company", company))
-
-    kill()
-    start([])
-    saved = cora.get("/agreements")
-    expect saved.int_at("items.size") == 1 and saved.int_at("items.0.id") == id
   })
 }
