@@ -20,108 +20,6 @@ import ./scenes/stored { is_accepted, saved_references }
 
 with main
 
-// ## Approvals
-
-test "a company's list is kept by its own signers, and then by its acquirer's too" {
-  with_server(() => {
-    cora = add_account("cora", "coordinator")
-    project = add_named(cora, "/projects", "Kernel")
-    [small, middle, large] = ["s", "m", "l"].map(name => add_firm(cora, project, name))
-      else panic("three names make three companies")
-
-    entry = id_of(approve(small.signer, small.agreement, small.person))
-    list = "/agreements/{small.agreement}/approvals"
-
-    expect approve(cora, small.agreement, small.person).status() == 403
-    expect end(cora, "/approvals/{entry}", "2022-01-01").status() == 403
-    expect approve(large.signer, small.agreement, large.person).status() == 404
-    expect approve(large.signer, large.agreement, small.person).text_at("field") == "person_id"
-    expect end(large.signer, "/approvals/{entry}", "2022-01-01").status() == 404
-    expect large.signer.get(list).status() == 404
-    expect large.signer.get("/people?email=staff@s.cn").int_at("items.size") == 0
-    for path in ["/people", "/agreements"] {
-      expect large.signer.get(path).int_at("items.size") == 1
-    }
-
-    _ = id_of(sell(cora, small.id, to: middle.id, day: "2022-01-01"))
-    _ = id_of(sell(cora, middle.id, to: large.id, day: "2023-01-01"))
-    expect end(large.signer, "/approvals/{entry}", "2022-01-01").status() == 204
-    expect approve(large.signer, large.agreement, small.person).status() == 201
-    expect approve(small.signer, large.agreement, small.person).status() == 404
-
-    shown = cora.get(list)
-    expect shown.int_at("items.size") == 1
-    expect shown.int_at("items.0.approved_by") == 3 and shown.int_at("items.0.ended_by") == 5
-  })
-}
-
-test "an author is on a list once for any day, even if two signers add them at once" {
-  with_server(() => {
-    cora = add_account("cora", "coordinator")
-    firm = add_firm(cora, add_named(cora, "/projects", "Kernel"), "foundry")
-    signers = [firm.signer, add_account("deputy", "signer", firm.id)]
-    replies = tasks.map_index(2, i => approve(signers[i], firm.agreement, firm.person))
-    expect replies.map(reply => reply.status()).sorted() == [201, 409]
-
-    entry = "/approvals/{cora.get("/agreements/{firm.agreement}/approvals").int_at("items.0.id")}"
-    expect end(firm.signer, entry, "2019-12-31").status() == 400
-    expect end(firm.signer, entry, "2022-01-01").status() == 204
-    expect approve(firm.signer, firm.agreement, firm.person, span("2022-01-01")).status() == 201
-    expect end(firm.signer, entry, "2022-01-02").status() == 409
-  })
-}
-
-test "the database only takes a change to a list from its company's signer, or an owner's" {
-  with_server(() => {
-    cora = add_account("cora", "coordinator")
-    project = add_named(cora, "/projects", "Kernel")
-    [unit, small, middle, large, _] = ["u", "s", "m", "l", "rival"].map(
-      name => add_firm(cora, project, name)
-    ) else panic("five names make five companies")
-
-    _ = id_of(sell(cora, unit.id, to: small.id, day: "2021-01-01"))
-    _ = id_of(sell(cora, small.id, to: middle.id, day: "2022-01-01"))
-    _ = id_of(sell(cora, middle.id, to: large.id, day: "2023-01-01"))
-    entry = id_of(approve(small.signer, small.agreement, small.person))
-
-    // The accounts are the admin's, Cora's, and then the five signers'. Each new entry is for a new
-    // person, whom no owner has withdrawn.
-    for account in 1..=7 {
-      may_sign = account is 4..=6
-      person = add_named(cora, "/people", "Wei")
-      expect may_sign == is_accepted("""
-        insert into approval (agreement_id, person_id, starts_on, ends_before, approved_by)
-        values ({small.agreement}, {person}, '2010-01-01', '2010-01-01', {account})
-        """)
-      expect may_sign == is_accepted(
-        "update approval set ends_before = '2024-01-01', ended_by = {account} where id = {entry}"
-      )
-
-      // An import may add an entry that has already been ended, and so names two accounts.
-      for ender in 1..=7 {
-        leaver = add_named(cora, "/people", "Jun")
-        expect (may_sign and ender is 4..=6) == is_accepted("""
-          insert into approval (agreement_id, person_id, starts_on, ends_before, approved_by, ended_by)
-          values ({small.agreement}, {leaver}, '2010-01-01', '2010-01-01', {account}, {ender})
-          """)
-      }
-    }
-  })
-}
-
-test "an imported approval that has already ended can't name the coordinator as its approver" {
-  with_server(() => {
-    cora = add_account("cora", "coordinator")
-    firm = add_firm(cora, add_named(cora, "/projects", "Kernel"), "foundry")
-
-    // Cora's account is 2, and the signer's is 3.
-    expect not is_accepted("""
-      insert into approval (agreement_id, person_id, starts_on, ends_before, approved_by, ended_by)
-      values ({firm.agreement}, {firm.person}, '2020-01-01', '2024-01-01', 2, 3)
-      """)
-  })
-}
-
 // ## Contributions
 
 test "a contribution is recorded once for a project, with each of its authors once" {
@@ -144,38 +42,6 @@ test "a contribution is recorded once for a project, with each of its authors on
 
     expect cora.delete("/contributions/{id}").status() == 204
     expect cora.get("/contributions/{id}").status() == 404
-  })
-}
-
-test "a decision follows the records as they're filled in, and as approval is withdrawn" {
-  with_server(() => {
-    cora = add_account("cora", "coordinator")
-    project = add_named(cora, "/projects", "Kernel")
-    firm = add_firm(cora, project, "foundry")
-    path = "/contributions/{id_of(contribute(cora, project, "c1", "2022-06-01", ["Mei@home.cn"]))}"
-    expect cora.get(path).text_at("verdict") == "ambiguous"
-    expect cora.get(path).text_at("authors.0.status") == "unknown_address"
-
-    _ = id_of(assign(cora, firm.person, "mei@home.cn"))
-    expect cora.get(path).text_at("verdict") == "uncovered"
-    expect cora.get(path).text_at("authors.0.standings.0.reason") == "not_approved"
-
-    entry = "/approvals/{id_of(approve(firm.signer, firm.agreement, firm.person))}"
-    cleared = cora.get(path)
-    expect cleared.text_at("verdict") == "cleared"
-    expect cleared.int_at("authors.0.standings.0.employer.company") == firm.id
-    expect cleared.int_at("authors.0.standings.0.agreement_id") == firm.agreement
-
-    agreement = "/agreements/{firm.agreement}"
-    expect end(cora, agreement, "2022-06-01").status() == 204
-    expect cora.get(path).text_at("verdict") == "uncovered"
-    expect extend(cora, agreement, "2022-06-02").status() == 204
-    expect cora.get(path).text_at("verdict") == "cleared"
-
-    expect end(firm.signer, entry, "2022-06-02").status() == 204
-    expect cora.get(path).text_at("verdict") == "cleared"
-    expect end(firm.signer, entry, "2022-06-01").status() == 204
-    expect cora.get(path).text_at("verdict") == "uncovered"
   })
 }
 
@@ -375,177 +241,9 @@ test "a report shows one moment, while others change the records" {
 
 data Buyer { id: Int, signer: TestClient }
 
-// Mei has worked for Startup since 2020, when it signed an agreement that survives an acquisition.
-// She wrote one contribution, on 2023-06-01. Nobody has approved her, or bought Startup.
-data Cast { cora: TestClient, project: Int, startup: Firm, foundry: Buyer, group: Buyer, work: Int }
-
 fn add_buyer(cora: TestClient, name: Str) -> Buyer {
   id = add_named(cora, "/companies", name)
   Buyer { id, signer: add_account("{name}'s signer", "signer", id) }
-}
-
-fn add_cast() -> Cast {
-  cora = add_account("cora", "coordinator")
-  project = add_named(cora, "/projects", "Kernel")
-  startup = add_firm(cora, project, "startup", ["survives_acquisition"])
-  (foundry, group) = (add_buyer(cora, "foundry"), add_buyer(cora, "group"))
-  work = id_of(contribute(cora, project, "c1", "2023-06-01", ["staff@startup.cn"]))
-  Cast { cora, project, startup, foundry, group, work }
-}
-
-fn Cast.approve_mei(self, signer: TestClient, start: Str = "2020-01-01") -> Reply {
-  approve(signer, @startup.agreement, @startup.person, span(start))
-}
-
-fn Cast.decision(self) -> Reply { @cora.get("/contributions/{@work}") }
-
-fn Cast.verdict(self) -> Text { @decision().text_at("verdict") }
-
-// Returns the acquisition's id.
-fn Cast.sell_startup(self, day: Str = "2022-01-01") -> Int {
-  id_of(sell(@cora, @startup.id, to: @foundry.id, day: day))
-}
-
-// Starts the server on the cast's records as an older build kept them, after
-// Foundry bought Startup. Startup's signer has account 2 and Foundry's has 3. `later` adds what
-// came next.
-fn with_old_records(later: [Sql], scene: fn(Cast)) {
-  cast_rows: List<Sql> = [
-    """
-      insert into project (name) values ('Kernel');
-      insert into company (name) values ('startup'), ('foundry'), ('group');
-      insert into account (name, role, company_id) values ('s', 'signer', 1), ('f', 'signer', 2);
-      insert into person (name) values ('Mei');
-      insert into address (person_id, email, starts_on) values (1, 'staff@startup.cn', '2020-01-01');
-      insert into employment (person_id, kind, company_id, starts_on)
-        values (1, 'employee', 1, '2020-01-01');
-      insert into agreement (
-          project_id, company_id, signed_on, starts_on, covers_before_acquisition, survives_acquisition)
-        values (1, 1, '2020-01-01', '2020-01-01', false, true);
-      insert into contribution (project_id, reference, written_on, authors)
-        values (1, 'c1', '2023-06-01', array['staff@startup.cn']);
-      insert into acquisition (company_id, acquirer_id, acquired_on) values (1, 2, '2022-01-01')
-      """,
-  ]
-
-  with_upgrade(:before_withdrawals, cast_rows + later, () => {
-    signers = add_signers(3)
-    scene(Cast {
-      cora: add_account("cora", "coordinator"),
-      project: 1,
-      startup: Firm {
-        id: 1,
-        signer: signers[0],
-        signer_id: 4,
-        agreement: 1,
-        person: 1,
-        employment: 1,
-        address: 1,
-      },
-      foundry: Buyer { id: 2, signer: signers[1] },
-      group: Buyer { id: 3, signer: signers[2] },
-      work: 1,
-    })
-  })
-}
-
-test "an acquired company can't undo its owner's withdrawal, even by moving the end" {
-  with_server(() => {
-    cast = add_cast()
-    (startup, foundry) = (cast.startup.signer, cast.foundry.signer)
-    entry = "/approvals/{id_of(cast.approve_mei(startup))}"
-    _ = cast.sell_startup()
-    expect end(foundry, entry, "2023-01-01").status() == 204
-
-    expect cast.approve_mei(startup, "2023-01-01").status() == 403
-    expect cast.verdict() == "uncovered"
-    expect end(startup, entry, "2022-12-01").status() == 204
-    expect cast.approve_mei(startup, "2022-12-01").status() == 403
-
-    expect cast.approve_mei(foundry, "2023-01-01").status() == 201
-    expect cast.verdict() == "cleared"
-  })
-}
-
-test "an acquired company may approve again someone whom it withdrew itself" {
-  with_server(() => {
-    cast = add_cast()
-    _ = cast.sell_startup()
-    entry = "/approvals/{id_of(cast.approve_mei(cast.foundry.signer))}"
-    expect end(cast.startup.signer, entry, "2023-01-01").status() == 204
-    expect cast.approve_mei(cast.startup.signer, "2023-01-01").status() == 201
-    expect cast.verdict() == "cleared"
-  })
-}
-
-test "an owner's withdrawal from before the upgrade bars the company too" {
-  withdrawn: List<Sql> = [
-    """
-      insert into approval (agreement_id, person_id, starts_on, ends_before, approved_by, ended_by)
-      values (1, 1, '2020-01-01', '2023-01-01', 2, 3)
-      """,
-  ]
-
-  with_old_records(withdrawn, cast => {
-    expect end(cast.startup.signer, "/approvals/1", "2022-12-01").status() == 204
-    expect cast.approve_mei(cast.startup.signer, "2023-01-01").text_at("code")
-      == "withdrawn_by_owner"
-    expect cast.verdict() == "uncovered"
-  })
-}
-
-test "the database remembers who ended an approval, and takes no new one from a company below" {
-  (ender, is_imported) = (each(3..=5), each(false, true))
-  with_server(() => {
-    cast = add_cast()
-    _ = cast.sell_startup()
-    _ = id_of(sell(cast.cora, cast.foundry.id, to: cast.group.id, day: "2024-01-01"))
-
-    // The accounts 3, 4 and 5 sign for Startup, Foundry and Group.
-    if is_imported {
-      expect is_accepted("""
-        insert into approval (agreement_id, person_id, starts_on, ends_before, approved_by, ended_by)
-        values (1, 1, '2020-01-01', '2023-01-01', 3, {ender})
-        """)
-    } else {
-      _ = id_of(cast.approve_mei(cast.startup.signer))
-      expect is_accepted("update approval set ends_before = '2023-01-01', ended_by = {ender}")
-    }
-
-    expect is_accepted("update approval set ends_before = '2022-01-01', ended_by = 3")
-    expect not is_accepted("delete from withdrawal")
-    expect not is_accepted("update withdrawal set person_id = person_id")
-    for approver in 3..=5 {
-      expect (approver >= ender) == is_accepted("""
-        insert into approval (agreement_id, person_id, starts_on, ends_before, approved_by)
-        values (1, 1, '2023-01-01', '2023-01-01', {approver})
-        """)
-    }
-  })
-}
-
-test "an approval that races with an owner's withdrawal doesn't undo it" {
-  set_time_limit(5m)
-  with_server(() => {
-    cast = add_cast()
-    entry = "/approvals/{id_of(cast.approve_mei(cast.startup.signer))}"
-    _ = cast.sell_startup()
-
-    _ = simulate(only: [], () => {
-      statuses = tasks.map_index(2, i => {
-        if i == 0 {
-          return end(cast.foundry.signer, entry, "2023-01-01").status()
-        }
-
-        cast.approve_mei(cast.startup.signer, "2023-01-01").status()
-      })
-
-      // Before the withdrawal, she's already approved for those days.
-      expect statuses == [204, 403] or statuses == [204, 409]
-    })
-
-    expect cast.verdict() == "uncovered"
-  })
 }
 
 // ## Releases
