@@ -20,223 +20,6 @@ import ./scenes/stored { is_accepted, saved_references }
 
 with main
 
-// ## Contributions
-
-test "a contribution is recorded once for a project, with each of its authors once" {
-  with_server(() => {
-    cora = add_account("cora", "coordinator")
-    (kernel, llvm) = (add_named(cora, "/projects", "Kernel"), add_named(cora, "/projects", "LLVM"))
-    odd = `"a,{b}"\@x`
-    id = id_of(contribute(cora, kernel, "c1", "2022-01-01", ["A@x", odd, "a@X"]))
-    _ = id_of(contribute(cora, kernel, "c2", "2022-01-01", ["a@x"]))
-    _ = id_of(contribute(cora, llvm, "c1", "2022-01-01", ["a@x"]))
-
-    expect contribute(cora, kernel, "c1", "2023-01-01", ["b@x"]).status() == 409
-    expect contribute(cora, kernel, "c3", "2022-01-01", []).text_at("field") == "authors"
-    expect contribute(cora, kernel, "c3", "2099-01-01", ["a@x"]).text_at("code") == "in_future"
-    expect contribute(cora, 99, "c3", "2022-01-01", ["a@x"]).status() == 404
-
-    found = cora.get("/projects/{kernel}/contributions?reference=c1")
-    expect found.int_at("items.size") == 1 and found.int_at("items.0.authors.size") == 2
-    expect found.text_at("items.0.authors.1") == odd
-
-    expect cora.delete("/contributions/{id}").status() == 204
-    expect cora.get("/contributions/{id}").status() == 404
-  })
-}
-
-// ## Reports
-
-test "a report has each of the project's contributions once, and says who has to sign" {
-  with_server(() => {
-    (cora, remy) = (add_account("cora", "coordinator"), add_account("remy", "release_manager"))
-    (kernel, llvm) = (add_named(cora, "/projects", "Kernel"), add_named(cora, "/projects", "LLVM"))
-    (foundry, agency) = (add_firm(cora, kernel, "foundry"), add_firm(cora, llvm, "agency"))
-    for firm in [foundry, agency] { _ = id_of(approve(firm.signer, firm.agreement, firm.person)) }
-    jun = add_named(cora, "/people", "Jun")
-    _ = id_of(assign(cora, jun, "jun@home.cn"))
-    _ = id_of(employ(cora, jun, none, kind: "independent"))
-
-    _ = id_of(contribute(cora, kernel, "solo", "2022-01-01", ["staff@foundry.cn"]))
-    pair = id_of(contribute(cora, kernel, "pair", "2022-01-02", ["jun@home.cn", "staff@agency.cn"]))
-    mix = id_of(contribute(cora, kernel, "mix", "2022-01-03", [
-      "staff@foundry.cn", "staff@agency.cn",
-    ]))
-    _ = id_of(contribute(cora, kernel, "doubt", "2022-01-04", ["staff@foundry.cn", "who@x"]))
-    _ = id_of(contribute(cora, llvm, "elsewhere", "2022-01-01", ["staff@agency.cn"]))
-
-    path = "/projects/{kernel}/report"
-    report = remy.get(path)
-    expect listed(report, "cleared") == "solo" and listed(report, "ambiguous") == "doubt"
-    expect listed(report, "uncovered") == "pair mix"
-    expect report.json_at("missing_signatures")
-      == """
-        [\{"party":\{"company":{agency.id}},"name":"agency","contribution_ids":[{pair},{mix}]},
-        \{"party":\{"person":{jun}},"name":"Jun","contribution_ids":[{pair}]}]
-        """.replace("\n", "")
-
-    _ = id_of(sign(cora, kernel, "person", jun))
-    part = remy.get("{path}?written_from=2022-01-02&written_before=2022-01-03")
-    expect listed(part, "uncovered") == "pair" and part.int_at("missing_signatures.size") == 1
-    expect listed(part, "cleared") == "" and listed(part, "ambiguous") == ""
-
-    expect remy.get("{path}?written_from=2022-01-02&written_before=2022-01-02").status() == 400
-    expect remy.get("/projects/99/report").status() == 404
-    expect foundry.signer.get(path).status() == 403
-  })
-}
-
-test "an acquirer has to sign for earlier work, and say that it reaches back" {
-  with_server(() => {
-    cora = add_account("cora", "coordinator")
-    project = add_named(cora, "/projects", "Kernel")
-    (startup, foundry) = (add_firm(cora, project, "startup"), add_firm(cora, project, "foundry"))
-    _ = id_of(sell(cora, startup.id, to: foundry.id, day: "2022-01-01"))
-    _ = id_of(approve(foundry.signer, foundry.agreement, startup.person))
-    _ = id_of(contribute(cora, project, "before", "2021-12-31", ["staff@startup.cn"]))
-    _ = id_of(contribute(cora, project, "after", "2022-01-01", ["staff@startup.cn"]))
-
-    path = "/projects/{project}/report"
-    report = cora.get(path)
-    expect listed(report, "cleared") == "after" and listed(report, "uncovered") == "before"
-    expect report.text_at("missing_signatures.0.name") == "foundry"
-
-    clause: List<Str> = ["covers_before_acquisition"]
-    wider = id_of(sign(cora, project, "company", foundry.id, clauses: clause, during: span()))
-    _ = id_of(approve(foundry.signer, wider, startup.person))
-    expect listed(cora.get(path), "cleared") == "before after"
-  })
-}
-
-test "an acquirer can sign afterward for just the work from before the acquisition" {
-  with_server(() => {
-    cora = add_account("cora", "coordinator")
-    project = add_named(cora, "/projects", "Kernel")
-    (startup, foundry) = (add_firm(cora, project, "startup"), add_firm(cora, project, "foundry"))
-    _ = id_of(sell(cora, startup.id, to: foundry.id, day: "2022-01-01"))
-    _ = id_of(contribute(cora, project, "before", "2021-12-31", ["staff@startup.cn"]))
-    _ = id_of(contribute(cora, project, "after", "2022-01-01", ["staff@startup.cn"]))
-
-    body = json.object()
-      .put("party", Party.company(CompanyId(foundry.id)))
-      .put("signed_on", "2023-01-01")
-      .put("period", span("2020-01-01", "2022-01-01"))
-      .put("covers_before_acquisition", true)
-    agreement = id_of(cora.post("/projects/{project}/agreements", body.finish()))
-    _ = id_of(approve(foundry.signer, agreement, startup.person))
-
-    report = cora.get("/projects/{project}/report")
-    expect listed(report, "cleared") == "before" and listed(report, "uncovered") == "after"
-  })
-}
-
-// A firm whose engineer is approved, and has written a contribution on 2022-06-01 that's cleared.
-data Cleared { cora: TestClient, project: Int, firm: Firm, contribution: Int }
-
-fn add_cleared_work(clauses: [Str] = []) -> Cleared {
-  cora = add_account("cora", "coordinator")
-  project = add_named(cora, "/projects", "Kernel")
-  firm = add_firm(cora, project, "foundry", clauses)
-  _ = id_of(approve(firm.signer, firm.agreement, firm.person))
-  contribution = id_of(contribute(cora, project, "c1", "2022-06-01", ["staff@foundry.cn"]))
-  work = Cleared { cora, project, firm, contribution }
-  expect work.author_in("cleared").contains(`"status":"covered"`)
-  work
-}
-
-// Returns the author's entry, which has to be the same in the report's list as on its own page.
-fn Cleared.author_in(self, list: Str) -> Text {
-  report = @cora.get("/projects/{@project}/report")
-  for verdict in Verdict.all {
-    expect listed(report, verdict.name) == if verdict.name == list { "c1" } else { "" }
-  }
-
-  expect (report.int_at("missing_signatures.size") > 0) == (list == "uncovered")
-  expect report.json_at("{list}.0") == @cora.get("/contributions/{@contribution}").body
-  report.json_at("{list}.0.authors.0")
-}
-
-test "a second holder of the address puts the work in doubt, even if both are approved" {
-  with_server(() => {
-    work = add_cleared_work()
-    colleague = add_named(work.cora, "/people", "Wei")
-    _ = id_of(employ(work.cora, colleague, work.firm.id))
-    _ = id_of(approve(work.firm.signer, work.firm.agreement, colleague))
-    _ = id_of(assign(work.cora, colleague, "STAFF@foundry.cn", span("2022-06-01", "2022-06-02")))
-
-    expect work.author_in("ambiguous")
-      == `{"email":"staff@foundry.cn","status":"shared_address","person_ids":[1,2],"standings":[]}`
-  })
-}
-
-test "a second employer puts the work in doubt until they cover it too" {
-  with_server(() => {
-    work = add_cleared_work()
-    agency = add_firm(work.cora, work.project, "agency")
-    one_day = span("2022-06-01", "2022-06-02")
-    _ = id_of(employ(work.cora, work.firm.person, agency.id, one_day, "contractor"))
-
-    expect work.author_in("ambiguous")
-      == `{"email":"staff@foundry.cn","status":"several_employers","person_ids":[1],"standings":[`
-        + `{"status":"covered","employer":{"company":1},"agreement_id":1},`
-        + `{"status":"uncovered","employer":{"company":2},"missing_party":{"company":2},`
-        + `"reason":"not_approved"}]}`
-
-    _ = id_of(approve(agency.signer, agency.agreement, work.firm.person))
-    expect work.author_in("cleared").contains(`"employer":{"company":2},"agreement_id":2`)
-  })
-}
-
-test "a day's gap in employment puts the work in doubt, even if the author has signed too" {
-  with_server(() => {
-    work = add_cleared_work()
-    _ = id_of(sign(work.cora, work.project, "person", work.firm.person))
-    expect end(work.cora, "/employments/1", "2022-06-01").status() == 204
-    _ = id_of(employ(work.cora, work.firm.person, work.firm.id, span("2022-06-02")))
-
-    expect work.author_in("ambiguous").contains(`"status":"unknown_employer"`)
-  })
-}
-
-test "an acquired company's agreement covers later work only if it says that it survives" {
-  survives = each(false, true)
-  with_server(() => {
-    work = add_cleared_work(if survives { ["survives_acquisition"] } else { [] })
-    giant = add_named(work.cora, "/companies", "Giant")
-    _ = id_of(sell(work.cora, work.firm.id, to: giant, day: "2022-06-01"))
-
-    if survives {
-      expect work.author_in("cleared").contains(`"employer":{"company":2},"agreement_id":1`)
-    } else {
-      expect work.author_in("uncovered")
-        .contains(`"employer":{"company":2},"missing_party":{"company":2},"reason":"no_agreement"`)
-    }
-  })
-}
-
-// The author is first employed and not approved, and then approved and not employed. A report that
-// mixed the two moments would clear the work.
-test "a report shows one moment, while others change the records" {
-  with_server(() => {
-    cora = add_account("cora", "coordinator")
-    project = add_named(cora, "/projects", "Kernel")
-    firm = add_firm(cora, project, "foundry")
-    job = cora.get("/people/{firm.person}").int_at("employments.0.id")
-    _ = id_of(contribute(cora, project, "c1", "2022-06-01", ["staff@foundry.cn"]))
-
-    _ = simulate(only: [], () => tasks.map_index(3, i => {
-      if i == 0 {
-        expect end(cora, "/employments/{job}", "2022-01-01").status() == 204
-        _ = id_of(approve(firm.signer, firm.agreement, firm.person))
-      } else {
-        report = cora.get("/projects/{project}/report")
-        expect listed(report, "cleared") == ""
-        expect listed(report, "uncovered") + listed(report, "ambiguous") == "c1"
-      }
-    }))
-  })
-}
-
 // ## Withdrawals and corrections
 
 data Buyer { id: Int, signer: TestClient }

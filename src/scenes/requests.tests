@@ -23,6 +23,15 @@ pub fn bare(reply: Reply, path: Str) -> Text {
   json.decode<List<Text>>(reply.json_at(path)).join(" ")
 }
 
+// Puts the ids in place of each # in turn.
+pub fn with_ids(template: Str, ids: [Int]) -> Text {
+  parts = template.split('#').list()
+  expect parts.size == ids.size + 1
+  var text = copy parts[0]
+  for at, id in ids { text.add("{id}{parts[at + 1]}") }
+  text
+}
+
 // ## Accounts
 
 pub fn with_token(name: Str, token: Str) -> TestClient {
