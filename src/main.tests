@@ -1,5 +1,4 @@
 // These tests run the real server beside an empty database, on a simulated network and clock.
-import error
 import json { Json }
 import random
 import sql
@@ -16,7 +15,7 @@ import ./scenes/requests {
   add_account, add_named, admin, approve, assign, bare, change_reference, contribute, edit_draft,
   employ, end, extend, id_of, listed, open_account, sell, sign, sign_off,
 }
-import ./scenes/stored { is_accepted, saved_references }
+import ./scenes/stored { saved_references }
 
 with main
 
@@ -62,108 +61,7 @@ fn Linux.draft(self, name: Str, references: Str = "") -> Int {
   id
 }
 
-test "a release's name is unique in its project, and is free again once the draft is deleted" {
-  with_server(() => {
-    linux = add_linux()
-    (remy, path) = (linux.remy, "/projects/{linux.project}/releases")
-    (v1, v0) = (linux.draft("v1", "a1"), linux.draft("v0"))
-    expect remy.post(path, `{"name":"v1"}`).status() == 409
-    expect remy.post(path, `{"name":" "}`).status() == 400
-    _ = add_named(remy, "/projects/{add_named(linux.cora, "/projects", "LLVM")}/releases", "v1")
-
-    first = linux.cora.get("{path}?limit=1")
-    expect first.json_at("items") == "[\{\"id\":{v1},\"name\":\"v1\",\"status\":\"draft\"}]"
-    rest = linux.cora.get("{path}?after={first.text_at("next")}")
-    expect rest.int_at("items.size") == 1 and rest.int_at("items.0.id") == v0
-
-    expect remy.delete("/releases/{v1}").status() == 204
-    expect remy.delete("/releases/{v1}").status() == 404
-    expect edit_draft(remy, v1, ["a1"]).status() == 404
-    expect saved_references(linux.draft("v1")) == ""
-
-    expect remy.get("/projects/99/releases").status() == 404
-    expect remy.post("/projects/99/releases", `{"name":"v1"}`).status() == 404
-  })
-}
-
-test "a draft is a set of references, and a request changes it wholly or not at all" {
-  with_server(() => {
-    linux = add_linux()
-    (remy, v1, other) = (linux.remy, linux.draft("v1", "a1 a1"), linux.draft("v2", "a1 b2"))
-    expect edit_draft(remy, v1, ["a1"]).status() == 204
-    expect edit_draft(remy, v1, ["b2", "c3"], ["c3"]).status() == 400
-    for bad in ["", " ", "a\0b", "x".repeat(201)] {
-      expect contribute(linux.cora, linux.project, bad, "2022-01-01", by_mei).status() == 400
-      expect edit_draft(remy, v1, ["b2", bad], ["a1"]).status() == 400
-      expect edit_draft(remy, v1, ["b2"], ["a1", bad]).status() == 400
-    }
-
-    for body in ["\{}", `{"remove":["zz"]}`, `{"add":["a1"]}`] {
-      expect remy.post("/releases/{v1}/references", body).status() == 204
-    }
-
-    expect saved_references(v1) == "a1"
-    expect edit_draft(remy, v1, ["b2", "B2"], ["a1"]).status() == 204
-    expect saved_references(v1) == "B2 b2" and saved_references(other) == "a1 b2"
-  })
-}
-
 fn Linux.report(self, release: Int) -> Reply { @remy.get("/releases/{release}/report") }
-
-test "a release's report has just its own work, and the references that nobody recorded" {
-  with_server(() => {
-    linux = add_linux()
-    v1 = linux.draft("v1", "a1 b2 c3 d4 e5 B2")
-    whole = linux.remy.get("/projects/{linux.project}/report")
-    _ = id_of(contribute(linux.cora, linux.project, "f6", "2022-01-01", ["wei@foundry.cn"]))
-
-    shown = linux.report(v1)
-    expect listed(shown, "cleared") == "b2 a1"
-    expect listed(shown, "uncovered") == "c3" and listed(shown, "ambiguous") == "d4"
-    expect shown.json_at("missing_signatures")
-      == `[{"party":{"company":1},"name":"foundry","contribution_ids":[3]}]`
-    expect shown.body == whole.body.trim_suffix("}") + `,"unrecorded":["B2","e5"]}`
-
-    expect edit_draft(linux.remy, v1, remove: ["a1", "b2", "c3", "d4", "e5", "B2"]).status() == 204
-    expect linux.report(v1).body
-      == `{"missing_signatures":[],"uncovered":[],"ambiguous":[],"cleared":[],"unrecorded":[]}`
-
-    expect edit_draft(linux.remy, v1, ["a1", "a1"]).status() == 204
-    expect listed(linux.report(v1), "cleared") == "a1"
-    expect linux.remy.delete("/releases/{v1}").status() == 204
-    expect linux.report(v1).status() == 404
-  })
-}
-
-test "a reference is matched exactly, and bare ones are listed in code point order" {
-  with_server(() => {
-    linux = add_linux()
-    v1 = linux.draft("v1")
-    odd: List<Str> = [
-      " a1",
-      `"a,{1}"\`,
-      "A1",
-      "NULL",
-      "Z",
-      "a%",
-      "a1 ",
-      "e\u{301}",
-      "é",
-      "～",
-      "😀",
-    ]
-    expect edit_draft(linux.remy, v1, odd.reversed()).status() == 204
-    expect json.decode<List<Text>>(linux.report(v1).json_at("unrecorded")).join("|")
-      == odd.join("|")
-
-    for at, reference in odd {
-      _ = id_of(contribute(linux.cora, linux.project, reference, "2022-01-01", by_mei))
-      shown = linux.report(v1)
-      expect listed(shown, "cleared") == odd[..at + 1].join(" ")
-      expect bare(shown, "unrecorded") == odd[at + 1..].join(" ")
-    }
-  })
-}
 
 // ## Signing off
 
@@ -175,204 +73,10 @@ fn Linux.statuses(self) -> Text {
   List.filled_by(Size(page.int_at("items.size")), at => page.text_at("items.{at}.status")).join(" ")
 }
 
-test "a release is signed off once all of it is cleared, and its decisions are kept" {
-  with_server(() => {
-    linux = add_linux()
-    v1 = linux.draft("v1", "a1 b2 c3 d4 e5 B2")
-    refusal = sign_off(linux.remy, v1)
-    expect refusal.status() == 409
-    expect refusal.contains("1 uncovered, 1 ambiguous and 2 unrecorded")
-    expect linux.evidence(v1).status() == 404 and linux.statuses() == "draft"
-
-    expect edit_draft(linux.remy, v1, remove: ["c3", "d4", "e5", "B2"]).status() == 204
-    expect linux.report(v1).int_at("missing_signatures.size") == 0
-    expect sign_off(linux.remy, v1).status() == 204
-    expect linux.statuses() == "signed_off"
-
-    kept = linux.evidence(v1)
-    expect kept.int_at("signed_off_by") == linux.remy_id
-    expect kept.text_at("signed_off_at").starts_with("2027-03-01T09:0")
-    expect kept.text_at("signed_off_at").ends_with("Z")
-    expect listed(kept, "cleared") == "b2 a1"
-    expect kept.json_at("cleared") == linux.report(v1).json_at("cleared")
-    expect sign_off(linux.remy, 99).status() == 404 and linux.evidence(99).status() == 404
-  })
-}
-
-test "an empty release isn't signed off, nor one with a single reference that isn't cleared" {
-  with_server(() => {
-    linux = add_linux()
-    for (references, reason) in [
-      ("", "is empty"),
-      ("a1 c3", "1 uncovered, 0 ambiguous and 0 unrecorded"),
-      ("a1 d4", "0 uncovered, 1 ambiguous and 0 unrecorded"),
-      ("e5", "0 uncovered, 0 ambiguous and 1 unrecorded"),
-    ] {
-      refusal = sign_off(linux.remy, linux.draft("With {references}", references))
-      expect refusal.status() == 409 and refusal.contains(reason)
-    }
-
-    expect linux.statuses() == "draft draft draft draft"
-  })
-}
-
-test "a reference has to be recorded in the release's own project, and a sign-off is final" {
-  with_server(() => {
-    linux = add_linux()
-    (cora, remy, foundry) = (linux.cora, linux.remy, linux.foundry)
-    llvm = add_named(cora, "/projects", "LLVM")
-    _ = id_of(
-      approve(foundry.signer, id_of(sign(cora, llvm, "company", foundry.id)), foundry.person)
-    )
-    elsewhere = id_of(contribute(cora, llvm, "e5", "2024-01-01", by_mei))
-    expect cora.get("/contributions/{elsewhere}").text_at("verdict") == "cleared"
-
-    v1 = linux.draft("v1", "a1 e5")
-    refusal = sign_off(remy, v1)
-    expect refusal.status() == 409 and refusal.contains("1 unrecorded")
-    _ = id_of(contribute(cora, linux.project, "e5", "2024-01-01", by_mei))
-    expect sign_off(remy, v1).status() == 204
-
-    for reply in [
-      edit_draft(remy, v1, ["b2"]),
-      edit_draft(remy, v1, remove: ["a1"]),
-      edit_draft(remy, v1),
-      remy.delete("/releases/{v1}"),
-      sign_off(remy, v1),
-    ] {
-      expect reply.status() == 409 and reply.text_at("code") == "signed_off"
-    }
-
-    expect saved_references(v1) == "a1 e5"
-  })
-}
-
-test "a sign-off that's repeated with its key gets its first answer, unless that was a refusal" {
-  with_server(() => {
-    linux = add_linux()
-    v1 = linux.draft("v1", "a1 c3")
-    retrying = linux.remy.with_header("idempotency-key", "k")
-    expect sign_off(retrying, v1).text_at("code") == "not_cleared"
-    expect edit_draft(linux.remy, v1, remove: ["c3"]).status() == 204
-    expect sign_off(retrying, v1).status() == 204
-
-    first = linux.evidence(v1)
-    scenarios.wait(1m)
-    expect end(linux.foundry.signer, "/approvals/1", "2020-01-01").status() == 204
-    expect sign_off(retrying, v1).status() == 204
-    expect first.status() == 200 and linux.evidence(v1).body == first.body
-  })
-}
-
 fn Linux.ship(self, name: Str, references: Str) -> Int {
   id = @draft(name, references)
   expect sign_off(@remy, id).status() == 204
   id
-}
-
-test "the database keeps a signed-off release, with its references and its evidence" {
-  with_server(() => {
-    linux = add_linux()
-    _ = add_named(linux.cora, "/projects", "LLVM")
-    (shipped, draft) = (linux.ship("v1", "a1"), linux.draft("v2", "b2"))
-
-    expect not is_accepted("update sign_off set cleared = '[]'")
-    expect not is_accepted("delete from sign_off")
-    expect not is_accepted("update shipment set contribution_ids = array[2]")
-    expect not is_accepted("delete from shipment")
-    expect not is_accepted("update release set project_id = 2 where id = {shipped}")
-    for (from, to) in [(shipped, draft), (draft, shipped)] {
-      expect not is_accepted(
-        "update release_reference set release_id = {to}, is_pinned = true where release_id = {from}"
-      )
-    }
-
-    for id in [shipped, draft] {
-      may_change = id == draft
-      expect may_change == is_accepted("insert into release_reference values ({id}, 'c3')")
-      expect may_change
-        == is_accepted("update release_reference set is_pinned = true where release_id = {id}")
-      expect not is_accepted(
-        "update release_reference set is_pinned = false where release_id = {id}"
-      )
-      expect not is_accepted(
-        "update release_reference set reference = reference || '2' where release_id = {id}"
-      )
-      expect may_change == is_accepted("delete from release_reference where release_id = {id}")
-    }
-
-    expect is_accepted("delete from release where id = {draft}")
-    expect is_accepted("delete from release where id = {shipped}") fails error.Error {
-      cause: :foreign_key("sign_off_release_id_fkey"),
-      ..,
-    }
-  })
-}
-
-// Each outcome is the two statuses, and then the references in the evidence.
-test "a sign-off and another request to its release act as if one came first" {
-  set_time_limit(5m)
-  (rival, outcomes) = each(
-    ("add b2", ["204 409 a1", "204 204 b2 a1"]),
-    ("add c3", ["204 409 a1", "409 204 "]),
-    ("remove a1", ["204 409 a1", "409 204 "]),
-    ("delete", ["204 409 a1", "404 204 "]),
-    ("sign off", ["204 409 a1", "409 204 a1"]),
-  )
-
-  with_server(() => {
-    linux = add_linux()
-    v1 = linux.draft("v1", "a1")
-    _ = simulate(only: [], () => {
-      statuses = tasks.map_index(2, i => {
-        if i == 0 { return sign_off(linux.remy, v1).status() }
-        reply = match rival.words().list() {
-          ["add", reference] => edit_draft(linux.remy, v1, [reference])
-          ["remove", reference] => edit_draft(linux.remy, v1, remove: [reference])
-          ["delete"] => linux.remy.delete("/releases/{v1}")
-          else => sign_off(linux.remy, v1)
-        }
-
-        reply.status()
-      })
-
-      kept = linux.evidence(v1)
-      references = if kept.status() == 404 { "" } else { listed(kept, "cleared") }
-      expect outcomes.has("{statuses[0]} {statuses[1]} {references}")
-      if kept.status() == 200 {
-        expect kept.json_at("cleared") == linux.report(v1).json_at("cleared")
-      }
-    })
-  })
-}
-
-// Wei is first employed and not approved, and then approved and not employed.
-test "a release isn't signed off on records from two moments" {
-  set_time_limit(5m)
-  with_server(() => {
-    linux = add_linux()
-    v1 = linux.draft("v1", "c3")
-    _ = simulate(only: [], () => tasks.map_index(2, i => {
-      if i == 0 {
-        expect end(linux.cora, "/employments/2", "2022-01-01").status() == 204
-        _ = id_of(approve(linux.foundry.signer, linux.foundry.agreement, 2))
-      } else {
-        expect sign_off(linux.remy, v1).text_at("code") == "not_cleared"
-      }
-    }))
-  })
-}
-
-test "a sign-off that's retried with its key is saved whole, whatever is lost" {
-  set_time_limit(5m)
-  with_server(() => {
-    linux = add_linux()
-    v1 = linux.draft("v1", "a1 b2")
-    retrying = linux.remy.with_header("idempotency-key", "k")
-    _ = simulate(only: [:lost_request, :lost_reply], () => sign_off(retrying, v1))
-    expect sign_off(retrying, v1).status() == 204
-    expect listed(linux.evidence(v1), "cleared") == "b2 a1"
-  })
 }
 
 // ## After a sign-off

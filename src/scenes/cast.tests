@@ -4,7 +4,8 @@ import server/scenarios { Reply, TestClient }
 import ../main { with_upgrade }
 import ../samples { span }
 import ./requests {
-  add_account, add_named, approve, assign, contribute, employ, id_of, open_account, sell, sign,
+  add_account, add_named, approve, assign, bare, contribute, edit_draft, employ, id_of, listed,
+  open_account, sell, sign, sign_off, with_ids,
 }
 
 // `signer_id` is the signer's account.
@@ -102,6 +103,82 @@ pub fn Cast.sell_startup(self, day: Str = "2022-01-01") -> Owner {
 // Returns Group, which buys it on 2024-01-01.
 pub fn Cast.sell_foundry(self, foundry: Owner) -> Owner {
   @sell_to_new(foundry.id, "group", "2024-01-01")
+}
+
+// ## Its work and releases
+
+pub const by_wei: List<Str> = ["wei@startup.cn"]
+
+// Wei works for Startup too, whose signer has approved only Mei. Of the project's contributions, a1
+// and b2 are cleared, c3 is uncovered and d4 is ambiguous. The latest work has the lowest id.
+pub fn add_cast_with_work() -> Cast {
+  cast = add_cast(survives_acquisition: false)
+  (cora, project) = (cast.cora, cast.project)
+  _ = id_of(cast.approve_mei(cast.startup.signer))
+  wei = add_named(cora, "/people", "Wei")
+  _ = id_of(employ(cora, wei, cast.startup.id))
+  _ = id_of(assign(cora, wei, by_wei[0]))
+
+  _ = id_of(contribute(cora, project, "b2", "2022-03-01", by_mei))
+  _ = id_of(contribute(cora, project, "c3", "2022-09-01", by_wei))
+  _ = id_of(contribute(cora, project, "d4", "2022-10-01", ["nobody@startup.cn"]))
+  cast
+}
+
+// The id of the contribution that has this reference today.
+pub fn Cast.contribution(self, reference: Str) -> Int {
+  @cora.get("/projects/{@project}/contributions?reference={reference}").int_at("items.0.id")
+}
+
+pub fn Cast.project_report(self) -> Reply { @remy.get("/projects/{@project}/report") }
+
+// `references` has spaces between them.
+pub fn Cast.draft(self, name: Str, references: Str = "") -> Int {
+  id = add_named(@remy, "/projects/{@project}/releases", name)
+  expect edit_draft(@remy, id, references.words().list()).status() == 204
+  id
+}
+
+pub fn Cast.ship(self, name: Str, references: Str) -> Int {
+  id = @draft(name, references)
+  expect sign_off(@remy, id).status() == 204
+  id
+}
+
+pub fn Cast.report(self, release: Int) -> Reply { @remy.get("/releases/{release}/report") }
+
+pub fn Cast.evidence(self, release: Int) -> Reply { @cora.get("/releases/{release}/sign-off") }
+
+// A release's cleared, uncovered, ambiguous and unrecorded references, as in "b2 a1|c3||".
+pub fn Cast.lists(self, release: Int) -> Text {
+  shown = @report(release)
+  recorded = ["cleared", "uncovered", "ambiguous"].map(list => listed(shown, list))
+  "{recorded.join("|")}|{bare(shown, "unrecorded")}"
+}
+
+// The statuses of the project's releases, with spaces between them.
+pub fn Cast.statuses(self) -> Text {
+  page = @cora.get("/projects/{@project}/releases")
+  List.filled_by(Size(page.int_at("items.size")), at => page.text_at("items.{at}.status")).join(" ")
+}
+
+// Each affected release's name and then its three lists, as in "v1: a1 b2||c3".
+pub fn Cast.affected(self) -> Text {
+  reply = @cora.get("/projects/{@project}/affected-releases")
+  List
+    .filled_by(Size(reply.int_at("items.size")), at => {
+      lists = ["uncovered", "ambiguous", "unrecorded"].map(list => bare(reply, "items.{at}.{list}"))
+      "{reply.text_at("items.{at}.name")}: {lists.join("|")}"
+    })
+    .join(", ")
+}
+
+// A report's `missing_signatures`, if just this contribution waits, and for just this company.
+pub fn waiting_for(company: Int, name: Str, contribution: Int) -> Text {
+  with_ids(`[{"party":{"company":#},"name":"NAME","contribution_ids":[#]}]`, [
+    company,
+    contribution,
+  ]).replace("NAME", name)
 }
 
 // ## In an older database
