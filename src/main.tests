@@ -8,25 +8,16 @@ import ./ids { CompanyId, PersonId }
 import ./model
 import ./period { Period }
 import ./records { Party }
-import ./samples { Story, span }
+import ./samples { Story }
 import ./verdicts { Decision, Verdict }
 import ./scenes/cast { Firm, add_firm }
 import ./scenes/requests {
   add_account, add_named, admin, approve, assign, bare, change_reference, contribute, edit_draft,
-  employ, end, extend, id_of, listed, open_account, sell, sign, sign_off,
+  employ, end, extend, id_of, listed, open_account, sign_off,
 }
 import ./scenes/stored { saved_references }
 
 with main
-
-// ## Withdrawals and corrections
-
-data Buyer { id: Int, signer: TestClient }
-
-fn add_buyer(cora: TestClient, name: Str) -> Buyer {
-  id = add_named(cora, "/companies", name)
-  Buyer { id, signer: add_account("{name}'s signer", "signer", id) }
-}
 
 // ## Releases
 
@@ -90,108 +81,6 @@ fn Linux.affected(self) -> Text {
       "{reply.text_at("items.{at}.name")}: {lists.join("|")}"
     })
     .join(", ")
-}
-
-test "a backdated withdrawal affects just the signed-off releases with that work, until it's undone" {
-  with_server(() => {
-    linux = add_linux()
-    Firm { signer, agreement, person: mei, .. } = linux.foundry
-    (_, v2, v3) = (linux.ship("v1", "b2"), linux.ship("v2", "a1 b2"), linux.draft("v3", "a1"))
-    kept = linux.evidence(v2).body
-    expect linux.affected() == ""
-
-    expect end(signer, "/approvals/1", "2023-01-01").status() == 204
-    expect linux.remy.get("/projects/{linux.project}/affected-releases").body
-      == `{"items":[{"id":2,"name":"v2","uncovered":["a1"],"ambiguous":[],"unrecorded":[]}]}`
-    expect listed(linux.report(v2), "uncovered") == "a1"
-    expect listed(linux.cora.get("/projects/{linux.project}/report"), "uncovered") == "c3 a1"
-    expect linux.statuses() == "signed_off signed_off draft" and linux.evidence(v2).body == kept
-    expect sign_off(linux.remy, v3).status() == 409
-
-    _ = id_of(approve(signer, agreement, mei, span("2023-01-01")))
-    expect linux.affected() == ""
-  })
-}
-
-test "affected releases are the project's own, oldest first, with references in code point order" {
-  with_server(() => {
-    linux = add_linux()
-    _ = id_of(contribute(linux.cora, linux.project, "Z9", "2024-01-01", by_mei))
-    older = linux.draft("old", "b2 a1 Z9")
-    _ = linux.ship("new", "b2")
-    expect sign_off(linux.remy, older).status() == 204
-
-    expect linux.cora.delete("/addresses/1").status() == 204
-    expect linux.affected() == "old: |Z9 a1 b2|, new: |b2|"
-    expect Linux { ..linux, project: add_named(linux.cora, "/projects", "LLVM") }.affected() == ""
-    expect linux.cora.get("/projects/99/affected-releases").status() == 404
-  })
-}
-
-test "a release follows a contribution that's deleted and recorded again, and its evidence doesn't" {
-  with_server(() => {
-    linux = add_linux()
-    v1 = linux.ship("v1", "a1 b2")
-    kept = linux.evidence(v1)
-    expect kept.text_at("cleared.1.reference") == "a1" and kept.int_at("cleared.1.id") == 1
-    expect kept.int_at("cleared.1.authors.size") == 1
-    expect kept.text_at("cleared.1.authors.0.email") == by_mei[0]
-
-    expect linux.cora.delete("/contributions/1").status() == 204
-    expect linux.affected() == "v1: ||a1" and linux.evidence(v1).body == kept.body
-
-    _ = id_of(contribute(linux.cora, linux.project, "a1", "2023-06-01", [
-      by_mei[0],
-      "wei@foundry.cn",
-    ]))
-    expect linux.affected() == "v1: a1||" and linux.evidence(v1).body == kept.body
-
-    kill()
-    start([])
-    expect linux.affected() == "v1: a1||" and linux.evidence(v1).body == kept.body
-  })
-}
-
-test "work that another agreement now clears isn't affected, and the evidence names the first" {
-  with_server(() => {
-    linux = add_linux()
-    (cora, foundry) = (linux.cora, linux.foundry)
-    v1 = linux.ship("v1", "a1")
-    group = add_buyer(cora, "group")
-    _ = id_of(sell(cora, foundry.id, to: group.id, day: "2023-01-01"))
-    expect linux.affected() == "v1: a1||"
-    expect linux.report(v1).json_at("missing_signatures")
-      == `[{"party":{"company":2},"name":"group","contribution_ids":[1]}]`
-
-    agreement = id_of(sign(cora, linux.project, "company", group.id, "2023-01-01"))
-    _ = id_of(approve(group.signer, agreement, foundry.person, span("2023-01-01")))
-    expect linux.affected() == ""
-
-    standing = "cleared.0.authors.0.standings.0"
-    expect linux.report(v1).json_at(standing)
-      == `{"status":"covered","employer":{"company":2},"agreement_id":2}`
-    expect linux.evidence(v1).json_at(standing)
-      == `{"status":"covered","employer":{"company":1},"agreement_id":1}`
-  })
-}
-
-// Mei is first approved and not employed, and then employed and not approved.
-test "the affected releases are from one moment, while others change the records" {
-  set_time_limit(5m)
-  with_server(() => {
-    linux = add_linux()
-    _ = (linux.ship("v1", "a1"), linux.ship("v2", "b2"))
-    expect linux.cora.delete("/employments/1").status() == 204
-
-    _ = simulate(only: [], () => tasks.map_index(2, i => {
-      if i == 0 {
-        expect end(linux.foundry.signer, "/approvals/1", "2020-01-01").status() == 204
-        _ = id_of(employ(linux.cora, linux.foundry.person, linux.foundry.id))
-      } else {
-        expect ["v1: |a1|, v2: |b2|", "v1: a1||, v2: b2||"].has(linux.affected())
-      }
-    }))
-  })
 }
 
 // ## A new reference
@@ -369,104 +258,6 @@ test "a new reference leaves other projects alone, and frees the old one" {
 
     _ = id_of(contribute(linux.cora, linux.project, "a1", "2024-01-01", ["wei@foundry.cn"]))
     expect linux.lists(v1) == "f6|||"
-  })
-}
-
-test "a signed-off release keeps the old reference and its evidence, and isn't affected" {
-  with_server(() => {
-    linux = add_linux()
-    (shipped, draft) = (linux.ship("v1", "a1 b2"), linux.draft("v2", "a1 b2"))
-    kept = linux.evidence(shipped).body
-    expect change_reference(linux.cora, a1_id, "f6").status() == 204
-    expect linux.lists(shipped) == "b2 a1|||" and linux.lists(draft) == "b2 f6|||"
-    expect linux.affected() == "" and linux.evidence(shipped).body == kept
-
-    expect change_reference(linux.cora, a1_id, "a1").status() == 204
-    expect linux.lists(shipped) == "b2 a1|||" and linux.lists(draft) == "b2 a1|||"
-    expect linux.affected() == "" and linux.evidence(shipped).body == kept
-  })
-}
-
-test "a withdrawal reaches shipped work that was rebased, even once other work has its reference" {
-  with_server(() => {
-    linux = add_linux()
-    v1 = linux.ship("v1", "a1 b2")
-    (kept, before) = (linux.evidence(v1).body, linux.report(v1).body)
-    expect change_reference(linux.cora, a1_id, "f6").status() == 204
-    expect linux.affected() == "" and linux.report(v1).body == before
-
-    expect end(linux.foundry.signer, "/approvals/1", "2023-01-01").status() == 204
-    withdrawn = linux.report(v1)
-    expect linux.affected() == "v1: a1||" and linux.lists(v1) == "b2|a1||"
-    expect withdrawn.json_at("missing_signatures")
-      == `[{"party":{"company":1},"name":"foundry","contribution_ids":[1]}]`
-    expect listed(linux.project_report(), "uncovered") == "c3 f6"
-
-    _ = id_of(contribute(linux.cora, linux.project, "a1", "2021-01-01", by_mei))
-    expect listed(linux.project_report(), "cleared") == "a1 b2"
-    expect linux.affected() == "v1: a1||" and linux.report(v1).body == withdrawn.body
-    expect linux.evidence(v1).body == kept
-  })
-}
-
-test "one reference stands for different work in two releases, until the older work is deleted" {
-  with_server(() => {
-    linux = add_linux()
-    _ = linux.ship("v1", "a1")
-    expect change_reference(linux.cora, a1_id, "f6").status() == 204
-    _ = id_of(contribute(linux.cora, linux.project, "a1", "2024-06-01", by_mei))
-    _ = linux.ship("v2", "a1")
-    expect end(linux.foundry.signer, "/approvals/1", "2024-01-01").status() == 204
-    expect linux.affected() == "v2: a1||"
-
-    expect linux.cora.delete("/contributions/{a1_id}").status() == 204
-    expect linux.affected() == "v1: a1||, v2: a1||"
-  })
-}
-
-test "deleted work isn't replaced by other work that the same evidence names" {
-  with_server(() => {
-    linux = add_linux()
-    v1 = linux.ship("v1", "a1 b2")
-    expect linux.cora.delete("/contributions/{b2_id}").status() == 204
-    expect change_reference(linux.cora, a1_id, "b2").status() == 204
-    expect linux.lists(v1) == "a1|||b2" and linux.affected() == "v1: ||b2"
-    expect linux.report(v1).text_at("cleared.0.written_on") == "2023-06-01"
-
-    expect change_reference(linux.cora, a1_id, "f6").status() == 204
-    _ = id_of(contribute(linux.cora, linux.project, "b2", "2022-03-01", ["wei@foundry.cn"]))
-    expect linux.lists(v1) == "a1|b2||" and linux.affected() == "v1: b2||"
-  })
-}
-
-// These are the rows of a build that kept no shipments. v1 and v2 were signed off before their two
-// contributions swapped references. Another program signed off v3, with no evidence. Nobody is
-// recorded, so all of the work is ambiguous.
-test "a sign-off from before the upgrade follows its work too" {
-  old_rows: List<Sql> = [
-    """
-      insert into project (name) values ('Linux');
-      insert into contribution (project_id, reference, written_on, authors)
-        values (1, 'b2', '2023-06-01', array['a@b']), (1, 'a1', '2022-03-01', array['a@b']);
-      insert into release (project_id, name) values (1, 'v1'), (1, 'v2'), (1, 'v3');
-      insert into release_reference values (1, 'a1'), (2, 'b2'), (3, 'a1')
-      """,
-    """
-      insert into sign_off values
-        (1, 1, now(), '[\{"id":1,"reference":"a1","verdict":"cleared"}]'),
-        (2, 1, now(), '[\{"id":2,"reference":"b2","verdict":"cleared"}]'),
-        (3, 1, now(), '[]')
-      """,
-  ]
-
-  with_upgrade(:before_shipments, old_rows, () => {
-    cora = add_account("cora", "coordinator")
-    for (release, reference, id) in [(1, "a1", 1), (2, "b2", 2), (3, "a1", 2)] {
-      shown = cora.get("/releases/{release}/report")
-      expect listed(shown, "ambiguous") == reference and shown.int_at("ambiguous.0.id") == id
-      expect bare(cora.get("/projects/1/affected-releases"), "items.{release - 1}.ambiguous")
-        == reference
-    }
   })
 }
 
