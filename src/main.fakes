@@ -1,6 +1,7 @@
 // Starts the real server beside an empty database, on a simulated network and clock. The tests that
 // do so are in scenes/, by subject.
 import keys { FakeKeys }
+import sql
 import server/db { Schema }
 import server/scenarios
 import server/test_db
