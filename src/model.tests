@@ -13,7 +13,7 @@ import ./verdicts { Decision, Verdict }
 
 // ## Histories
 // There are four companies, two people, two addresses and eight days, so ties are common. Ids count
-// from 1, as the database's do, so that main.tests can give a history to the server.
+// from 1, as the database's do, so that scenes/generated.tests can give a history to the server.
 
 pub const days = 8
 const every_day = [0, 1, 2, 3, 4, 5, 6, 7]

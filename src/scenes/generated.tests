@@ -1,22 +1,25 @@
-// These tests run the real server beside an empty database, on a simulated network and clock.
+// Sends generated histories through the routes and the database, and compares each answer with the
+// slow model's. The model's ids count from 1 as the database's do, so a position is an id less one.
 import json { Json }
 import random
 import server/scenarios { TestClient }
-import ./ids { CompanyId, PersonId }
-import ./model
-import ./period { Period }
-import ./records { Party }
-import ./samples { Story }
-import ./verdicts { Decision, Verdict }
-import ./scenes/requests {
+import ../ids { CompanyId, PersonId }
+import ../main { with_server }
+import ../model
+import ../period { Period }
+import ../records { Party }
+import ../samples { Story }
+import ../verdicts { Decision, Verdict }
+import ./requests {
   add_account, add_named, approve, assign, change_reference, contribute, edit_draft, employ, end,
   extend, id_of, sign_off,
 }
 
 with main
 
-// ## Generated histories
+// ## Histories
 
+const project = Int(samples.kernel)
 const company_names: List<Text> = ["first", "second", "third", "fourth"]
 const person_names: List<Text> = ["Mei", "Wei"]
 
@@ -49,9 +52,9 @@ fn record_history(cora: TestClient, story: Story) -> Story {
   Story { ..story, approvals: [] }
 }
 
-// Returns a signer for each of the first companies.
-fn add_signers(companies: Size = 4) -> List<TestClient> {
-  List.filled_by(companies, at => add_account("signer {at + 1}", "signer", at + 1))
+// Returns a signer for each of the companies.
+fn add_signers() -> List<TestClient> {
+  List.filled_by(company_names.size, at => add_account("signer {at + 1}", "signer", at + 1))
 }
 
 // Every company's signer tries each approval, starting with a different one each time. Those that
@@ -67,6 +70,8 @@ fn record_approvals(edit recorded: Story, story: Story) {
     }
   }
 }
+
+// ## Decisions and reports
 
 data Group is Json { party: Party, name: Text, contribution_ids: List<Int> }
 
@@ -100,7 +105,7 @@ test "the server decides as the model does, on a history that's sent through its
         id = id_of(
           contribute(
             cora,
-            1,
+            project,
             expected.reference,
             "{expected.written_on}",
             emails.map(one => one[..]),
@@ -114,7 +119,7 @@ test "the server decides as the model does, on a history that's sent through its
     }
 
     decisions.sort_by(decision => decision.written_on)
-    report = cora.get("/projects/1/report")
+    report = cora.get("/projects/{project}/report")
     for verdict in Verdict.all {
       expect json.decode<List<Decision>>(report.json_at(verdict.name))
         == decisions.filter(decision => decision.verdict == verdict)
@@ -126,6 +131,8 @@ test "the server decides as the model does, on a history that's sent through its
       == expected_groups(decisions).sorted_by(group => group.name[..])
   })
 }
+
+// ## Signers and their lists
 
 data Listed is Json { id: Int }
 
@@ -182,6 +189,8 @@ test "the lists and the acquisitions change as the model says, in any order of s
   })
 }
 
+// ## Releases
+
 data AffectedRelease is Json {
   id: Int,
   uncovered: List<Text>,
@@ -211,7 +220,7 @@ fn compare_releases(client: TestClient, expected: model.Shipping) {
     }
   }
 
-  items = client.get("/projects/1/affected-releases").json_at("items")
+  items = client.get("/projects/{project}/affected-releases").json_at("items")
   expect wanted == json.decode<List<AffectedRelease>>(items).map(one => {
     lists: List<List<Text>> = [one.uncovered, one.ambiguous, one.unrecorded]
     (one.id, lists)
@@ -223,7 +232,7 @@ fn check_nothing_is_hidden(client: TestClient, release: Int) {
   kept = client.get("/releases/{release}/sign-off")
   if kept.status() == 404 { return }
 
-  items = client.get("/projects/1/affected-releases").json_at("items")
+  items = client.get("/projects/{project}/affected-releases").json_at("items")
   flagged = json.decode<List<AffectedRelease>>(items)
     .filter(one => one.id == release)
     .flat_map(one => one.uncovered + one.ambiguous)
@@ -244,14 +253,14 @@ test "releases are reported, signed off and affected as the model says, in any o
     (cora, remy) = (add_account("cora", "coordinator"), add_account("remy", "release_manager"))
     var recorded = record_history(cora, story)
     record_approvals(edit recorded, story)
-    for at in 0..3 { _ = add_named(remy, "/projects/1/releases", "v{at}") }
+    for at in 0..3 { _ = add_named(remy, "/projects/{project}/releases", "v{at}") }
 
     var expected = model.Shipping { story: recorded, releases: List.filled(3, model.Release {}) }
     for count in 1..=75 {
       step = expected.any_step(edit rng)
       reply = match step {
         :record(reference, author, today) =>
-          contribute(cora, 1, reference, "{model.day(today)}", ["{samples.mail(author)}"])
+          contribute(cora, project, reference, "{model.day(today)}", ["{samples.mail(author)}"])
         :forget(id) => cora.delete("/contributions/{id}")
         :rename(id, reference) => change_reference(cora, id, reference)
         :change(at, add, remove) => edit_draft(remy, at + 1, [add], [remove])
