@@ -34,6 +34,22 @@ test "a token stops working once it's replaced or revoked" {
   })
 }
 
+test "a revocation that's repeated with its key doesn't end a token that was handed out since" {
+  with_server(() => {
+    (id, before) = open_account("cora", "coordinator")
+    path = "/accounts/{id}/token"
+    retrying = admin().with_header("idempotency-key", "first")
+    expect retrying.delete(path).status() == 204
+    after = with_token("cora again", admin().post(path, "").text_at("token"))
+
+    expect retrying.delete(path).status() == 204
+    expect before.get("/projects").status() == 401 and after.get("/projects").status() == 200
+
+    expect admin().with_header("idempotency-key", "second").delete(path).status() == 204
+    expect after.get("/projects").status() == 401
+  })
+}
+
 test "the first admin's token is a setting, which no admin can replace or revoke" {
   with_server(() => {
     (ann_id, ann) = open_account("ann", "admin")

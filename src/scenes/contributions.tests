@@ -1,6 +1,8 @@
 // Recording contributions.
+import server/scenarios
 import ../main { with_server }
-import ./requests { add_account, add_named, contribute, id_of }
+import ./cast { Cast, add_cast, add_cast_with_work, by_mei }
+import ./requests { add_account, add_named, contribute, id_of, listed }
 
 with main
 
@@ -24,5 +26,31 @@ test "a contribution is recorded once for a project, with each of its authors on
 
     expect cora.delete("/contributions/{id}").status() == 204
     expect cora.get("/contributions/{id}").status() == 404
+  })
+}
+
+test "an empty search for a reference is no filter, and a blank one is refused" {
+  with_server(() => {
+    cast = add_cast_with_work()
+    path = "/projects/{cast.project}/contributions"
+    found = cast.cora.get("{path}?reference=")
+    expect listed(found, "items") == "a1 b2 c3 d4" and found.body == cast.cora.get(path).body
+    expect cast.cora.get("{path}?reference=%20").status() == 400
+  })
+}
+
+// The clock starts on 2027-03-01, just after 09:00 UTC. The next day begins somewhere at 10:00.
+test "a writing date is refused until that day has begun somewhere" {
+  minutes_past_nine = each(0, 59)
+  with_server(() => {
+    Cast { cora, project, .. } = add_cast()
+    scenarios.wait(1m * minutes_past_nine)
+    early = contribute(cora, project, "b2", "2027-03-02", by_mei)
+    expect early.status() == 400 and early.text_at("code") == "in_future"
+
+    scenarios.wait(1h)
+    expect contribute(cora, project, "b2", "2027-03-02", by_mei).status() == 201
+    later = contribute(cora, project, "c3", "2027-03-03", by_mei)
+    expect later.status() == 400 and later.text_at("code") == "in_future"
   })
 }

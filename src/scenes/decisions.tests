@@ -31,6 +31,23 @@ fn Cast.author_in(self, list: Str) -> Text {
 
 // ## Doubts
 
+test "an address is matched in any case, but its dots and its tag count" {
+  with_server(() => {
+    cast = add_cleared_cast()
+    _ = id_of(assign(cast.cora, cast.startup.person, "mei.lin@foundry.cn"))
+    for (email, verdict, status) in [
+      ("Mei.LIN@foundry.cn", "cleared", "covered"),
+      ("meilin@foundry.cn", "ambiguous", "unknown_address"),
+      ("mei.lin+linux@foundry.cn", "ambiguous", "unknown_address"),
+    ] {
+      id = id_of(contribute(cast.cora, cast.project, "by {email}", "2023-06-01", [email]))
+      decision = cast.cora.get("/contributions/{id}")
+      expect decision.text_at("verdict") == verdict
+        and decision.text_at("authors.0.status") == status
+    }
+  })
+}
+
 test "a second holder of the address puts the work in doubt, even if both are approved" {
   with_server(() => {
     cast = add_cleared_cast()

@@ -2,7 +2,7 @@
 import server/two_worlds
 import ../main { with_server }
 import ../samples { span }
-import ./cast { add_firm }
+import ./cast { add_cast_with_work, add_firm }
 import ./requests { add_account, add_named, approve, assign, contribute, employ, end, id_of }
 
 with main
@@ -24,6 +24,20 @@ test "a signer finds someone only by an address that they held while at the sign
       _ = id_of(assign(cora, mei, email, held))
       expect signer.get("/people?email={email}").int_at("items.size") == found
       expect cora.get("/people?email={email}").int_at("items.size") == 1
+    }
+  })
+}
+
+test "an empty search for an address finds just the people whom the caller may see" {
+  with_server(() => {
+    cast = add_cast_with_work()
+    _ = add_named(cast.cora, "/people", "Jun")
+    for (client, seen) in [(cast.cora, 3), (cast.startup.signer, 2)] {
+      found = client.get("/people?email=")
+      expect found.int_at("items.size") == seen and found.body == client.get("/people").body
+      expect found.int_at("items.0.id") == cast.startup.person
+      expect found.text_at("items.1.name") == "Wei"
+      expect client.get("/people?email=%20").status() == 400
     }
   })
 }

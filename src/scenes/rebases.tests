@@ -210,6 +210,22 @@ test "undoing a mistaken change leaves each draft with the reference that it had
   })
 }
 
+test "further rebases leave just the reference that a draft had first to remove by hand" {
+  with_server(() => {
+    cast = add_cast_with_work()
+    v1 = cast.draft("v1", "a1 f6")
+    for reference in ["f6", "g7", "h8"] {
+      expect change_reference(cast.cora, cast.a1, reference).status() == 204
+    }
+
+    expect cast.lists(v1) == "h8|||f6"
+    refusal = sign_off(cast.remy, v1)
+    expect refusal.status() == 409 and refusal.text_at("code") == "not_cleared"
+    expect edit_draft(cast.remy, v1, remove: ["f6"]).status() == 204
+    expect sign_off(cast.remy, v1).status() == 204
+  })
+}
+
 test "a reference that a draft had first is kept until it's removed, even if it's sent again" {
   with_server(() => {
     cast = add_cast_with_work()

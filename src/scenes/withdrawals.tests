@@ -2,8 +2,9 @@
 import sql
 import tasks
 import ../main { with_server }
+import ../samples { span }
 import ./cast { Firm, add_cast, add_firm, with_old_cast }
-import ./requests { add_account, add_named, approve, assign, contribute, end, extend, id_of }
+import ./requests { add_account, add_named, approve, assign, contribute, end, extend, id_of, sign }
 import ./stored { is_accepted }
 
 with main
@@ -40,6 +41,21 @@ test "a decision follows the records as they're filled in, and as approval is wi
   })
 }
 
+test "a withdrawal ends just one entry, and the person's other approvals still clear their work" {
+  with_server(() => {
+    cast = add_cast()
+    (startup, foundry) = (cast.startup, cast.sell_startup())
+    until_2023 = span("2020-01-01", "2023-01-01")
+    first = id_of(approve(startup.signer, startup.agreement, startup.person, until_2023))
+    second = id_of(cast.approve_mei(startup.signer, "2023-01-01"))
+
+    expect end(foundry.signer, "/approvals/{first}", "2022-06-01").status() == 204
+    expect cast.verdict() == "cleared"
+    expect end(foundry.signer, "/approvals/{second}", "2023-01-01").status() == 204
+    expect cast.verdict() == "uncovered"
+  })
+}
+
 // ## The owner's bar
 
 test "an acquired company can't undo its owner's withdrawal, even by moving the end" {
@@ -57,6 +73,25 @@ test "an acquired company can't undo its owner's withdrawal, even by moving the 
 
     expect cast.approve_mei(foundry, "2023-01-01").status() == 201
     expect cast.verdict() == "cleared"
+  })
+}
+
+test "an owner's bar holds under just that agreement" {
+  with_server(() => {
+    cast = add_cast()
+    (startup, foundry) = (cast.startup, cast.sell_startup())
+    entry = id_of(cast.approve_mei(startup.signer))
+    expect end(foundry.signer, "/approvals/{entry}", "2022-06-01").status() == 204
+
+    refusal = cast.approve_mei(startup.signer, "2022-06-01")
+    expect refusal.status() == 403 and refusal.text_at("code") == "withdrawn_by_owner"
+    expect cast.verdict() == "uncovered"
+
+    clause: List<Str> = ["survives_acquisition"]
+    second = id_of(sign(cast.cora, cast.project, "company", startup.id, clauses: clause))
+    expect approve(startup.signer, second, startup.person, span("2022-06-01")).status() == 201
+    expect cast.verdict() == "cleared"
+    expect cast.decision().int_at("authors.0.standings.0.agreement_id") == second
   })
 }
 
