@@ -211,8 +211,8 @@ Releases is tables.Shared { name = "release" }
 pub type ReleaseReferences {}
 ReleaseReferences is tables.Shared { name = "release_reference" }
 
-pub type ChangeCounters {}
-ChangeCounters is tables.Shared { name = "change_counter" }
+pub type RebaseCounters {}
+RebaseCounters is tables.Shared { name = "change_counter" }
 
 pub type SignOffs {}
 SignOffs is tables.Shared { name = "sign_off" }
@@ -253,8 +253,8 @@ pub fn ReleaseManager.release_references(self) -> Editable<ReleaseReferences> {
   ReleaseReferences.rows()
 }
 
-pub fn ReleaseManager.change_counters(self) -> sql.Rows<ChangeCounters> {
-  ChangeCounters.rows().read_only()
+pub fn ReleaseManager.rebase_counters(self) -> sql.Rows<RebaseCounters> {
+  RebaseCounters.rows().read_only()
 }
 
 // ## What the admin may change
@@ -271,7 +271,7 @@ pub fn Coordinator.employments(self) -> Editable<Employments> { Employments.rows
 pub fn Coordinator.projects(self) -> Editable<Projects> { Projects.rows() }
 pub fn Coordinator.agreements(self) -> Editable<Agreements> { Agreements.rows() }
 pub fn Coordinator.contributions(self) -> Editable<Contributions> { Contributions.rows() }
-pub fn Coordinator.change_counters(self) -> Editable<ChangeCounters> { ChangeCounters.rows() }
+pub fn Coordinator.rebase_counters(self) -> Editable<RebaseCounters> { RebaseCounters.rows() }
 
 // Drafts follow a contribution to its new reference. A signed-off release's references never
 // change.

@@ -20,12 +20,19 @@ pub fn add_routes(edit router: http.Router<Text>) {
 }
 
 // `approved_by` and `ended_by` are accounts.
-data Entry is Row { id: Int, person_id: PersonId, period: Period, approved_by: Int, ended_by: Int? }
-Entry is Json { writes_null = true }
+data SavedApproval is Row {
+  id: Int,
+  person_id: PersonId,
+  period: Period,
+  approved_by: Int,
+  ended_by: Int?,
+}
 
-fn list_approvals(by: Viewer, edit tx: Tx, id: AgreementId, paging: Paging) -> Page<Entry> {
+SavedApproval is Json { writes_null = true }
+
+fn list_approvals(by: Viewer, edit tx: Tx, id: AgreementId, paging: Paging) -> Page<SavedApproval> {
   _ = error.found(tx.find<SavedAgreement>(by.agreements(), id))
-  tx.page<Entry>(by.approvals().where("agreement_id = {id}"), "id", paging.page())
+  tx.page<SavedApproval>(by.approvals().where("agreement_id = {id}"), "id", paging.page())
 }
 
 data NewApproval is Json { person_id: PersonId, period: Period }
@@ -50,7 +57,7 @@ fn approve(by: Signer, edit tx: Tx, id: AgreementId, new: NewApproval) -> Create
 }
 
 fn withdraw(by: Signer, edit tx: Tx, id: Int, end: End) {
-  end.check(error.found(tx.find<Entry>(by.approvals(), id)).period, can_grow: false)
+  end.check(error.found(tx.find<SavedApproval>(by.approvals(), id)).period, can_grow: false)
   tx.must_change("""
     update {by.approvals()} set ends_before = {end.ends_before}, ended_by = {by.account}
     where id = {id}

@@ -5,7 +5,7 @@ import ./email { Email }
 import ./ids { AgreementId, PersonId, ProjectId }
 import ./ownership { lineage }
 import ./records { Employment, Party, Records }
-import ./standing { Standing, Work, is_during }
+import ./standing { Standing, Workday, is_during }
 
 // All but the first two are doubts, which a coordinator has to settle in the records.
 pub type Status =
@@ -32,71 +32,73 @@ pub spec fn is_sole_holder(records: Records, email: Email, day: Date, person: Pe
     }
 }
 
-pub spec fn is_job_covered(records: Records, work: Work, job: Employment) -> Bool {
+pub spec fn is_job_covered(records: Records, workday: Workday, job: Employment) -> Bool {
   if job.company_id is some(company) {
-    standing.is_covered_under(records, work, lineage(records.acquisitions, company))
+    standing.is_covered_under(records, workday, lineage(records.acquisitions, company))
   } else {
-    standing.is_covered_alone(records, work)
+    standing.is_covered_alone(records, workday)
   }
 }
 
 // The records say who they worked for, and the work is covered whichever employer it belongs to.
-pub spec fn is_person_covered(records: Records, work: Work) -> Bool {
-  (any job in records.employments_of(work.person) { is_during(work.day, job.period) })
-    and every job in records.employments_of(work.person) {
-      if is_during(work.day, job.period) { is_job_covered(records, work, job) }
+pub spec fn is_person_covered(records: Records, workday: Workday) -> Bool {
+  (any job in records.employments_of(workday.person) { is_during(workday.day, job.period) })
+    and every job in records.employments_of(workday.person) {
+      if is_during(workday.day, job.period) { is_job_covered(records, workday, job) }
     }
 }
 
 pub spec fn is_covered(records: Records, project: ProjectId, email: Email, day: Date) -> Bool {
   any held in records.holders_of(email) {
     is_sole_holder(records, email, day, held.person_id)
-      and is_person_covered(records, Work { project, person: held.person_id, day })
+      and is_person_covered(records, Workday { project, person: held.person_id, day })
   }
 }
 
 // Who owned the work that was done in this job.
-spec fn employer_in(records: Records, work: Work, job: Employment) -> Party? {
-  company = job.company_id else return Party.person(work.person)
-  Party.company(try ownership.holder_on(lineage(records.acquisitions, company), work.day))
+spec fn employer_in(records: Records, workday: Workday, job: Employment) -> Party? {
+  company = job.company_id else return Party.person(workday.person)
+  Party.company(try ownership.holder_on(lineage(records.acquisitions, company), workday.day))
 }
 
 // Who can sign for that work today.
-spec fn signer_for(records: Records, work: Work, job: Employment) -> Party? {
-  company = job.company_id else return Party.person(work.person)
+spec fn signer_for(records: Records, workday: Workday, job: Employment) -> Party? {
+  company = job.company_id else return Party.person(workday.person)
   Party.company((try lineage(records.acquisitions, company).last()).owner)
 }
 
-spec fn has_several_employers(records: Records, work: Work) -> Bool {
-  any one in records.employments_of(work.person) {
-    any other in records.employments_of(work.person) {
-      is_during(work.day, one.period)
-        and is_during(work.day, other.period)
-        and employer_in(records, work, one) != employer_in(records, work, other)
+spec fn has_several_employers(records: Records, workday: Workday) -> Bool {
+  any one in records.employments_of(workday.person) {
+    any other in records.employments_of(workday.person) {
+      is_during(workday.day, one.period)
+        and is_during(workday.day, other.period)
+        and employer_in(records, workday, one) != employer_in(records, workday, other)
     }
   }
 }
 
 // The records say whose work it was, and nothing covers it.
-spec fn is_person_uncovered(records: Records, work: Work) -> Bool {
-  not has_several_employers(records, work) and any job in records.employments_of(work.person) {
-    is_during(work.day, job.period) and not is_job_covered(records, work, job)
-  }
+spec fn is_person_uncovered(records: Records, workday: Workday) -> Bool {
+  not has_several_employers(records, workday)
+    and any job in records.employments_of(workday.person) {
+      is_during(workday.day, job.period) and not is_job_covered(records, workday, job)
+    }
 }
 
 pub spec fn is_uncovered(records: Records, project: ProjectId, email: Email, day: Date) -> Bool {
   any held in records.holders_of(email) {
     is_sole_holder(records, email, day, held.person_id)
-      and is_person_uncovered(records, Work { project, person: held.person_id, day })
+      and is_person_uncovered(records, Workday { project, person: held.person_id, day })
   }
 }
 
-spec fn is_person_waiting_for(records: Records, work: Work, party: Party) -> Bool {
-  not has_several_employers(records, work) and any job in records.employments_of(work.person) {
-    is_during(work.day, job.period)
-      and not is_job_covered(records, work, job)
-      and signer_for(records, work, job) == party
-  }
+spec fn is_person_waiting_for(records: Records, workday: Workday, party: Party) -> Bool {
+  not has_several_employers(records, workday)
+    and any job in records.employments_of(workday.person) {
+      is_during(workday.day, job.period)
+        and not is_job_covered(records, workday, job)
+        and signer_for(records, workday, job) == party
+    }
 }
 
 // The author is uncovered, and it's this party who can sign for them.
@@ -109,7 +111,7 @@ pub spec fn is_waiting_for(
 ) -> Bool {
   any held in records.holders_of(email) {
     is_sole_holder(records, email, day, held.person_id)
-      and is_person_waiting_for(records, Work { project, person: held.person_id, day }, party)
+      and is_person_waiting_for(records, Workday { project, person: held.person_id, day }, party)
   }
 }
 
@@ -132,24 +134,24 @@ spec fn jobs_on(jobs: [Employment], day: Date) -> [Employment] {
 }
 
 // The standing says what's true of this job.
-spec fn is_standing_in(records: Records, work: Work, job: Employment, one: Standing) -> Bool {
-  employer_in(records, work, job) == one.employer()
-    and (one is :covered(_)) == is_job_covered(records, work, job)
-    and (if one is :covered(cover) { is_cover_for(records, work, job, cover.agreement_id) })
+spec fn is_standing_in(records: Records, workday: Workday, job: Employment, one: Standing) -> Bool {
+  employer_in(records, workday, job) == one.employer()
+    and (one is :covered(_)) == is_job_covered(records, workday, job)
+    and (if one is :covered(cover) { is_cover_for(records, workday, job, cover.agreement_id) })
     and (if one is :uncovered(gap) {
-      signer_for(records, work, job) == gap.missing_party
+      signer_for(records, workday, job) == gap.missing_party
         and (gap.reason == :not_approved)
           == (job.company_id is some(company)
-            and standing.is_signed_for(records, work, lineage(records.acquisitions, company)))
+            and standing.is_signed_for(records, workday, lineage(records.acquisitions, company)))
     })
 }
 
-spec fn is_cover_for(records: Records, work: Work, job: Employment, id: AgreementId) -> Bool {
+spec fn is_cover_for(records: Records, workday: Workday, job: Employment, id: AgreementId) -> Bool {
   if job.company_id is some(company) {
-    standing.is_covered_by(records, work, lineage(records.acquisitions, company), id)
+    standing.is_covered_by(records, workday, lineage(records.acquisitions, company), id)
   } else {
-    any own in records.agreements_of(work.project, :person(work.person)) {
-      own.id == id and is_during(work.day, own.period)
+    any own in records.agreements_of(workday.project, :person(workday.person)) {
+      own.id == id and is_during(workday.day, own.period)
     }
   }
 }
@@ -157,12 +159,12 @@ spec fn is_cover_for(records: Records, work: Work, job: Employment, id: Agreemen
 // There's one standing for each of the jobs, in their order.
 spec fn are_standings_in(
   records: Records,
-  work: Work,
+  workday: Workday,
   jobs: [Employment],
   standings: [Standing],
 ) -> Bool {
   standings.size == jobs.size
-    and every at in 0..jobs.size { is_standing_in(records, work, jobs[at], standings[at]) }
+    and every at in 0..jobs.size { is_standing_in(records, workday, jobs[at], standings[at]) }
 }
 
 spec fn names_several_employers(standings: [Standing]) -> Bool {
@@ -205,58 +207,58 @@ fn holders_on(records: Records, email: Email, day: Date) -> List<PersonId> {
   people
 }
 
-fn standing_in(records: Records, work: Work, job: Employment) -> Standing {
-  claim is_standing_in(records, work, job, result)
+fn standing_in(records: Records, workday: Workday, job: Employment) -> Standing {
+  claim is_standing_in(records, workday, job, result)
 
-  company = job.company_id else return standing.as_independent(records, work)
-  standing.at_company(records, work, company)
+  company = job.company_id else return standing.as_independent(records, workday)
+  standing.at_company(records, workday, company)
 }
 
-fn standings_for(records: Records, work: Work) -> List<Standing> {
+fn standings_for(records: Records, workday: Workday) -> List<Standing> {
   claim (result.size > 0 and every one in result { one is :covered(_) })
-    == is_person_covered(records, work)
+    == is_person_covered(records, workday)
   claim are_standings_in(
     records,
-    work,
-    jobs_on(records.employments_of(work.person), work.day),
+    workday,
+    jobs_on(records.employments_of(workday.person), workday.day),
     result,
   )
-  claim names_several_employers(result) == has_several_employers(records, work)
+  claim names_several_employers(result) == has_several_employers(records, workday)
   claim (any one in result { one is :uncovered(_) })
-    == any job in records.employments_of(work.person) {
-      is_during(work.day, job.period) and not is_job_covered(records, work, job)
+    == any job in records.employments_of(workday.person) {
+      is_during(workday.day, job.period) and not is_job_covered(records, workday, job)
     }
 
   claim every party: Party {
-    has_gap_for(result, party) == any job in records.employments_of(work.person) {
-      is_during(work.day, job.period)
-        and not is_job_covered(records, work, job)
-        and signer_for(records, work, job) == party
+    has_gap_for(result, party) == any job in records.employments_of(workday.person) {
+      is_during(workday.day, job.period)
+        and not is_job_covered(records, workday, job)
+        and signer_for(records, workday, job) == party
     }
   }
 
   var standings = List<Standing>()
-  jobs = records.employments_of(work.person)
+  jobs = records.employments_of(workday.person)
   for at, job in jobs {
-    invariant (standings.size > 0) == any done in jobs[..at] { is_during(work.day, done.period) }
+    invariant (standings.size > 0) == any done in jobs[..at] { is_during(workday.day, done.period) }
     invariant (every one in standings { one is :covered(_) }) == every done in jobs[..at] {
-      if is_during(work.day, done.period) { is_job_covered(records, work, done) }
+      if is_during(workday.day, done.period) { is_job_covered(records, workday, done) }
     }
 
-    invariant are_standings_in(records, work, jobs_on(jobs[..at], work.day), standings)
+    invariant are_standings_in(records, workday, jobs_on(jobs[..at], workday.day), standings)
     invariant every one in standings {
       any done in jobs[..at] {
-        is_during(work.day, done.period) and is_standing_in(records, work, done, one)
+        is_during(workday.day, done.period) and is_standing_in(records, workday, done, one)
       }
     }
 
     invariant every done in jobs[..at] {
-      if is_during(work.day, done.period) {
-        any one in standings { is_standing_in(records, work, done, one) }
+      if is_during(workday.day, done.period) {
+        any one in standings { is_standing_in(records, workday, done, one) }
       }
     }
 
-    if job.period.has(work.day) { standings.push(standing_in(records, work, job)) }
+    if job.period.has(workday.day) { standings.push(standing_in(records, workday, job)) }
   }
 
   standings
@@ -308,12 +310,12 @@ pub fn examine(records: Records, project: ProjectId, email: Email, day: Date) ->
   // If one person held it, each of their jobs that day has its standing.
   claim every person: PersonId {
     if is_sole_holder(records, email, day, person) {
-      work = Work { project, person, day }
+      workday = Workday { project, person, day }
       jobs = jobs_on(records.employments_of(person), day)
-      are_standings_in(records, work, jobs, result.standings)
+      are_standings_in(records, workday, jobs, result.standings)
         and (result.status == :unknown_employer) == (jobs.size == 0)
         and (result.status == :several_employers)
-          == (has_several_employers(records, work) and not is_person_covered(records, work))
+          == (has_several_employers(records, workday) and not is_person_covered(records, workday))
     }
   }
 
@@ -333,7 +335,7 @@ pub fn examine(records: Records, project: ProjectId, email: Email, day: Date) ->
     return Finding { email, status: :shared_address, person_ids }
   }
 
-  work = Work { project, person: person_ids[0], day }
-  standings = standings_for(records, work)
+  workday = Workday { project, person: person_ids[0], day }
+  standings = standings_for(records, workday)
   Finding { email, status: status_of(standings), person_ids, standings }
 }

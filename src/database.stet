@@ -408,7 +408,7 @@ pub Migrations is db.Schema {
         """,
     ),
     db_rules.drop("reference_is_not_edited"),
-    // releases.count_change says what this is for.
+    // releases.protect_pins_in_rebase says what this is for.
     db.step(
       "create_change_counter",
       "create table change_counter (shard bigint primary key, changes bigint not null)",

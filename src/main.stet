@@ -26,7 +26,7 @@ import ./release_report
 import ./releases
 import ./report
 import ./sign_offs
-import ./withdrawals
+import ./ended_approval_proofs
 
 fn add_routes(edit router: http.Router<Text>) {
   accounts.add_routes(edit router)

@@ -16,7 +16,7 @@ pub fn add_routes(edit router: http.Router<Text>) {
   router.query("GET /projects/:id/releases", list_releases)
   router.change("POST /projects/:id/releases", add_release)
   router.change("DELETE /releases/:id", remove_release)
-  router.change("POST /releases/:id/references", change_references)
+  router.change("POST /releases/:id/references", edit_draft)
 }
 
 pub type Status = draft | signed_off
@@ -85,46 +85,33 @@ fn remove_release(by: ReleaseManager, edit tx: Tx, id: ReleaseId) {
   tx.must_change("delete from {by.releases()} where id = {id}")
 }
 
-data Changes is Json { add: List<Name> = [], remove: List<Name> = [] }
+data DraftEdit is Json { add: List<Name> = [], remove: List<Name> = [] }
 
-fn change_references(by: ReleaseManager, edit tx: Tx, id: ReleaseId, changes: Changes) {
+fn edit_draft(by: ReleaseManager, edit tx: Tx, id: ReleaseId, wanted: DraftEdit) {
   error.check(
-    not Set.of(changes.add).has_any(Set.of(changes.remove)),
+    not Set.of(wanted.add).has_any(Set.of(wanted.remove)),
     "A reference can't be both added and removed.",
   )
 
   _ = find_draft(by.as_reviewer(), edit tx, id)
-  conflict_with_changes(by, edit tx)
+  protect_pins_in_edit(by, edit tx)
   tx.execute("""
     insert into {by.release_references()} (release_id, reference)
-    select {id}, unnest({changes.add}::text[])
+    select {id}, unnest({wanted.add}::text[])
     on conflict (release_id, reference) do nothing
     """)
   tx.execute("""
     delete from {by.release_references()}
-    where release_id = {id} and reference = any({changes.remove}::text[])
+    where release_id = {id} and reference = any({wanted.remove}::text[])
     """)
 }
 
-// A change of reference that's under way can't see one that's added meanwhile, and so wouldn't pin
-// it, though the draft had it first. So each change writes a counter that each addition reads. The
-// two then depend on each other, and Postgres runs the later one again. The counter is in shards so
-// that changes seldom hold each other up.
-fn count_change(by: Coordinator, edit tx: Tx, id: ContributionId) {
-  tx.execute("""
-    insert into {by.change_counters()} (shard, changes) values ({Int(id) % 256}, 1)
-    on conflict (shard) do update set changes = change_counter.changes + 1
-    """)
-}
-
-fn conflict_with_changes(by: ReleaseManager, edit tx: Tx) {
-  _ = tx.all<Int>("select changes from {by.change_counters()}")
-}
+// ## Following a rebase
 
 // Each of the project's drafts that has the work's old reference gets `to`. A draft that has `to`
 // already may have meant other work by it, so there it's pinned until a release manager removes it.
 pub fn follow_in_drafts(by: Coordinator, edit tx: Tx, work: Contribution, to: Str) {
-  count_change(by, edit tx, work.id)
+  protect_pins_in_rebase(by, edit tx, work.id)
   (rows, from) = (by.draft_references(work.project_id), work.reference)
   drafts = tx.all<ReleaseId>("select release_id from {rows} where reference = {from}")
   tx.execute("update {rows} set is_pinned = true where reference = {to}")
@@ -134,4 +121,19 @@ pub fn follow_in_drafts(by: Coordinator, edit tx: Tx, work: Contribution, to: St
     select unnest({drafts}::bigint[]), {to}
     on conflict (release_id, reference) do nothing
     """)
+}
+
+// These two keep rule 14, that a draft never loses a reference which it had first. A rebase that's
+// under way can't see a reference that an edit adds meanwhile, and so wouldn't pin it. So each
+// rebase writes a counter that each edit reads. The two then depend on each other, and Postgres
+// runs the later one again. The counter is in shards so that rebases seldom hold each other up.
+fn protect_pins_in_rebase(by: Coordinator, edit tx: Tx, id: ContributionId) {
+  tx.execute("""
+    insert into {by.rebase_counters()} (shard, changes) values ({Int(id) % 256}, 1)
+    on conflict (shard) do update set changes = change_counter.changes + 1
+    """)
+}
+
+fn protect_pins_in_edit(by: ReleaseManager, edit tx: Tx) {
+  _ = tx.all<Int>("select changes from {by.rebase_counters()}")
 }

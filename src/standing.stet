@@ -6,7 +6,8 @@ import ./ownership { Tenure, lineage }
 import ./period { Period }
 import ./records { Agreement, Party, Records }
 
-pub data Work { project: ProjectId, person: PersonId, day: Date }
+// All that one person wrote for one project on one day.
+pub data Workday { project: ProjectId, person: PersonId, day: Date }
 
 pub type Standing = covered(Cover) | uncovered(Gap)
 pub Standing is Json { tag = :member("status") }
@@ -48,47 +49,47 @@ pub spec fn is_in_scope(agreement: Agreement, tenure: Tenure, day: Date) -> Bool
     and (if tenure.until is some(sold_on) and sold_on <= day { agreement.survives_acquisition })
 }
 
-pub spec fn is_on_list(records: Records, agreement: Agreement, work: Work) -> Bool {
-  any approval in records.approvals_of(agreement.id, work.person) {
-    is_during(work.day, approval.period)
+pub spec fn is_on_list(records: Records, agreement: Agreement, workday: Workday) -> Bool {
+  any approval in records.approvals_of(agreement.id, workday.person) {
+    is_during(workday.day, approval.period)
   }
 }
 
 pub spec fn is_covered_by(
   records: Records,
-  work: Work,
+  workday: Workday,
   tenures: [Tenure],
   id: AgreementId,
 ) -> Bool {
   any tenure in tenures {
-    any agreement in records.agreements_of(work.project, :company(tenure.owner)) {
+    any agreement in records.agreements_of(workday.project, :company(tenure.owner)) {
       agreement.id == id
-        and is_in_scope(agreement, tenure, work.day)
-        and is_on_list(records, agreement, work)
+        and is_in_scope(agreement, tenure, workday.day)
+        and is_on_list(records, agreement, workday)
     }
   }
 }
 
-pub spec fn is_covered_under(records: Records, work: Work, tenures: [Tenure]) -> Bool {
+pub spec fn is_covered_under(records: Records, workday: Workday, tenures: [Tenure]) -> Bool {
   any tenure in tenures {
-    any agreement in records.agreements_of(work.project, :company(tenure.owner)) {
-      is_in_scope(agreement, tenure, work.day) and is_on_list(records, agreement, work)
+    any agreement in records.agreements_of(workday.project, :company(tenure.owner)) {
+      is_in_scope(agreement, tenure, workday.day) and is_on_list(records, agreement, workday)
     }
   }
 }
 
 // An agreement would cover the work, if its author were on that agreement's list.
-pub spec fn is_signed_for(records: Records, work: Work, tenures: [Tenure]) -> Bool {
+pub spec fn is_signed_for(records: Records, workday: Workday, tenures: [Tenure]) -> Bool {
   any tenure in tenures {
-    any agreement in records.agreements_of(work.project, :company(tenure.owner)) {
-      is_in_scope(agreement, tenure, work.day)
+    any agreement in records.agreements_of(workday.project, :company(tenure.owner)) {
+      is_in_scope(agreement, tenure, workday.day)
     }
   }
 }
 
-pub spec fn is_covered_alone(records: Records, work: Work) -> Bool {
-  any agreement in records.agreements_of(work.project, :person(work.person)) {
-    is_during(work.day, agreement.period)
+pub spec fn is_covered_alone(records: Records, workday: Workday) -> Bool {
+  any agreement in records.agreements_of(workday.project, :person(workday.person)) {
+    is_during(workday.day, agreement.period)
   }
 }
 
@@ -115,32 +116,33 @@ fn reaches(agreement: Agreement, tenure: Tenure, day: Date) -> Bool {
   true
 }
 
-fn is_approved(records: Records, agreement: Agreement, work: Work) -> Bool {
-  claim result == is_on_list(records, agreement, work)
+fn is_approved(records: Records, agreement: Agreement, workday: Workday) -> Bool {
+  claim result == is_on_list(records, agreement, workday)
 
-  records.approvals_of(agreement.id, work.person).any(approval => approval.period.has(work.day))
+  records.approvals_of(agreement.id, workday.person)
+    .any(approval => approval.period.has(workday.day))
 }
 
 // If several agreements cover the work, this names the earliest owner's first.
-pub fn at_company(records: Records, work: Work, company: CompanyId) -> Standing {
+pub fn at_company(records: Records, workday: Workday, company: CompanyId) -> Standing {
   spec owners = lineage(records.acquisitions, company)
-  claim (result is :covered(_)) == is_covered_under(records, work, owners)
-  claim if result is :covered(cover) { is_covered_by(records, work, owners, cover.agreement_id) }
+  claim (result is :covered(_)) == is_covered_under(records, workday, owners)
+  claim if result is :covered(cover) { is_covered_by(records, workday, owners, cover.agreement_id) }
   claim if result is :uncovered(gap) {
     gap.missing_party == :company(owners[owners.size - 1].owner)
-      and (gap.reason == :not_approved) == is_signed_for(records, work, owners)
+      and (gap.reason == :not_approved) == is_signed_for(records, workday, owners)
   }
 
-  claim result.employer() is :company(owner) and ownership.holder_on(owners, work.day) == owner
+  claim result.employer() is :company(owner) and ownership.holder_on(owners, workday.day) == owner
 
   // The harm: a company is taken to have given away work that wasn't yet its own. Until the
   // employer is sold, it's covered by its own agreement, or by one that says it reaches back.
-  claim if result is :covered(cover) and not is_sold_by(records, company, work.day) {
-    (any own in records.agreements_of(work.project, :company(company)) {
+  claim if result is :covered(cover) and not is_sold_by(records, company, workday.day) {
+    (any own in records.agreements_of(workday.project, :company(company)) {
       own.id == cover.agreement_id
     })
       or any tenure in owners {
-        any other in records.agreements_of(work.project, :company(tenure.owner)) {
+        any other in records.agreements_of(workday.project, :company(tenure.owner)) {
           other.id == cover.agreement_id and other.covers_before_acquisition
         }
       }
@@ -148,21 +150,21 @@ pub fn at_company(records: Records, work: Work, company: CompanyId) -> Standing 
 
   // The opposite harm: a company is asked for a signature that it has already given.
   claim if result is :uncovered(gap) {
-    not any given in records.agreements_of(work.project, gap.missing_party) {
+    not any given in records.agreements_of(workday.project, gap.missing_party) {
       ownership.is_held_on(owners[owners.size - 1], given.signed_on)
         and given.covers_before_acquisition
-        and is_during(work.day, given.period)
-        and is_on_list(records, given, work)
+        and is_during(workday.day, given.period)
+        and is_on_list(records, given, workday)
     }
   }
 
   tenures = lineage(records.acquisitions, company)
-  employer = Party.company(ownership.owner_on(tenures, work.day))
+  employer = Party.company(ownership.owner_on(tenures, workday.day))
   var reason = Reason.no_agreement
   for tenure in tenures {
-    for agreement in records.agreements_of(work.project, :company(tenure.owner)) {
-      if not reaches(agreement, tenure, work.day) { continue }
-      if is_approved(records, agreement, work) {
+    for agreement in records.agreements_of(workday.project, :company(tenure.owner)) {
+      if not reaches(agreement, tenure, workday.day) { continue }
+      if is_approved(records, agreement, workday) {
         return :covered(Cover { employer, agreement_id: agreement.id })
       }
 
@@ -174,22 +176,22 @@ pub fn at_company(records: Records, work: Work, company: CompanyId) -> Standing 
 }
 
 // A person's own agreement has no list of authors.
-pub fn as_independent(records: Records, work: Work) -> Standing {
-  claim (result is :covered(_)) == is_covered_alone(records, work)
-  claim result.employer() == :person(work.person)
+pub fn as_independent(records: Records, workday: Workday) -> Standing {
+  claim (result is :covered(_)) == is_covered_alone(records, workday)
+  claim result.employer() == :person(workday.person)
   claim if result is :uncovered(gap) {
-    gap.missing_party == :person(work.person) and gap.reason == :no_agreement
+    gap.missing_party == :person(workday.person) and gap.reason == :no_agreement
   }
 
   claim if result is :covered(cover) {
-    any own in records.agreements_of(work.project, :person(work.person)) {
-      own.id == cover.agreement_id and is_during(work.day, own.period)
+    any own in records.agreements_of(workday.project, :person(workday.person)) {
+      own.id == cover.agreement_id and is_during(workday.day, own.period)
     }
   }
 
-  employer = Party.person(work.person)
-  agreement = records.agreements_of(work.project, employer)
-      .first_where(agreement => agreement.period.has(work.day))
+  employer = Party.person(workday.person)
+  agreement = records.agreements_of(workday.project, employer)
+      .first_where(agreement => agreement.period.has(workday.day))
     else return :uncovered(Gap { employer, missing_party: employer, reason: :no_agreement })
 
   :covered(Cover { employer, agreement_id: agreement.id })

@@ -2,7 +2,7 @@ import ./samples { Story, foundry, giant, kernel, mei, on, span, startup, wei }
 
 // Mei's standing as one of the startup's people.
 fn Story.on_day(self, day: Str) -> Standing {
-  at_company(@records(), Work { project: kernel, person: mei, day: on(day) }, startup)
+  at_company(@records(), Workday { project: kernel, person: mei, day: on(day) }, startup)
 }
 
 fn covered(employer: CompanyId, agreement_id: AgreementId) -> Standing {
@@ -29,7 +29,7 @@ test "work needs an agreement and an approval, both on its day" {
 test "an agreement is for one project" {
   var story = Story {}
   story.approve(story.sign(:company(startup)), mei)
-  elsewhere = Work { project: ProjectId(2), person: mei, day: on("2022-01-01") }
+  elsewhere = Workday { project: ProjectId(2), person: mei, day: on("2022-01-01") }
   expect at_company(story.records(), elsewhere, startup) is :uncovered(_)
 }
 
@@ -96,10 +96,10 @@ test "an acquired company's agreement keeps its earlier work, and later work onl
 test "a person's own agreement covers their own work, and not their employer's" {
   var story = Story {}
   id = story.sign(:person(mei))
-  work = Work { project: kernel, person: mei, day: on("2022-01-01") }
+  workday = Workday { project: kernel, person: mei, day: on("2022-01-01") }
 
-  expect as_independent(story.records(), work)
+  expect as_independent(story.records(), workday)
     == :covered(Cover { employer: :person(mei), agreement_id: id })
-  expect as_independent(story.records(), Work { ..work, person: wei }) is :uncovered(_)
+  expect as_independent(story.records(), Workday { ..workday, person: wei }) is :uncovered(_)
   expect story.on_day("2022-01-01") == uncovered(startup, startup, :no_agreement)
 }

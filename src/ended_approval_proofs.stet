@@ -7,7 +7,7 @@ import ./ids { AgreementId, PersonId, ProjectId }
 import ./ownership { Tenure }
 import ./period { Period }
 import ./records { Agreement, Employment, Party, Records }
-import ./standing { Work }
+import ./standing { Workday }
 import ./verdicts { Contribution, is_every_author_covered }
 
 // The period is as it was, or it hadn't ended before `day` and now ends then or later.
@@ -39,15 +39,15 @@ pub spec fn is_withdrawal(before: Records, after: Records, day: Date) -> Bool {
 // Once an author's approvals under an agreement have ended, it doesn't cover their work.
 pub proof fn later_work_is_not_covered(
   records: Records,
-  work: Work,
+  workday: Workday,
   owners: [Tenure],
   id: AgreementId,
 ) {
-  require every approval in records.approvals_of(id, work.person) {
-    approval.period.ends_before is some(end) and end <= work.day
+  require every approval in records.approvals_of(id, workday.person) {
+    approval.period.ends_before is some(end) and end <= workday.day
   }
 
-  claim not standing.is_covered_by(records, work, owners, id)
+  claim not standing.is_covered_by(records, workday, owners, id)
 }
 
 // `decide` clears a contribution exactly when every author is covered.
@@ -81,22 +81,23 @@ proof fn same_author(
     == authors.is_covered(after, project, email, written_on)
 
   prove every person: PersonId {
-    authors.is_person_covered(before, Work { project, person, day: written_on })
-      == authors.is_person_covered(after, Work { project, person, day: written_on })
+    authors.is_person_covered(before, Workday { project, person, day: written_on })
+      == authors.is_person_covered(after, Workday { project, person, day: written_on })
   } by {
-    same_person(before, after, day, Work { project, person, day: written_on })
+    same_person(before, after, day, Workday { project, person, day: written_on })
   }
 }
 
-proof fn same_person(before: Records, after: Records, day: Date, work: Work) {
-  require is_withdrawal(before, after, day), work.day < day
-  claim authors.is_person_covered(before, work) == authors.is_person_covered(after, work)
+proof fn same_person(before: Records, after: Records, day: Date, workday: Workday) {
+  require is_withdrawal(before, after, day), workday.day < day
+  claim authors.is_person_covered(before, workday) == authors.is_person_covered(after, workday)
 
   prove every agreement: Agreement {
-    standing.is_on_list(before, agreement, work) == standing.is_on_list(after, agreement, work)
+    standing.is_on_list(before, agreement, workday)
+      == standing.is_on_list(after, agreement, workday)
   }
 
   prove every job: Employment {
-    authors.is_job_covered(before, work, job) == authors.is_job_covered(after, work, job)
+    authors.is_job_covered(before, workday, job) == authors.is_job_covered(after, workday, job)
   }
 }
