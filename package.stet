@@ -9,5 +9,5 @@ limits src/main.stet
   only src/access may use server/tables
   nobody may use db.unchecked
 
-  // A long read goes through database.long_read, so that it never gets a plan for other values.
-  only src/database may use db.long_snapshot
+  // A long read goes through long_reads.snapshot, so that it never gets a plan for other values.
+  only src/long_reads may use db.long_snapshot

@@ -3,7 +3,8 @@ import json { Json }
 import server/http
 import server/verbs { Verbs }
 import ./access { Reviewer }
-import ./database
+import ./loading
+import ./long_reads
 import ./ids { ContributionId, ProjectId, ReleaseId }
 import ./projects
 import ./releases { Release }
@@ -12,7 +13,7 @@ import ./shipments { Catalog, Entry }
 import ./verdicts { Verdict, is_every_author_covered, verdict_for }
 
 pub fn add_routes(edit router: http.Router<Text>) {
-  router.with(report.limits, group => {
+  router.with(long_reads.limits, group => {
     group.read("GET /projects/:id/affected-releases", list_affected)
   })
 }
@@ -117,20 +118,20 @@ data AllAffected is Json { items: List<Affected> }
 // Releases often share most of their work. So each contribution is decided once, and the releases
 // are then gone through one at a time.
 fn list_affected(by: Reviewer, request: http.Request, id: ProjectId) -> AllAffected {
-  database.long_read(tx => {
+  long_reads.snapshot(tx => {
     projects.check_exists(edit tx, id)
     shipped = releases.signed_off_in(by, edit tx, id)
     var everything = Set<Entry>()
     for release in shipped {
-      everything.extend(shipments.entries_of(by, edit tx, release.id))
+      everything.extend(loading.entries_of(by, edit tx, release.id))
     }
 
-    recorded = shipments.load(by, edit tx, id, everything.keys())
+    recorded = loading.candidates_for(by, edit tx, id, everything.keys())
     (today, problems) =
       request.compute(() => (Catalog(recorded.contributions), problems_in(recorded)))
     var items = List<Affected>()
     for release in shipped {
-      entries = today.follow(shipments.entries_of(by, edit tx, release.id))
+      entries = today.follow(loading.entries_of(by, edit tx, release.id))
       if problems.effect_on(release, entries) is some(affected) { items.push(affected) }
     }
 

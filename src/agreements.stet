@@ -2,7 +2,6 @@
 // entered by mistake is ended on its first day.
 import error
 import json { Json }
-import sql { Row }
 import time { Date }
 import server/db { Page, Tx }
 import server/http { Created }
@@ -14,41 +13,12 @@ import ./fields { Added, End, Named, Paging }
 import ./ids { AgreementId, CompanyId, PersonId, ProjectId }
 import ./period { Period }
 import ./projects
-import ./records { Agreement, Party }
+import ./records { Agreement, Party, SavedAgreement }
 
 pub fn add_routes(edit router: http.Router<Text>) {
   router.read("GET /agreements", list_agreements)
   router.change("POST /projects/:id/agreements", add_agreement)
   router.change("PUT /agreements/:id/end", withdraw)
-}
-
-pub data SavedAgreement is Row {
-  id: AgreementId,
-  project_id: ProjectId,
-  company_id: CompanyId?,
-  person_id: PersonId?,
-  signed_on: Date,
-  period: Period,
-  covers_before_acquisition: Bool,
-  survives_acquisition: Bool,
-}
-
-pub fn SavedAgreement.terms(self) -> Agreement {
-  party: Party = match (@company_id, @person_id) {
-    (some(company), none) => :company(company)
-    (none, some(person)) => :person(person)
-    else => panic("the database gives an agreement exactly one party")
-  }
-
-  Agreement {
-    id: @id,
-    project_id: @project_id,
-    party,
-    signed_on: @signed_on,
-    period: @period,
-    covers_before_acquisition: @covers_before_acquisition,
-    survives_acquisition: @survives_acquisition,
-  }
 }
 
 data Filter is http.Query { project_id: ProjectId? = none }

@@ -8,10 +8,10 @@ import server/http { Created }
 import server/row
 import server/verbs { Verbs }
 import ./access { Signer, Viewer }
-import ./agreements { SavedAgreement }
 import ./fields { Added, End, Named, Paging }
 import ./ids { AgreementId, PersonId }
 import ./period { Period }
+import ./records { SavedAgreement }
 
 pub fn add_routes(edit router: http.Router<Text>) {
   router.query("GET /agreements/:id/approvals", list_approvals)

@@ -6,9 +6,9 @@ import server/db { Page, Tx }
 import server/http { Created }
 import server/verbs { Verbs }
 import ./access { Coordinator, Reviewer }
-import ./database
+import ./long_reads
 import ./email { Email }
-import ./evidence
+import ./loading
 import ./fields { Added, Name, Paging }
 import ./ids { ContributionId, ProjectId }
 import ./projects
@@ -71,7 +71,7 @@ fn show_decision(by: Reviewer, edit tx: Tx, id: ContributionId) -> Decision {
   // It's decided from the records that were loaded for its own project and all of its authors.
   claim if succeeds {
     any db.Tx.find<Contribution>(_, _, _) returned found {
-      found is some(work) and any evidence.load(_, _, project, authors) returned records {
+      found is some(work) and any loading.records_of(_, _, project, authors) returned records {
         project == work.project_id
           and authors == work.authors
           and result == verdicts.decide(records, work)
@@ -80,8 +80,8 @@ fn show_decision(by: Reviewer, edit tx: Tx, id: ContributionId) -> Decision {
   }
 
   work = error.found(tx.find<Contribution>(by.contributions(), id))
-  database.plan_afresh(edit tx)
-  verdicts.decide(evidence.load(by, edit tx, work.project_id, work.authors), work)
+  long_reads.plan_afresh(edit tx)
+  verdicts.decide(loading.records_of(by, edit tx, work.project_id, work.authors), work)
 }
 
 data NewReference is Json { reference: Name }

@@ -1,25 +1,7 @@
-// The tables, the rules about rows that the database keeps, and how to read many rows.
-import error
-import server/db { Tx }
+// The tables, and the rules about rows that the database keeps.
+import server/db
 import server/db_rules
 import server/idempotency_sql
-
-// Postgres may reuse a plan that it made while a table was small, or for a project of average size.
-// That can compare each row with each item of a long list. This has it plan each statement for its
-// own values, until the transaction ends.
-pub fn plan_afresh(edit tx: Tx) {
-  _ = tx.one<Text>("select set_config('plan_cache_mode', 'force_custom_plan', true)")
-}
-
-// Reads the database as it is at one moment. A plain snapshot allows 3 s between statements, which
-// may not be enough to read a million rows.
-pub fn long_read<R>(load: concurrent fn(edit Tx) -> R fails error.Error) -> R {
-  var no_stream = ()
-  db.long_snapshot(edit no_stream, (tx, _) => {
-    plan_afresh(edit tx)
-    load(edit tx)
-  })
-}
 
 pub type Migrations {}
 

@@ -25,6 +25,36 @@ pub data Agreement is Json {
   survives_acquisition: Bool,
 }
 
+// An agreement as its table has it.
+pub data SavedAgreement is Row {
+  id: AgreementId,
+  project_id: ProjectId,
+  company_id: CompanyId?,
+  person_id: PersonId?,
+  signed_on: Date,
+  period: Period,
+  covers_before_acquisition: Bool,
+  survives_acquisition: Bool,
+}
+
+pub fn SavedAgreement.terms(self) -> Agreement {
+  party: Party = match (@company_id, @person_id) {
+    (some(company), none) => :company(company)
+    (none, some(person)) => :person(person)
+    else => panic("the database gives an agreement exactly one party")
+  }
+
+  Agreement {
+    id: @id,
+    project_id: @project_id,
+    party,
+    signed_on: @signed_on,
+    period: @period,
+    covers_before_acquisition: @covers_before_acquisition,
+    survives_acquisition: @survives_acquisition,
+  }
+}
+
 // An entry on the list of authors that a company has approved under an agreement.
 pub data Approval is Row { agreement_id: AgreementId, person_id: PersonId, period: Period }
 

@@ -1,11 +1,11 @@
 // A release's report: the project's report on just its contributions, and what isn't recorded.
 import format { Flat }
 import json { Json }
-import server/db { Tx }
 import server/http
 import server/verbs { Verbs }
 import ./access { Reviewer }
-import ./database
+import ./loading
+import ./long_reads
 import ./ids { ProjectId, ReleaseId }
 import ./releases { Release }
 import ./report { Report, Snapshot }
@@ -13,7 +13,7 @@ import ./shipments
 import ./verdicts { times_named }
 
 pub fn add_routes(edit router: http.Router<Text>) {
-  router.with(report.limits, group => group.read("GET /releases/:id/report", show_report))
+  router.with(long_reads.limits, group => group.read("GET /releases/:id/report", show_report))
 }
 
 fn show_report(by: Reviewer, request: http.Request, id: ReleaseId) -> http.Response {
@@ -22,14 +22,15 @@ fn show_report(by: Reviewer, request: http.Request, id: ReleaseId) -> http.Respo
   }
 
   claim before http.json(_, body) {
-    last database.long_read<Contents>(_) returned loaded and body == json.encode(loaded.report())
+    last long_reads.snapshot<Contents>(_) returned loaded and body == json.encode(loaded.report())
   }
 
-  contents = database.long_read(tx => {
+  contents = long_reads.snapshot(tx => {
     release = releases.find(by, edit tx, id)
     match release.status {
-      :draft => load_draft(by, edit tx, release.project_id, releases.references_of(by, edit tx, id))
-      :signed_off => load_signed_off(by, edit tx, release)
+      :draft =>
+        loading.draft(by, edit tx, release.project_id, loading.references_of(by, edit tx, id))
+      :signed_off => loading.signed_off(by, edit tx, release.project_id, id)
     }
   })
 
@@ -38,24 +39,6 @@ fn show_report(by: Reviewer, request: http.Request, id: ReleaseId) -> http.Respo
 
 // A release's references, and the contributions that they stand for, under those references.
 pub data Contents { references: Set<Text>, recorded: Snapshot }
-
-pub fn load_draft(
-  by: Reviewer,
-  edit tx: Tx,
-  project: ProjectId,
-  take references: Set<Text>,
-) -> Contents {
-  rows = by.contributions().where("project_id = {project} and reference = any({references.keys()})")
-  recorded = report.load_rows(by, edit tx, project, rows)
-  Contents { references, recorded }
-}
-
-fn load_signed_off(by: Reviewer, edit tx: Tx, release: Release) -> Contents {
-  signed = shipments.entries_of(by, edit tx, release.id)
-  var recorded = shipments.load(by, edit tx, release.project_id, signed)
-  recorded.contributions = shipments.as_signed(recorded.contributions, signed)
-  Contents { references: Set.of(signed.map(entry => copy entry.reference)), recorded }
-}
 
 pub data ReleaseReport is Json { recorded: Flat<Report>, unrecorded: List<Text> }
 

@@ -53,10 +53,6 @@ pub fn signed_off_in(by: Reviewer, edit tx: Tx, project: ProjectId) -> List<Rele
   tx.all<Release>("select * from {rows} order by id")
 }
 
-pub fn references_of(by: Reviewer, edit tx: Tx, id: ReleaseId) -> Set<Text> {
-  Set.of(tx.all<Text>("select reference from {by.release_references()} where release_id = {id}"))
-}
-
 data Listed is Json, Row { id: ReleaseId, name: Text, status: Status }
 
 fn list_releases(by: Reviewer, edit tx: Tx, id: ProjectId, paging: Paging) -> Page<Listed> {

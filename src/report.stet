@@ -1,27 +1,19 @@
 // The release manager's report: a project's three lists, and who still has to sign.
 import error
 import json { Json }
-import sql
 import time { Date }
-import server/db { Tx }
 import server/http
 import server/verbs { Verbs }
 import ./access { Contributions, Reviewer }
-import ./database
-import ./email { Email }
-import ./evidence
-import ./fields { Named }
+import ./long_reads
+import ./loading
 import ./ids { CompanyId, ContributionId, PersonId, ProjectId }
 import ./projects
 import ./records { Party, Records }
 import ./verdicts { Contribution, Decision, held_up_by, is_list_of, times_in, times_named }
 
-// The report isn't paged, since a record that changed between two pages could put a contribution in
-// two lists, or in none. So it gets more time and memory than other routes.
-pub const limits = http.Options { time_limit: 2m, cpu: 30s, memory: 2 << 30 }
-
 pub fn add_routes(edit router: http.Router<Text>) {
-  router.with(limits, group => group.read("GET /projects/:id/report", show_report))
+  router.with(long_reads.limits, group => group.read("GET /projects/:id/report", show_report))
 }
 
 data Written is http.Query { written_from: Date? = none, written_before: Date? = none }
@@ -37,9 +29,12 @@ fn show_report(
     last http.json(200, _) returned reply and identical(reply, result)
   }
 
-  claim before load(_, _, project, dates) { project == id and dates == written }
+  claim before loading.work_between(_, _, project, from, until) {
+    project == id and from == written.written_from and until == written.written_before
+  }
+
   claim before http.json(_, body) {
-    last database.long_read<Snapshot>(_) returned loaded and body == json.encode(loaded.report())
+    last long_reads.snapshot<Snapshot>(_) returned loaded and body == json.encode(loaded.report())
   }
 
   // An empty report would look like a release with nothing left to sign.
@@ -47,51 +42,17 @@ fn show_report(
     error.check(first < end, "written_before has to be after written_from.")
   }
 
-  snapshot = database.long_read(tx => load(by, edit tx, id, written))
+  snapshot = long_reads.snapshot(tx => {
+    projects.check_exists(edit tx, id)
+    loading.work_between(by, edit tx, id, written.written_from, written.written_before)
+  })
+
   encoded = request.compute(() => json.encode(snapshot.report()))
   prove encoded == json.encode(snapshot.report())
   http.json(200, encoded)
 }
 
 pub data Snapshot { contributions: List<Contribution>, records: Records, names: Map<Party, Text> }
-
-fn load(by: Reviewer, edit tx: Tx, project: ProjectId, written: Written) -> Snapshot {
-  projects.check_exists(edit tx, project)
-  var rows = by.contributions().where("project_id = {project}")
-  if written.written_from is some(first) { rows = rows.where("written_on >= {first}") }
-  if written.written_before is some(end) { rows = rows.where("written_on < {end}") }
-  load_rows(by, edit tx, project, rows)
-}
-
-// `rows` are some of the project's contributions.
-pub fn load_rows(
-  by: Reviewer,
-  edit tx: Tx,
-  project: ProjectId,
-  rows: sql.Rows<Contributions>,
-) -> Snapshot {
-  contributions = tx.all<Contribution>("select * from {rows} order by written_on, id")
-
-  var authors = Set<Email>()
-  for work in contributions { authors.extend(work.authors) }
-  records = evidence.load(by, edit tx, project, authors.keys())
-  Snapshot { contributions, records, names: party_names(by, edit tx) }
-}
-
-// Only a company, or a person who has been independent, can be asked to sign.
-fn party_names(by: Reviewer, edit tx: Tx) -> Map<Party, Text> {
-  var names = Map<Party, Text>()
-  for company in tx.all<Named>("select * from {access.companies()}") {
-    names[:company(CompanyId(company.id))] = company.name
-  }
-
-  independents = tx.all<Named>("""
-    select * from {by.people()}
-    where id in (select person_id from {by.employments()} where company_id is null)
-    """)
-  for person in independents { names[:person(PersonId(person.id))] = person.name }
-  names
-}
 
 pub data Report is Json {
   missing_signatures: List<Group>,

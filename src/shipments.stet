@@ -1,31 +1,12 @@
 // The work that a signed-off release's references stand for today. Its evidence names each
 // contribution by id, so a later change of reference can't hide one.
 import sql { Row }
-import server/db { Tx }
-import ./access { Reviewer }
 import ./ids { ContributionId, ProjectId, ReleaseId }
 import ./report { Snapshot }
 import ./verdicts { Contribution }
 
 // A reference as it was signed off, and a contribution that it stands for.
 pub data Entry is Row { reference: Text, contribution_id: ContributionId? }
-
-// Returns each of the release's references, with the contribution that its evidence names.
-pub fn entries_of(by: Reviewer, edit tx: Tx, id: ReleaseId) -> List<Entry> {
-  tx.all<Entry>("""
-    select unnest(signed_references) as reference, unnest(contribution_ids) as contribution_id
-    from {by.shipments()} where release_id = {id}
-    """)
-}
-
-// Loads each contribution that one of the entries could stand for.
-pub fn load(by: Reviewer, edit tx: Tx, project: ProjectId, signed: [Entry]) -> Snapshot {
-  named = signed.filter_map(entry => entry.contribution_id)
-  references = signed.map(entry => copy entry.reference)
-  rows = by.contributions()
-    .where("project_id = {project} and (id = any({named}) or reference = any({references}))")
-  report.load_rows(by, edit tx, project, rows)
-}
 
 // Which of a project's contributions exist today, and which one has each reference.
 pub data Catalog { ids: Set<ContributionId>, holders: Map<Text, ContributionId> }

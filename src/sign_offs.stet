@@ -7,7 +7,8 @@ import server/http
 import server/row
 import server/verbs { Verbs }
 import ./access { ReleaseManager, Reviewer }
-import ./database
+import ./loading
+import ./long_reads
 import ./ids { ReleaseId }
 import ./release_report { Contents }
 import ./releases
@@ -15,7 +16,7 @@ import ./report
 import ./verdicts { Decision, is_every_author_covered }
 
 pub fn add_routes(edit router: http.Router<Text>) {
-  router.with(report.limits, group => {
+  router.with(long_reads.limits, group => {
     group.change_after("POST /releases/:id/sign-off", prepare, sign_off)
     group.read("GET /releases/:id/sign-off", show_sign_off)
   })
@@ -27,9 +28,9 @@ data Reading { release: ReleaseId, at: Moment, contents: Contents }
 fn read_draft(by: Reviewer, edit tx: Tx, id: ReleaseId) -> Reading {
   at = row.required(tx.one<Moment>("select now()"))
   project = releases.find_draft(by, edit tx, id).project_id
-  references = releases.references_of(by, edit tx, id)
+  references = loading.references_of(by, edit tx, id)
   check_could_fit(references)
-  contents = release_report.load_draft(by, edit tx, project, references)
+  contents = loading.draft(by, edit tx, project, references)
   Reading { release: id, at, contents }
 }
 
@@ -139,7 +140,7 @@ fn prepare(
   request: http.Request,
   id: ReleaseId,
 ) -> Clearance {
-  reading = database.long_read(tx => read_draft(by.as_reviewer(), edit tx, id))
+  reading = long_reads.snapshot(tx => read_draft(by.as_reviewer(), edit tx, id))
   request.compute(() => reading.clearance())
 }
 
@@ -147,15 +148,15 @@ fn sign_off(by: ReleaseManager, edit tx: Tx, prepared: Clearance) {
   // What's saved is for a draft, and for the references that it has in this transaction.
   claim before save(_, _, clearance) {
     releases.find_draft(id: clearance.release) returned _
-      and any releases.references_of(_, _, id) returned references {
+      and any loading.references_of(_, _, id) returned references {
         id == clearance.release and references == clearance.references
       }
   }
 
-  database.plan_afresh(edit tx)
+  long_reads.plan_afresh(edit tx)
   (reviewer, id) = (by.as_reviewer(), prepared.release)
   _ = releases.find_draft(reviewer, edit tx, id)
-  if releases.references_of(reviewer, edit tx, id) == prepared.references {
+  if loading.references_of(reviewer, edit tx, id) == prepared.references {
     save(by, edit tx, prepared)
   } else {
     // The draft has been changed since the snapshot, so it's decided again. That may take longer
