@@ -1,25 +1,14 @@
 // The signed-off releases that have a reference which isn't cleared today.
 import json { Json }
-import server/http
-import server/verbs { Verbs }
-import ./access { Reviewer }
+import ./ids { ContributionId, ReleaseId }
 import ./loading
-import ./long_reads
-import ./ids { ContributionId, ProjectId, ReleaseId }
-import ./projects
-import ./releases { Release }
+import ./release_report { Release }
 import ./report { Snapshot }
 import ./shipments { Catalog, Entry }
 import ./verdicts { Verdict, is_every_author_covered, verdict_for }
 
-pub fn add_routes(edit router: http.Router<Text>) {
-  router.with(long_reads.limits, group => {
-    group.read("GET /projects/:id/affected-releases", list_affected)
-  })
-}
-
 // The contributions that aren't cleared.
-data Problems { uncovered: Set<ContributionId>, ambiguous: Set<ContributionId> }
+pub data Problems { uncovered: Set<ContributionId>, ambiguous: Set<ContributionId> }
 
 spec fn has_verdict(recorded: Snapshot, id: ContributionId, verdict: Verdict) -> Bool {
   any work in recorded.contributions {
@@ -27,7 +16,7 @@ spec fn has_verdict(recorded: Snapshot, id: ContributionId, verdict: Verdict) ->
   }
 }
 
-fn problems_in(recorded: Snapshot) -> Problems {
+pub fn problems_in(recorded: Snapshot) -> Problems {
   claim every id: ContributionId {
     result.uncovered.has(id) == has_verdict(recorded, id, :uncovered)
       and result.ambiguous.has(id) == has_verdict(recorded, id, :ambiguous)
@@ -51,7 +40,7 @@ fn problems_in(recorded: Snapshot) -> Problems {
   problems
 }
 
-data Affected is Json {
+pub data Affected is Json {
   id: ReleaseId,
   name: Text,
   uncovered: List<Text>,
@@ -68,7 +57,7 @@ fn sorted_references(entries: [Entry]) -> List<Text> {
 }
 
 // `entries` have the contributions that the release's references stand for today.
-fn Problems.effect_on(self, release: Release, entries: [Entry]) -> Affected? {
+pub fn Problems.effect_on(self, release: Release, entries: [Entry]) -> Affected? {
   claim (result is not none) == any entry in entries {
     is_among(entry, @uncovered) or is_among(entry, @ambiguous) or entry.contribution_id is none
   }
@@ -111,30 +100,4 @@ claim every recorded: Snapshot, release: Release, signed: List<Entry> {
 
 spec fn warns_of(effect: Affected?, reference: Text) -> Bool {
   effect is some(shown) and (shown.uncovered.has(reference) or shown.ambiguous.has(reference))
-}
-
-data AllAffected is Json { items: List<Affected> }
-
-// Releases often share most of their work. So each contribution is decided once, and the releases
-// are then gone through one at a time.
-fn list_affected(by: Reviewer, request: http.Request, id: ProjectId) -> AllAffected {
-  long_reads.snapshot(tx => {
-    projects.check_exists(edit tx, id)
-    shipped = releases.signed_off_in(by, edit tx, id)
-    var everything = Set<Entry>()
-    for release in shipped {
-      everything.extend(loading.entries_of(by, edit tx, release.id))
-    }
-
-    recorded = loading.candidates_for(by, edit tx, id, everything.keys())
-    (today, problems) =
-      request.compute(() => (Catalog(recorded.contributions), problems_in(recorded)))
-    var items = List<Affected>()
-    for release in shipped {
-      entries = today.follow(loading.entries_of(by, edit tx, release.id))
-      if problems.effect_on(release, entries) is some(affected) { items.push(affected) }
-    }
-
-    AllAffected { items }
-  })
 }

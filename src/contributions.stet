@@ -6,11 +6,11 @@ import server/db { Page, Tx }
 import server/http { Created }
 import server/verbs { Verbs }
 import ./access { Coordinator, Reviewer }
-import ./long_reads
 import ./email { Email }
-import ./loading
 import ./fields { Added, Name, Paging }
 import ./ids { ContributionId, ProjectId }
+import ./loading
+import ./long_reads
 import ./projects
 import ./releases
 import ./verdicts { Contribution, Decision }

@@ -14,19 +14,17 @@ import server/db { Db, Tx }
 import server/http
 import ./access { Role }
 import ./accounts
-import ./affected
 import ./agreements
 import ./approvals
 import ./companies
 import ./contributions
 import ./database
+import ./ended_approval_proofs
 import ./people
 import ./projects
-import ./release_report
 import ./releases
-import ./report
+import ./reports
 import ./sign_offs
-import ./ended_approval_proofs
 
 fn add_routes(edit router: http.Router<Text>) {
   accounts.add_routes(edit router)
@@ -36,11 +34,9 @@ fn add_routes(edit router: http.Router<Text>) {
   agreements.add_routes(edit router)
   approvals.add_routes(edit router)
   contributions.add_routes(edit router)
-  report.add_routes(edit router)
   releases.add_routes(edit router)
-  release_report.add_routes(edit router)
+  reports.add_routes(edit router)
   sign_offs.add_routes(edit router)
-  affected.add_routes(edit router)
   router.health("/healthz", () => true)
 }
 

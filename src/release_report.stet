@@ -1,41 +1,17 @@
 // A release's report: the project's report on just its contributions, and what isn't recorded.
 import format { Flat }
 import json { Json }
-import server/http
-import server/verbs { Verbs }
-import ./access { Reviewer }
-import ./loading
-import ./long_reads
+import sql { Row }
 import ./ids { ProjectId, ReleaseId }
-import ./releases { Release }
+import ./loading
 import ./report { Report, Snapshot }
 import ./shipments
 import ./verdicts { times_named }
 
-pub fn add_routes(edit router: http.Router<Text>) {
-  router.with(long_reads.limits, group => group.read("GET /releases/:id/report", show_report))
-}
+pub type Status = draft | signed_off
+pub Status is Json, Row
 
-fn show_report(by: Reviewer, request: http.Request, id: ReleaseId) -> http.Response {
-  claim if succeeds {
-    last http.json(200, _) returned reply and identical(reply, result)
-  }
-
-  claim before http.json(_, body) {
-    last long_reads.snapshot<Contents>(_) returned loaded and body == json.encode(loaded.report())
-  }
-
-  contents = long_reads.snapshot(tx => {
-    release = releases.find(by, edit tx, id)
-    match release.status {
-      :draft =>
-        loading.draft(by, edit tx, release.project_id, loading.references_of(by, edit tx, id))
-      :signed_off => loading.signed_off(by, edit tx, release.project_id, id)
-    }
-  })
-
-  http.json(200, request.compute(() => json.encode(contents.report())))
-}
+pub data Release is Row { id: ReleaseId, project_id: ProjectId, name: Text, status: Status }
 
 // A release's references, and the contributions that they stand for, under those references.
 pub data Contents { references: Set<Text>, recorded: Snapshot }

@@ -10,6 +10,7 @@ import ./access { Coordinator, ReleaseManager, Reviewer }
 import ./fields { Added, Name, Paging }
 import ./ids { ContributionId, ProjectId, ReleaseId }
 import ./projects
+import ./release_report { Release, Status }
 import ./verdicts { Contribution }
 
 pub fn add_routes(edit router: http.Router<Text>) {
@@ -18,11 +19,6 @@ pub fn add_routes(edit router: http.Router<Text>) {
   router.change("DELETE /releases/:id", remove_release)
   router.change("POST /releases/:id/references", edit_draft)
 }
-
-pub type Status = draft | signed_off
-pub Status is Json, Row
-
-pub data Release is Row { id: ReleaseId, project_id: ProjectId, name: Text, status: Status }
 
 fn releases(by: Reviewer) -> sql.Rows<Release> {
   """

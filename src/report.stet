@@ -1,57 +1,11 @@
 // The release manager's report: a project's three lists, and who still has to sign.
-import error
 import json { Json }
-import time { Date }
-import server/http
-import server/verbs { Verbs }
-import ./access { Contributions, Reviewer }
-import ./long_reads
+import ./ids { ContributionId }
 import ./loading
-import ./ids { CompanyId, ContributionId, PersonId, ProjectId }
-import ./projects
 import ./records { Party, Records }
 import ./verdicts { Contribution, Decision, held_up_by, is_list_of, times_in, times_named }
 
-pub fn add_routes(edit router: http.Router<Text>) {
-  router.with(long_reads.limits, group => group.read("GET /projects/:id/report", show_report))
-}
-
-data Written is http.Query { written_from: Date? = none, written_before: Date? = none }
-
-fn show_report(
-  by: Reviewer,
-  request: http.Request,
-  id: ProjectId,
-  written: Written,
-) -> http.Response {
-  // What's sent is the report on the rows that were loaded for this project and these dates.
-  claim if succeeds {
-    last http.json(200, _) returned reply and identical(reply, result)
-  }
-
-  claim before loading.work_between(_, _, project, from, until) {
-    project == id and from == written.written_from and until == written.written_before
-  }
-
-  claim before http.json(_, body) {
-    last long_reads.snapshot<Snapshot>(_) returned loaded and body == json.encode(loaded.report())
-  }
-
-  // An empty report would look like a release with nothing left to sign.
-  if (written.written_from, written.written_before) is (some(first), some(end)) {
-    error.check(first < end, "written_before has to be after written_from.")
-  }
-
-  snapshot = long_reads.snapshot(tx => {
-    projects.check_exists(edit tx, id)
-    loading.work_between(by, edit tx, id, written.written_from, written.written_before)
-  })
-
-  encoded = request.compute(() => json.encode(snapshot.report()))
-  prove encoded == json.encode(snapshot.report())
-  http.json(200, encoded)
-}
-
+// Some of a project's contributions, and all that bears on them, as they were at one moment.
 pub data Snapshot { contributions: List<Contribution>, records: Records, names: Map<Party, Text> }
 
 pub data Report is Json {

@@ -1,8 +1,8 @@
 // The work that a signed-off release's references stand for today. Its evidence names each
 // contribution by id, so a later change of reference can't hide one.
 import sql { Row }
-import ./ids { ContributionId, ProjectId, ReleaseId }
-import ./report { Snapshot }
+import ./ids { ContributionId }
+import ./report
 import ./verdicts { Contribution }
 
 // A reference as it was signed off, and a contribution that it stands for.
