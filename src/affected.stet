@@ -4,7 +4,7 @@ import ./ids { ContributionId, ReleaseId }
 import ./loading
 import ./release_report { Release }
 import ./report { Snapshot }
-import ./shipments { Catalog, Entry }
+import ./shipments { Catalog, CurrentReference, SignedReference }
 import ./verdicts { Verdict, is_every_author_covered, verdict_for }
 
 // The contributions that aren't cleared.
@@ -48,48 +48,48 @@ pub data Affected is Json {
   unrecorded: List<Text>,
 }
 
-fn is_among(entry: Entry, ids: Set<ContributionId>) -> Bool {
-  entry.contribution_id is some(id) and ids.has(id)
+fn is_among(one: CurrentReference, ids: Set<ContributionId>) -> Bool {
+  one.current_id is some(id) and ids.has(id)
 }
 
-fn sorted_references(entries: [Entry]) -> List<Text> {
-  entries.map(entry => copy entry.reference).sorted()
+fn sorted_references(current: [CurrentReference]) -> List<Text> {
+  current.map(one => copy one.reference).sorted()
 }
 
-// `entries` have the contributions that the release's references stand for today.
-pub fn Problems.effect_on(self, release: Release, entries: [Entry]) -> Affected? {
-  claim (result is not none) == any entry in entries {
-    is_among(entry, @uncovered) or is_among(entry, @ambiguous) or entry.contribution_id is none
+// `current` is all of the release's references. Returns none if they're all cleared.
+pub fn Problems.effect_on(self, release: Release, current: [CurrentReference]) -> Affected? {
+  claim (result is not none) == any one in current {
+    is_among(one, @uncovered) or is_among(one, @ambiguous) or one.current_id is none
   }
 
   claim if result is some(shown) {
-    every one: Text {
-      shown.uncovered.has(one)
-          == (any entry in entries { entry.reference == one and is_among(entry, @uncovered) })
-        and shown.ambiguous.has(one)
-          == (any entry in entries { entry.reference == one and is_among(entry, @ambiguous) })
-        and shown.unrecorded.has(one)
-          == (any entry in entries { entry.reference == one and entry.contribution_id is none })
+    every reference: Text {
+      shown.uncovered.has(reference)
+          == (any one in current { one.reference == reference and is_among(one, @uncovered) })
+        and shown.ambiguous.has(reference)
+          == (any one in current { one.reference == reference and is_among(one, @ambiguous) })
+        and shown.unrecorded.has(reference)
+          == (any one in current { one.reference == reference and one.current_id is none })
     }
   }
 
-  uncovered = sorted_references(entries.filter(entry => is_among(entry, @uncovered)))
-  ambiguous = sorted_references(entries.filter(entry => is_among(entry, @ambiguous)))
-  unrecorded = sorted_references(entries.filter(entry => entry.contribution_id is none))
+  uncovered = sorted_references(current.filter(one => is_among(one, @uncovered)))
+  ambiguous = sorted_references(current.filter(one => is_among(one, @ambiguous)))
+  unrecorded = sorted_references(current.filter(one => one.current_id is none))
   if uncovered.is_empty() and ambiguous.is_empty() and unrecorded.is_empty() { return none }
   Affected { id: release.id, name: release.name, uncovered, ambiguous, unrecorded }
 }
 
 // The harm: shipped work has an author who isn't covered, and its release doesn't say so. Nothing
 // is assumed here about what any work is called today.
-claim every recorded: Snapshot, release: Release, signed: List<Entry> {
+claim every recorded: Snapshot, release: Release, signed: List<SignedReference> {
   if problems_in(recorded) returns problems {
     if Catalog(recorded.contributions) returns today {
-      if today.follow(signed) returns entries {
-        if problems.effect_on(release, entries) returns effect {
+      if today.follow(signed) returns current {
+        if problems.effect_on(release, current) returns effect {
           every work in recorded.contributions {
-            is_every_author_covered(recorded.records, work) or every entry in signed {
-              if entry.contribution_id == work.id { warns_of(effect, entry.reference) }
+            is_every_author_covered(recorded.records, work) or every kept in signed {
+              if kept.named_id == work.id { warns_of(effect, kept.reference) }
             }
           }
         }

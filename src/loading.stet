@@ -10,7 +10,7 @@ import ./ownership { Acquisition }
 import ./records { Address, Approval, Employment, Party, Records, SavedAgreement }
 import ./release_report { Contents }
 import ./report { Snapshot }
-import ./shipments { Entry }
+import ./shipments { SignedReference }
 import ./verdicts { Contribution }
 
 // ## For one contribution
@@ -102,24 +102,29 @@ pub fn draft(
 // ## For a signed-off release
 
 pub fn signed_off(by: Reviewer, edit tx: Tx, project: ProjectId, id: ReleaseId) -> Contents {
-  signed = entries_of(by, edit tx, id)
+  signed = signed_references(by, edit tx, id)
   var recorded = candidates_for(by, edit tx, project, signed)
   recorded.contributions = shipments.as_signed(recorded.contributions, signed)
-  Contents { references: Set.of(signed.map(entry => copy entry.reference)), recorded }
+  Contents { references: Set.of(signed.map(kept => copy kept.reference)), recorded }
 }
 
 // Returns each of the release's references, with the contribution that its evidence names.
-pub fn entries_of(by: Reviewer, edit tx: Tx, id: ReleaseId) -> List<Entry> {
-  tx.all<Entry>("""
-    select unnest(signed_references) as reference, unnest(contribution_ids) as contribution_id
+pub fn signed_references(by: Reviewer, edit tx: Tx, id: ReleaseId) -> List<SignedReference> {
+  tx.all<SignedReference>("""
+    select unnest(signed_references) as reference, unnest(contribution_ids) as named_id
     from {by.shipments()} where release_id = {id}
     """)
 }
 
-// Returns each contribution that one of the entries could stand for.
-pub fn candidates_for(by: Reviewer, edit tx: Tx, project: ProjectId, signed: [Entry]) -> Snapshot {
-  named = signed.filter_map(entry => entry.contribution_id)
-  references = signed.map(entry => copy entry.reference)
+// Returns each contribution that one of the references could stand for.
+pub fn candidates_for(
+  by: Reviewer,
+  edit tx: Tx,
+  project: ProjectId,
+  signed: [SignedReference],
+) -> Snapshot {
+  named = signed.filter_map(kept => kept.named_id)
+  references = signed.map(kept => copy kept.reference)
   rows = by.contributions()
     .where("project_id = {project} and (id = any({named}) or reference = any({references}))")
   with_records(by, edit tx, project, rows)

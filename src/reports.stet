@@ -13,7 +13,7 @@ import ./projects
 import ./release_report { Contents }
 import ./releases
 import ./report { Snapshot }
-import ./shipments { Catalog, Entry }
+import ./shipments { Catalog, SignedReference }
 
 pub fn add_routes(edit router: http.Router<Text>) {
   router.with(long_reads.limits, group => {
@@ -88,9 +88,9 @@ fn list_affected(by: Reviewer, request: http.Request, id: ProjectId) -> AllAffec
   long_reads.snapshot(tx => {
     projects.check_exists(edit tx, id)
     shipped = releases.signed_off_in(by, edit tx, id)
-    var everything = Set<Entry>()
+    var everything = Set<SignedReference>()
     for release in shipped {
-      everything.extend(loading.entries_of(by, edit tx, release.id))
+      everything.extend(loading.signed_references(by, edit tx, release.id))
     }
 
     recorded = loading.candidates_for(by, edit tx, id, everything.keys())
@@ -98,8 +98,8 @@ fn list_affected(by: Reviewer, request: http.Request, id: ProjectId) -> AllAffec
       request.compute(() => (Catalog(recorded.contributions), affected.problems_in(recorded)))
     var items = List<Affected>()
     for release in shipped {
-      entries = today.follow(loading.entries_of(by, edit tx, release.id))
-      if problems.effect_on(release, entries) is some(effect) { items.push(effect) }
+      signed = loading.signed_references(by, edit tx, release.id)
+      if problems.effect_on(release, today.follow(signed)) is some(effect) { items.push(effect) }
     }
 
     AllAffected { items }
