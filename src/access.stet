@@ -12,7 +12,7 @@ import server/tables
 import server/verbs
 import ./email { Email }
 import ./ids { AgreementId, CompanyId, PersonId, ProjectId }
-import ./ownership { Acquisition }
+import ./decisions/ownership { Acquisition }
 
 // ## Callers
 

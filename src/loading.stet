@@ -6,12 +6,12 @@ import ./access { Contributions, Reviewer }
 import ./email { Email }
 import ./fields { Named }
 import ./ids { CompanyId, PersonId, ProjectId, ReleaseId }
-import ./ownership { Acquisition }
-import ./records { Address, Approval, Employment, Party, Records, SavedAgreement }
-import ./release_report { Contents }
-import ./report { Snapshot }
-import ./shipments { SignedReference }
-import ./verdicts { Contribution }
+import ./decisions/ownership { Acquisition }
+import ./decisions/records { Address, Approval, Employment, Party, Records, SavedAgreement }
+import ./decisions/release_report { Contents }
+import ./decisions/report { Snapshot }
+import ./decisions/shipments { SignedReference }
+import ./decisions/verdicts { Contribution }
 
 // ## For one contribution
 

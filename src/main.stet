@@ -1,7 +1,20 @@
-// Decides which agreement covered each contribution. Any number of copies can share the database.
-// database.stet has the tables, and access.stet says who may do what. The decision uses no port,
-// and is built up in ownership, standing, authors and verdicts, in that order. NOTES.md has the
-// rules that must always hold.
+// Decides which agreement covered each contribution, and signs off releases whose work is cleared.
+// Any number of copies can share the database. NOTES.md has the rules that comments cite by number.
+//
+// - routes/ answers requests, with a module for each kind of record.
+// - access.stet says who may reach which rows, and database.stet has the tables.
+// - loading.stet reads all that a decision is made from, within the limits of long_reads.stet.
+// - decisions/ decides, and uses no port. It goes from the `records` to a project's `report`
+//   through ownership, standing, authors and verdicts, in that order.
+// - scenes/ tests the whole server, with a file for each subject.
+//
+// A release goes through these stages:
+// 1. routes/releases keeps its draft, and has the draft follow a rebase.
+// 2. decisions/release_report reports on it.
+// 3. decisions/clearance makes its evidence if it's all cleared, and routes/sign_offs saves that.
+// 4. decisions/shipments finds the work that its references stand for from then on, and
+//    decisions/affected says whether any of that is no longer cleared.
+// routes/reports sends the reports and the affected releases.
 
 import cores
 import error
@@ -13,18 +26,18 @@ import server/config
 import server/db { Db, Tx }
 import server/http
 import ./access { Role }
-import ./accounts
-import ./agreements
-import ./approvals
-import ./companies
-import ./contributions
 import ./database
-import ./ended_approval_proofs
-import ./people
-import ./projects
-import ./releases
-import ./reports
-import ./sign_offs
+import ./decisions/ended_approval_proofs
+import ./routes/accounts
+import ./routes/agreements
+import ./routes/approvals
+import ./routes/companies
+import ./routes/contributions
+import ./routes/people
+import ./routes/projects
+import ./routes/releases
+import ./routes/reports
+import ./routes/sign_offs
 
 fn add_routes(edit router: http.Router<Text>) {
   accounts.add_routes(edit router)

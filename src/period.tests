@@ -1,4 +1,4 @@
-import ./samples { on }
+import ./decisions/samples { on }
 
 test "a period has its first day, and not the day of its end" {
   march = Period { starts_on: on("2024-03-01"), ends_before: on("2024-04-01") }

@@ -2,7 +2,7 @@
 import sql
 import tasks
 import ../main { with_server }
-import ../samples { span }
+import ../decisions/samples { span }
 import ./cast { add_cast, add_company, add_firm, with_old_cast }
 import ./requests { add_account, add_named, admin, approve, end, id_of, redate, sell, sign }
 import ./stored { is_accepted }

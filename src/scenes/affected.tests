@@ -3,7 +3,7 @@ import sql
 import tasks
 import server/scenarios { kill, start }
 import ../main { with_server, with_upgrade }
-import ../samples { span }
+import ../decisions/samples { span }
 import ./cast { Cast, add_cast_with_work, by_mei, by_wei, waiting_for }
 import ./requests {
   add_account, add_named, approve, bare, change_reference, contribute, employ, end, id_of, listed,

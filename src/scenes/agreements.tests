@@ -4,7 +4,7 @@ import sql
 import server/scenarios { TestClient, kill, start }
 import ../main { with_server }
 import ../period { Period }
-import ../samples { span }
+import ../decisions/samples { span }
 import ./cast { add_cast, add_company, with_old_cast }
 import ./requests { add_account, add_named, approve, end, id_of, sign }
 

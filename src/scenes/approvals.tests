@@ -3,7 +3,7 @@
 import tasks
 import ../access { first_admin }
 import ../main { with_server }
-import ../samples { span }
+import ../decisions/samples { span }
 import ./cast { add_firm }
 import ./requests { add_account, add_named, approve, end, id_of, open_account, sell }
 import ./stored { is_accepted }

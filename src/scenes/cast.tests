@@ -2,7 +2,7 @@
 import sql
 import server/scenarios { Reply, TestClient }
 import ../main { with_upgrade }
-import ../samples { span }
+import ../decisions/samples { span }
 import ./requests {
   add_account, add_named, approve, assign, bare, contribute, edit_draft, employ, id_of, listed,
   open_account, sell, sign, sign_off, with_ids,

@@ -1,7 +1,7 @@
 // Which records clear an author's work, and which leave it in doubt (rules 1 and 2).
 import ../main { with_server }
-import ../samples { span }
-import ../verdicts { Verdict }
+import ../decisions/samples { span }
+import ../decisions/verdicts { Verdict }
 import ./cast { Cast, Firm, add_cast, add_firm }
 import ./requests {
   add_account, add_named, approve, assign, contribute, employ, end, id_of, listed, sell, sign,

@@ -2,7 +2,7 @@
 import json
 import ../main { with_server }
 import ../period { Period }
-import ../samples { on, span }
+import ../decisions/samples { on, span }
 import ./cast { Cast, Firm, add_cast, add_firm }
 import ./requests { add_account, add_named, approve, assign, employ, end, extend, id_of, sign }
 import ./stored { is_accepted }

@@ -5,11 +5,11 @@ import random
 import server/scenarios { TestClient }
 import ../ids { CompanyId, PersonId }
 import ../main { with_server }
-import ../model
+import ../decisions/model
 import ../period { Period }
-import ../records { Party }
-import ../samples { Story }
-import ../verdicts { Decision, Verdict }
+import ../decisions/records { Party }
+import ../decisions/samples { Story }
+import ../decisions/verdicts { Decision, Verdict }
 import ./requests {
   add_account, add_named, approve, assign, change_reference, contribute, edit_draft, employ, end,
   extend, id_of, sign_off,

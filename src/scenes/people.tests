@@ -1,6 +1,6 @@
 // People's histories of addresses and employment.
 import ../main { with_server }
-import ../samples { span }
+import ../decisions/samples { span }
 import ./requests { add_account, add_named, assign, employ, end, id_of }
 
 with main

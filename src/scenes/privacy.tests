@@ -1,7 +1,7 @@
 // What a signer can find out about people.
 import server/two_worlds
 import ../main { with_server }
-import ../samples { span }
+import ../decisions/samples { span }
 import ./cast { add_cast_with_work, add_firm }
 import ./requests { add_account, add_named, approve, assign, contribute, employ, end, id_of }
 

@@ -5,7 +5,7 @@ import sql
 import tasks
 import server/scenarios { kill, start }
 import ../main { with_server, with_server_on }
-import ../verdicts { Decision }
+import ../decisions/verdicts { Decision }
 import ./cast { Cast, add_cast_with_work, by_mei, by_wei }
 import ./requests { add_named, change_reference, contribute, edit_draft, id_of, listed, sign_off }
 import ./stored { saved_references }

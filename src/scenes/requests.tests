@@ -3,7 +3,7 @@ import json
 import server/scenarios { Reply, TestClient, as_user }
 import ../main { admin_token }
 import ../period { Period }
-import ../samples { span }
+import ../decisions/samples { span }
 
 // ## Replies
 

@@ -5,7 +5,7 @@ import server/scenarios { anonymous }
 import server/test_db
 import ../access { Role, first_admin }
 import ../main { with_server }
-import ../samples { span }
+import ../decisions/samples { span }
 import ./cast { add_firm }
 import ./requests {
   add_account, add_named, admin, approve, contribute, edit_draft, employ, end, id_of, open_account,

@@ -2,7 +2,7 @@
 import sql
 import tasks
 import ../main { with_server }
-import ../samples { span }
+import ../decisions/samples { span }
 import ./cast { Firm, add_cast, add_firm, with_old_cast }
 import ./requests { add_account, add_named, approve, assign, contribute, end, extend, id_of, sign }
 import ./stored { is_accepted }

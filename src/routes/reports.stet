@@ -4,16 +4,16 @@ import json { Json }
 import time { Date }
 import server/http
 import server/verbs { Verbs }
-import ./access { Reviewer }
-import ./affected { Affected }
-import ./ids { ProjectId, ReleaseId }
-import ./loading
-import ./long_reads
+import ../access { Reviewer }
+import ../ids { ProjectId, ReleaseId }
+import ../loading
+import ../long_reads
+import ../decisions/affected { Affected }
+import ../decisions/release_report { Contents }
+import ../decisions/report { Snapshot }
+import ../decisions/shipments { Catalog, SignedReference }
 import ./projects
-import ./release_report { Contents }
 import ./releases
-import ./report { Snapshot }
-import ./shipments { Catalog, SignedReference }
 
 pub fn add_routes(edit router: http.Router<Text>) {
   router.with(long_reads.limits, group => {

@@ -4,9 +4,9 @@ import json { Json }
 import server/db { Page, Tx }
 import server/http { Created, SignedIn }
 import server/verbs { Verbs }
-import ./access { Coordinator }
-import ./fields { Added, Name, Named, Paging }
-import ./ids { ProjectId }
+import ../access { Coordinator }
+import ../fields { Added, Name, Named, Paging }
+import ../ids { ProjectId }
 
 pub fn add_routes(edit router: http.Router<Text>) {
   router.read("GET /projects", list_projects)

@@ -7,11 +7,11 @@ import server/db { Page, Tx }
 import server/http { Created }
 import server/row
 import server/verbs { Verbs }
-import ./access { Signer, Viewer }
-import ./fields { Added, End, Named, Paging }
-import ./ids { AgreementId, PersonId }
-import ./period { Period }
-import ./records { SavedAgreement }
+import ../access { Signer, Viewer }
+import ../fields { Added, End, Named, Paging }
+import ../ids { AgreementId, PersonId }
+import ../period { Period }
+import ../decisions/records { SavedAgreement }
 
 pub fn add_routes(edit router: http.Router<Text>) {
   router.query("GET /agreements/:id/approvals", list_approvals)

@@ -1,8 +1,7 @@
 // The work that a signed-off release's references stand for today. Its evidence names each
 // contribution by id, so a later change of reference can't hide one.
 import sql { Row }
-import ./ids { ContributionId }
-import ./report
+import ../ids { ContributionId }
 import ./verdicts { Contribution }
 
 // A reference as it was signed off, and the contribution that the evidence names for it. That's

@@ -5,15 +5,15 @@ import time { Date }
 import server/db { Page, Tx }
 import server/http { Created }
 import server/verbs { Verbs }
-import ./access { Coordinator, Reviewer }
-import ./email { Email }
-import ./fields { Added, Name, Paging }
-import ./ids { ContributionId, ProjectId }
-import ./loading
-import ./long_reads
+import ../access { Coordinator, Reviewer }
+import ../email { Email }
+import ../fields { Added, Name, Paging }
+import ../ids { ContributionId, ProjectId }
+import ../loading
+import ../long_reads
+import ../decisions/verdicts { Contribution, Decision }
 import ./projects
 import ./releases
-import ./verdicts { Contribution, Decision }
 
 pub fn add_routes(edit router: http.Router<Text>) {
   router.query("GET /projects/:id/contributions", list_contributions)

@@ -1,8 +1,8 @@
 // Who an author was on the writing date, who employed them, and whether they were covered.
 import json { Json }
 import time { Date }
-import ./email { Email }
-import ./ids { AgreementId, PersonId, ProjectId }
+import ../email { Email }
+import ../ids { AgreementId, PersonId, ProjectId }
 import ./ownership { lineage }
 import ./records { Employment, Party, Records }
 import ./standing { Standing, Workday, is_during }

@@ -7,13 +7,13 @@ import server/db { Page, Tx }
 import server/http { Created }
 import server/row
 import server/verbs { Verbs }
-import ./access { Coordinator, Viewer }
+import ../access { Coordinator, Viewer }
+import ../fields { Added, End, Named, Paging }
+import ../ids { AgreementId, CompanyId, PersonId, ProjectId }
+import ../period { Period }
+import ../decisions/records { Agreement, Party, SavedAgreement }
 import ./companies
-import ./fields { Added, End, Named, Paging }
-import ./ids { AgreementId, CompanyId, PersonId, ProjectId }
-import ./period { Period }
 import ./projects
-import ./records { Agreement, Party, SavedAgreement }
 
 pub fn add_routes(edit router: http.Router<Text>) {
   router.read("GET /agreements", list_agreements)

@@ -7,10 +7,10 @@ import server/db { Page, Tx }
 import server/http { Created, Staff }
 import server/row
 import server/verbs { Verbs }
-import ./access { Role }
+import ../access { Role }
+import ../fields { Added, Name, Paging }
+import ../ids { CompanyId }
 import ./companies
-import ./fields { Added, Name, Paging }
-import ./ids { CompanyId }
 
 pub fn add_routes(edit router: http.Router<Text>) {
   router.read("GET /accounts", list_accounts)

@@ -1,7 +1,7 @@
 // Whether a draft may be signed off, and the evidence that its sign-off keeps.
 import error
 import json
-import ./ids { ReleaseId }
+import ../ids { ReleaseId }
 import ./release_report { Contents }
 import ./verdicts { Decision, is_every_author_covered }
 

@@ -1,9 +1,9 @@
 // Helpers that the tests of the rules share.
 import time { Date }
-import ./email { Email }
-import ./ids { AgreementId, CompanyId, PersonId, ProjectId }
+import ../email { Email }
+import ../ids { AgreementId, CompanyId, PersonId, ProjectId }
 import ./ownership { Acquisition }
-import ./period { Period }
+import ../period { Period }
 import ./records { Address, Agreement, Approval, Employment, Party, Records }
 
 pub const startup = CompanyId(1)

@@ -1,11 +1,11 @@
 // Proofs that withdrawing approval ends cover from that day, and leaves earlier work alone. Nothing
 // here runs.
 import time { Date }
+import ../email { Email }
+import ../ids { AgreementId, PersonId, ProjectId }
+import ../period { Period }
 import ./authors
-import ./email { Email }
-import ./ids { AgreementId, PersonId, ProjectId }
 import ./ownership { Tenure }
-import ./period { Period }
 import ./records { Agreement, Employment, Party, Records }
 import ./standing { Workday }
 import ./verdicts { Contribution, is_every_author_covered }

@@ -1,7 +1,6 @@
 // The release manager's report: a project's three lists, and who still has to sign.
 import json { Json }
-import ./ids { ContributionId }
-import ./loading
+import ../ids { ContributionId }
 import ./records { Party, Records }
 import ./verdicts { Contribution, Decision, held_up_by, is_list_of, times_in, times_named }
 

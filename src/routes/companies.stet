@@ -6,10 +6,10 @@ import time { Date }
 import server/db { Page, Tx }
 import server/http { Created, SignedIn }
 import server/verbs { Verbs }
-import ./access { Coordinator }
-import ./fields { Added, Name, Named, Paging }
-import ./ids { CompanyId }
-import ./ownership { Acquisition }
+import ../access { Coordinator }
+import ../fields { Added, Name, Named, Paging }
+import ../ids { CompanyId }
+import ../decisions/ownership { Acquisition }
 
 pub fn add_routes(edit router: http.Router<Text>) {
   router.read("GET /companies", list_companies)

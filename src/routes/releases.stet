@@ -6,12 +6,12 @@ import sql { Row }
 import server/db { Page, Tx }
 import server/http { Created }
 import server/verbs { Verbs }
-import ./access { Coordinator, ReleaseManager, Reviewer }
-import ./fields { Added, Name, Paging }
-import ./ids { ContributionId, ProjectId, ReleaseId }
+import ../access { Coordinator, ReleaseManager, Reviewer }
+import ../fields { Added, Name, Paging }
+import ../ids { ContributionId, ProjectId, ReleaseId }
+import ../decisions/release_report { Release, Status }
+import ../decisions/verdicts { Contribution }
 import ./projects
-import ./release_report { Release, Status }
-import ./verdicts { Contribution }
 
 pub fn add_routes(edit router: http.Router<Text>) {
   router.query("GET /projects/:id/releases", list_releases)

@@ -1,4 +1,4 @@
-import ./ids { PersonId }
+import ../ids { PersonId }
 import ./samples { Story, foundry, giant, kernel, mail, mei, on, startup, wei }
 
 // Mei is covered. Wei and Fang need the startup to sign, and Jun needs to sign for himself. Nobody

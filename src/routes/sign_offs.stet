@@ -6,15 +6,12 @@ import server/db { Tx }
 import server/http
 import server/row
 import server/verbs { Verbs }
-import ./access { ReleaseManager, Reviewer }
-import ./clearance { Clearance, Reading }
-import ./ids { ReleaseId }
-import ./loading
-import ./long_reads
-import ./release_report
+import ../access { ReleaseManager, Reviewer }
+import ../ids { ReleaseId }
+import ../loading
+import ../long_reads
+import ../decisions/clearance { Clearance, Reading }
 import ./releases
-import ./report
-import ./verdicts
 
 pub fn add_routes(edit router: http.Router<Text>) {
   router.with(long_reads.limits, group => {

@@ -2,9 +2,9 @@
 import json { Json }
 import sql { Row }
 import time { Date }
+import ../email { Email }
+import ../ids { ContributionId, ProjectId }
 import ./authors { Finding, is_covered, is_uncovered, is_waiting_for }
-import ./email { Email }
-import ./ids { ContributionId, ProjectId }
 import ./records { Party, Records }
 
 pub data Contribution is Json, Row {

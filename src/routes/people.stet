@@ -7,12 +7,12 @@ import server/db { Page, Tx }
 import server/http { Created }
 import server/row
 import server/verbs { Verbs }
-import ./access { Coordinator, Reviewer, Viewer }
+import ../access { Coordinator, Reviewer, Viewer }
+import ../email { Email }
+import ../fields { Added, End, Name, Named, Paging }
+import ../ids { CompanyId, PersonId }
+import ../period { Period }
 import ./companies
-import ./email { Email }
-import ./fields { Added, End, Name, Named, Paging }
-import ./ids { CompanyId, PersonId }
-import ./period { Period }
 
 pub fn add_routes(edit router: http.Router<Text>) {
   router.read("GET /people", list_people)

@@ -2,10 +2,10 @@
 import json { Json }
 import sql { Row }
 import time { Date }
-import ./email { Email }
-import ./ids { AgreementId, CompanyId, PersonId, ProjectId }
+import ../email { Email }
+import ../ids { AgreementId, CompanyId, PersonId, ProjectId }
+import ../period { Period }
 import ./ownership { Acquisition, Acquisitions }
-import ./period { Period }
 
 // Someone who can sign. In JSON it's {"company": 3} or {"person": 5}.
 pub type Party = company(CompanyId) | person(PersonId)

@@ -2,10 +2,8 @@
 import format { Flat }
 import json { Json }
 import sql { Row }
-import ./ids { ProjectId, ReleaseId }
-import ./loading
+import ../ids { ProjectId, ReleaseId }
 import ./report { Report, Snapshot }
-import ./shipments
 import ./verdicts { times_named }
 
 pub type Status = draft | signed_off

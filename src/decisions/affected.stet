@@ -1,7 +1,6 @@
 // The signed-off releases that have a reference which isn't cleared today.
 import json { Json }
-import ./ids { ContributionId, ReleaseId }
-import ./loading
+import ../ids { ContributionId, ReleaseId }
 import ./release_report { Release }
 import ./report { Snapshot }
 import ./shipments { Catalog, CurrentReference, SignedReference }

@@ -3,9 +3,9 @@
 import random { Rng }
 import time { Date }
 import ./authors { Finding, Status }
-import ./ids { AgreementId, CompanyId, ContributionId, PersonId, ProjectId }
+import ../ids { AgreementId, CompanyId, ContributionId, PersonId, ProjectId }
 import ./ownership { Acquisition }
-import ./period { Period }
+import ../period { Period }
 import ./records { Agreement, Approval, Party }
 import ./samples { Story, kernel, mail }
 import ./standing { Cover, Gap, Reason, Standing }

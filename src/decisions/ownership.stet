@@ -2,7 +2,7 @@
 import json { Json }
 import sql { Row }
 import time { Date }
-import ./ids { CompanyId }
+import ../ids { CompanyId }
 
 // From `acquired_on`, the company is part of its acquirer.
 pub data Acquisition is Json, Row {

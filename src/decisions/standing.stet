@@ -1,9 +1,9 @@
 // Whether an agreement covered the work that someone did for one employer on one day.
 import json { Json }
 import time { Date }
-import ./ids { AgreementId, CompanyId, PersonId, ProjectId }
+import ../ids { AgreementId, CompanyId, PersonId, ProjectId }
+import ../period { Period }
 import ./ownership { Tenure, lineage }
-import ./period { Period }
 import ./records { Agreement, Party, Records }
 
 // All that one person wrote for one project on one day.
