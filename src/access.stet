@@ -148,16 +148,6 @@ fn account_of(user: SignedIn<Text>) -> Int {
   user.id.to_int() else panic("sign_in gives numbers as ids")
 }
 
-fn companies_signed_for(edit tx: Tx, signer: SignedIn<Text>) -> List<CompanyId> {
-  tx.all<CompanyId>("""
-    with recursive owned (id) as (
-      select company_id from {Accounts.rows()} where account.id = {account_of(signer)}
-      union
-      select acquisition.company_id from {Acquisitions.rows()} join owned on acquirer_id = owned.id)
-    select id from owned where id is not null
-    """)
-}
-
 // ## Tables
 
 pub type Accounts {}
@@ -284,41 +274,6 @@ pub fn Coordinator.draft_references(self, project: ProjectId) -> Editable<Releas
     """)
 }
 
-data Relative is Row { id: CompanyId }
-
-fn company_and_units(company: CompanyId) -> sql.Rows<Relative> {
-  """
-    with recursive owned (id) as (
-      select {company}::bigint
-      union
-      select acquisition.company_id from {Acquisitions.rows()} join owned on acquirer_id = owned.id)
-    select id from owned
-    """
-}
-
-fn company_and_owners(company: CompanyId) -> sql.Rows<Relative> {
-  """
-    with recursive owners (id) as (
-      select {company}::bigint
-      union
-      select acquisition.acquirer_id from {Acquisitions.rows()} join owners on company_id = owners.id)
-    select id from owners
-    """
-}
-
-// The approvals that still have a day, and whose signers only reach their lists through this sale.
-pub fn Coordinator.approvals_resting_on(self, sale: Acquisition) -> sql.Rows<Approvals> {
-  Approvals.rows().read_only().where("""
-    not isempty(daterange(approval.starts_on, approval.ends_before))
-      and approval.agreement_id in (
-        select agreement.id from {Agreements.rows()}
-        where agreement.company_id in (select unit.id from {company_and_units(sale.company_id)} unit))
-      and approval.approved_by in (
-        select account.id from {Accounts.rows()}
-        where account.company_id in (select buyer.id from {company_and_owners(sale.acquirer_id)} buyer))
-    """)
-}
-
 // ## What concerns a signer's companies
 
 fn people_of(owned: [CompanyId]) -> sql.Rows<People> {
@@ -345,21 +300,6 @@ pub fn Signer.agreements(self) -> sql.Rows<Agreements> { agreements_of(@companie
 pub fn Signer.approvals(self) -> Editable<Approvals> {
   approvals_of(@companies)
     .restrict_to("true", after_write: "coalesce(ended_by, approved_by) = {@account}")
-}
-
-// Whether a company that now owns the signer's has ever ended that person's approval on that list.
-pub fn Signer.is_overruled(self, edit tx: Tx, agreement: AgreementId, person: PersonId) -> Bool {
-  tx.one<Int>("""
-    with recursive owners (id) as (
-      select acquirer_id from {Acquisitions.rows()} join {Accounts.rows()} using (company_id)
-      where account.id = {@account}
-      union
-      select acquirer_id from {Acquisitions.rows()} join owners on company_id = owners.id)
-    select approval_id from {Withdrawals.rows()} join owners on owners.id = company_id
-    where agreement_id = {agreement} and person_id = {person}
-    limit 1
-    """)
-    is not none
 }
 
 // Otherwise a signer could learn where someone worked before or afterward, by guessing an address.
@@ -389,4 +329,77 @@ pub fn Viewer.agreements(self) -> sql.Rows<Agreements> {
 
 pub fn Viewer.approvals(self) -> sql.Rows<Approvals> {
   approvals_of(@only_companies else return Approvals.rows().read_only()).read_only()
+}
+
+// ## Following acquisitions
+// The rules in database.stet have walks of their own, so that one slip can't change both.
+
+// The company that a walk starts from. With no row, it finds nothing.
+data Start is Row { id: CompanyId }
+
+data Relative is Row { id: CompanyId }
+
+// Walks down, to all that the company has acquired.
+fn company_and_units(start: sql.Rows<Start>) -> sql.Rows<Relative> {
+  """
+    with recursive owned (id) as (
+      select origin.id from {start} origin
+      union
+      select acquisition.company_id from {Acquisitions.rows()} join owned on acquirer_id = owned.id)
+    select id from owned
+    """
+}
+
+// Walks up, to the company that owns it today.
+fn company_and_owners(start: sql.Rows<Start>) -> sql.Rows<Relative> {
+  """
+    with recursive owners (id) as (
+      select origin.id from {start} origin
+      union
+      select acquisition.acquirer_id from {Acquisitions.rows()} join owners on company_id = owners.id)
+    select id from owners
+    """
+}
+
+// ## Who may approve (rules 7 to 9)
+
+// Rule 7: a signer keeps the lists of their own company, and of all that it has acquired.
+fn companies_signed_for(edit tx: Tx, signer: SignedIn<Text>) -> List<CompanyId> {
+  owned = company_and_units("""
+    select account.company_id as id from {Accounts.rows()}
+    where account.id = {account_of(signer)} and account.company_id is not null
+    """)
+  tx.all<CompanyId>("select unit.id from {owned} unit")
+}
+
+// Rule 8: the approvals that still have a day, and whose signers only reach their lists through
+// this sale.
+pub fn Coordinator.approvals_resting_on(self, sale: Acquisition) -> sql.Rows<Approvals> {
+  sold = company_and_units("select {sale.company_id}::bigint as id")
+  buyers = company_and_owners("select {sale.acquirer_id}::bigint as id")
+  Approvals.rows().read_only().where("""
+    not isempty(daterange(approval.starts_on, approval.ends_before))
+      and approval.agreement_id in (
+        select agreement.id from {Agreements.rows()}
+        where agreement.company_id in (select unit.id from {sold} unit))
+      and approval.approved_by in (
+        select account.id from {Accounts.rows()}
+        where account.company_id in (select buyer.id from {buyers} buyer))
+    """)
+}
+
+// Rule 9: whether a company that now owns the signer's has ever ended that person's approval on
+// that list.
+pub fn Signer.is_overruled(self, edit tx: Tx, agreement: AgreementId, person: PersonId) -> Bool {
+  owners = company_and_owners("""
+    select acquisition.acquirer_id as id
+    from {Acquisitions.rows()} join {Accounts.rows()} using (company_id)
+    where account.id = {@account}
+    """)
+  tx.one<Int>("""
+    select approval_id from {Withdrawals.rows()} join {owners} buyer on buyer.id = company_id
+    where agreement_id = {agreement} and person_id = {person}
+    limit 1
+    """)
+    is not none
 }
