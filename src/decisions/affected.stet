@@ -21,6 +21,7 @@ pub fn problems_in(recorded: Snapshot) -> Problems {
       and result.ambiguous.has(id) == has_verdict(recorded, id, :ambiguous)
   }
 
+  // This follows from the first claim. The proof of the harm below needs it as a step.
   claim every work in recorded.contributions {
     is_every_author_covered(recorded.records, work)
       or result.uncovered.has(work.id)

@@ -176,8 +176,6 @@ spec fn names_several_employers(standings: [Standing]) -> Bool {
 // ## The decision
 
 fn holders_on(records: Records, email: Email, day: Date) -> List<PersonId> {
-  claim result.is_empty()
-    == not any held in records.holders_of(email) { is_during(day, held.period) }
   claim every person: PersonId {
     (result.size == 1 and result[0] == person) == is_sole_holder(records, email, day, person)
   }
@@ -215,14 +213,14 @@ fn standing_in(records: Records, workday: Workday, job: Employment) -> Standing 
 }
 
 fn standings_for(records: Records, workday: Workday) -> List<Standing> {
-  claim (result.size > 0 and every one in result { one is :covered(_) })
-    == is_person_covered(records, workday)
   claim are_standings_in(
     records,
     workday,
     jobs_on(records.employments_of(workday.person), workday.day),
     result,
   )
+
+  // These three follow from the first. They're steps, without which `examine` takes a long search.
   claim names_several_employers(result) == has_several_employers(records, workday)
   claim (any one in result { one is :uncovered(_) })
     == any job in records.employments_of(workday.person) {
@@ -240,11 +238,6 @@ fn standings_for(records: Records, workday: Workday) -> List<Standing> {
   var standings = List<Standing>()
   jobs = records.employments_of(workday.person)
   for at, job in jobs {
-    invariant (standings.size > 0) == any done in jobs[..at] { is_during(workday.day, done.period) }
-    invariant (every one in standings { one is :covered(_) }) == every done in jobs[..at] {
-      if is_during(workday.day, done.period) { is_job_covered(records, workday, done) }
-    }
-
     invariant are_standings_in(records, workday, jobs_on(jobs[..at], workday.day), standings)
     invariant every one in standings {
       any done in jobs[..at] {

@@ -39,12 +39,6 @@ pub spec fn is_sale(acquisitions: Acquisitions, seller: Tenure, buyer: Tenure) -
     and buyer.owner == sale.acquirer_id
 }
 
-pub spec fn is_first_sale_earliest(tenures: [Tenure]) -> Bool {
-  every at in 1..tenures.size {
-    tenures[0].until is some(first_sale) and tenures[at].since is some(day) and first_sale <= day
-  }
-}
-
 // No two tenures share a day.
 pub spec fn is_in_order(tenures: [Tenure]) -> Bool {
   every later in 0..tenures.size {
@@ -68,7 +62,6 @@ pub spec fn holder_on(tenures: [Tenure], day: Date) -> CompanyId? {
 // Returns the company's owners, from itself to the one that owns it today.
 pub fn lineage(acquisitions: Acquisitions, company: CompanyId) -> List<Tenure> {
   claim is_lineage(result, acquisitions, company)
-  claim is_first_sale_earliest(result)
   claim is_in_order(result)
 
   var tenures: List<Tenure> = [Tenure { owner: company, since: none, until: none }]

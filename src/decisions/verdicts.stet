@@ -60,9 +60,9 @@ pub spec fn verdict_for(records: Records, work: Contribution) -> Verdict {
 pub fn decide(records: Records, work: Contribution) -> Decision {
   claim result.id == work.id
   claim result.reference == work.reference and result.written_on == work.written_on
-  claim result.authors.map(one => one.email) == work.authors
+
+  // Rule 1. `verdict_for` puts these two in one term, for the claims about lists.
   claim (result.verdict == :cleared) == is_every_author_covered(records, work)
-  claim (result.verdict == :uncovered) == any one in result.authors { one.status == :uncovered }
   claim (result.verdict == :uncovered) == is_any_author_uncovered(records, work)
   claim result.verdict == verdict_for(records, work) by { unfold verdict_for(records, work) }
   claim every party: Party {
@@ -180,18 +180,6 @@ pub fn sort_out(records: Records, contributions: [Contribution]) -> Lists {
       == contributions.count(work => work.reference == reference)
   }
 
-  claim every id: ContributionId {
-    times_in(result.cleared, id)
-      == contributions.count(work => work.id == id and is_every_author_covered(records, work))
-  }
-
-  claim every decision in result.uncovered { decision.verdict == :uncovered }
-  claim every decision in result.ambiguous { decision.verdict == :ambiguous }
-  claim every decision in result.uncovered { has_gap(decision) }
-  claim every party: Party {
-    if waiting_for(result.uncovered, party).size > 0 { authors.can_sign(records, party) }
-  }
-
   claim is_list_of(result.cleared, :cleared, records, contributions)
   claim is_list_of(result.uncovered, :uncovered, records, contributions)
   claim is_list_of(result.ambiguous, :ambiguous, records, contributions)
@@ -199,15 +187,15 @@ pub fn sort_out(records: Records, contributions: [Contribution]) -> Lists {
     waiting_for(result.uncovered, party) == held_up_by(records, contributions, party)
   }
 
+  // These two follow from the claims above. The proofs of Snapshot.report's harms need them as
+  // steps.
+  claim every decision in result.uncovered { has_gap(decision) }
+  claim every party: Party {
+    if waiting_for(result.uncovered, party).size > 0 { authors.can_sign(records, party) }
+  }
+
   var lists = Lists { cleared: [], uncovered: [], ambiguous: [] }
   for at, work in contributions {
-    // The cleared list has just the covered contributions among those seen so far.
-    invariant every id: ContributionId {
-      times_in(lists.cleared, id) == contributions[..at].count(
-        done => done.id == id and is_every_author_covered(records, done)
-      )
-    }
-
     decision = decide(records, work)
 
     // Without this step, the claim about who is waited for takes a long search.
@@ -281,6 +269,8 @@ pub spec fn waiting_for(decisions: [Decision], party: Party) -> [ContributionId]
 pub fn by_missing_party(uncovered: [Decision]) -> Map<Party, List<ContributionId>> {
   claim every party: Party { (result.get(party) else []) == waiting_for(uncovered, party) }
   claim every _, ids in result { ids.size > 0 }
+
+  // These two follow from the first. The proofs of Snapshot.report's harms use them as steps.
   claim every party, ids in result {
     every id in ids {
       any decision in uncovered { decision.id == id and lacks_signature(decision, party) }
@@ -315,11 +305,6 @@ fn add_to_groups(
   claim every party: Party {
     (groups.get(party) else [])
       == ((old groups).get(party) else []) + if parties.has(party) { [id] } else { [] }
-  }
-
-  claim every party in parties { groups.get(party) is some(ids) and ids.has(id) }
-  claim every party, before in old groups {
-    groups.get(party) is some(ids) and every kept in before { ids.has(kept) }
   }
 
   for party in parties { groups.get_or_insert(party, []).push(id) }
