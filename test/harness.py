@@ -5,35 +5,48 @@ import subprocess
 import time
 import urllib.error
 import urllib.request
+from collections import namedtuple
 from contextlib import contextmanager
 
 ADMIN = "the-admin-token-for-this-script"
 PSQL = ["psql", "-qAt", "-v", "ON_ERROR_STOP=1", os.environ["DATABASE_URL"]]
+MAX_BODY = 65_536
+QUICKLY = 3  # The seconds that a request may take if it adds or changes one record.
+
+Reply = namedtuple("Reply", "status body")
 
 
-def call(token, path, body=None, method=None):
-    data = None if body is None else json.dumps(body, separators=(",", ":")).encode()
+def encode(value):
+    return json.dumps(value, separators=(",", ":")).encode()
+
+
+def send(token, path, body=None, method=None, within=None):
+    """Returns the reply, even if it's a refusal. It has to come within that many seconds."""
     headers = {"authorization": f"Bearer {token}", "content-type": "application/json"}
+    data = None if body is None else encode(body)
     request = urllib.request.Request(os.environ["URL"] + path, data, headers, method=method)
-    with urllib.request.urlopen(request) as reply:
-        return None if reply.status == 204 else json.load(reply)
-
-
-def call_quickly(token, path, body, method=None):
     started = time.time()
-    reply = call(token, path, body, method)
+    try:
+        response = urllib.request.urlopen(request)
+    except urllib.error.HTTPError as refusal:
+        response = refusal
+    with response:
+        reply = Reply(response.status, json.loads(response.read() or "null"))
+
     took = time.time() - started
-    assert took < 3, f"{path} took {took:.1f} s"
+    if within is not None:
+        timing = f"{request.get_method()} {path} took {took:.2f} s"
+        assert took < within, timing
+        if took >= 0.1:
+            print(timing)
     return reply
 
 
-def call_timed(seconds, token, path, body=None, method=None):
-    started = time.time()
-    reply = call(token, path, body, method)
-    took = time.time() - started
-    print(f"{method or ('GET' if body is None else 'POST')} {path} took {took:.2f} s")
-    assert took < seconds, path
-    return reply
+def call(token, path, body=None, method=None, within=None):
+    """Like `send`, for a request that has to succeed. Returns just the reply's body."""
+    reply = send(token, path, body, method, within)
+    assert reply.status < 300, (path, reply)
+    return reply.body
 
 
 def open_account(**fields):
@@ -41,11 +54,28 @@ def open_account(**fields):
     return call(ADMIN, f"/accounts/{account['id']}/token", {})["token"]
 
 
-def add_draft(manager, name, references):
-    path = f"/releases/{call(manager, '/projects/1/releases', {'name': name})['id']}"
-    for start in range(0, len(references), 1800):  # This nearly fills a request's 64 KiB.
-        call_quickly(manager, path + "/references", {"add": references[start : start + 1800]})
-    return path
+def edit_draft(manager, release, action, references, within=None):
+    """The action is "add" or "remove". Each batch nearly fills a request."""
+    longest = max((len(encode(one)) for one in references), default=0)
+    size = (MAX_BODY - len(encode({action: []}))) // (longest + 1)
+    for start in range(0, len(references), size):
+        call(manager, release + "/references", {action: references[start : start + size]}, within=within)
+
+
+def add_draft(manager, name, references=()):
+    """Adds it to project 1, and returns its path."""
+    release = f"/releases/{call(manager, '/projects/1/releases', {'name': name})['id']}"
+    edit_draft(manager, release, "add", references, within=QUICKLY)
+    return release
+
+
+def check_too_large(manager, release):
+    """The release has to be the project's latest."""
+    status, body = send(manager, release + "/sign-off", {})
+    assert (status, body.get("code")) == (409, "too_large"), (status, body)
+    assert "split the release" in body["error"]
+    assert call(manager, "/projects/1/releases")["items"][-1]["status"] == "draft"
+    assert send(manager, release + "/sign-off").status == 404
 
 
 def sql(statements):
@@ -55,9 +85,11 @@ def sql(statements):
 def wait_until_up():
     for _ in range(600):
         try:
-            return call(ADMIN, "/accounts")
+            if send(ADMIN, "/accounts").status == 200:
+                return
         except urllib.error.URLError:
-            time.sleep(0.1)
+            pass
+        time.sleep(0.1)
     raise SystemExit("the server didn't start")
 
 

@@ -1,43 +1,20 @@
 #!/usr/bin/env python3
 """Tries the built program on a large project and release, the largest contribution and long histories."""
 import hashlib
-import json
 import os
 import signal
 import subprocess
 import threading
 import time
-import urllib.error
 from concurrent.futures import ThreadPoolExecutor
 
-from harness import PSQL, add_draft, call, call_quickly, call_timed, open_account, running_server, sql
+from harness import PSQL, QUICKLY, add_draft, call, open_account, running_server, send, sql
+from records import add_authors
 
 CONTRIBUTIONS = int(os.environ.get("CONTRIBUTIONS", 200_000))
 REFERENCES = int(os.environ.get("REFERENCES", 50_000))
 DRAFTS = int(os.environ.get("DRAFTS", 3))
 PEOPLE, COMPANIES = 20_000, 200
-
-# Person n works for company n % 200 + 1. The first 100 companies approve all of their people. The
-# others have signed nothing, and in 2022 company 100 + k was acquired by company k.
-ROWS = f"""
-insert into project (name) values ('Kernel');
-insert into company (name) select 'Company ' || n from generate_series(1, {COMPANIES}) n;
-insert into acquisition (company_id, acquirer_id, acquired_on)
-  select 100 + k, k, '2022-01-01' from generate_series(1, 100) k;
-insert into person (name) select 'Person ' || n from generate_series(1, {PEOPLE}) n;
-insert into address (person_id, email, starts_on)
-  select id, 'engineer' || id || '@example.cn', '2015-01-01' from person;
-insert into employment (person_id, kind, company_id, starts_on)
-  select id, 'employee', id % {COMPANIES} + 1, '2015-01-01' from person;
-insert into agreement
-    (project_id, company_id, signed_on, starts_on, covers_before_acquisition, survives_acquisition)
-  select 1, k, '2015-01-01', '2015-01-01', false, false from generate_series(1, 100) k;
-insert into account (name, role, company_id)
-  select 'Signer ' || k, 'signer', k from generate_series(1, 100) k;
-insert into approval (agreement_id, person_id, starts_on, approved_by)
-  select agreement.id, employment.person_id, '2015-01-01', account.id
-  from agreement join employment using (company_id) join account using (company_id);
-"""
 
 WORK = f"""
 insert into contribution (project_id, reference, written_on, authors)
@@ -143,37 +120,27 @@ def check_long_histories(coordinator, signer):
         (coordinator, "/projects/1", "agreements", {"party": {"company": 1}, "signed_on": "1980-01-01"}),
         (signer, "/agreements/1", "approvals", {"person_id": 200}),
     ]:
-        added = call_quickly(token, f"{parent}/{kind}", {**fields, "period": period})
-        call_quickly(token, f"/{kind}/{added['id']}/end", {"ends_before": "1981-01-01"}, "PUT")
+        added = call(token, f"{parent}/{kind}", {**fields, "period": period}, within=QUICKLY)
+        call(token, f"/{kind}/{added['id']}/end", {"ends_before": "1981-01-01"}, "PUT", within=QUICKLY)
 
     for company, acquirer, day in [(2, 1, "2023-01-01"), (1, 3, "2024-01-01")]:
         sale = {"company_id": company, "acquirer_id": acquirer, "acquired_on": day}
-        added = call_quickly(coordinator, "/acquisitions", sale)
-        call_quickly(coordinator, f"/acquisitions/{added['id']}/date", {"acquired_on": day[:-1] + "2"}, "PUT")
-
-
-def check_refused(status, token, path, body, method=None):
-    started = time.time()
-    try:
-        call(token, path, body, method)
-    except urllib.error.HTTPError as refusal:
-        assert refusal.code == status, f"{path} got {refusal.code}"
-        assert time.time() - started < 3, f"{path} took {time.time() - started:.1f} s"
-        return json.load(refusal)["error"]
-    raise AssertionError(f"{path} wasn't refused")
+        added = call(coordinator, "/acquisitions", sale, within=QUICKLY)
+        call(coordinator, f"/acquisitions/{added['id']}/date", {"acquired_on": day[:-1] + "2"}, "PUT", within=QUICKLY)
 
 
 def check_large_group(coordinator, signer, owner):
     """By now company 3, which `owner` signs for, has bought company 1 with its 5,000 units."""
     sale = "/acquisitions/" + sql("select id from acquisition where company_id = 1")
     approval = {"person_id": 200, "period": {"starts_on": "1970-01-01", "ends_before": "1971-01-01"}}
-    added = call_quickly(owner, "/agreements/1/approvals", approval)
-    assert f"approval {added['id']} under" in check_refused(409, coordinator, sale, None, "DELETE")
+    added = call(owner, "/agreements/1/approvals", approval, within=QUICKLY)
+    status, refusal = send(coordinator, sale, method="DELETE", within=QUICKLY)
+    assert status == 409 and f"approval {added['id']} under" in refusal["error"], refusal
 
-    call_quickly(owner, f"/approvals/{added['id']}/end", {"ends_before": "1970-01-01"}, "PUT")
-    check_refused(403, signer, "/agreements/1/approvals", approval)
-    call_quickly(coordinator, sale, None, "DELETE")
-    call_quickly(signer, "/agreements/1/approvals", approval)
+    call(owner, f"/approvals/{added['id']}/end", {"ends_before": "1970-01-01"}, "PUT", within=QUICKLY)
+    assert send(signer, "/agreements/1/approvals", approval, within=QUICKLY).status == 403
+    call(coordinator, sale, method="DELETE", within=QUICKLY)
+    call(signer, "/agreements/1/approvals", approval, within=QUICKLY)
 
 
 def cleared_references(count):
@@ -184,15 +151,15 @@ def cleared_references(count):
 def check_small_release(manager):
     references = cleared_references(10)
     release = add_draft(manager, "small", references)
-    report = call_timed(1, manager, release + "/report")
+    report = call(manager, release + "/report", within=1)
     assert sorted(entry["reference"] for entry in report["cleared"]) == sorted(references)
-    call_timed(1, manager, release + "/sign-off", {})
+    call(manager, release + "/sign-off", {}, within=1)
 
 
 def check_large_release(manager, coordinator, signer):
     references = cleared_references(REFERENCES)
     release = add_draft(manager, "large", references)
-    report = call_timed(30, manager, release + "/report")
+    report = call(manager, release + "/report", within=30)
     assert sorted(entry["reference"] for entry in report["cleared"]) == sorted(references)
 
     # Work outside the release goes on all the while, and mustn't hold it up.
@@ -209,23 +176,23 @@ def check_large_release(manager, coordinator, signer):
 
     writers = [ThreadPoolExecutor().submit(keep_writing, writer) for writer in range(2)]
     try:
-        call_timed(30, manager, release + "/sign-off", {})
+        call(manager, release + "/sign-off", {}, within=30)
     finally:
         is_done.set()
     for writer in writers:
         writer.result()
 
-    call_timed(30, manager, other, None, "DELETE")
-    assert call_timed(30, manager, "/projects/1/affected-releases") == {"items": []}
+    call(manager, other, method="DELETE", within=30)
+    assert call(manager, "/projects/1/affected-releases", within=30) == {"items": []}
 
     # Person 200 is a coauthor of all the cleared work.
     approval = sql("select id from approval where person_id = 200")
     call(signer, f"/approvals/{approval}/end", {"ends_before": "2022-01-01"}, "PUT")
-    affected = call_timed(30, manager, "/projects/1/affected-releases")["items"][-1]
+    affected = call(manager, "/projects/1/affected-releases", within=30)["items"][-1]
     assert affected["uncovered"] == sorted(
         entry["reference"] for entry in report["cleared"] if entry["written_on"] >= "2022-01-01"
     )
-    assert call_timed(30, manager, release + "/sign-off")["cleared"] == report["cleared"]
+    assert call(manager, release + "/sign-off", within=30)["cleared"] == report["cleared"]
     call(signer, "/agreements/1/approvals", {"person_id": 200, "period": {"starts_on": "2022-01-01"}})
 
 
@@ -253,7 +220,13 @@ def check_slow_second_decision(manager):
 def load_after_first_reports(manager):
     """Postgres may keep the plans that it made while the table was nearly empty."""
     sql("alter table contribution set (autovacuum_enabled = false)")
-    sql(ROWS)
+
+    # The first 100 companies approve all of their people. The others have signed nothing, and in 2022
+    # company 100 + k was acquired by company k.
+    add_authors(COMPANIES, PEOPLE, signatories=100)
+    sql("""
+        insert into acquisition (company_id, acquirer_id, acquired_on)
+          select 100 + k, k, '2022-01-01' from generate_series(1, 100) k""")
     sql("""
         insert into contribution (id, project_id, reference, written_on, authors)
           values (0, 1, 'first', '2020-01-01', array['stranger@example.cn']);
@@ -264,17 +237,14 @@ def load_after_first_reports(manager):
 
     sql("delete from contribution;" + WORK)
     references = cleared_references(REFERENCES)
-    report = call_timed(30, manager, add_draft(manager, "imported", references) + "/report")
+    report = call(manager, add_draft(manager, "imported", references) + "/report", within=30)
     assert len(report["cleared"]) == len(references)
     sql("alter table contribution reset (autovacuum_enabled); analyze contribution")
 
 
-def status_of(*request):
-    try:
-        call(*request)
-    except urllib.error.HTTPError as refusal:
-        return refusal.code
-    return 204
+def send_after(delay, *request, **options):
+    time.sleep(delay)
+    return send(*request, **options)
 
 
 def check_sign_off_races(manager):
@@ -282,23 +252,19 @@ def check_sign_off_races(manager):
     first, second = cleared_references(2)
     pool = ThreadPoolExecutor(4)
 
-    def send_after(delay, path, body, method=None):
-        time.sleep(delay)
-        return status_of(manager, path, body, method)
-
     for turn in range(40):
         release, delay = add_draft(manager, f"race {turn}", [first]), turn / 1000
-        sign_offs = [pool.submit(send_after, 0, release + "/sign-off", {}) for _ in range(2)]
-        added = pool.submit(send_after, delay, release + "/references", {"add": [second]})
-        deleted = pool.submit(send_after, delay, release, None, "DELETE").result() if turn % 2 else 409
-        statuses = sorted(one.result() for one in sign_offs)
+        sign_offs = [pool.submit(send, manager, release + "/sign-off", {}) for _ in range(2)]
+        addition = pool.submit(send_after, delay, manager, release + "/references", {"add": [second]})
+        deleted = send_after(delay, manager, release, method="DELETE").status if turn % 2 else 409
+        statuses, added = sorted(one.result().status for one in sign_offs), addition.result().status
         if deleted == 204:
-            assert statuses == [404, 404] and added.result() in (204, 404), (statuses, added.result())
+            assert statuses == [404, 404] and added in (204, 404), (statuses, added)
             continue
 
         assert (deleted, statuses) == (409, [204, 409]), (deleted, statuses)
         kept = {entry["reference"] for entry in call(manager, release + "/sign-off")["cleared"]}
-        assert kept == {204: {first, second}, 409: {first}}[added.result()]
+        assert kept == {204: {first, second}, 409: {first}}[added]
 
 
 def reference_path(reference):
@@ -311,24 +277,21 @@ def check_reference_races(manager, coordinator):
     paths, pool = [reference_path(first), reference_path(second)], ThreadPoolExecutor(4)
     draft = add_draft(manager, "never signed off", [first, second])
 
-    def send_after(delay, path, body, method=None):
-        time.sleep(delay)
-        try:
-            return call(coordinator, path, body, method) or True
-        except urllib.error.HTTPError as refusal:
-            assert (refusal.code, json.load(refusal).get("code")) == (409, "reference_taken"), refusal
-
     for turn in range(40):
         release, new, delay = add_draft(manager, f"rebase {turn}", [first, second]), f"new {turn}", turn / 2000
         work = {"reference": new, "written_on": "2024-01-01", "authors": ["new@example.cn"]}
         sign_off = pool.submit(call, manager, release + "/sign-off", {})
-        rivals = [pool.submit(send_after, delay, path, {"reference": new}, "PUT") for path in paths]
-        rivals.append(pool.submit(send_after, delay, "/projects/1/contributions", work))
+        rivals = [pool.submit(send_after, delay, coordinator, path, {"reference": new}, "PUT") for path in paths]
+        rivals.append(pool.submit(send_after, delay, coordinator, "/projects/1/contributions", work))
         while not all(rival.done() for rival in rivals):
             report = call(manager, draft + "/report")
             assert len(report["cleared"]) == 2 and report["unrecorded"] == [], report
 
-        [winner] = [at for at, rival in enumerate(rivals) if rival.result()]
+        replies = [rival.result() for rival in rivals]
+        [winner] = [at for at, reply in enumerate(replies) if reply.status < 300]
+        for status, refusal in replies[:winner] + replies[winner + 1 :]:
+            assert (status, refusal.get("code")) == (409, "reference_taken"), refusal
+
         sign_off.result()
         kept = {entry["reference"] for entry in call(manager, release + "/sign-off")["cleared"]}
         assert kept in [{first, second}, [{new, second}, {first, new}, {first, second}][winner]]
@@ -341,7 +304,7 @@ def check_reference_races(manager, coordinator):
 def check_reference_added_during_change(manager, coordinator):
     """The draft has the reference first, though the change has begun, and can't see it there."""
     [old] = cleared_references(1)
-    path, draft = reference_path(old), add_draft(manager, "overtaking", [])
+    path, draft = reference_path(old), add_draft(manager, "overtaking")
     locker = ask_to_lock_contributions("share")
     assert locker.stdout.readline() == "locked\n"
     change = ThreadPoolExecutor().submit(call, coordinator, path, {"reference": "unchecked"}, "PUT")
@@ -353,7 +316,7 @@ def check_reference_added_during_change(manager, coordinator):
 
     call(coordinator, path, {"reference": old}, "PUT")
     assert call(manager, draft + "/report")["unrecorded"] == ["unchecked"]
-    call(manager, draft, None, "DELETE")
+    call(manager, draft, method="DELETE")
 
 
 def check_large_rebase(manager, coordinator):
@@ -362,7 +325,7 @@ def check_large_rebase(manager, coordinator):
     paths, is_done = [reference_path(one) for one in references[:8]], threading.Event()
     drafts = [add_draft(manager, f"rebased {n}", references) for n in range(DRAFTS)]
     untouched = add_draft(manager, "not rebased", references[8:])
-    call_timed(1, coordinator, paths[0], {"reference": "😀" * 200}, "PUT")
+    call(coordinator, paths[0], {"reference": "😀" * 200}, "PUT", within=1)
 
     def keep_rebasing(at):
         for n in range(100_000):
@@ -372,7 +335,7 @@ def check_large_rebase(manager, coordinator):
 
     writers = [ThreadPoolExecutor().submit(keep_rebasing, at) for at in range(8)]
     try:
-        call_timed(30, manager, untouched + "/sign-off", {})
+        call(manager, untouched + "/sign-off", {}, within=30)
     finally:
         is_done.set()
     for writer in writers:

@@ -7,37 +7,23 @@ import statistics
 import time
 
 from harness import add_draft, call, open_account, running_server, sql
+from records import add_agreements, add_authors
 
 EMPLOYEES, PEOPLE, CONTRIBUTIONS = 20_000, 22_000, 200_000
 
-# Project 1 has agreements with 200 companies and 2,000 independent authors, and all of its work is
-# cleared. The other 100 projects have one agreement each, so it's far from the average.
-ROWS = f"""
-insert into project (name) select 'Project ' || n from generate_series(1, 101) n;
-insert into company (name) select 'Company ' || n from generate_series(1, 200) n;
-insert into account (name, role, company_id) select name, 'signer', id from company;
-insert into person (name) select 'Person ' || n from generate_series(1, {PEOPLE}) n;
-insert into address (person_id, email, starts_on)
-  select id, 'engineer' || id || '@example.cn', '2015-01-01' from person;
-insert into employment (person_id, kind, company_id, starts_on)
-  select id, 'employee', id % 200 + 1, '2015-01-01' from person where id <= {EMPLOYEES};
-insert into employment (person_id, kind, starts_on)
-  select id, 'independent', '2015-01-01' from person where id > {EMPLOYEES};
-insert into agreement (
-    project_id, company_id, person_id, signed_on, starts_on, covers_before_acquisition, survives_acquisition)
-  select *, date '2015-01-01', date '2015-01-01', false, false from (
-    select 1, id, null::bigint from company
-    union all select 1, null, id from person where id > {EMPLOYEES}
-    union all select id, 1, null from project where id > 1) parties;
-insert into approval (agreement_id, person_id, starts_on, approved_by)
-  select agreement.id, employment.person_id, '2015-01-01', account.id
-  from agreement join employment using (company_id) join account using (company_id)
-  where project_id = 1;
-insert into contribution (project_id, reference, written_on, authors)
-  select 1, md5(n::text), date '2020-01-01' + n % 1500, array['engineer' || n % {PEOPLE} + 1 || '@example.cn']
-  from generate_series(1, {CONTRIBUTIONS}) n;
-vacuum analyze project, company, account, person, address, employment, agreement, approval, contribution;
-"""
+
+def add_records():
+    """Project 1 has agreements with 200 companies and 2,000 independent authors, and all of its work is
+    cleared. The other 100 projects have one agreement each, so it's far from the average."""
+    add_authors(companies=200, employees=EMPLOYEES, independents=PEOPLE - EMPLOYEES)
+    sql("insert into project (name) select 'Project ' || n from generate_series(2, 101) n")
+    add_agreements("select id, 1, null::bigint from project where id > 1")
+    sql(f"""
+        insert into contribution (project_id, reference, written_on, authors)
+          select 1, md5(n::text), date '2020-01-01' + n % 1500,
+            array['engineer' || n % {PEOPLE} + 1 || '@example.cn']
+          from generate_series(1, {CONTRIBUTIONS}) n;
+        vacuum analyze project, company, account, person, address, employment, agreement, approval, contribution""")
 
 
 def check_steady(token, method, paths):
@@ -82,14 +68,14 @@ def time_each_route(manager, coordinator, count):
     wide = f"/contributions/{call(coordinator, '/projects/1/contributions', work)['id']}"
     decision, took["decision"] = check_steady(manager, "GET", [wide] * count)
     assert decision["verdict"] == "cleared"
-    call(coordinator, wide, None, "DELETE")
+    call(coordinator, wide, method="DELETE")
     return took
 
 
 with running_server():
     manager = open_account(name="remy", role="release_manager")
     coordinator = open_account(name="cora", role="coordinator")
-    sql(ROWS)
+    add_records()
     usual = time_each_route(manager, coordinator, 12)
 
 # Whether Postgres turns to a plan for average values depends on the mix of records. From here on it
