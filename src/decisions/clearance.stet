@@ -63,8 +63,8 @@ fn cleared_decisions(contents: Contents) -> List<Decision> {
   lists.cleared
 }
 
-// One statement can send 256 MiB, and the rest of the one in `sign_offs.save`
-// takes 98 bytes of that. slow/largest_evidence.py tries both sides of this limit.
+// One statement can send 256 MiB, and the rest of the one in `sign_offs.save` takes 98 bytes of
+// that. slow/largest_evidence.py tries both sides of this limit.
 const max_evidence_size = (256 << 20) - 98
 
 // The JSON of a list of decisions.

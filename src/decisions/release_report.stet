@@ -1,4 +1,5 @@
-// A release's report: the project's report on just its contributions, and what isn't recorded.
+// A release, and its report: the project's report on just its contributions, and what isn't
+// recorded.
 import format { Flat }
 import json { Json }
 import sql { Row }

@@ -1,5 +1,5 @@
-// Giving a contribution a new reference, which changes nothing else and is never half done (rule
-// 13). affected.tests has what it means for a signed-off release.
+// Giving a contribution a new reference, which changes nothing else and is never half done
+// (rule 13). affected.tests has what it means for a signed-off release.
 import json
 import sql
 import tasks
